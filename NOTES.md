@@ -1,0 +1,14 @@
+# Notes
+
+## Open questions
+- **Is a candidate that hangs a divergence?** The spec doesn't say. One that panics, or passes its limit on CPU time or memory, is reported as diverging, so that a team that watches that count doesn't ship it.
+- **Do rules cover the clock?** The spec only names lookups. So no lookup moves past a clock reading, and no reading is skipped, unless a rule of its own says so.
+- **May the leader wait for a lock?** The spec only rules out waiting for space. The ring has one lock, which the follower holds for short copies and never while the candidate runs. Counters that need no lock are only open to a package that's trusted with all of its program's rights.
+
+## Rules that must always hold
+1. Only the leader's answer ever reaches the caller, whatever the candidate does.
+2. The leader never waits for ring space.
+3. A request is replayed whole or dropped whole.
+4. A difference covered by a declared rule is never called a divergence.
+5. A difference that no rule covers is never called a match.
+6. Every finished request is counted once as matching, diverging or skipped.
