@@ -1,0 +1,100 @@
+// All that the leader and the follower share: the recorded requests, and the counts.
+
+// A panic under the ring's lock would end the process.
+must only panic explicitly
+
+import ./byte_ring { ByteRing }
+import ./counts { Counts, Tally }
+import ./service { Service }
+
+// A ring's size in bytes. A record's length has to fit in 32 bits.
+pub type Capacity = Int where 1 <= it < 1 << 32
+
+// Make a `locked port` from this, and provide it around the call that starts the threads. S ties
+// the follower to the types that the leader wrote.
+pub port type Ring<S: Service> {
+  records: ByteRing,
+  totals: Counts = Counts {},
+  is_closed: Bool = false,
+}
+  claim @totals.finished
+    == @totals.matching + @totals.diverging + @totals.skipped.total() + @totals.pending
+  // Only the leader finishes a request, and only the follower gives a verdict.
+  claim every method except [publish] { @totals.finished == old @totals.finished }
+  claim every method except [settle] {
+    @totals.matching == old @totals.matching and @totals.diverging == old @totals.diverging
+  }
+
+pub fn Ring.new(capacity: Capacity) -> Ring<S> { Ring { records: ByteRing.new(capacity) } }
+
+pub fn Ring.capacity(self) -> Size { @records.capacity() }
+
+pub fn Ring.counts(self) -> Counts { @totals }
+
+// Skips all later requests, which the leader still answers. The follower ends once it has replayed
+// those that the ring already holds.
+pub fn Ring.close(edit self) { @is_closed = true }
+
+// Counts a finished request, and queues its record if there's room for all of it. `record` is none
+// if the request was too large to record.
+internal fn Ring.publish(edit self, record: [u8]?) {
+  claim @totals.finished == old @totals.finished + 1
+  claim if record is some(bytes)
+      and not @is_closed
+      and old @records.size + bytes.size <= @capacity() {
+    @records.contents() == (old @records).contents() + bytes
+      and @totals.pending == old @totals.pending + 1
+  } else {
+    @records == old @records and @totals.skipped.total() == (old @totals).skipped.total() + 1
+  }
+
+  claim terminates
+  claim never allocates
+
+  @totals.finished += 1
+  if @is_closed {
+    @totals.skipped.closed += 1
+  } else if record is some(bytes) {
+    if @records.push(bytes) { @totals.pending += 1 } else { @totals.skipped.ring_full += 1 }
+  } else {
+    @totals.skipped.too_large += 1
+  }
+}
+
+// Moves the oldest bytes to the front of `out`, and returns their number, or none if there will
+// never be any more. They may end partway through a record, so that a large one doesn't keep the
+// lock from the leader.
+internal fn Ring.read(edit self, edit out: [u8]) -> Size? {
+  claim (result is none) == (@is_closed and old @records.size == 0)
+  claim if result is some(count) {
+    count == min(old @records.size, out.size)
+      and out[..count] + @records.contents() == (old @records).contents()
+  }
+
+  if @is_closed and @records.size == 0 { return none }
+  @records.pop_into(edit out)
+}
+
+// Counts the follower's verdicts on requests that were pending.
+internal fn Ring.settle(edit self, tally: Tally) {
+  claim @totals.pending == old @totals.pending - tally.total()
+  claim @totals.matching == old @totals.matching + tally.matching
+  claim @totals.diverging == old @totals.diverging + tally.diverging
+
+  if tally.total() > @totals.pending { panic("a request was given two verdicts") }
+  @totals.pending -= tally.total()
+  @totals.matching += tally.matching
+  @totals.diverging += tally.diverging
+  @totals.skipped.unreadable += tally.unreadable
+  @totals.skipped.undecided += tally.undecided
+}
+
+// Closes the ring and skips all that's pending, since no follower will replay it.
+internal fn Ring.abandon(edit self) {
+  claim @is_closed and @totals.pending == 0
+
+  @is_closed = true
+  @records.clear()
+  @totals.skipped.closed += @totals.pending
+  @totals.pending = 0
+}
