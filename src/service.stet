@@ -13,3 +13,12 @@ pub trait Service: Owned {
   now(self) -> Moment
   lookup(self, key: Self.Key) -> Self.Value
 }
+
+// How shadowed code reads the world. Give it a parameter `edit inputs: any Inputs<S>`, and the same
+// function can run as the live version or as the candidate.
+pub trait Inputs<S: Service> {
+  // A replay fails where the candidate parts from the record. The leader's calls never fail.
+  type Failure
+  now(edit self) -> Moment fails Self.Failure
+  lookup(edit self, key: S.Key) -> S.Value fails Self.Failure
+}
