@@ -11,3 +11,9 @@ pub Doubles is Service {
 
   fn lookup(self, key: Int) -> Int { key * 2 }
 }
+
+pub fn any_pair(_a: Int, _b: Int) -> Bool { true }
+
+pub fn any_key(_key: Int) -> Bool { true }
+
+pub fn is_key(key: Int, wanted: Int) -> Bool { key == wanted }

@@ -12,6 +12,10 @@ const clock_tag: u8 = 0
 const lookup_tag: u8 = 1
 const answer_tag: u8 = 2
 
+// What code asked of its inputs.
+pub type Call<S: Service> = clock | lookup(S.Key)
+
+// A call that the live version made, with what it got.
 pub type Step<S: Service> = clock(Moment) | lookup(S.Key, S.Value)
 
 pub data Trace<S: Service> { request: S.Request, steps: List<Step<S>>, answer: S.Answer }

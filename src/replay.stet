@@ -1,0 +1,135 @@
+// Runs a candidate once, and answers its calls from a trace.
+//
+// Each call is paired with a step of its own. A pairing is allowed if the rules let every two steps
+// that were asked for out of order swap, and let every step that's left over be skipped.
+
+import bytes { Bytes }
+import ./divergence { Difference }
+import ./rules { Rules }
+import ./service { Inputs, Service }
+import ./trace { Call, Step, Trace }
+
+// The failure that ends a candidate whose call can't be answered. Catching it hides nothing.
+pub data Halted {}
+
+internal type Outcome<S: Service> = matched | parted(Difference<S>)
+
+internal fn run_candidate<S: Service>(
+  trace: Trace<S>,
+  rules: Rules<S>,
+  candidate: pure fn(S.Request, edit Replay<S>) -> S.Answer fails Halted,
+) -> Outcome<S> {
+  var inputs = Replay<S> { steps: trace.steps, rules }
+  answer: S.Answer? = some(candidate(trace.request, edit inputs)) catch _ { none }
+  if inputs.halted_with is some(outcome) { return outcome }
+
+  given = answer else panic("the candidate made up a Halted")
+  if inputs.first_required_step() is some(at) { return :parted(:unused(at)) }
+  if is_same(given, trace.answer) { :matched } else { :parted(:answer(given)) }
+}
+
+// The candidate's inputs, which come from the record.
+pub unique type Replay<S: Service> {
+  steps: [Step<S>],
+  rules: read Rules<S>,
+  // The unused steps are those in `passed`, which is in order, and all from `next` on. So a call
+  // that comes in the recorded order takes one comparison.
+  next: Size = 0,
+  passed: List<Size> = [],
+  halted_with: Outcome<S>? = none,
+}
+
+pub Replay<S> is Inputs<S> {
+  fn now(edit self) -> Moment fails Halted {
+    at = @pair(:clock)
+    :clock(reading) = @steps[at] else panic("a clock reading was paired with a lookup")
+    reading
+  }
+
+  fn lookup(edit self, key: S.Key) -> S.Value fails Halted {
+    at = @pair(:lookup(key))
+    :lookup(_, value) = @steps[at] else panic("a lookup was paired with a clock reading")
+    value
+  }
+}
+
+// Uses up a step that answers `call`, and returns its index.
+fn Replay.pair(edit self, call: Call<S>) -> Size {
+  if @halted_with is not none { fail Halted {} }
+
+  first = @find_unused(call, from: 0) else @halt(:parted(:unrecorded(@next - @passed.size, call)))
+  var at = first
+  if @last_blocker(first) is some(blocker) {
+    // The candidate may have skipped that step, and be asking for a repeat of it.
+    at = @find_unused(call, from: blocker + 1) else @halt(:parted(:out_of_order(first, blocker)))
+  }
+
+  @mark_used(at)
+  at
+}
+
+fn Replay.halt(edit self, take outcome: Outcome<S>) -> never {
+  @halted_with = outcome
+  fail Halted {}
+}
+
+fn Replay.find_unused(self, call: Call<S>, from: Size) -> Size? {
+  for at in @passed {
+    if at >= from and answers(@steps[at], call) { return at }
+  }
+
+  for at in max(from, @next)..@steps.size {
+    if answers(@steps[at], call) { return at }
+  }
+
+  none
+}
+
+// The last used step that was recorded after `wanted`, and may not swap with it.
+fn Replay.last_blocker(self, wanted: Size) -> Size? {
+  var passed_left = @passed.size
+  for at in reverse wanted + 1..@next {
+    if passed_left > 0 and @passed[passed_left - 1] == at {
+      passed_left -= 1
+    } else if not @rules.allow_swapping(@steps[wanted], @steps[at]) {
+      return at
+    }
+  }
+
+  none
+}
+
+fn Replay.mark_used(edit self, at: Size) {
+  if at < @next {
+    _ = @passed.remove(@passed.partition_point(each => each < at))
+  } else {
+    for earlier in @next..at { @passed.push(earlier) }
+    @next = at + 1
+  }
+}
+
+// The first unused step that may not be skipped.
+fn Replay.first_required_step(self) -> Size? {
+  for at in @passed {
+    if not @rules.allow_skipping(@steps[at]) { return at }
+  }
+
+  for at in @next..@steps.size {
+    if not @rules.allow_skipping(@steps[at]) { return at }
+  }
+
+  none
+}
+
+fn answers<S: Service>(step: Step<S>, call: Call<S>) -> Bool {
+  match step {
+    :clock(_) => call is :clock
+    :lookup(key, _) => call is :lookup(wanted) and is_same(wanted, key)
+  }
+}
+
+// A value that holds a NaN isn't `==` to itself, so its bytes are compared. Bytes won't do for the
+// rest, since equal Maps may be written in different orders.
+fn is_same<T: Equal + Bytes<bytes.Anywhere>>(a: T, b: T) -> Bool {
+  a == b or (a != a and bytes.encode(a) == bytes.encode(b))
+}

@@ -1,0 +1,37 @@
+// The ways in which a candidate's calls may differ from the live version's.
+
+import ./service { Service }
+import ./trace { Step }
+
+// `Rules {}` allows no difference. Clock readings always keep their order among themselves, and no
+// rule allows another answer, or a call that the live version didn't make.
+pub data Rules<S: Service> {
+  // Whether two lookups may be made in either order. It's enough to declare a pair one way round.
+  are_independent: fn(S.Key, S.Key) -> Bool = no_pair,
+  // Whether a lookup may be made on the other side of a clock reading.
+  is_independent_of_clock: fn(S.Key) -> Bool = no_key,
+  // Whether the candidate may leave a lookup out.
+  may_skip: fn(S.Key) -> Bool = no_key,
+  // Whether the candidate may leave clock readings out.
+  may_skip_clock: Bool = false,
+}
+
+fn no_pair<K>(_a: K, _b: K) -> Bool { false }
+
+fn no_key<K>(_key: K) -> Bool { false }
+
+internal fn Rules.allow_swapping(self, a: Step<S>, b: Step<S>) -> Bool {
+  match (a, b) {
+    (:lookup(one, _), :lookup(other, _)) =>
+      @are_independent(one, other) or @are_independent(other, one)
+    (:lookup(key, _), :clock(_)) | (:clock(_), :lookup(key, _)) => @is_independent_of_clock(key)
+    (:clock(_), :clock(_)) => false
+  }
+}
+
+internal fn Rules.allow_skipping(self, step: Step<S>) -> Bool {
+  match step {
+    :clock(_) => @may_skip_clock
+    :lookup(key, _) => @may_skip(key)
+  }
+}
