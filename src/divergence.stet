@@ -1,5 +1,6 @@
 // Where a candidate parted from the live version.
 
+import tasks
 import ./service { Service }
 import ./trace { Call }
 
@@ -13,3 +14,7 @@ pub type Difference<S: Service> =
   | unused(Size)
   // Its calls were allowed, but it gave this other answer.
   | answer(S.Answer)
+  // It panicked, here if the runtime can tell.
+  | panicked(tasks.StopDetails?)
+  | out_of_time
+  | out_of_memory

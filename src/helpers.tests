@@ -1,4 +1,4 @@
-import ./service { Service }
+import ./service { Inputs, Service }
 
 // Looking up a number gives its double, and the clock is the test's.
 pub data Doubles {}
@@ -17,3 +17,9 @@ pub fn any_pair(_a: Int, _b: Int) -> Bool { true }
 pub fn any_key(_key: Int) -> Bool { true }
 
 pub fn is_key(key: Int, wanted: Int) -> Bool { key == wanted }
+
+pub fn never_ends(_request: Int, edit _inputs: any Inputs<Doubles>) -> Int {
+  var even = 0
+  while even != 1 { even = (even + 2) % 1000 }
+  even
+}
