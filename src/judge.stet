@@ -3,7 +3,7 @@
 import runtime
 import tasks
 import ./divergence { Difference }
-import ./replay { Halted, Outcome, Replay, run_candidate }
+import ./replay { Halted, Outcome, Plan, Replay, run_candidate }
 import ./rules { Rules }
 import ./service { Service }
 import ./trace { Trace }
@@ -14,23 +14,50 @@ pub data Limits {
   // sampled, so allow at least 50 ms.
   cpu: Duration = 1s,
   memory: Size = 64 << 20,
+  // A request is skipped as undecided if it needs more replays than this, or if one replay compares
+  // more steps than this. Those count toward `cpu` too, so lower the two together.
+  max_replays: Size where it >= 2 = 1000,
+  max_comparisons: Size = 10_000_000,
 }
 
-internal type Verdict<S: Service> = matching | diverging(Difference<S>)
+internal type Verdict<S: Service> = matching | diverging(Difference<S>) | undecided
 
 // The follower was canceled, or the process is shutting down.
 internal data Interrupted {}
 
+// A request matches if any pairing that the rules allow gives the live answer. There can be several
+// when the live version repeated a call and got different values, since the record can't say which
+// of those the candidate skipped or moved. If none matches, the difference is that of the earliest.
 internal fn judge_request<S: Service>(
   trace: Trace<S>,
   rules: Rules<S>,
   limits: Limits,
   candidate: pure fn(S.Request, edit Replay<S>) -> S.Answer fails Halted,
 ) -> Verdict<S> {
-  match contain<S>(limits, () => run_candidate(trace, rules, candidate)) {
-    :matched => :matching
-    :parted(difference) => :diverging(difference)
+  earliest = Plan { choices: none, max_comparisons: limits.max_comparisons }
+  difference = match contain<S>(limits, () => run_candidate(trace, rules, earliest, candidate)) {
+    :matched => return :matching
+    :gave_up => return :undecided
+    :forked => panic("a replay forked with no choices to follow")
+    :parted(found) => found
   }
+
+  // A replay stops at each new fork, so that a panic down one side can't hide the other.
+  var untried: List<List<Bool>> = [[]]
+  for _ in 1..limits.max_replays {
+    choices = untried.pop() else break
+    plan = Plan { choices: choices[..], max_comparisons: limits.max_comparisons }
+    match contain<S>(limits, () => run_candidate(trace, rules, plan, candidate)) {
+      :matched => return :matching
+      :gave_up => return :undecided
+      :forked => untried.append([choices + [true], choices + [false]])
+      // Each of the other pairings might take as long.
+      :parted(:out_of_time) => break
+      :parted(_) => {}
+    }
+  }
+
+  if untried.is_empty() { :diverging(difference) } else { :undecided }
 }
 
 // Runs `work` so that a panic or a limit stops nothing else.
@@ -46,7 +73,7 @@ fn contain<S: Service>(limits: Limits, run: concurrent fn() -> Outcome<S>) -> Ou
     match stop.reason {
       :panic => :parted(:panicked(runtime.last_stop()))
       :cpu => :parted(:out_of_time)
-      :memory => :parted(:out_of_memory)
+      :memory => if stop.out_of_shared_memory { :gave_up } else { :parted(:out_of_memory) }
       :canceled | :shutdown => fail Interrupted {}
     }
   }

@@ -1,25 +1,26 @@
 import sim
-import ./helpers { Doubles, never_ends }
+import ./helpers { Doubles, any_key, any_pair, never_ends }
 import ./trace { Step }
 
 fn trace_of(take steps: List<Step<Doubles>>, answer: Int) -> Trace<Doubles> {
   Trace { request: 0, steps, answer }
 }
 
+// A request that diverges is replayed twice, the second time to look for other pairings.
 test "a candidate that panics diverges, with its message" {
-  sim.allow_panics(1)
+  sim.allow_panics(2)
   verdict = judge_request(trace_of([], 0), Rules {}, Limits {}, (_, edit _) => panic("no tariff"))
   expect verdict is :diverging(:panicked(some(details))) and details.message == "no tariff"
 }
 
 test "a candidate that never ends diverges" {
-  sim.allow_panics(1)
+  sim.allow_panics(2)
   verdict = judge_request(trace_of([], 0), Rules {}, Limits { cpu: 50ms }, never_ends)
   expect verdict is :diverging(:out_of_time)
 }
 
 test "a candidate that hoards memory diverges" {
-  sim.allow_panics(1)
+  sim.allow_panics(2)
   limits = Limits { cpu: forever, memory: 1 << 20 }
   verdict = judge_request(
     trace_of([], 0),
@@ -36,4 +37,67 @@ test "a cancel stops a candidate, and isn't its fault" {
     _ = tasks.sleep(1s)
     expect judge_request(recorded, Rules {}, Limits {}, never_ends) fails Interrupted {}
   })
+}
+
+// The value of key 1 changed between the live version's two lookups of it.
+fn changed_midway(answer: Int) -> Trace<Doubles> {
+  trace_of([:lookup(1, 0), :lookup(1, 5)], answer)
+}
+
+test "skipping the first of two repeats isn't a divergence, even if its value would panic" {
+  sim.allow_panics(2)
+  rules = Rules<Doubles> { may_skip: any_key }
+  verdict =
+    judge_request(changed_midway(2), rules, Limits {}, (_, edit inputs) => 10 / inputs.lookup(1))
+  expect verdict is :matching
+}
+
+fn first_less_second(_request: Int, edit inputs: Replay<Doubles>) -> Int {
+  first = inputs.lookup(1)
+  first - inputs.lookup(1)
+}
+
+test "repeats swap only if their key is independent of itself" {
+  swapping = Rules<Doubles> { are_independent: any_pair }
+  expect judge_request(changed_midway(5), swapping, Limits {}, first_less_second) is :matching
+  expect judge_request(changed_midway(5), Rules {}, Limits {}, first_less_second)
+    is :diverging(:answer(-5))
+}
+
+test "a difference that no pairing explains is reported for the earliest" {
+  rules = Rules<Doubles> { are_independent: any_pair, may_skip: any_key }
+  expect judge_request(changed_midway(7), rules, Limits {}, first_less_second)
+    is :diverging(:answer(-5))
+}
+
+test "a search that runs out of replays is undecided" {
+  rules = Rules<Doubles> { are_independent: any_pair }
+  expect judge_request(changed_midway(5), rules, Limits { max_replays: 3 }, first_less_second)
+    is :undecided
+  expect judge_request(changed_midway(7), rules, Limits { max_replays: 4 }, first_less_second)
+    is :diverging(_)
+}
+
+test "a search doesn't wait for a hung candidate in every pairing" {
+  sim.allow_panics(2)
+  rules = Rules<Doubles> { may_skip: any_key }
+  verdict = judge_request(changed_midway(5), rules, Limits { cpu: 50ms }, (_, edit inputs) => {
+    value = inputs.lookup(1)
+    never_ends(value, edit inputs)
+  })
+
+  expect verdict is :undecided
+}
+
+test "a reordering that takes too many comparisons is undecided" {
+  reversed = trace_of(List.filled_by(100, n => :lookup(99 - n, 1)), 100)
+  limits = Limits { max_comparisons: each(1000, 10_000) }
+  rules = Rules<Doubles> { are_independent: any_pair }
+  verdict = judge_request(reversed, rules, limits, (_, edit inputs) => {
+    var sum = 0
+    for key in 0..100 { sum += inputs.lookup(key) }
+    sum
+  })
+
+  expect if limits.max_comparisons == 1000 { verdict is :undecided } else { verdict is :matching }
 }

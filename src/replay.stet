@@ -12,14 +12,28 @@ import ./trace { Call, Step, Trace }
 // The failure that ends a candidate whose call can't be answered. Catching it hides nothing.
 pub data Halted {}
 
-internal type Outcome<S: Service> = matched | parted(Difference<S>)
+internal type Outcome<S: Service> =
+  | matched
+  | parted(Difference<S>)
+  // A call could be given either of two values, and the plan doesn't say which.
+  | forked
+  // The replay was cut short through no fault of the candidate's.
+  | gave_up
+
+internal data Plan {
+  // For each fork in turn, whether to move on to the later step. If this is none, each call gets
+  // the earliest step that's allowed.
+  choices: [Bool]?,
+  max_comparisons: Size,
+}
 
 internal fn run_candidate<S: Service>(
   trace: Trace<S>,
   rules: Rules<S>,
+  plan: Plan,
   candidate: pure fn(S.Request, edit Replay<S>) -> S.Answer fails Halted,
 ) -> Outcome<S> {
-  var inputs = Replay<S> { steps: trace.steps, rules }
+  var inputs = Replay<S> { steps: trace.steps, rules, plan }
   answer: S.Answer? = some(candidate(trace.request, edit inputs)) catch _ { none }
   if inputs.halted_with is some(outcome) { return outcome }
 
@@ -32,10 +46,13 @@ internal fn run_candidate<S: Service>(
 pub unique type Replay<S: Service> {
   steps: [Step<S>],
   rules: read Rules<S>,
+  plan: Plan,
   // The unused steps are those in `passed`, which is in order, and all from `next` on. So a call
   // that comes in the recorded order takes one comparison.
   next: Size = 0,
   passed: List<Size> = [],
+  forks: Size = 0,
+  comparisons: Size = 0,
   halted_with: Outcome<S>? = none,
 }
 
@@ -56,6 +73,7 @@ pub Replay<S> is Inputs<S> {
 // Uses up a step that answers `call`, and returns its index.
 fn Replay.pair(edit self, call: Call<S>) -> Size {
   if @halted_with is not none { fail Halted {} }
+  if @comparisons > @plan.max_comparisons { @halt(:gave_up) }
 
   first = @find_unused(call, from: 0) else @halt(:parted(:unrecorded(@next - @passed.size, call)))
   var at = first
@@ -64,8 +82,29 @@ fn Replay.pair(edit self, call: Call<S>) -> Size {
     at = @find_unused(call, from: blocker + 1) else @halt(:parted(:out_of_order(first, blocker)))
   }
 
+  if @plan.choices is some(choices) { at = @choose_repeat(call, at, choices) }
   @mark_used(at)
   at
+}
+
+// Picks among `earliest` and its later repeats that had other values. One with the same value
+// needn't be tried, since the earlier step leaves the rest of the calls at least as free.
+fn Replay.choose_repeat(edit self, call: Call<S>, earliest: Size, choices: [Bool]) -> Size {
+  step = @steps[earliest]
+  if not @rules.allow_skipping(step) and not @rules.allow_swapping(step, step) { return earliest }
+
+  var chosen = earliest, from = earliest + 1
+  while @find_unused(call, from) is some(repeat) {
+    from = repeat + 1
+    if @steps[repeat] == @steps[chosen] { continue }
+
+    moves_on = choices.get(@forks) else @halt(:forked)
+    @forks += 1
+    if not moves_on { break }
+    chosen = repeat
+  }
+
+  chosen
 }
 
 fn Replay.halt(edit self, take outcome: Outcome<S>) -> never {
@@ -73,12 +112,14 @@ fn Replay.halt(edit self, take outcome: Outcome<S>) -> never {
   fail Halted {}
 }
 
-fn Replay.find_unused(self, call: Call<S>, from: Size) -> Size? {
+fn Replay.find_unused(edit self, call: Call<S>, from: Size) -> Size? {
   for at in @passed {
+    @comparisons += 1
     if at >= from and answers(@steps[at], call) { return at }
   }
 
   for at in max(from, @next)..@steps.size {
+    @comparisons += 1
     if answers(@steps[at], call) { return at }
   }
 
@@ -86,9 +127,10 @@ fn Replay.find_unused(self, call: Call<S>, from: Size) -> Size? {
 }
 
 // The last used step that was recorded after `wanted`, and may not swap with it.
-fn Replay.last_blocker(self, wanted: Size) -> Size? {
+fn Replay.last_blocker(edit self, wanted: Size) -> Size? {
   var passed_left = @passed.size
   for at in reverse wanted + 1..@next {
+    @comparisons += 1
     if passed_left > 0 and @passed[passed_left - 1] == at {
       passed_left -= 1
     } else if not @rules.allow_swapping(@steps[wanted], @steps[at]) {

@@ -3,16 +3,23 @@ import ./helpers { Doubles, any_key, any_pair, is_key }
 // In a list of calls, this stands for a clock reading, and any other number for a lookup.
 const clock = 0
 
+fn earliest() -> Plan { Plan { choices: none, max_comparisons: 1000 } }
+
 fn outcome_of(live: [Int], candidate: [Int], rules: Rules<Doubles> = Rules {}) -> Outcome<Doubles> {
   steps: List<Step<Doubles>> =
     live.map(key => if key == clock { :clock(Moment.epoch()) } else { :lookup(key, key * 2) })
-  run_candidate(Trace<Doubles> { request: 0, steps, answer: 0 }, rules, (_, edit inputs) => {
-    for key in candidate {
-      if key == clock { _ = inputs.now() } else { _ = inputs.lookup(key) }
-    }
+  run_candidate(
+    Trace<Doubles> { request: 0, steps, answer: 0 },
+    rules,
+    earliest(),
+    (_, edit inputs) => {
+      for key in candidate {
+        if key == clock { _ = inputs.now() } else { _ = inputs.lookup(key) }
+      }
 
-    0
-  })
+      0
+    },
+  )
 }
 
 fn is_one_then_two(a: Int, b: Int) -> Bool { a == 1 and b == 2 }
@@ -62,6 +69,7 @@ test "the candidate is given what was recorded, and has to give the same answer"
   outcome = run_candidate(
     recorded,
     Rules {},
+    earliest(),
     (request, edit inputs) => inputs.now().ms() + inputs.lookup(request) + error,
   )
   expect if error == 0 { outcome is :matched } else { outcome is :parted(:answer(541)) }
@@ -69,7 +77,7 @@ test "the candidate is given what was recorded, and has to give the same answer"
 
 test "a candidate can't hide a difference by catching it" {
   recorded = Trace<Doubles> { request: 0, steps: [:lookup(1, 2)], answer: 2 }
-  outcome = run_candidate(recorded, Rules {}, (_, edit inputs) => {
+  outcome = run_candidate(recorded, Rules {}, earliest(), (_, edit inputs) => {
     _ = inputs.lookup(9) catch _ { 0 }
     inputs.lookup(1) catch _ { 2 }
   })

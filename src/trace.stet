@@ -75,12 +75,13 @@ pub fn next_record(stream: [u8], edit at: Int) -> [u8]? {
   body
 }
 
-// Returns none if one of the service's types doesn't read back from its own bytes.
+// Returns none if `body` isn't a trace, as happens if a service's type doesn't read back from its
+// bytes.
 pub fn Trace.decode(body: [u8]) -> Trace<S>? {
   var at = 0, steps = List<Step<S>>()
   request = try bytes.try_decode_at<S.Request>(body, edit at)
   loop {
-    tag = body[at]
+    tag = try body.get(at)
     at += 1
     match tag {
       trace.clock_tag => steps.push(:clock(try bytes.try_decode_at<Moment>(body, edit at)))
@@ -89,7 +90,7 @@ pub fn Trace.decode(body: [u8]) -> Trace<S>? {
         steps.push(:lookup(key, try bytes.try_decode_at<S.Value>(body, edit at)))
       }
       trace.answer_tag => break
-      else => panic("a record has a tag that the leader never writes")
+      else => return none
     }
   }
 

@@ -48,3 +48,8 @@ test "the buffer stops growing once a record is too large" {
   for _ in 0..1000 { writer.add_lookup(1, 2) }
   expect writer.buffer.size <= 22
 }
+
+test "a body with a missing or unknown tag isn't a trace" {
+  expect Trace<Doubles>.decode([6]) is none
+  expect Trace<Doubles>.decode([6, 9, 6]) is none
+}
