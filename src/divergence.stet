@@ -2,7 +2,7 @@
 
 import tasks
 import ./service { Service }
-import ./trace { Call }
+import ./trace { Call, Step, Trace }
 
 // A step is named by its index in the trace's `steps`.
 pub type Difference<S: Service> =
@@ -18,3 +18,40 @@ pub type Difference<S: Service> =
   | panicked(tasks.StopDetails?)
   | out_of_time
   | out_of_memory
+
+// `trace` is what the live version did, which is all that it takes to reproduce the difference.
+pub data Divergence<S: Service> { trace: Trace<S>, difference: Difference<S> }
+
+pub Divergence<S: Service of Shown> is Shown {
+  fn text(self) -> Text {
+    steps = @trace.steps
+    what = match @difference {
+      :unrecorded(before, call) =>
+        "asked for {describe_call(call)} (call {before}), which wasn't recorded"
+      :out_of_order(late, early) =>
+        "asked for {describe_step(steps, late)} after {describe_step(steps, early)}"
+      :unused(at) => "left out {describe_step(steps, at)}"
+      :answer(answer) => "answered {answer} instead of {@trace.answer}"
+      :panicked(some(stop)) => "panicked at {stop.file}:{stop.line} ({if stop.message.is_empty() { stop.kind } else { stop.message }})"
+      :panicked(none) => "panicked"
+      :out_of_time => "ran out of time"
+      :out_of_memory => "ran out of memory"
+    }
+
+    "{@trace.request}: the candidate {what}"
+  }
+}
+
+fn describe_call<S: Service of Shown>(call: Call<S>) -> Text {
+  match call {
+    :clock => "the clock"
+    :lookup(key) => "{key}"
+  }
+}
+
+fn describe_step<S: Service of Shown>(steps: [Step<S>], at: Size) -> Text {
+  match steps[at] {
+    :clock(_) => "the clock (step {at})"
+    :lookup(key, _) => "{key} (step {at})"
+  }
+}

@@ -23,3 +23,9 @@ pub fn never_ends(_request: Int, edit _inputs: any Inputs<Doubles>) -> Int {
   while even != 1 { even = (even + 2) % 1000 }
   even
 }
+
+pub fn sum_of_lookups(count: Int, edit inputs: any Inputs<Doubles>) -> Int {
+  var sum = 0
+  for key in 1..=count { sum += inputs.lookup(key) }
+  sum
+}

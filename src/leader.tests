@@ -1,14 +1,8 @@
 import ./counts { Counts, Skipped }
-import ./helpers { Doubles }
+import ./helpers { Doubles, sum_of_lookups }
 import ./trace { Trace, next_record }
 
 locked port Shadowed = Ring<Doubles>
-
-fn sum_of_lookups(count: Int, edit inputs: any Inputs<Doubles>) -> Int {
-  var sum = 0
-  for key in 1..=count { sum += inputs.lookup(key) }
-  sum
-}
 
 test "the leader records the request, each clock reading and lookup, and the answer" {
   with Shadowed = Ring<Doubles>.new(100) {

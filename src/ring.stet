@@ -16,6 +16,7 @@ pub port type Ring<S: Service> {
   records: ByteRing,
   totals: Counts = Counts {},
   is_closed: Bool = false,
+  has_follower: Bool = false,
 }
   claim @totals.finished
     == @totals.matching + @totals.diverging + @totals.skipped.total() + @totals.pending
@@ -60,6 +61,9 @@ internal fn Ring.publish(edit self, record: [u8]?) {
     @totals.skipped.too_large += 1
   }
 }
+
+// Returns false if the ring has had a follower already. Two would each read parts of one record.
+internal fn Ring.attach_follower(edit self) -> Bool { not replace(edit @has_follower, true) }
 
 // Moves the oldest bytes to the front of `out`, and returns their number, or none if there will
 // never be any more. They may end partway through a record, so that a large one doesn't keep the

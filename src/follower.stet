@@ -1,0 +1,84 @@
+// The follower empties the ring, replays each request to the candidate and counts the verdicts.
+
+import tasks
+import ./counts { Tally }
+import ./divergence { Divergence }
+import ./judge { Interrupted, Limits, judge_request }
+import ./replay { Halted, Replay }
+import ./ring { Ring }
+import ./rules { Rules }
+import ./service { Service }
+import ./trace { Trace, next_record }
+
+// The most that's copied while the ring's lock is held, which takes well under a microsecond.
+const chunk_size = 4096
+
+pub data Follower<S: Service> {
+  rules: Rules<S> = Rules {},
+  limits: Limits = Limits {},
+  // How long to sleep once the ring is empty. To be woken instead would cost the leader a system
+  // call.
+  poll_interval: Duration = 1ms,
+}
+
+// Replays requests until the ring is closed and empty, or this task is canceled, which skips the
+// rest. Run it on a thread that serves no requests, and only once for a ring.
+//
+// `candidate` is pure, so it can reach nothing but the record. `report` is given each divergence.
+// It runs under the candidate's limits, since a wild answer could make it panic.
+pub fn Follower.follow(
+  self,
+  ring: port Ring<S>,
+  candidate: pure fn(S.Request, edit Replay<S>) -> S.Answer fails Halted,
+  report: concurrent fn(Divergence<S>),
+) uses tasks {
+  if not ring.attach_follower() { panic("a ring can have only one follower") }
+
+  var chunk = [u8(0); chunk_size], stream = List<u8>()
+  while ring.read(edit chunk) is some(count) {
+    stream.extend(chunk[..count])
+
+    var tally = Tally {}, is_interrupted = false
+    @replay_records(edit stream, edit tally, candidate, report) catch Interrupted {} {
+      is_interrupted = true
+    }
+
+    if tally.total() > 0 { ring.settle(tally) }
+    if is_interrupted or (count < chunk_size and tasks.sleep(@poll_interval) is not :woke) {
+      ring.abandon()
+      return
+    }
+  }
+}
+
+// Judges and removes the whole records in `stream`, and leaves the start of the next one.
+fn Follower.replay_records(
+  self,
+  edit stream: List<u8>,
+  edit tally: Tally,
+  candidate: pure fn(S.Request, edit Replay<S>) -> S.Answer fails Halted,
+  report: concurrent fn(Divergence<S>),
+) {
+  var at = 0
+  while next_record(stream, edit at) is some(body) {
+    if not tasks.yield_now() { fail Interrupted {} }
+    recorded = Trace<S>.decode(body) else {
+      tally.unreadable += 1
+      continue
+    }
+
+    match judge_request(recorded, @rules, @limits, candidate) {
+      :matching => tally.matching += 1
+      :undecided => tally.undecided += 1
+      :diverging(difference) => {
+        tally.diverging += 1
+        found = Divergence { trace: recorded, difference }
+
+        // The runtime logs a stop, and the verdict stands without its report.
+        @limits.isolate(() => report(found)) catch tasks.StopReport(_) {}
+      }
+    }
+  }
+
+  stream.remove_range(0, at)
+}

@@ -1,0 +1,89 @@
+import sim
+import ./counts { Counts, Skipped }
+import ./helpers { Doubles, sum_of_lookups }
+import ./leader { Leader }
+
+locked port Shadowed = Ring<Doubles>
+
+port Reports {
+  add(line: Str)
+}
+
+fn serve_all(requests: [Int]) {
+  var leader = Leader.new(Shadowed, Doubles {})
+  for request in requests { _ = leader.serve(Shadowed, request, sum_of_lookups) }
+}
+
+fn follow(candidate: pure fn(Int, edit Replay<Doubles>) -> Int fails Halted) {
+  Follower<Doubles> {}.follow(Shadowed, candidate, found => Reports.add("{found}"))
+}
+
+fn buggy(count: Int, edit inputs: Replay<Doubles>) -> Int {
+  match count {
+    1 => inputs.now().ms()
+    2 => inputs.lookup(2) + inputs.lookup(1)
+    3 => sum_of_lookups(2, edit inputs)
+    4 => sum_of_lookups(4, edit inputs) + 1
+    else => sum_of_lookups(count, edit inputs)
+  }
+}
+
+test "each divergence is reported once, with where the versions parted" {
+  with Shadowed = Ring<Doubles>.new(1000) {
+    serve_all([0, 1, 2, 3, 4, 5])
+    Shadowed.close()
+    follow(buggy)
+    expect Shadowed.counts() == Counts { finished: 6, matching: 2, diverging: 4 }
+  }
+
+  expect Reports.add.calls.map(call => call.args.line) == [
+    "1: the candidate asked for the clock (call 0), which wasn't recorded",
+    "2: the candidate asked for 1 (step 0) after 2 (step 1)",
+    "3: the candidate left out 3 (step 2)",
+    "4: the candidate answered 21 instead of 20",
+  ]
+}
+
+test "records that span several reads of the ring are replayed whole" {
+  with Shadowed = Ring<Doubles>.new(100_000) {
+    serve_all([1, 3000, 2, 700, 700, 3])
+    Shadowed.close()
+    follow(sum_of_lookups)
+    expect Shadowed.counts() == Counts { finished: 6, matching: 6 }
+  }
+}
+
+test "the follower outlives a report that panics" {
+  sim.allow_panics(1)
+  with Shadowed = Ring<Doubles>.new(1000) {
+    serve_all([4, 5])
+    Shadowed.close()
+    Follower<Doubles> {}.follow(Shadowed, buggy, _ => panic("a bad report"))
+    expect Shadowed.counts() == Counts { finished: 2, matching: 1, diverging: 1 }
+  }
+}
+
+test "a canceled follower keeps its verdicts, and the rest are skipped" {
+  with Shadowed = Ring<Doubles>.new(100_000) {
+    serve_all([5, 4, 5, 3000])
+    tasks.limit_waits(1s, () => Follower<Doubles> {}.follow(Shadowed, buggy, _ => {
+      _ = tasks.sleep(1h)
+    }))
+
+    serve_all([5])
+    expect Shadowed.counts()
+      == Counts { finished: 5, matching: 1, diverging: 1, skipped: Skipped { closed: 3 } }
+  }
+}
+
+test "a second follower is refused" {
+  sim.allow_panics(1)
+  with Shadowed = Ring<Doubles>.new(1000) {
+    Shadowed.close()
+    follow(sum_of_lookups)
+    expect tasks.isolated(() => follow(sum_of_lookups)) fails tasks.StopReport {
+      reason: :panic,
+      ..,
+    }
+  }
+}
