@@ -1,5 +1,7 @@
 // What became of the requests that the leader has finished.
 
+pub module
+
 // Skipped requests, by cause.
 pub data Skipped {
   // The follower had fallen behind.
@@ -32,11 +34,11 @@ pub Counts is Shown {
 }
 
 // Verdicts that the follower has yet to add to the counts.
-pub data Tally {
+internal data Tally {
   matching: Size = 0,
   diverging: Size = 0,
   unreadable: Size = 0,
   undecided: Size = 0,
 }
 
-pub fn Tally.total(self) -> Int { @matching + @diverging + @unreadable + @undecided }
+internal fn Tally.total(self) -> Int { @matching + @diverging + @unreadable + @undecided }

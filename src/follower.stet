@@ -21,14 +21,10 @@ pub data Follower<S: Service> {
   poll_interval: Duration = 1ms,
 }
 
-// Replays requests until the ring is closed and empty, or this task is canceled, which skips the
-// rest. Run it on a thread that serves no requests, and only once for a ring.
-//
-// `candidate` is pure, so it can reach nothing but the record. `report` is given each divergence.
-// It runs under the candidate's limits, since a wild answer could make it panic.
-pub fn Follower.follow(
-  self,
+// Does the work of `shadow.follow`.
+pub fn follow_ring<S: Service>(
   ring: port Ring<S>,
+  follower: Follower<S>,
   candidate: pure fn(S.Request, edit Replay<S>) -> S.Answer fails Halted,
   report: concurrent fn(Divergence<S>),
 ) uses tasks {
@@ -39,12 +35,12 @@ pub fn Follower.follow(
     stream.extend(chunk[..count])
 
     var tally = Tally {}, is_interrupted = false
-    @replay_records(edit stream, edit tally, candidate, report) catch Interrupted {} {
+    follower.replay_records(edit stream, edit tally, candidate, report) catch Interrupted {} {
       is_interrupted = true
     }
 
     if tally.total() > 0 { ring.settle(tally) }
-    if is_interrupted or (count < chunk_size and tasks.sleep(@poll_interval) is not :woke) {
+    if is_interrupted or (count < chunk_size and tasks.sleep(follower.poll_interval) is not :woke) {
       ring.abandon()
       return
     }

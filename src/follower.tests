@@ -15,7 +15,7 @@ fn serve_all(requests: [Int]) {
 }
 
 fn follow(candidate: pure fn(Int, edit Replay<Doubles>) -> Int fails Halted) {
-  Follower<Doubles> {}.follow(Shadowed, candidate, found => Reports.add("{found}"))
+  follow_ring(Shadowed, Follower<Doubles> {}, candidate, found => Reports.add("{found}"))
 }
 
 fn buggy(count: Int, edit inputs: Replay<Doubles>) -> Int {
@@ -58,7 +58,7 @@ test "the follower outlives a report that panics" {
   with Shadowed = Ring<Doubles>.new(1000) {
     serve_all([4, 5])
     Shadowed.close()
-    Follower<Doubles> {}.follow(Shadowed, buggy, _ => panic("a bad report"))
+    follow_ring(Shadowed, Follower<Doubles> {}, buggy, _ => panic("a bad report"))
     expect Shadowed.counts() == Counts { finished: 2, matching: 1, diverging: 1 }
   }
 }
@@ -66,7 +66,7 @@ test "the follower outlives a report that panics" {
 test "a canceled follower keeps its verdicts, and the rest are skipped" {
   with Shadowed = Ring<Doubles>.new(100_000) {
     serve_all([5, 4, 5, 3000])
-    tasks.limit_waits(1s, () => Follower<Doubles> {}.follow(Shadowed, buggy, _ => {
+    tasks.limit_waits(1s, () => follow_ring(Shadowed, Follower<Doubles> {}, buggy, _ => {
       _ = tasks.sleep(1h)
     }))
 

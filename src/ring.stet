@@ -1,5 +1,8 @@
 // All that the leader and the follower share: the recorded requests, and the counts.
 
+// An alias can only export a port type from a public module.
+pub module
+
 // A panic under the ring's lock would end the process.
 must only panic explicitly
 

@@ -1,0 +1,197 @@
+import bytes { Bytes }
+import sim
+import ./src/helpers { Doubles, sum_of_lookups }
+
+// A lookup waits, so that the leader's requests overlap.
+data SlowDoubles {}
+
+SlowDoubles is Service {
+  Request = Int
+  Answer = Int
+
+  fn now(self) -> Moment { Clock.now() }
+
+  fn lookup(self, key: Int) -> Int {
+    _ = tasks.sleep(1ms)
+    key * 2
+  }
+}
+
+locked port Shadowed = Ring<Doubles>
+locked port Overlapping = Ring<SlowDoubles>
+
+type Reported { requests: List<Int> = [] }
+
+fn Reported.add(edit self, request: Int) { @requests.push(request) }
+
+fn Reported.all(self) -> List<Int> { @requests }
+
+locked port Reports = Reported { add, all }
+
+fn live(request: Int, edit inputs: any Inputs<SlowDoubles>) -> Int {
+  _ = inputs.now()
+  inputs.lookup(request) + inputs.lookup(1)
+}
+
+fn wrong_when_odd(request: Int, edit inputs: any Inputs<SlowDoubles>) -> Int {
+  live(request, edit inputs) + request % 2
+}
+
+test "overlapping requests on several threads get live answers, and are each counted once" {
+  capacity = each(50, 1000)
+  simulate(
+    only: [],
+    () => with Overlapping = Ring<SlowDoubles>.new(capacity), Reports = Reported {} {
+      cores.each(3, thread => if thread == 2 {
+        follow(
+          Overlapping,
+          Follower<SlowDoubles> {},
+          wrong_when_odd,
+          found => Reports.add(found.trace.request),
+        )
+      } else {
+        tasks.each_index(3, task => {
+          var own = Leader.new(Overlapping, SlowDoubles {})
+          for turn in 0..2 {
+            request = thread * 6 + task * 2 + turn
+            expect own.serve(Overlapping, request, live) == request * 2 + 2
+          }
+        })
+
+        if Overlapping.counts().finished == 12 { Overlapping.close() }
+      })
+
+      totals = Overlapping.counts()
+      reported = Reports.all()
+      expect totals.finished == 12 and totals.pending == 0
+      expect totals.matching + totals.diverging + totals.skipped.ring_full == 12
+      expect reported.all(request => request % 2 == 1)
+      expect reported.size == totals.diverging and Set.of(reported).size == reported.size
+      if capacity == 1000 { expect totals.matching == 6 and totals.diverging == 6 }
+    },
+  )
+}
+
+fn serve_burst(count: Int) {
+  var own = Leader.new(Shadowed, Doubles {})
+  for _ in 0..count { expect own.serve(Shadowed, 2, sum_of_lookups) == 6 }
+}
+
+test "run lets the follower catch up" {
+  with Shadowed = Ring<Doubles>.new(10_000) {
+    totals = run(Shadowed, Follower<Doubles> {}, sum_of_lookups, _ => {}, () => serve_burst(500))
+    expect totals == Counts { finished: 500, matching: 500 }
+  }
+}
+
+test "a stuck follower holds up neither the leader nor the end of the run" {
+  sim.set_max_delay(0ms)
+  start = Clock.monotonic()
+
+  // The ring holds three of these requests.
+  with Shadowed = Ring<Doubles>.new(40) {
+    totals = run(
+      Shadowed,
+      Follower<Doubles> {},
+      (_, edit _) => 0,
+      _ => { _ = tasks.sleep(1h) },
+      () => {
+        serve_burst(1)
+        _ = tasks.sleep(1s)
+        before = Clock.monotonic()
+        serve_burst(99)
+        expect Clock.monotonic() - before < 1ms
+      },
+    )
+    expect totals
+      == Counts { finished: 100, diverging: 1, skipped: Skipped { ring_full: 96, closed: 3 } }
+  }
+
+  expect Clock.monotonic() - start < 7s
+}
+
+data Refused {}
+
+test "the leader's failure is the run's, and leaves nothing pending" {
+  with Shadowed = Ring<Doubles>.new(1000) {
+    expect run(
+      Shadowed,
+      Follower<Doubles> {},
+      sum_of_lookups,
+      _ => {},
+      () => {
+        serve_burst(3)
+        fail Refused {}
+      },
+    ) fails Refused {}
+    expect Shadowed.counts() is Counts { finished: 3, pending: 0, .. }
+  }
+}
+
+test "a live request that panics isn't counted, and leaves nothing in the ring" {
+  sim.allow_panics(1)
+  with Shadowed = Ring<Doubles>.new(1000) {
+    totals = run(
+      Shadowed,
+      Follower<Doubles> {},
+      sum_of_lookups,
+      _ => {},
+      () => {
+        expect tasks.isolated(() => {
+          var own = Leader.new(Shadowed, Doubles {})
+          own.serve(Shadowed, 0, (key, edit inputs) => 1 / inputs.lookup(key))
+        }) fails tasks.StopReport { .. }
+
+        serve_burst(1)
+      },
+    )
+    expect totals == Counts { finished: 1, matching: 1 }
+  }
+}
+
+// Its values can nest too deeply to write, or fail to read back.
+type Awkward = end | inside(Awkward) | lossy(Lossy)
+type Lossy {}
+
+Awkward is Bytes
+
+Lossy is StandIn {
+  fn stand_in(self) -> Int { 0 }
+
+  fn from_stand_in(take _number: Int) -> Lossy? { none }
+}
+
+data AwkwardService {}
+
+AwkwardService is Service {
+  Request = Awkward
+  Answer = Int
+
+  fn now(self) -> Moment { Clock.now() }
+
+  fn lookup(self, key: Int) -> Int { key }
+}
+
+locked port Awkwards = Ring<AwkwardService>
+
+test "a request that can't be written or read back is answered, and skipped" {
+  var deep = Awkward.end
+  for _ in 0..300 { deep = :inside(deep) }
+
+  with Awkwards = Ring<AwkwardService>.new(10_000) {
+    totals = run(
+      Awkwards,
+      Follower<AwkwardService> {},
+      (_, edit _) => 7,
+      _ => {},
+      () => {
+        var own = Leader.new(Awkwards, AwkwardService {})
+        for request in [deep, :lossy(Lossy {}), :end] {
+          expect own.serve(Awkwards, request, (_, edit _) => 7) == 7
+        }
+      },
+    )
+    expect totals
+      == Counts { finished: 3, matching: 1, skipped: Skipped { too_large: 1, unreadable: 1 } }
+  }
+}
