@@ -6,7 +6,6 @@
 
 pub module
 
-import cores
 import tasks
 import ./src/counts
 import ./src/divergence
@@ -45,8 +44,9 @@ pub type Trace<S: Service> = trace.Trace<S>
 pub type Step<S: Service> = trace.Step<S>
 pub type Call<S: Service> = trace.Call<S>
 
-// Replays requests until the ring is closed and empty, or this task is canceled, which skips the
-// rest. Run it on a thread that serves no requests, and only once for a ring.
+// Replays requests until the ring is closed and empty. If the follower's `drain_time` runs out
+// first, or this task is canceled, the rest are skipped. So none is pending when this returns. Run
+// it on a thread that serves no requests, and only once for a ring.
 //
 // `candidate` is pure, so it can reach nothing but the record. `report` is given each divergence.
 // It runs under the candidate's limits, since a wild answer could make it panic.
@@ -57,37 +57,4 @@ pub fn follow<S: Service>(
   report: concurrent fn(Divergence<S>),
 ) uses tasks {
   follow_ring(ring, follower, candidate, report)
-}
-
-// A failure is how one of `cores.each`'s threads cancels the other.
-data StopFollower {}
-
-// Runs `lead` on one thread and `follow` on another. Once `lead` returns, the follower has
-// `drain_time` to catch up, and what's left is skipped, so none of the returned counts is pending.
-// If `lead` fails, the follower is stopped at once and this fails in the same way.
-//
-// Only main's own task can start threads, so call this there.
-pub fn run<S: Service, E: Copy>(
-  ring: port Ring<S>,
-  follower: Follower<S>,
-  candidate: pure fn(S.Request, edit Replay<S>) -> S.Answer fails Halted,
-  report: concurrent fn(Divergence<S>),
-  drain_time: Duration = 5s,
-  lead: concurrent fn() fails E,
-) -> Counts fails E uses tasks {
-  cores.each(2, thread => {
-    if thread == 0 {
-      lead()
-      ring.close()
-      tasks.limit_waits(drain_time, () => {
-        while ring.counts().pending > 0 and tasks.sleep(1ms) is :woke {}
-      })
-
-      fail StopFollower {}
-    }
-
-    follow(ring, follower, candidate, report)
-  }) catch StopFollower {} {}
-
-  ring.counts()
 }

@@ -1,4 +1,5 @@
 import bytes { Bytes }
+import cores
 import sim
 import ./src/helpers { Doubles, sum_of_lookups }
 
@@ -77,33 +78,41 @@ fn serve_burst(count: Int) {
   for _ in 0..count { expect own.serve(Shadowed, 2, sum_of_lookups) == 6 }
 }
 
-test "run lets the follower catch up" {
+// Runs `lead` beside a follower that finds no difference.
+fn shadow_faithfully<E: Copy>(lead: concurrent fn() fails E) fails E {
+  cores.each(2, thread => if thread == 0 {
+    lead()
+    Shadowed.close()
+  } else {
+    follow(Shadowed, Follower<Doubles> {}, sum_of_lookups, _ => {})
+  })
+}
+
+test "the follower catches up once the ring is closed" {
   with Shadowed = Ring<Doubles>.new(10_000) {
-    totals = run(Shadowed, Follower<Doubles> {}, sum_of_lookups, _ => {}, () => serve_burst(500))
-    expect totals == Counts { finished: 500, matching: 500 }
+    shadow_faithfully(() => serve_burst(500))
+    expect Shadowed.counts() == Counts { finished: 500, matching: 500 }
   }
 }
 
-test "a stuck follower holds up neither the leader nor the end of the run" {
+test "a stuck follower holds up neither the leader nor a shutdown" {
   sim.set_max_delay(0ms)
   start = Clock.monotonic()
 
   // The ring holds three of these requests.
   with Shadowed = Ring<Doubles>.new(40) {
-    totals = run(
-      Shadowed,
-      Follower<Doubles> {},
-      (_, edit _) => 0,
-      _ => { _ = tasks.sleep(1h) },
-      () => {
-        serve_burst(1)
-        _ = tasks.sleep(1s)
-        before = Clock.monotonic()
-        serve_burst(99)
-        expect Clock.monotonic() - before < 1ms
-      },
-    )
-    expect totals
+    cores.each(2, thread => if thread == 0 {
+      serve_burst(1)
+      _ = tasks.sleep(1s)
+      before = Clock.monotonic()
+      serve_burst(99)
+      expect Clock.monotonic() - before < 1ms
+      Shadowed.close()
+    } else {
+      follow(Shadowed, Follower<Doubles> {}, (_, edit _) => 0, _ => { _ = tasks.sleep(1h) })
+    })
+
+    expect Shadowed.counts()
       == Counts { finished: 100, diverging: 1, skipped: Skipped { ring_full: 96, closed: 3 } }
   }
 
@@ -112,18 +121,13 @@ test "a stuck follower holds up neither the leader nor the end of the run" {
 
 data Refused {}
 
-test "the leader's failure is the run's, and leaves nothing pending" {
+test "a failure of the leader's thread stops the follower, and leaves nothing pending" {
   with Shadowed = Ring<Doubles>.new(1000) {
-    expect run(
-      Shadowed,
-      Follower<Doubles> {},
-      sum_of_lookups,
-      _ => {},
-      () => {
-        serve_burst(3)
-        fail Refused {}
-      },
-    ) fails Refused {}
+    expect shadow_faithfully(() => {
+      serve_burst(3)
+      fail Refused {}
+    }) fails Refused {}
+
     expect Shadowed.counts() is Counts { finished: 3, pending: 0, .. }
   }
 }
@@ -131,21 +135,16 @@ test "the leader's failure is the run's, and leaves nothing pending" {
 test "a live request that panics isn't counted, and leaves nothing in the ring" {
   sim.allow_panics(1)
   with Shadowed = Ring<Doubles>.new(1000) {
-    totals = run(
-      Shadowed,
-      Follower<Doubles> {},
-      sum_of_lookups,
-      _ => {},
-      () => {
-        expect tasks.isolated(() => {
-          var own = Leader.new(Shadowed, Doubles {})
-          own.serve(Shadowed, 0, (key, edit inputs) => 1 / inputs.lookup(key))
-        }) fails tasks.StopReport { .. }
+    shadow_faithfully(() => {
+      expect tasks.isolated(() => {
+        var own = Leader.new(Shadowed, Doubles {})
+        own.serve(Shadowed, 0, (key, edit inputs) => 1 / inputs.lookup(key))
+      }) fails tasks.StopReport { .. }
 
-        serve_burst(1)
-      },
-    )
-    expect totals == Counts { finished: 1, matching: 1 }
+      serve_burst(1)
+    })
+
+    expect Shadowed.counts() == Counts { finished: 1, matching: 1 }
   }
 }
 
@@ -179,19 +178,14 @@ test "a request that can't be written or read back is answered, and skipped" {
   for _ in 0..300 { deep = :inside(deep) }
 
   with Awkwards = Ring<AwkwardService>.new(10_000) {
-    totals = run(
-      Awkwards,
-      Follower<AwkwardService> {},
-      (_, edit _) => 7,
-      _ => {},
-      () => {
-        var own = Leader.new(Awkwards, AwkwardService {})
-        for request in [deep, :lossy(Lossy {}), :end] {
-          expect own.serve(Awkwards, request, (_, edit _) => 7) == 7
-        }
-      },
-    )
-    expect totals
+    var own = Leader.new(Awkwards, AwkwardService {})
+    for request in [deep, :lossy(Lossy {}), :end] {
+      expect own.serve(Awkwards, request, (_, edit _) => 7) == 7
+    }
+
+    Awkwards.close()
+    follow(Awkwards, Follower<AwkwardService> {}, (_, edit _) => 7, _ => {})
+    expect Awkwards.counts()
       == Counts { finished: 3, matching: 1, skipped: Skipped { too_large: 1, unreadable: 1 } }
   }
 }

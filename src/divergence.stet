@@ -1,6 +1,5 @@
 // Where a candidate parted from the live version.
 
-import tasks
 import ./service { Service }
 import ./trace { Call, Step, Trace }
 
@@ -14,8 +13,8 @@ pub type Difference<S: Service> =
   | unused(Size)
   // Its calls were allowed, but it gave this other answer.
   | answer(S.Answer)
-  // It panicked, here if the runtime can tell.
-  | panicked(tasks.StopDetails?)
+  // The runtime logs where, and with what message.
+  | panicked
   | out_of_time
   | out_of_memory
 
@@ -32,8 +31,7 @@ pub Divergence<S: Service of Shown> is Shown {
         "asked for {describe_step(steps, late)} after {describe_step(steps, early)}"
       :unused(at) => "left out {describe_step(steps, at)}"
       :answer(answer) => "answered {answer} instead of {@trace.answer}"
-      :panicked(some(stop)) => "panicked at {stop.file}:{stop.line} ({if stop.message.is_empty() { stop.kind } else { stop.message }})"
-      :panicked(none) => "panicked"
+      :panicked => "panicked"
       :out_of_time => "ran out of time"
       :out_of_memory => "ran out of memory"
     }

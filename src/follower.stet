@@ -13,12 +13,17 @@ import ./trace { Trace, next_record }
 // The most that's copied while the ring's lock is held, which takes well under a microsecond.
 const chunk_size = 4096
 
+const close_check_interval = 10ms
+
 pub data Follower<S: Service> {
   rules: Rules<S> = Rules {},
   limits: Limits = Limits {},
   // How long to sleep once the ring is empty. To be woken instead would cost the leader a system
   // call.
   poll_interval: Duration = 1ms,
+  // How long it may take to catch up once the ring is closed, so that a slow candidate can't hold
+  // up a shutdown.
+  drain_time: Duration = 5s,
 }
 
 // Does the work of `shadow.follow`.
@@ -30,20 +35,35 @@ pub fn follow_ring<S: Service>(
 ) uses tasks {
   if not ring.attach_follower() { panic("a ring can have only one follower") }
 
+  tasks.cancel_when(
+    () => follower.empty_ring(ring, candidate, report),
+    () => {
+      while ring.is_open() and tasks.sleep(close_check_interval) is :woke {}
+      _ = tasks.sleep(follower.drain_time)
+    },
+  )
+  ring.abandon()
+}
+
+// Returns once the ring is closed and empty, or this task is canceled.
+fn Follower.empty_ring(
+  self,
+  ring: port Ring<S>,
+  candidate: pure fn(S.Request, edit Replay<S>) -> S.Answer fails Halted,
+  report: concurrent fn(Divergence<S>),
+) {
   var chunk = [u8(0); chunk_size], stream = List<u8>()
   while ring.read(edit chunk) is some(count) {
     stream.extend(chunk[..count])
 
     var tally = Tally {}, is_interrupted = false
-    follower.replay_records(edit stream, edit tally, candidate, report) catch Interrupted {} {
+    @replay_records(edit stream, edit tally, candidate, report) catch Interrupted {} {
       is_interrupted = true
     }
 
     if tally.total() > 0 { ring.settle(tally) }
-    if is_interrupted or (count < chunk_size and tasks.sleep(follower.poll_interval) is not :woke) {
-      ring.abandon()
-      return
-    }
+    if is_interrupted { return }
+    if count < chunk_size and tasks.sleep(@poll_interval) is not :woke { return }
   }
 }
 

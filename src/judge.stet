@@ -1,6 +1,5 @@
 // Gives the verdict on one request, and keeps a broken candidate from harming the process.
 
-import runtime
 import tasks
 import ./divergence { Difference }
 import ./replay { Halted, Outcome, Plan, Replay, run_candidate }
@@ -71,7 +70,7 @@ internal fn Limits.isolate<R: Copy + Owned>(self, work: concurrent fn() -> R) ->
 fn contain<S: Service>(limits: Limits, run: concurrent fn() -> Outcome<S>) -> Outcome<S> {
   limits.isolate(run) catch tasks.StopReport(stop) {
     match stop.reason {
-      :panic => :parted(:panicked(runtime.last_stop()))
+      :panic => :parted(:panicked)
       :cpu => :parted(:out_of_time)
       :memory => if stop.out_of_shared_memory { :gave_up } else { :parted(:out_of_memory) }
       :canceled | :shutdown => fail Interrupted {}

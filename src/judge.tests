@@ -7,10 +7,10 @@ fn trace_of(take steps: List<Step<Doubles>>, answer: Int) -> Trace<Doubles> {
 }
 
 // A request that diverges is replayed twice, the second time to look for other pairings.
-test "a candidate that panics diverges, with its message" {
+test "a candidate that panics diverges" {
   sim.allow_panics(2)
   verdict = judge_request(trace_of([], 0), Rules {}, Limits {}, (_, edit _) => panic("no tariff"))
-  expect verdict is :diverging(:panicked(some(details))) and details.message == "no tariff"
+  expect verdict is :diverging(:panicked)
 }
 
 test "a candidate that never ends diverges" {

@@ -35,9 +35,11 @@ pub fn Ring.capacity(self) -> Size { @records.capacity() }
 
 pub fn Ring.counts(self) -> Counts { @totals }
 
-// Skips all later requests, which the leader still answers. The follower ends once it has replayed
-// those that the ring already holds.
+// Skips all later requests, which the leader still answers. The follower then has its `drain_time`
+// for those that the ring already holds.
 pub fn Ring.close(edit self) { @is_closed = true }
+
+internal fn Ring.is_open(self) -> Bool { not @is_closed }
 
 // Counts a finished request, and queues its record if there's room for all of it. `record` is none
 // if the request was too large to record.
