@@ -12,3 +12,13 @@
 4. A difference covered by a declared rule is never called a divergence.
 5. A difference that no rule covers is never called a match.
 6. Every finished request is counted once as matching, diverging or skipped.
+
+## Other rules
+- A full ring drops the newest request. A smaller one that comes later may still fit.
+- A request whose record is larger than the ring, or has a value nested too deeply to write, is answered and skipped.
+- A request on which the live version panics never finishes, so it isn't counted.
+- A candidate that makes a lookup more often than the live version did diverges, since the record has no value for the repeat.
+- Two lookups of one key may swap only if the key is declared independent of itself. Two clock readings never swap.
+- A request that diverges is replayed at least twice, so a candidate's panic is logged more than once. It's reported once, with the difference that's found when each call gets the earliest value that the rules allow.
+- A report that panics or passes the limits is lost, and its request still counts as diverging.
+- A follower that's canceled closes its ring. Starting a second follower on a ring panics.
