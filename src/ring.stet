@@ -28,12 +28,24 @@ pub port type Ring<S: Service> {
   claim every method except [settle] {
     @totals.matching == old @totals.matching and @totals.diverging == old @totals.diverging
   }
+  claim every method except [publish, read, abandon] { @records == old @records }
+  claim every method except [close, abandon] { @is_closed == old @is_closed }
+  claim every method { @records.capacity() == (old @records).capacity() }
 
-pub fn Ring.new(capacity: Capacity) -> Ring<S> { Ring { records: ByteRing.new(capacity) } }
+pub fn Ring.new(capacity: Capacity) -> Ring<S> {
+  claim result.capacity() == capacity and result.records.size == 0
+  claim not result.is_closed and result.totals.finished == 0
+
+  Ring { records: ByteRing.new(capacity) }
+}
 
 pub fn Ring.capacity(self) -> Size { @records.capacity() }
 
-pub fn Ring.counts(self) -> Counts { @totals }
+pub fn Ring.counts(self) -> Counts {
+  claim result == @totals
+
+  @totals
+}
 
 // Skips all later requests, which the leader still answers. The follower then has its `drain_time`
 // for those that the ring already holds.
