@@ -87,3 +87,16 @@ test "a second follower is refused" {
     }
   }
 }
+
+test "an undecided request is skipped, and isn't reported" {
+  with Shadowed = Ring<Doubles>.new(1000) {
+    serve_all([5, 1])
+    Shadowed.close()
+    hasty = Follower<Doubles> { limits: Limits { max_comparisons: 2 } }
+    follow_ring(Shadowed, hasty, sum_of_lookups, found => Reports.add("{found}"))
+    expect Shadowed.counts()
+      == Counts { finished: 2, matching: 1, skipped: Skipped { undecided: 1 } }
+  }
+
+  expect Reports.add never called
+}

@@ -82,6 +82,7 @@ fn check_long_request() {
   }
 }
 
+// allow(may-not-terminate): it overflows the stack on purpose.
 fn recurse_forever(depth: Int) -> Int {
   if depth < 0 { 0 } else { recurse_forever(depth + 1) / 2 + depth }
 }
