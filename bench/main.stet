@@ -1,60 +1,125 @@
-// Measures what shadowing costs the leader, on the demo's fares.
+// Times what shadowing adds to each of the leader's requests, and the follower's replay of them.
+//
+// The arguments are optional: the number of requests, and how many a second the paced runs serve.
 
 import clock { FineClock }
 import cores
 import shadow { Service }
-import /demo/fares { Fares, Lookup, Trip }
+import ./city_fares { CityFares, Entry, Fare, Key, Trip }
 
-const requests = 2_000_000
+const ring_size = 4 << 20
 
-locked port FareRing = shadow.Ring<Fares>
+locked port FareRing = shadow.Ring<CityFares>
 
 // The service's inputs, with nothing recorded.
-data Unrecorded { service: Fares = Fares {} }
+data Unrecorded { service: CityFares = CityFares {} }
 
-Unrecorded is shadow.Inputs<Fares> {
+Unrecorded is shadow.Inputs<CityFares> {
   fn now(edit self) -> Moment { @service.now() }
 
-  fn lookup(edit self, key: Lookup) -> Int { @service.lookup(key) }
+  fn lookup(edit self, key: Key) -> Entry { @service.lookup(key) }
 }
 
-// Starts a request at most once in `gap_nanos`. The times include one reading of the clock.
-fn measure(title: Str, gap_nanos: Int, price: fn(Trip) -> Int) {
-  var times = List.filled(requests, -1), cents = 0, start = 0
-  for rider in 0..requests {
-    trip = Trip { rider, zone: rider % 7, meters: 1000 + rider * 37 % 6000 }
-    due = start + gap_nanos
-    start = FineClock.nanos()
-    while start < due { start = FineClock.nanos() }
-    cents += price(trip)
-    times[rider] = FineClock.nanos() - start
+const bucket_nanos = 10
+const buckets = 10_000
+
+// How long requests took. The last bucket of the histogram also counts all that took longer.
+type Times {
+  count: Int = 0,
+  nanos: Int = 0,
+  cents: Int = 0,
+  histogram: List<Int> = List.filled(buckets, 0),
+}
+
+fn Times.add(edit self, other: Times) {
+  @count += other.count
+  @nanos += other.nanos
+  @cents += other.cents
+  for bucket, count in other.histogram { @histogram[bucket] += count }
+}
+
+fn Times.per_mille(self, rank: Int) -> Int {
+  var seen = 0
+  for bucket, count in @histogram {
+    seen += count
+    if seen * 1000 >= @count * rank { return bucket * bucket_nanos }
   }
 
-  times.sort()
-  Console.print("{title}, for {cents} cents")
-  Console.print(
-    "  ns: mean {times.sum() / requests}, median {times[requests / 2]}, p99 {times[requests / 100 * 99]}, p99.9 {times[requests / 1000 * 999]}, most {times[requests - 1]}"
-  )
+  panic("the histogram holds every request")
 }
 
-fn measure_shadowed(title: Str, gap_nanos: Int) {
-  with FareRing = shadow.Ring<Fares>.new(1 << 20) {
-    cores.each(2, thread => if thread == 0 {
-      var leader = shadow.Leader.new(FareRing, Fares {})
-      measure(title, gap_nanos, trip => leader.serve(FareRing, trip, fares.live_fare))
-      FareRing.close()
-    } else {
-      follower = shadow.Follower<Fares> { rules: fares.rules() }
-      shadow.follow(FareRing, follower, fares.new_fare, _ => {})
+fn Times.summary(self) -> Text {
+  "mean {@nanos / @count} ns, median {@per_mille(500)}, p99 {@per_mille(990)}, p99.9 {@per_mille(999)}, for {@cents} cents"
+}
+
+locked port Served = Times { add, summary }
+
+// Each leader starts a request at most once in `gap_nanos`.
+data Load { trips: [Trip], leaders: Int, requests: Int, gap_nanos: Int }
+
+// The times include one reading of the clock.
+fn Load.serve_share(self, thread: Int, price: fn(Trip) -> Fare) {
+  var times = Times {}, start = 0
+  for n in @requests * thread / @leaders..@requests * (thread + 1) / @leaders {
+    trip = @trips[n % @trips.size]
+    due = start + @gap_nanos
+    start = FineClock.nanos()
+    while start < due { start = FineClock.nanos() }
+    times.cents += price(trip).total
+    nanos = FineClock.nanos() - start
+    times.count += 1
+    times.nanos += nanos
+    times.histogram[min(nanos / bucket_nanos, buckets - 1)] += 1
+  }
+
+  Served.add(times)
+}
+
+fn Load.time_alone(self) {
+  with Served = Times {} {
+    cores.each(@leaders, thread => {
+      var inputs = Unrecorded {}
+      @serve_share(thread, trip => city_fares.live_fare(trip, edit inputs))
     })
 
-    Console.print("  {FareRing.counts()}")
+    Console.print("  alone:    {Served.summary()}")
+  }
+}
+
+fn Load.time_shadowed(self) {
+  with FareRing = shadow.Ring<CityFares>.new(ring_size), Served = Times {} {
+    start = FineClock.nanos()
+    cores.each(@leaders + 1, thread => if thread < @leaders {
+      var leader = shadow.Leader.new(FareRing, CityFares {})
+      @serve_share(thread, trip => leader.serve(FareRing, trip, city_fares.live_fare))
+      if FareRing.counts().finished == @requests { FareRing.close() }
+    } else {
+      follower = shadow.Follower<CityFares> { rules: city_fares.rules() }
+      shadow.follow(FareRing, follower, city_fares.new_fare, _ => {})
+    })
+
+    nanos = FineClock.nanos() - start
+    counts = FareRing.counts()
+    Console.print("  shadowed: {Served.summary()}")
+    Console.print("  {counts}")
+
+    // This is the time of a replay if the follower was never idle, and otherwise more.
+    Console.print("  a verdict every {nanos / (counts.matching + counts.diverging)} ns")
   }
 }
 
 fn main() {
-  var inputs = Unrecorded {}
-  measure("Not shadowed", 0, trip => fares.live_fare(trip, edit inputs))
-  measure_shadowed("Shadowed, at 500,000 requests a second", 2000)
-  measure_shadowed("Shadowed, at full speed", 0)
+  numbers = Env.args().map(arg => arg.to_int() else panic("the arguments are numbers"))
+  requests = numbers.get(0) else 10_000_000
+  pace = numbers.get(1) else 150_000
+  trips = city_fares.random_trips(2000)
+  for leaders in [1, 3] {
+    for gap_nanos in [0, leaders * 1_000_000_000 / pace] {
+      speed = if gap_nanos == 0 { "flat out" } else { "at {pace} requests a second" }
+      Console.print("{leaders.with_noun("leader", "leaders")}, {speed}")
+      load = Load { trips, leaders, requests, gap_nanos }
+      load.time_alone()
+      load.time_shadowed()
+    }
+  }
 }
