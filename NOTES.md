@@ -19,7 +19,7 @@
 - A request on which the live version panics never finishes, so it isn't counted.
 - A candidate that makes a lookup more often than the live version did diverges, since the record has no value for the repeat.
 - Two lookups of one key may swap only if the key is declared independent of itself. Two clock readings never swap.
-- A request that diverges is replayed at least twice, so a candidate's panic is logged more than once. It's reported once, with the difference that's found when each call gets the earliest value that the rules allow.
+- A request that diverges may be replayed several times, so a candidate's panic may be logged more than once. It's reported once, with the difference that's found when each call gets the earliest value that the rules allow.
 - A candidate that runs out of time while there are other allowed values to try is skipped as undecided, since each try might take as long.
 - A report that panics or passes the limits is lost, and its request still counts as diverging.
 - A follower that's canceled closes its ring. Starting a second follower on a ring panics.

@@ -2,7 +2,7 @@
 
 import tasks
 import ./divergence { Difference }
-import ./replay { Halted, Outcome, Plan, Replay, run_candidate }
+import ./replay { Halted, Outcome, Plan, Replay, has_one_pairing, run_candidate }
 import ./rules { Rules }
 import ./service { Service }
 import ./trace { Trace }
@@ -40,6 +40,8 @@ internal fn judge_request<S: Service>(
     :forked => panic("a replay forked with no choices to follow")
     :parted(found) => found
   }
+
+  if has_one_pairing(trace.steps, limits.max_comparisons) { return :diverging(difference) }
 
   // A replay stops at each new fork, so that a panic down one side can't hide the other.
   var untried: List<List<Bool>> = [[]]

@@ -6,9 +6,8 @@ fn trace_of(take steps: List<Step<Doubles>>, answer: Int) -> Trace<Doubles> {
   Trace { request: 0, steps, answer }
 }
 
-// A request that diverges is replayed twice, the second time to look for other pairings.
-test "a candidate that panics diverges" {
-  sim.allow_panics(2)
+test "a candidate that panics diverges, and isn't run again if no call was repeated" {
+  sim.allow_panics(1)
   verdict = judge_request(trace_of([], 0), Rules {}, Limits {}, (_, edit _) => panic("no tariff"))
   expect verdict is :diverging(:panicked)
 }
