@@ -189,3 +189,76 @@ test "a request that can't be written or read back is answered, and skipped" {
       == Counts { finished: 3, matching: 1, skipped: Skipped { too_large: 1, unreadable: 1 } }
   }
 }
+
+// Only an empty one reads back.
+data Losses is Bytes { items: List<Lossy> }
+
+fn losses(count: Int) -> Losses { Losses { items: List.filled(count, Lossy {}) } }
+
+data AwkwardLookups {}
+
+AwkwardLookups is Service {
+  Request = Int
+  Answer = Losses
+
+  fn now(self) -> Moment { Clock.now() }
+
+  fn lookup(self, key: (Int, Losses)) -> Losses { losses(key.0) }
+}
+
+locked port Unreadable = Ring<AwkwardLookups>
+
+fn awkward_answer(request: Int, edit inputs: any Inputs<AwkwardLookups>) -> Losses {
+  _ = inputs.lookup((0, losses(Int(request == 1))))
+  losses(Int(request == 2))
+}
+
+fn has_losses(key: (Int, Losses)) -> Bool { key.0 > 0 }
+
+test "a key, an answer or an unused value that doesn't read back is never a match" {
+  with Unreadable = Ring<AwkwardLookups>.new(1000) {
+    var own = Leader.new(Unreadable, AwkwardLookups {})
+    for number in 0..4 {
+      _ = own.serve(Unreadable, number, (request, edit inputs) => {
+        if request == 3 { _ = inputs.lookup((1, losses(0))) }
+        awkward_answer(request, edit inputs)
+      })
+    }
+
+    Unreadable.close()
+    follow(
+      Unreadable,
+      Follower<AwkwardLookups> { rules: Rules { may_skip: has_losses } },
+      awkward_answer,
+      _ => {},
+    )
+    expect Unreadable.counts()
+      == Counts { finished: 4, matching: 1, skipped: Skipped { unreadable: 3 } }
+  }
+}
+
+// It knows no more of T than that it's Bytes, so Service mustn't ask for more.
+data Echo<T> {}
+
+Echo<T: Owned + Copy + Equal + Bytes<bytes.Anywhere>> is Service {
+  Request = T
+  Answer = T
+
+  fn now(self) -> Moment { Clock.now() }
+
+  fn lookup(self, key: T) -> T { key }
+}
+
+locked port Echoes = Ring<Echo<Text>>
+
+fn echo(request: Text, edit inputs: any Inputs<Echo<Text>>) -> Text { inputs.lookup(request) }
+
+test "a generic service is shadowed, with lookups of every size" {
+  with Echoes = Ring<Echo<Text>>.new(100_000) {
+    var own = Leader.new(Echoes, Echo<Text> {})
+    for size in 0..150 { _ = own.serve(Echoes, "a".repeat(size), echo) }
+    Echoes.close()
+    follow(Echoes, Follower<Echo<Text>> {}, echo, _ => {})
+    expect Echoes.counts() == Counts { finished: 150, matching: 150 }
+  }
+}

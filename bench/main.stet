@@ -1,6 +1,7 @@
 // Times what shadowing adds to each of the leader's requests, and the follower's replay of them.
 //
-// The arguments are optional: the number of requests, and how many a second the paced runs serve.
+// With no arguments it times four loads, which takes five minutes. To time one, pass the number of
+// requests, the number of leaders, and the requests to serve a second, or 0 for flat out.
 
 import clock { FineClock }
 import cores
@@ -108,18 +109,30 @@ fn Load.time_shadowed(self) {
   }
 }
 
-fn main() {
-  numbers = Env.args().map(arg => arg.to_int() else panic("the arguments are numbers"))
-  requests = numbers.get(0) else 10_000_000
-  pace = numbers.get(1) else 150_000
+fn time_load(trips: [Trip], requests: Int, leaders: Int, pace: Int) {
+  speed = if pace == 0 { "flat out" } else { "at {pace} requests a second" }
+  Console.print("{leaders.with_noun("leader", "leaders")}, {speed}")
+  gap_nanos = if pace == 0 { 0 } else { leaders * 1_000_000_000 / pace }
+  load = Load { trips, leaders, requests, gap_nanos }
+  load.time_alone()
+  load.time_shadowed()
+}
+
+fn main() -> u8 {
   trips = city_fares.random_trips(2000)
-  for leaders in [1, 3] {
-    for gap_nanos in [0, leaders * 1_000_000_000 / pace] {
-      speed = if gap_nanos == 0 { "flat out" } else { "at {pace} requests a second" }
-      Console.print("{leaders.with_noun("leader", "leaders")}, {speed}")
-      load = Load { trips, leaders, requests, gap_nanos }
-      load.time_alone()
-      load.time_shadowed()
+  match Env.args().map(arg => arg.to_int()) {
+    [] => {
+      for leaders in [1, 3] {
+        for pace in [0, 150_000] { time_load(trips, 10_000_000, leaders, pace) }
+      }
+    }
+    [some(requests), some(leaders), some(pace)] if requests > 0 and leaders > 0 and pace >= 0 =>
+      time_load(trips, requests, leaders, pace)
+    else => {
+      Log.line("usage: bench [REQUESTS LEADERS PACE]")
+      return 2
     }
   }
+
+  0
 }

@@ -3,12 +3,12 @@
 import tasks
 import ./counts { Tally }
 import ./divergence { Divergence }
-import ./judge { Interrupted, Limits, judge_request }
+import ./judge { Interrupted, Limits, judge_request, screen }
 import ./replay { Halted, Replay }
 import ./ring { Ring }
 import ./rules { Rules }
 import ./service { Service }
-import ./trace { Trace, next_record }
+import ./trace { Trace, has_record, next_record }
 
 // The most that's copied while the ring's lock is held, which takes well under a microsecond.
 const chunk_size = 4096
@@ -76,25 +76,53 @@ fn Follower.replay_records(
   report: concurrent fn(Divergence<S>),
 ) {
   var at = 0
-  while next_record(stream, edit at) is some(body) {
+  while has_record(stream, at) {
     if not tasks.yield_now() { fail Interrupted {} }
-    recorded = Trace<S>.decode(body) else {
-      tally.unreadable += 1
-      continue
-    }
+    screened = screen(stream[at..], @rules, @limits, candidate) else break
 
-    match judge_request(recorded, @rules, @limits, candidate) {
-      :matching => tally.matching += 1
-      :undecided => tally.undecided += 1
-      :diverging(difference) => {
-        tally.diverging += 1
-        found = Divergence { trace: recorded, difference }
-
-        // The runtime logs a stop, and the verdict stands without its report.
-        @limits.isolate(() => report(found)) catch tasks.StopReport(_) {}
+    var doubts = 0
+    for position in 0..screened.count {
+      body = next_record(stream, edit at) else panic("only whole records are screened")
+      if screened.doubtful.get(doubts) == position {
+        doubts += 1
+        @judge_record(body, edit tally, candidate, report)
+      } else {
+        tally.matching += 1
       }
     }
   }
 
+  // If screening was stopped, this finds the request that did it.
+  while next_record(stream, edit at) is some(body) {
+    @judge_record(body, edit tally, candidate, report)
+  }
+
   stream.remove_range(0, at)
+}
+
+fn Follower.judge_record(
+  self,
+  body: [u8],
+  edit tally: Tally,
+  candidate: pure fn(S.Request, edit Replay<S>) -> S.Answer fails Halted,
+  report: concurrent fn(Divergence<S>),
+) {
+  recorded = Trace<S>.decode(body) else {
+    tally.unreadable += 1
+    return
+  }
+
+  match judge_request(recorded, @rules, @limits, candidate) {
+    :matching => tally.matching += 1
+    :undecided => tally.undecided += 1
+    :diverging(difference) => {
+      tally.diverging += 1
+      found = Divergence { trace: recorded, difference }
+
+      // The runtime logs a stop, and the verdict stands without its report.
+      @limits.isolate(() => report(found)) catch tasks.StopReport(_) {}
+    }
+  }
+
+  if not tasks.yield_now() { fail Interrupted {} }
 }

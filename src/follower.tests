@@ -100,3 +100,35 @@ test "an undecided request is skipped, and isn't reported" {
 
   expect Reports.add never called
 }
+
+test "a request that panics doesn't change the verdicts of those that are screened with it" {
+  sim.allow_panics(2)
+  with Shadowed = Ring<Doubles>.new(1000) {
+    serve_all([5, 4, 6, 5, 4])
+    Shadowed.close()
+    follow((count, edit inputs) => if count == 6 {
+      panic("no tariff")
+    } else {
+      buggy(count, edit inputs)
+    })
+
+    expect Shadowed.counts() == Counts { finished: 5, matching: 2, diverging: 3 }
+  }
+
+  expect Reports.add.calls.map(call => call.args.line) == [
+    "4: the candidate answered 21 instead of 20",
+    "6: the candidate panicked",
+    "4: the candidate answered 21 instead of 20",
+  ]
+}
+
+test "a candidate can't pass screening by catching a difference" {
+  with Shadowed = Ring<Doubles>.new(1000) {
+    serve_all([2])
+    Shadowed.close()
+    follow(
+      (count, edit inputs) => sum_of_lookups(count, edit inputs) + (inputs.lookup(9) catch _ { 0 })
+    )
+    expect Shadowed.counts() == Counts { finished: 1, diverging: 1 }
+  }
+}

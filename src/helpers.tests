@@ -1,4 +1,5 @@
 import ./service { Inputs, Service }
+import ./trace { RecordWriter, Trace }
 
 // Looking up a number gives its double, and the clock is the test's.
 pub data Doubles {}
@@ -28,4 +29,26 @@ pub fn sum_of_lookups(count: Int, edit inputs: any Inputs<Doubles>) -> Int {
   var sum = 0
   for key in 1..=count { sum += inputs.lookup(key) }
   sum
+}
+
+pub fn record_of<S: Service>(written: Trace<S>, edit writer: RecordWriter<S>) -> List<u8>? {
+  writer.begin(written.request)
+  for step in written.steps {
+    match step {
+      :clock(reading) => writer.add_clock(reading)
+      :lookup(key, value) => writer.add_lookup(key, value)
+    }
+  }
+
+  writer.finish(written.answer)
+  writer.record()
+}
+
+pub fn stream_of<S: Service>(traces: [Trace<S>]) -> List<u8> {
+  var writer = RecordWriter<S>.new(1 << 30), stream = List<u8>()
+  for written in traces {
+    stream.append(record_of(written, edit writer) else panic("it fits"))
+  }
+
+  stream
 }

@@ -1,8 +1,10 @@
 // Compares the follower's verdicts with a model that tries every way to pair calls with steps.
 
 import random
-import ./helpers { Doubles }
-import ./judge { Limits, judge_request }
+import ./helpers { Doubles, stream_of }
+import ./judge { Limits, judge_request, screen }
+import ./replay { Replay }
+import ./service { Inputs }
 import ./rules { Rules }
 import ./trace { Step, Trace }
 
@@ -72,30 +74,37 @@ fn random_case(edit rng: random.Rng) -> Case {
   }
 }
 
-fn Case.judged_to_match(self) -> Bool {
+fn Case.recorded(self) -> Trace<Doubles> {
   steps: List<Step<Doubles>> = @live.map(Reading { source, value } => if source == 0 {
     :clock(Moment.from_ms(value))
   } else {
     :lookup(source, value)
   })
 
-  declared = Rules<Doubles> {
+  Trace { request: 0, steps, answer: 0 }
+}
+
+fn Case.rules(self) -> Rules<Doubles> {
+  Rules<Doubles> {
     are_independent: has_pair(_, _, @independent),
     is_independent_of_clock: has_pair(0, _, @independent),
     may_skip: has_source(_, @skippable),
     may_skip_clock: has_source(0, @skippable),
   }
+}
 
-  recorded = Trace<Doubles> { request: 0, steps, answer: 0 }
-  verdict = judge_request(recorded, declared, Limits {}, (_, edit inputs) => {
-    for Reading { source, value } in @wanted {
-      given = if source == 0 { inputs.now().ms() } else { inputs.lookup(source) }
-      if given != value { return 1 }
-    }
+fn Case.candidate(self, edit inputs: Replay<Doubles>) -> Int {
+  for Reading { source, value } in @wanted {
+    given = if source == 0 { inputs.now().ms() } else { inputs.lookup(source) }
+    if given != value { return 1 }
+  }
 
-    0
-  })
+  0
+}
 
+fn Case.judged_to_match(self, limits: Limits = Limits {}) -> Bool {
+  verdict =
+    judge_request(@recorded(), @rules(), limits, (_, edit inputs) => @candidate(edit inputs))
   expect verdict is not :undecided
   verdict is :matching
 }
@@ -110,4 +119,30 @@ test "a request matches exactly when the rules cover the difference" (seed: u32)
   }
 
   expect 20 < covered < 180
+}
+
+// The request is screened twice in a row, so that nothing may be left over from the first.
+fn Case.passes_screening(self, limits: Limits = Limits {}) -> Bool {
+  stream = stream_of([@recorded(), @recorded()])
+  screened = screen(stream, @rules(), limits, (_, edit inputs) => @candidate(edit inputs))
+    else panic("nothing stops it")
+  expect screened.count == 2 and screened.doubtful.size != 1
+  screened.doubtful.is_empty()
+}
+
+test "screening passes only what's judged to match, and all of that if no call repeats" (
+  seed: u32,
+) {
+  var rng = random.new(seed)
+  for _ in 0..50 {
+    case = random_case(edit rng)
+    hasty = Limits { max_comparisons: rng.below(20) }
+    if case.passes_screening(hasty) { expect case.judged_to_match(hasty) }
+
+    if case.passes_screening() {
+      expect case.is_covered([])
+    } else if Set.of(case.live.map(reading => reading.source)).size == case.live.size {
+      expect not case.is_covered([])
+    }
+  }
 }

@@ -1,4 +1,5 @@
 import ./helpers { Doubles, any_key, any_pair, is_key }
+import ./trace { Step }
 
 // In a list of calls, this stands for a clock reading, and any other number for a lookup.
 const clock = 0

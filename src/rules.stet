@@ -22,11 +22,14 @@ fn no_key<K>(_key: K) -> Bool { false }
 
 internal fn Rules.allow_swapping(self, a: Step<S>, b: Step<S>) -> Bool {
   match (a, b) {
-    (:lookup(one, _), :lookup(other, _)) =>
-      @are_independent(one, other) or @are_independent(other, one)
+    (:lookup(one, _), :lookup(other, _)) => @allow_swapping_keys(one, other)
     (:lookup(key, _), :clock(_)) | (:clock(_), :lookup(key, _)) => @is_independent_of_clock(key)
     (:clock(_), :clock(_)) => false
   }
+}
+
+internal inline fn Rules.allow_swapping_keys(self, a: S.Key, b: S.Key) -> Bool {
+  @are_independent(a, b) or @are_independent(b, a)
 }
 
 internal fn Rules.allow_skipping(self, step: Step<S>) -> Bool {

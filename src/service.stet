@@ -1,6 +1,7 @@
 // What the harness has to know about the code that it shadows.
 
 import bytes { Bytes }
+import ./codec { BytesCodec }
 
 // One kind of request, and the real clock and lookups behind it. Only the leader calls these. A
 // lookup may use ports and wait. If it can go wrong, make that a case of Value, so that the
@@ -10,6 +11,10 @@ pub trait Service: Owned {
   type Key: Owned + Copy + Equal + Bytes<bytes.Anywhere>
   type Value: Owned + Copy + Equal + Bytes<bytes.Anywhere>
   type Answer: Owned + Copy + Equal + Bytes<bytes.Anywhere>
+
+  type Codec: codec.Codec<Self.Request> + codec.Codec<Self.Key> + codec.Codec<Self.Value> + codec.Codec<Self.Answer> + codec.Codec<Moment> =
+    BytesCodec
+
   now(self) -> Moment
   lookup(self, key: Self.Key) -> Self.Value
 }

@@ -1,16 +1,24 @@
 // What the live version did for one request, and how that's written in the ring.
 //
 // A record is a 32-bit length, the request, each step after a tag, and the answer after a tag. The
-// values are in Stet's binary format, so the ring's memory is fixed and no allocation crosses
-// threads.
+// values are written as bytes, so the ring's memory is fixed and no allocation crosses threads.
 
-import bytes { Bytes }
+import ./codec { Codec }
 import ./service { Service }
 
 const header_size = 4
 const clock_tag: u8 = 0
-const lookup_tag: u8 = 1
-const answer_tag: u8 = 2
+const answer_tag: u8 = 1
+
+// A lookup's tag is this plus the size of its key and value, so that a reader can pass over them.
+// If that doesn't fit in a byte, it's just this.
+const lookup_tag: u8 = 2
+
+pub fn is_clock(tag: u8) -> Bool { tag == clock_tag }
+
+pub fn is_answer(tag: u8) -> Bool { tag == answer_tag }
+
+pub fn is_lookup(tag: u8) -> Bool { tag >= lookup_tag }
 
 // What code asked of its inputs.
 pub type Call<S: Service> = clock | lookup(S.Key)
@@ -22,48 +30,61 @@ pub data Trace<S: Service> { request: S.Request, steps: List<Step<S>>, answer: S
 
 // Builds one record at a time in a buffer that it reuses. It gives up on a record that passes
 // `max_size`, so that a runaway request doesn't take more and more of the leader's memory.
-pub type RecordWriter<S: Service> { max_size: u32, buffer: List<u8>, fits: Bool = true }
-
-pub fn RecordWriter.new(max_size: u32) -> RecordWriter<S> {
-  RecordWriter { max_size, buffer: List.filled(header_size, u8(0)) }
+pub type RecordWriter<S: Service> {
+  max_size: u32,
+  buffer: List<u8> = [],
+  size: Size = 0,
+  fits: Bool = true,
 }
 
+pub fn RecordWriter.new(max_size: u32) -> RecordWriter<S> { RecordWriter { max_size } }
+
 pub fn RecordWriter.begin(edit self, request: S.Request) {
-  @buffer.truncate(header_size)
   @fits = true
-  @put(request)
+  @advance_to(codec.put<S.Codec, S.Request>(request, edit @buffer, header_size))
 }
 
 pub fn RecordWriter.add_clock(edit self, reading: Moment) {
-  @put_tag(clock_tag)
-  @put(reading)
+  if @fits {
+    @advance_to(@put_tagged<S.Codec, Moment>(clock_tag, reading))
+  }
 }
 
-pub fn RecordWriter.add_lookup(edit self, key: S.Key, value: S.Value) {
-  @put_tag(lookup_tag)
-  @put(key)
-  @put(value)
+pub inline fn RecordWriter.add_lookup(edit self, key: S.Key, value: S.Value) {
+  if @fits { @advance_to(@put_lookup(key, value)) }
 }
 
 pub fn RecordWriter.finish(edit self, answer: S.Answer) {
-  @put_tag(answer_tag)
-  @put(answer)
-  if @fits { @buffer.store_le32(0, u32(@buffer.size - header_size)) }
+  if @fits {
+    @advance_to(@put_tagged<S.Codec, S.Answer>(answer_tag, answer))
+  }
+
+  if @fits { @buffer.store_le32(0, u32(@size - header_size)) }
 }
 
 // The finished record, or none if it was too large or too deep to write.
 pub fn RecordWriter.record(self) -> [u8]? {
-  if @fits { @buffer[..] } else { none }
+  if @fits { @buffer[..@size] } else { none }
 }
 
-fn RecordWriter.put_tag(edit self, tag: u8) {
-  if @fits { @buffer.push(tag) }
+inline fn RecordWriter.put_tagged<S, C: Codec<T>, T>(edit self, tag: u8, value: T) -> Size? {
+  end = try C.put(value, edit @buffer, @size + 1)
+  @buffer[@size] = tag
+  end
 }
 
-fn RecordWriter.put<S, T: Bytes<bytes.Anywhere>>(edit self, value: T) {
-  if not @fits { return }
-  bytes.encode_deep_to(value, edit @buffer) catch _ { @fits = false }
-  if @buffer.size > @max_size { @fits = false }
+inline fn RecordWriter.put_lookup(edit self, key: S.Key, value: S.Value) -> Size? {
+  start = @size
+  value_at = try codec.put<S.Codec, S.Key>(key, edit @buffer, start + 1)
+  if value_at > @max_size { return none }
+
+  end = try codec.put<S.Codec, S.Value>(value, edit @buffer, value_at)
+  @buffer[start] = u8.of(end - (start + 1) + lookup_tag) else lookup_tag
+  end
+}
+
+inline fn RecordWriter.advance_to(edit self, end: Size?) {
+  if end is some(size) and size <= @max_size { @size = size } else { @fits = false }
 }
 
 // Returns the body of the record that starts at `at`, and moves `at` past it. Returns none if
@@ -75,24 +96,47 @@ pub fn next_record(stream: [u8], edit at: Int) -> [u8]? {
   body
 }
 
+pub fn has_record(stream: [u8], at: Int) -> Bool {
+  stream.le32(at) is some(size) and at + header_size + size <= stream.size
+}
+
 // Returns none if `body` isn't a trace, as happens if a service's type doesn't read back from its
 // bytes.
 pub fn Trace.decode(body: [u8]) -> Trace<S>? {
   var at = 0, steps = List<Step<S>>()
-  request = try bytes.try_decode_at<S.Request>(body, edit at)
-  loop {
-    tag = try body.get(at)
-    at += 1
-    match tag {
-      trace.clock_tag => steps.push(:clock(try bytes.try_decode_at<Moment>(body, edit at)))
-      trace.lookup_tag => {
-        key = try bytes.try_decode_at<S.Key>(body, edit at)
-        steps.push(:lookup(key, try bytes.try_decode_at<S.Value>(body, edit at)))
-      }
-      trace.answer_tag => break
-      else => return none
-    }
-  }
+  request = try codec.get<S.Codec, S.Request>(body, edit at)
+  while not is_answer(try body.get(at)) { steps.push(try Step<S>.decode(body, edit at)) }
 
-  Trace { request, steps, answer: try bytes.try_decode<S.Answer>(body[at..]) }
+  at += 1
+  answer = try codec.get<S.Codec, S.Answer>(body, edit at)
+  if at == body.size { Trace { request, steps, answer } } else { none }
+}
+
+// Reads the step whose tag is at `at`, and moves `at` past it.
+internal fn Step.decode(body: [u8], edit at: Int) -> Step<S>? {
+  tag = body[at]
+  at += 1
+  if is_clock(tag) { return :clock(try codec.get<S.Codec, Moment>(body, edit at)) }
+
+  key = try codec.get<S.Codec, S.Key>(body, edit at)
+  :lookup(key, try codec.get<S.Codec, S.Value>(body, edit at))
+}
+
+// Reads what was asked in the step whose tag is at `start`.
+internal fn Call.decode(body: [u8], start: Size) -> Call<S>? {
+  if is_clock(body[start]) { return :clock }
+
+  var at = start + 1
+  :lookup(try codec.get<S.Codec, S.Key>(body, edit at))
+}
+
+// Returns none if the tag at `start` is the answer's, or the step has to be read and can't be.
+pub inline fn end_of_step<S: Service>(body: [u8], start: Size) -> Int? {
+  tag = body[start]
+  if tag > lookup_tag { return start + 1 + (tag - lookup_tag) }
+  if is_answer(tag) { return none }
+
+  var end: Int = start
+  _ = try Step<S>.decode(body, edit end)
+  end
 }

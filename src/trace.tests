@@ -1,17 +1,4 @@
-import ./helpers { Doubles }
-
-fn record_of(written: Trace<Doubles>, edit writer: RecordWriter<Doubles>) -> List<u8>? {
-  writer.begin(written.request)
-  for step in written.steps {
-    match step {
-      :clock(reading) => writer.add_clock(reading)
-      :lookup(key, value) => writer.add_lookup(key, value)
-    }
-  }
-
-  writer.finish(written.answer)
-  writer.record()
-}
+import ./helpers { Doubles, record_of }
 
 test "records read back as they were written" (traces: List<Trace<Doubles>>) {
   var writer = RecordWriter<Doubles>.new(1 << 30), stream = List<u8>(), at = 0

@@ -1,0 +1,21 @@
+data Leg { zone: u8, toll: F64? }
+data Route is Bytes { name: Text, legs: List<Leg>, stops: Map<Text, Moment> }
+data Cached { total: Int = 0 }
+
+Cached is Bytes { skip total }
+
+data Rounded { cents: Int }
+
+Rounded is StandIn {
+  fn stand_in(self) -> Int { @cents / 100 }
+
+  fn from_stand_in(take dollars: Int) -> Rounded? { Rounded { cents: dollars * 100 } }
+}
+
+fn is_lossless<C: Codec<T>, T>() -> Bool { C.is_lossless }
+
+test "bytes stand for a value only if no part of it is skipped or converted" {
+  expect is_lossless<BytesCodec, Int>() and is_lossless<BytesCodec, Route>()
+  expect not is_lossless<BytesCodec, List<Cached>>()
+  expect not is_lossless<BytesCodec, (Int, Rounded)>()
+}
