@@ -12,6 +12,7 @@ import ./src/divergence
 import ./src/follower { follow_ring }
 import ./src/judge
 import ./src/leader
+import ./src/packed
 import ./src/replay
 import ./src/ring
 import ./src/rules
@@ -21,6 +22,10 @@ import ./src/trace
 // The code that's shadowed.
 pub trait Service = service.Service
 pub trait Inputs<S: Service> = service.Inputs<S>
+
+// A service says `Codec = shadow.Packed` to be recorded and replayed several times faster.
+pub type Packed = packed.PackedCodec
+pub trait Packable = packed.Packable
 
 // The leader's side.
 pub type Ring<S: Service> = ring.Ring<S>

@@ -38,6 +38,7 @@ pub data CityFares {}
 pub CityFares is shadow.Service {
   Request = Trip
   Answer = Fare
+  Codec = shadow.Packed
 
   fn now(self) -> Moment { Clock.now() }
 

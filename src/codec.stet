@@ -9,7 +9,7 @@ pub trait Codec<T> {
   put(value: T, edit buffer: List<u8>, at: Size) -> Size? uses nothing
 
   // Reads the value at `at`, and moves `at` past it.
-  get(input: [u8], edit at: Int) -> T? uses nothing
+  get(input: [u8], edit at: Size) -> T? uses nothing
 
   // Fills `scratch` with what `end_if_written` needs, which saves redoing that for each position.
   prepare(value: T, edit scratch: List<u8>) uses nothing
@@ -34,7 +34,12 @@ pub BytesCodec is Codec<any Bytes<bytes.Anywhere> + Owned> {
     buffer.size
   }
 
-  inline fn get(input: [u8], edit at: Int) -> T? { bytes.try_decode_at<T>(input, edit at) }
+  inline fn get(input: [u8], edit at: Size) -> T? {
+    var end: Int = at
+    value = bytes.try_decode_at<T>(input, edit end)
+    at = end
+    value
+  }
 
   inline fn prepare(value: T, edit scratch: List<u8>) {
     scratch.clear()
@@ -59,6 +64,7 @@ fn is_written_by_parts(layout: format.Layout) -> Bool {
   })
 }
 
+// allow(may-not-terminate): it walks a type, and stops at the names of declared ones.
 fn is_standard(written: format.Written) -> Bool {
   written is not :by_hand(_) | :json_text(_) | :anything | :unknown
     and written.parts().all(is_standard)
@@ -66,11 +72,13 @@ fn is_standard(written: format.Written) -> Bool {
 
 // A codec is one for several types, and these say which is meant.
 
+pub fn is_lossless<C: Codec<T>, T>() -> Bool { C.is_lossless }
+
 pub inline fn put<C: Codec<T>, T>(value: T, edit buffer: List<u8>, at: Size) -> Size? {
   C.put(value, edit buffer, at)
 }
 
-pub inline fn get<C: Codec<T>, T>(input: [u8], edit at: Int) -> T? { C.get(input, edit at) }
+pub inline fn get<C: Codec<T>, T>(input: [u8], edit at: Size) -> T? { C.get(input, edit at) }
 
 pub inline fn prepare<C: Codec<T>, T>(value: T, edit scratch: List<u8>) {
   if C.is_lossless { C.prepare(value, edit scratch) }
@@ -83,10 +91,10 @@ pub inline fn end_if_same<C: Codec<T>, T: Equal + Bytes<bytes.Anywhere>>(
   scratch: [u8],
   input: [u8],
   at: Size,
-) -> Int? {
+) -> Size? {
   if C.is_lossless { return try C.end_if_written(value, scratch, input, at) }
 
-  var end: Int = at
+  var end: Size = at
   if is_same(value, try C.get(input, edit end)) { end } else { none }
 }
 

@@ -12,8 +12,6 @@ Rounded is StandIn {
   fn from_stand_in(take dollars: Int) -> Rounded? { Rounded { cents: dollars * 100 } }
 }
 
-fn is_lossless<C: Codec<T>, T>() -> Bool { C.is_lossless }
-
 test "bytes stand for a value only if no part of it is skipped or converted" {
   expect is_lossless<BytesCodec, Int>() and is_lossless<BytesCodec, Route>()
   expect not is_lossless<BytesCodec, List<Cached>>()

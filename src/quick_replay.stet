@@ -38,7 +38,7 @@ pub fn QuickReplay.new(rules: Rules<S>, max_comparisons: Size) -> QuickReplay<S>
 pub fn QuickReplay.begin(edit self, body: [u8]) -> S.Request? {
   from body
 
-  var at = 0
+  var at: Size = 0
   request = try codec.get<S.Codec, S.Request>(body, edit at)
   @body = body
   @seen.clear()
@@ -51,7 +51,7 @@ pub fn QuickReplay.begin(edit self, body: [u8]) -> S.Request? {
 }
 
 pub fn QuickReplay.now(edit self) -> Moment? {
-  var at = try @pair(
+  var at: Size = try @pair(
     (replay, start) => if trace.is_clock(replay.body[start]) { start + 1 } else { none },
     (rules, later) => later is :lookup(key) and rules.is_independent_of_clock(key),
   )
@@ -60,7 +60,7 @@ pub fn QuickReplay.now(edit self) -> Moment? {
 
 pub inline fn QuickReplay.lookup(edit self, key: S.Key) -> S.Value? {
   codec.prepare<S.Codec, S.Key>(key, edit @scratch)
-  var at = try @pair(
+  var at: Size = try @pair(
     (replay, start) => if trace.is_lookup(replay.body[start]) {
       codec.end_if_same<S.Codec, S.Key>(key, replay.scratch, replay.body, start + 1)
     } else {
@@ -85,7 +85,7 @@ pub fn QuickReplay.ends_with(edit self, answer: S.Answer) -> Bool {
   }
 
   for unused in @seen[@used..] {
-    var at = Int(unused.start)
+    var at: Size = unused.start
     step = Step<S>.decode(@body, edit at) else return false
     if not @rules.allow_skipping(step) { return false }
   }
@@ -97,9 +97,9 @@ pub fn QuickReplay.ends_with(edit self, answer: S.Answer) -> Bool {
 // Uses up the first unused step for which `value_at` finds a position, and returns that.
 inline fn QuickReplay.pair(
   edit self,
-  value_at: fn(QuickReplay<S>, Size) -> Int?,
+  value_at: fn(QuickReplay<S>, Size) -> Size?,
   may_follow: fn(Rules<S>, Call<S>) -> Bool,
-) -> Int? {
+) -> Size? {
   if @has_parted or @comparisons > @max_comparisons { return none }
 
   seen_before = @seen.size

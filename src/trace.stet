@@ -103,7 +103,7 @@ pub fn has_record(stream: [u8], at: Int) -> Bool {
 // Returns none if `body` isn't a trace, as happens if a service's type doesn't read back from its
 // bytes.
 pub fn Trace.decode(body: [u8]) -> Trace<S>? {
-  var at = 0, steps = List<Step<S>>()
+  var at: Size = 0, steps = List<Step<S>>()
   request = try codec.get<S.Codec, S.Request>(body, edit at)
   while not is_answer(try body.get(at)) { steps.push(try Step<S>.decode(body, edit at)) }
 
@@ -113,7 +113,7 @@ pub fn Trace.decode(body: [u8]) -> Trace<S>? {
 }
 
 // Reads the step whose tag is at `at`, and moves `at` past it.
-internal fn Step.decode(body: [u8], edit at: Int) -> Step<S>? {
+internal fn Step.decode(body: [u8], edit at: Size) -> Step<S>? {
   tag = body[at]
   at += 1
   if is_clock(tag) { return :clock(try codec.get<S.Codec, Moment>(body, edit at)) }
@@ -126,17 +126,17 @@ internal fn Step.decode(body: [u8], edit at: Int) -> Step<S>? {
 internal fn Call.decode(body: [u8], start: Size) -> Call<S>? {
   if is_clock(body[start]) { return :clock }
 
-  var at = start + 1
+  var at: Size = start + 1
   :lookup(try codec.get<S.Codec, S.Key>(body, edit at))
 }
 
 // Returns none if the tag at `start` is the answer's, or the step has to be read and can't be.
-pub inline fn end_of_step<S: Service>(body: [u8], start: Size) -> Int? {
+pub inline fn end_of_step<S: Service>(body: [u8], start: Size) -> Size? {
   tag = body[start]
   if tag > lookup_tag { return start + 1 + (tag - lookup_tag) }
   if is_answer(tag) { return none }
 
-  var end: Int = start
+  var end: Size = start
   _ = try Step<S>.decode(body, edit end)
   end
 }

@@ -1,0 +1,96 @@
+type Usd = Decimal(2)
+type Zone = Int where 0 <= it < 1000
+
+data Numbers {
+  flag: Bool,
+  letter: Char,
+  a: u8,
+  b: u16,
+  c: u32,
+  d: u64,
+  e: i8,
+  f: i16,
+  g: i32,
+  h: Int,
+}
+
+type Sample =
+  | nothing
+  | numbers(Numbers)
+  | floats(F32, F64)
+  | times(Moment, Duration)
+  | money(Usd, Zone)
+  | texts(Text, List<Text>)
+  | maybe(Int?, (u8, Text))
+  | held(Box<Int>, Frozen<Text>)
+  | others(Map<Text, Int>, Set<u8>, [Int; 2])
+
+Sample is Bytes
+
+fn packed_at<T: Packable>(value: T, at: Size) -> List<u8> {
+  var buffer = List<u8>()
+  end = codec.put<PackedCodec, T>(value, edit buffer, at) else panic("it isn't deep")
+  buffer[..end]
+}
+
+// Stet's own format is the judge of what's the same, as it tells 0.0 from -0.0.
+fn check_pair<T: Packable + Bytes<bytes.Anywhere> + Equal>(value: T, other: T) {
+  input = packed_at(value, 3)
+  var at: Size = 3
+  expect codec.get<PackedCodec, T>(input, edit at) is some(back)
+    and bytes.encode(back) == bytes.encode(value)
+  expect at == input.size
+  expect codec.end_if_same<PackedCodec, T>(value, [], input, 3) == input.size
+  if bytes.encode(other) != bytes.encode(value) {
+    expect codec.end_if_same<PackedCodec, T>(other, [], input, 3) is none
+  }
+}
+
+test "a value reads back, and is told from any other" (value: Sample, other: Sample) {
+  check_pair(value, other)
+}
+
+test "numbers at the edges of the two widths" {
+  edges = [
+    0,
+    -1,
+    (1 << 31) - 1,
+    1 << 31,
+    wide_mark + 1,
+    wide_mark,
+    wide_mark - 1,
+    1 << 32,
+    Int.min_value(),
+    Int.max_value(),
+  ]
+  for value in edges {
+    for other in edges { check_pair(value, other) }
+  }
+}
+
+test "texts of every size are told apart by any one byte" {
+  for size in 0..300 {
+    text = "abcdefghijklmnopqrstuvw".repeat(14)[..size]
+    check_pair(Text(text), "{text}é")
+    for at in 0..min(size, 40) { check_pair(Text(text), "{text[..at]}?{text[at + 1..]}") }
+  }
+}
+
+test "lists on both sides of a long count" {
+  size = each(253..258)
+  check_pair(List.filled(size, 7), List.filled(size + 1, 7))
+}
+
+data Empty is Bytes {}
+
+test "a value may take no bytes" { check_pair(Empty {}, Empty {}) }
+
+type Chain = end | link(Chain)
+
+Chain is Bytes
+
+test "a part that's too deep for Stet's format isn't written" {
+  var chain = Chain.end, buffer = List<u8>()
+  for _ in 0..300 { chain = :link(chain) }
+  expect codec.put<PackedCodec, Map<Int, Chain>>(Map.of_pairs([(1, chain)]), edit buffer, 0) is none
+}
