@@ -80,10 +80,10 @@ every Fixed is Packable {
   }
 }
 
-// An Int takes four bytes if it fits. Otherwise those hold this, and eight more follow.
+// An Int takes four bytes if it's narrow. Otherwise those hold this, and eight more follow.
 const wide_mark = -(1 << 31)
 
-inline fn is_narrow(number: Int) -> Bool { Int(i32.wrap(number)) == number and number != wide_mark }
+inline fn is_narrow(number: Int) -> Bool { -(1 << 30) <= number < 1 << 30 }
 
 Int is Packable {
   inline fn pack(self, edit out: [u8], at: Size) -> Size {
@@ -103,6 +103,11 @@ Int is Packable {
   inline fn unpack(input: [u8], edit at: Size) -> Int? { unpack_int(input, edit at) }
 
   inline fn end_if_packed(self, input: [u8], at: Size) -> Size? {
+    if is_narrow(self) {
+      return if input.load_le32(at) == u32.wrap(self) { at + 4 } else { none }
+    }
+
+    hint.cold_path()
     var end: Size = at
     if unpack_int(input, edit end) == self { end } else { none }
   }
@@ -149,6 +154,11 @@ inline fn unpack_count(input: [u8], edit at: Size) -> Size {
 }
 
 inline fn end_if_count(count: Size, input: [u8], at: Size) -> Size? {
+  if count < long_count {
+    return if input[at] == count { at + 1 } else { none }
+  }
+
+  hint.cold_path()
   var end: Size = at
   if unpack_count(input, edit end) == count { end } else { none }
 }
@@ -178,8 +188,9 @@ inline fn unpack_bytes(input: [u8], edit at: Size) -> [u8] {
 }
 
 inline fn end_if_bytes(run: [u8], input: [u8], at: Size) -> Size? {
-  var end: Size = at
-  if unpack_bytes(input, edit end) == run { end } else { none }
+  start = try end_if_count(run.size, input, at)
+  end = start + run.size
+  if input[start..end] == run { end } else { none }
 }
 
 List<T: Packable> is Packable {

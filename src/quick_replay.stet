@@ -8,27 +8,32 @@ import ./rules { Rules }
 import ./service { Service }
 import ./trace { Call, Step }
 
+// A set of steps is a bit for each place in a window. In a longer record, the window moves on once
+// all of its steps are used.
+const window_size = 64
+
+type Place = Int where 0 <= it < window_size
+
 pub unique type QuickReplay<S: Service> {
   rules: read Rules<S>,
   max_comparisons: Size,
   body: [u8] = [],
-  // The steps that start before `next`. The first `used` of them have answered a call. Those are in
-  // the recorded order, and so are the rest.
-  seen: List<SeenStep> = [],
-  used: Size = 0,
-  next: Size = 0,
-  // The calls that have been decoded for the rules.
+  // Where each step in the window starts, and where the last one ends.
+  starts: [u32; window_size] = [0; window_size],
+  window_end: Size = 0,
+  unused_clocks: u64 = 0,
+  unused_lookups: u64 = 0,
+  used: u64 = 0,
+  // The steps whose calls have been decoded for the rules, and where each is in `calls`.
+  decoded: u64 = 0,
+  call_positions: [u8; window_size] = [0; window_size],
   calls: List<Call<S>> = [],
-  // This is never less than a TraceReplay's count, so what's undecided there doesn't match here.
+  // The most that a TraceReplay could have counted, so that what's undecided there can't match
+  // here.
   comparisons: Size = 0,
   has_parted: Bool = false,
   scratch: List<u8> = [],
 }
-
-// `call` is a position in `calls`.
-data SeenStep { start: u32, call: u32 = not_decoded }
-
-const not_decoded = u32.max_value()
 
 pub fn QuickReplay.new(rules: Rules<S>, max_comparisons: Size) -> QuickReplay<S> {
   QuickReplay { rules, max_comparisons }
@@ -41,36 +46,43 @@ pub fn QuickReplay.begin(edit self, body: [u8]) -> S.Request? {
   var at: Size = 0
   request = try codec.get<S.Codec, S.Request>(body, edit at)
   @body = body
-  @seen.clear()
-  @used = 0
-  @next = at
-  @calls.clear()
+  @window_end = at
   @comparisons = 0
   @has_parted = false
-  some(request)
+  if @fill_window() { some(request) } else { none }
 }
 
 pub fn QuickReplay.now(edit self) -> Moment? {
-  var at: Size = try @pair(
-    (replay, start) => if trace.is_clock(replay.body[start]) { start + 1 } else { none },
+  while @unused_clocks == 0 {
+    if not @move_window() { return none }
+  }
+
+  place = take_first(edit @unused_clocks)
+  if not @use(
+    place,
     (rules, later) => later is :lookup(key) and rules.is_independent_of_clock(key),
-  )
+  ) {
+    return none
+  }
+
+  var at: Size = Int(@starts[place]) + 1
   codec.get<S.Codec, Moment>(@body, edit at)
 }
 
 pub inline fn QuickReplay.lookup(edit self, key: S.Key) -> S.Value? {
+  if @unused_lookups == 0 and not @move_window() { return none }
+
   codec.prepare<S.Codec, S.Key>(key, edit @scratch)
-  var at: Size = try @pair(
-    (replay, start) => if trace.is_lookup(replay.body[start]) {
-      codec.end_if_same<S.Codec, S.Key>(key, replay.scratch, replay.body, start + 1)
-    } else {
-      none
-    },
-    (rules, later) => match later {
-      :clock => rules.is_independent_of_clock(key)
-      :lookup(other) => rules.allow_swapping_keys(key, other)
-    },
-  )
+  (place, value_at) = try @find_lookup(key)
+  @unused_lookups ^= u64(1) << place
+  is_allowed = @use(place, (rules, later) => match later {
+    :clock => rules.is_independent_of_clock(key)
+    :lookup(other) => rules.allow_swapping_keys(key, other)
+  })
+
+  if not is_allowed { return none }
+
+  var at: Size = value_at
   codec.get<S.Codec, S.Value>(@body, edit at)
 }
 
@@ -79,72 +91,86 @@ pub fn QuickReplay.part(edit self) { @has_parted = true }
 
 // Whether the candidate gave the live answer, and the rules cover what it left out.
 pub fn QuickReplay.ends_with(edit self, answer: S.Answer) -> Bool {
-  if @has_parted { return false }
-  while not trace.is_answer(@body[@next]) {
-    if not @see_next() { return false }
-  }
+  if @has_parted or not trace.is_answer(@body[@window_end]) { return false }
 
-  for unused in @seen[@used..] {
-    var at: Size = unused.start
+  var unused = @unused_clocks | @unused_lookups
+  while unused != 0 {
+    var at: Size = @starts[take_first(edit unused)]
     step = Step<S>.decode(@body, edit at) else return false
     if not @rules.allow_skipping(step) { return false }
   }
 
   codec.prepare<S.Codec, S.Answer>(answer, edit @scratch)
-  codec.end_if_same<S.Codec, S.Answer>(answer, @scratch, @body, @next + 1) == @body.size
+  codec.end_if_same<S.Codec, S.Answer>(answer, @scratch, @body, @window_end + 1) == @body.size
 }
 
-// Uses up the first unused step for which `value_at` finds a position, and returns that.
-inline fn QuickReplay.pair(
-  edit self,
-  value_at: fn(QuickReplay<S>, Size) -> Size?,
-  may_follow: fn(Rules<S>, Call<S>) -> Bool,
-) -> Size? {
-  if @has_parted or @comparisons > @max_comparisons { return none }
-
-  seen_before = @seen.size
-  var place = @used
-  loop {
-    if place == @seen.size and not @see_next() { return none }
-    step = @seen[place]
-    at = value_at(self, step.start) else {
-      place += 1
-      continue
+// The first unused lookup of `key`, and where its value starts.
+inline fn QuickReplay.find_lookup(self, key: S.Key) -> (Place, Size)? {
+  var untried = @unused_lookups
+  while untried != 0 {
+    place = take_first(edit untried)
+    key_at = Int(@starts[place]) + 1
+    if codec.end_if_same<S.Codec, S.Key>(key, @scratch, @body, key_at) is some(end) {
+      return (place, end)
     }
-
-    @comparisons += place - @used + 1 + (if place < seen_before { seen_before } else { 0 })
-
-    // To sort the step in among the used ones moves it past just those that it swaps with.
-    while place > @used {
-      @seen[place] = @seen[place - 1]
-      place -= 1
-    }
-
-    while place > 0 and @seen[place - 1].start > step.start {
-      if @seen[place - 1].call == not_decoded and not @decode_call(place - 1) { return none }
-      later = @seen[place - 1]
-      if not may_follow(@rules, @calls[later.call]) { return none }
-      @seen[place] = later
-      place -= 1
-    }
-
-    @seen[place] = step
-    @used += 1
-    return at
   }
+
+  none
 }
 
-// Returns false if there are no more steps, or the next is unreadable.
-inline fn QuickReplay.see_next(edit self) -> Bool {
-  end = trace.end_of_step<S>(@body, @next) else return false
-  @seen.push(SeenStep { start: u32(@next) })
-  @next = end
+// Marks a step as used, and returns whether it may follow each used one that was recorded after it.
+inline fn QuickReplay.use(
+  edit self,
+  place: Place,
+  may_follow: fn(Rules<S>, Call<S>) -> Bool,
+) -> Bool {
+  var later = @used & (u64.max_value() <<% place)
+  @used |= u64(1) << place
+  while later != 0 {
+    other = take_first(edit later)
+    if (@decoded >> other) & 1 == 0 and not @decode_call(other) { return false }
+    if not may_follow(@rules, @calls[@call_positions[other]]) { return false }
+  }
+
   true
 }
 
-fn QuickReplay.decode_call(edit self, place: Size) -> Bool {
-  call = Call<S>.decode(@body, @seen[place].start) else return false
-  @seen[place].call = u32(@calls.size)
+fn QuickReplay.decode_call(edit self, place: Place) -> Bool {
+  call = Call<S>.decode(@body, @starts[place]) else return false
+  @decoded |= u64(1) << place
+  @call_positions[place] = u8(@calls.size)
   @calls.push(call)
   true
+}
+
+fn QuickReplay.move_window(edit self) -> Bool { @used == u64.max_value() and @fill_window() }
+
+// Returns false if a step is unreadable, or the replay could pass its limit on comparisons.
+fn QuickReplay.fill_window(edit self) -> Bool {
+  body = @body
+  var at: Size = @window_end, clocks: u64 = 0, next_bit: u64 = 1, count = 0
+  while count < window_size and not trace.is_answer(body[at]) {
+    @starts[count] = u32(at)
+    if trace.is_clock(body[at]) { clocks |= next_bit }
+    at = trace.end_of_step<S>(body, at) else return false
+    next_bit = next_bit <<% 1
+    count += 1
+  }
+
+  @window_end = at
+  @unused_clocks = clocks
+  @unused_lookups = (next_bit -% 1) ^ clocks  // After a full window, the 0 wraps to all ones.
+  @used = 0
+  @decoded = 0
+  @calls.clear()
+  @comparisons += 2 * count * count
+  @comparisons <= @max_comparisons
+}
+
+inline fn take_first(edit steps: u64) -> Place {
+  require steps != 0
+
+  place = steps.trailing_zeros()
+  steps &= steps - 1
+  place
 }

@@ -33,7 +33,7 @@ pub data Trace<S: Service> { request: S.Request, steps: List<Step<S>>, answer: S
 pub type RecordWriter<S: Service> {
   max_size: u32,
   buffer: List<u8> = [],
-  size: Size = 0,
+  size: u32 = 0,
   fits: Bool = true,
 }
 
@@ -59,7 +59,7 @@ pub fn RecordWriter.finish(edit self, answer: S.Answer) {
     @advance_to(@put_tagged<S.Codec, S.Answer>(answer_tag, answer))
   }
 
-  if @fits { @buffer.store_le32(0, u32(@size - header_size)) }
+  if @fits { @buffer.store_le32(0, @size - header_size) }
 }
 
 // The finished record, or none if it was too large or too deep to write.
@@ -68,13 +68,13 @@ pub fn RecordWriter.record(self) -> [u8]? {
 }
 
 inline fn RecordWriter.put_tagged<S, C: Codec<T>, T>(edit self, tag: u8, value: T) -> Size? {
-  end = try C.put(value, edit @buffer, @size + 1)
+  end = try C.put(value, edit @buffer, Int(@size) + 1)
   @buffer[@size] = tag
   end
 }
 
 inline fn RecordWriter.put_lookup(edit self, key: S.Key, value: S.Value) -> Size? {
-  start = @size
+  start = Int(@size)
   value_at = try codec.put<S.Codec, S.Key>(key, edit @buffer, start + 1)
   if value_at > @max_size { return none }
 
@@ -84,7 +84,7 @@ inline fn RecordWriter.put_lookup(edit self, key: S.Key, value: S.Value) -> Size
 }
 
 inline fn RecordWriter.advance_to(edit self, end: Size?) {
-  if end is some(size) and size <= @max_size { @size = size } else { @fits = false }
+  if end is some(size) and size <= @max_size { @size = u32(size) } else { @fits = false }
 }
 
 // Returns the body of the record that starts at `at`, and moves `at` past it. Returns none if
