@@ -1,23 +1,37 @@
-// A queue of bytes in one buffer that never grows.
+// A queue of bytes in a ring of blocks that never grows. Its reader trades an empty block for a
+// full one, so that it copies nothing while a writer waits.
 
 // This runs under the lock that the leader takes, where a panic would end the process.
 must not panic
 
-pub type ByteRing { buffer: List<u8>, start: Size, pub readonly size: Size }
-  where start < buffer.size, size <= buffer.size
+pub const block_size = 32 << 10
+
+const cache_line = 64
+const max_prefetch = 1024
+
+pub type Block = List<u8> where it.size == block_size
+
+// Zeros might be mapped lazily, and the leader would then pay for the page faults.
+pub fn new_block() -> Block { List.filled(block_size, u8(0xff)) }
+
+// The oldest byte is always at the start of block `first`.
+pub type ByteRing { blocks: List<Block>, first: Size, limit: Size, pub readonly size: Size }
+  where first < blocks.size, size <= limit, limit <= blocks.size * block_size
 
 // The queued bytes, oldest first.
-pub spec fn ByteRing.contents(self) -> [u8] { (@buffer + @buffer)[@start..@start + @size] }
+pub spec fn ByteRing.contents(self) -> [u8] {
+  List.filled_by(@size, at => @blocks[@block_after(at / block_size)][at % block_size])
+}
 
 pub fn ByteRing.new(capacity: Size) -> ByteRing {
   require capacity > 0
   claim result.capacity() == capacity and result.size == 0
 
-  // Zeros would be mapped lazily, and the leader would then pay for the page faults.
-  ByteRing { buffer: List.filled(capacity, u8(0xff)), start: 0, size: 0 }
+  blocks = List.filled_by(capacity.ceil_div(block_size), _ => new_block())
+  ByteRing { blocks, first: 0, limit: capacity, size: 0 }
 }
 
-pub fn ByteRing.capacity(self) -> Size { @buffer.size }
+pub fn ByteRing.capacity(self) -> Size { @limit }
 
 // Adds all of `bytes`, or returns false and adds none of them.
 pub fn ByteRing.push(edit self, bytes: [u8]) -> Bool {
@@ -25,37 +39,50 @@ pub fn ByteRing.push(edit self, bytes: [u8]) -> Bool {
   claim if result { @contents() == (old self).contents() + bytes } else { self == old self }
   claim @capacity() == (old self).capacity()
 
-  if bytes.size > @buffer.size - @size { return false }
+  if bytes.size > @limit - @size { return false }
 
-  end = @position_after(@size)
-  before_wrap = min(bytes.size, @buffer.size - end)
-  @buffer[end..end + before_wrap].copy_from(bytes[..before_wrap])
-  @buffer[..bytes.size - before_wrap].copy_from(bytes[before_wrap..])
-  @size += bytes.size
+  var done = 0
+  while done < bytes.size {
+    start = @size % block_size
+    count = min(bytes.size - done, block_size - start)
+    last = @block_after(@size / block_size)
+    @blocks[last][start..start + count].copy_from(bytes[done..done + count])
+    @size += count
+    done += count
+
+    // The next push would otherwise wait for memory. In a fuller ring, this only holds the lock
+    // longer, since the block is still in the reader's cache.
+    if @size < @limit / 2 {
+      prefetch(@blocks[last], start + count, min(count, max_prefetch))
+    }
+  }
+
   true
 }
 
-// Moves as many of the oldest bytes as fit to the front of `out`, and returns their number.
-pub fn ByteRing.pop_into(edit self, edit out: [u8]) -> Size {
+// Trades `out` for the block with the oldest bytes, and returns their number.
+pub fn ByteRing.pop_into(edit self, edit out: Block) -> Size {
   claim result == min(old @size, out.size)
   claim out[..result] == (old self).contents()[..result]
   claim @contents() == (old self).contents()[result..]
   claim @capacity() == (old self).capacity()
 
-  count = min(@size, out.size)
-  before_wrap = min(count, @buffer.size - @start)
-  out[..before_wrap].copy_from(@buffer[@start..@start + before_wrap])
-  out[before_wrap..count].copy_from(@buffer[..count - before_wrap])
-  @start = @position_after(count)
+  count = min(@size, block_size)
+  swap(edit out, edit @blocks[@first])
   @size -= count
+  @first = @block_after(1)
   count
 }
 
 pub fn ByteRing.clear(edit self) { @size = 0 }
 
-fn ByteRing.position_after(self, count: Size) -> Size {
-  require count <= @buffer.size
+fn ByteRing.block_after(self, count: Size) -> Size {
+  require count <= @blocks.size
 
-  position = @start + count
-  if position < @buffer.size { position } else { position - @buffer.size }
+  position = @first + count
+  if position < @blocks.size { position } else { position - @blocks.size }
+}
+
+inline fn prefetch(block: [u8], from: Size, count: Size) {
+  for ahead in 0..count by cache_line { block.prefetch(from + cache_line + ahead) }
 }

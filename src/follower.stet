@@ -1,6 +1,7 @@
 // The follower empties the ring, replays each request to the candidate and counts the verdicts.
 
 import tasks
+import ./byte_ring { Block, new_block }
 import ./counts { Tally }
 import ./divergence { Divergence }
 import ./judge { Interrupted, Limits, judge_request, screen }
@@ -9,12 +10,6 @@ import ./ring { Ring }
 import ./rules { Rules }
 import ./service { Service }
 import ./trace { Trace, has_record, next_record }
-
-// The most that's copied while the ring's lock is held, which takes well under a microsecond.
-const chunk_size = 4096
-
-// How much is read before it's replayed, so that many requests share the cost of being isolated.
-const batch_size = 8 * chunk_size
 
 const close_check_interval = 10ms
 
@@ -55,29 +50,29 @@ fn Follower.empty_ring(
   candidate: pure fn(S.Request, edit Replay<S>) -> S.Answer fails Halted,
   report: concurrent fn(Divergence<S>),
 ) {
-  var backlog = Backlog {}
-  while backlog.read_batch(ring) is some(count) {
+  var block: Block = new_block(), stream = List<u8>()
+  while ring.read(edit block) is some(count) {
+    stream.extend(block[..count])
+
     var tally = Tally {}, is_interrupted = false
-    backlog.remove_first(
-      @replay_records(backlog.stream(), edit tally, candidate, report)
-    ) catch Interrupted {} {
+    @replay_records(edit stream, edit tally, candidate, report) catch Interrupted {} {
       is_interrupted = true
     }
 
     if tally.total() > 0 { ring.settle(tally) }
     if is_interrupted { return }
-    if count < batch_size and tasks.sleep(@poll_interval) is not :woke { return }
+    if count < block.size and tasks.sleep(@poll_interval) is not :woke { return }
   }
 }
 
-// Judges the whole records in `stream`, and returns where they end.
+// Judges and removes the whole records in `stream`, and leaves the start of the next one.
 fn Follower.replay_records(
   self,
-  stream: [u8],
+  edit stream: List<u8>,
   edit tally: Tally,
   candidate: pure fn(S.Request, edit Replay<S>) -> S.Answer fails Halted,
   report: concurrent fn(Divergence<S>),
-) -> Size {
+) {
   var at = 0
   while has_record(stream, at) {
     if not tasks.yield_now() { fail Interrupted {} }
@@ -100,7 +95,7 @@ fn Follower.replay_records(
     @judge_record(body, edit tally, candidate, report)
   }
 
-  at
+  stream.remove_range(0, at)
 }
 
 fn Follower.judge_record(
@@ -128,31 +123,4 @@ fn Follower.judge_record(
   }
 
   if not tasks.yield_now() { fail Interrupted {} }
-}
-
-// The bytes that have left the ring, and have yet to be replayed. They're the start of `buffer`.
-type Backlog { buffer: List<u8> = [], size: Size = 0 }
-
-fn Backlog.stream(self) -> [u8] { @buffer[..@size] }
-
-// Returns how many bytes were read, or none if there will never be any more.
-fn Backlog.read_batch<S: Service>(edit self, ring: port Ring<S>) -> Size? {
-  start = @size
-  @buffer.grow_to(start + batch_size, 0)
-  while @size < start + batch_size {
-    count = ring.read(edit @buffer[@size..@size + chunk_size]) else {
-      if @size == start { return none }
-      break
-    }
-
-    @size += count
-    if count < chunk_size { break }
-  }
-
-  @size - start
-}
-
-fn Backlog.remove_first(edit self, count: Size) {
-  @buffer.copy_items(count, 0, @size - count)
-  @size -= count
 }

@@ -46,7 +46,7 @@ test "each divergence is reported once, with where the versions parted" {
 
 test "records that span several reads of the ring are replayed whole" {
   with Shadowed = Ring<Doubles>.new(100_000) {
-    serve_all([1, 3000, 2, 700, 700, 3])
+    serve_all([1, 10_000, 2, 700, 700, 3])
     Shadowed.close()
     follow(sum_of_lookups)
     expect Shadowed.counts() == Counts { finished: 6, matching: 6 }

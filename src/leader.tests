@@ -1,3 +1,4 @@
+import ./byte_ring { Block, new_block }
 import ./counts { Counts, Skipped }
 import ./helpers { Doubles, sum_of_lookups }
 import ./trace { Trace, next_record }
@@ -14,7 +15,7 @@ test "the leader records the request, each clock reading and lookup, and the ans
 
     expect answer == 15
 
-    var stream = [u8(0); 100], at = 0
+    var stream: Block = new_block(), at = 0
     _ = Shadowed.read(edit stream)
     expected = Trace<Doubles> { request: 7, steps: [:clock(seen), :lookup(7, 14)], answer: 15 }
     expect next_record(stream, edit at) is some(body) and Trace<Doubles>.decode(body) == expected

@@ -6,7 +6,7 @@ pub module
 // A panic under the ring's lock would end the process.
 must only panic explicitly
 
-import ./byte_ring { ByteRing }
+import ./byte_ring { Block, ByteRing }
 import ./counts { Counts, Tally }
 import ./service { Service }
 
@@ -82,10 +82,9 @@ internal fn Ring.publish(edit self, record: [u8]?) {
 // Returns false if the ring has had a follower already. Two would each read parts of one record.
 internal fn Ring.attach_follower(edit self) -> Bool { not replace(edit @has_follower, true) }
 
-// Moves the oldest bytes to the front of `out`, and returns their number, or none if there will
-// never be any more. They may end partway through a record, so that a large one doesn't keep the
-// lock from the leader.
-internal fn Ring.read(edit self, edit out: [u8]) -> Size? {
+// Trades `out` for a block that starts with the oldest bytes, and returns their number, or none if
+// there will never be any more. They may end partway through a record.
+internal fn Ring.read(edit self, edit out: Block) -> Size? {
   claim (result is none) == (@is_closed and old @records.size == 0)
   claim if result is some(count) {
     count == min(old @records.size, out.size)

@@ -2,19 +2,19 @@ import ./counts { Skipped }
 import ./helpers { Doubles }
 
 test "a full ring drops the newest request, and takes more once it has been read" {
-  var ring = Ring<Doubles>.new(5), out = [u8(0); 5]
+  var ring = Ring<Doubles>.new(5), out: Block = byte_ring.new_block()
   ring.publish("abc".bytes)
   ring.publish("def".bytes)
   expect ring.counts() == Counts { finished: 2, pending: 1, skipped: Skipped { ring_full: 1 } }
 
-  expect ring.read(edit out[..1]) == 1
-  ring.publish("ghi".bytes)
-  expect ring.read(edit out) == 5
-  expect out[..] == "bcghi".bytes
+  ring.publish("gh".bytes)
+  expect ring.read(edit out) == 5 and out.starts_with("abcgh")
+  ring.publish("ijklm".bytes)
+  expect ring.read(edit out) == 5 and out.starts_with("ijklm")
 }
 
 test "a closed ring still gives up what it holds" {
-  var ring = Ring<Doubles>.new(8), out = [u8(0); 8]
+  var ring = Ring<Doubles>.new(8), out: Block = byte_ring.new_block()
   ring.publish("abc".bytes)
   ring.close()
   ring.publish("def".bytes)
