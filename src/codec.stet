@@ -47,7 +47,7 @@ pub BytesCodec is Codec<any Bytes<bytes.Anywhere> + Owned> {
   }
 
   inline fn end_if_written(_value: T, scratch: [u8], input: [u8], at: Size) -> Size? {
-    if not scratch.is_empty() and input[at..].starts_with(scratch) {
+    if not scratch.is_empty() and input.slice(at, at + scratch.size) == scratch {
       at + scratch.size
     } else {
       none
