@@ -23,9 +23,13 @@ import ./src/trace
 pub trait Service = service.Service
 pub trait Inputs<S: Service> = service.Inputs<S>
 
-// A service says `Codec = shadow.Packed` to be recorded and replayed several times faster.
-pub type Packed = packed.PackedCodec
+// How it's recorded.
+pub type Codec<S: Service> = service.Codec<S>
 pub trait Packable = packed.Packable
+
+// A service whose `shadow_codec` returns this is recorded and replayed about twice as fast.
+// None of its types may contain itself.
+pub fn packed_codec<S: Service of Packable>() -> Codec<S> { packed.packed_codec() }
 
 // The leader's side.
 pub type Ring<S: Service> = ring.Ring<S>

@@ -262,3 +262,8 @@ test "a generic service is shadowed, with lookups of every size" {
     expect Echoes.counts() == Counts { finished: 150, matching: 150 }
   }
 }
+
+// This asks that every type member of Service is Int, so Service mustn't gain another.
+fn first_value<S: Service of Int>(numbers: S) -> Int { numbers.lookup(1) }
+
+test "a caller may constrain all of a service's types" { expect first_value(Doubles {}) == 2 }

@@ -7,9 +7,14 @@ import shadow
 pub data Leg { from_zone: Int, to_zone: Int, meters: Int, seconds: Int }
 pub data Trip is Bytes { rider: Int, city: Text, legs: List<Leg> }
 
-pub type Key = tariff(Text) | surge(Text, Int) | road(Text, Int, Int) | promotion(Int) | rating(Int)
+pub type Lookup =
+  | tariff(Text)
+  | surge(Text, Int)
+  | road(Text, Int, Int)
+  | promotion(Int)
+  | rating(Int)
 
-pub Key is Bytes
+pub Lookup is Bytes
 
 pub data Entry is Bytes { amount: Int, label: Text }
 
@@ -37,12 +42,15 @@ pub data CityFares {}
 
 pub CityFares is shadow.Service {
   Request = Trip
+  Key = Lookup
+  Value = Entry
   Answer = Fare
-  Codec = shadow.Packed
+
+  fn shadow_codec() -> shadow.Codec<CityFares> { shadow.packed_codec() }
 
   fn now(self) -> Moment { Clock.now() }
 
-  fn lookup(self, key: Key) -> Entry {
+  fn lookup(self, key: Lookup) -> Entry {
     match key {
       :tariff(city) => Entry { amount: 100 + city.size * 3, label: "distance" }
       :surge(_, zone) => Entry { amount: zone % 5 * 10, label: "busy area" }
@@ -78,9 +86,9 @@ pub fn rules() -> shadow.Rules<CityFares> {
   shadow.Rules<CityFares> { are_independent: are_different, may_skip: is_rating }
 }
 
-fn are_different(a: Key, b: Key) -> Bool { a != b }
+fn are_different(a: Lookup, b: Lookup) -> Bool { a != b }
 
-fn is_rating(key: Key) -> Bool { key is :rating(_) }
+fn is_rating(key: Lookup) -> Bool { key is :rating(_) }
 
 fn tolls_on(trip: Trip, edit inputs: any shadow.Inputs<CityFares>) -> Int {
   var cents = 0

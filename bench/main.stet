@@ -6,7 +6,7 @@
 import clock { FineClock }
 import cores
 import shadow { Service }
-import ./city_fares { CityFares, Entry, Fare, Key, Trip }
+import ./city_fares { CityFares, Entry, Fare, Lookup, Trip }
 
 const ring_size = 4 << 20
 
@@ -18,7 +18,7 @@ data Unrecorded { service: CityFares = CityFares {} }
 Unrecorded is shadow.Inputs<CityFares> {
   fn now(edit self) -> Moment { @service.now() }
 
-  fn lookup(edit self, key: Key) -> Entry { @service.lookup(key) }
+  fn lookup(edit self, key: Lookup) -> Entry { @service.lookup(key) }
 }
 
 const bucket_nanos = 10

@@ -3,56 +3,94 @@
 import bytes { Bytes }
 import format
 
-pub trait Codec<T> {
-  // Writes `value` from `at` on, and returns where it ends, or none if it's nested too deeply. The
-  // buffer grows if it has to, even to reach `at`, and whatever it held from there on is lost.
-  put(value: T, edit buffer: List<u8>, at: Size) -> Size? uses nothing
-
-  // Reads the value at `at`, and moves `at` past it.
-  get(input: [u8], edit at: Size) -> T? uses nothing
-
-  // Fills `scratch` with what `end_if_written` needs, which saves redoing that for each position.
-  prepare(value: T, edit scratch: List<u8>) uses nothing
-
-  // If `at` has what `put` writes for `value`, returns where that ends.
-  end_if_written(value: T, scratch: [u8], input: [u8], at: Size) -> Size? uses nothing
-
+pub data Coder<T> {
+  // Writes a value from a position on, and returns where it ends, or none if it's nested too
+  // deeply. The buffer grows if it has to, even to reach that position, and loses what it held from
+  // there on.
+  put: fn(T, edit List<u8>, Size) -> Size?,
+  // Reads the value at a position, and moves that past it.
+  get: fn([u8], edit Size) -> T?,
+  // Fills a scratch buffer with what `end_if_written` needs, which saves redoing that for each
+  // position.
+  prepare: fn(T, edit List<u8>) = prepare_nothing,
+  // Takes a value, that scratch, the input and a position. If that has what `put` writes for the
+  // value, returns where it ends.
+  end_if_written: fn(T, [u8], [u8], Size) -> Size?,
   // Every value reads back as it was, so two that are written alike are the same.
-  const is_lossless: Bool
+  is_lossless: Bool,
 }
 
-// Stet's binary format, which suits every service.
-pub data BytesCodec {}
+fn prepare_nothing<T>(_value: T, edit _scratch: List<u8>) {}
 
-pub BytesCodec is Codec<any Bytes<bytes.Anywhere> + Owned> {
-  is_lossless = is_written_by_parts(bytes.layout<T, bytes.Anywhere>)
+// If `value` is at `at`, returns where it ends. Call `prepare` first. This may miss an equal value
+// that's written differently, as 0.0 and -0.0 are.
+pub inline fn Coder.end_if_same<T: Owned + Equal + Bytes<bytes.Anywhere>>(
+  self,
+  value: T,
+  scratch: [u8],
+  input: [u8],
+  at: Size,
+) -> Size? {
+  if @is_lossless { return @end_if_written(value, scratch, input, at) }
 
-  inline fn put(value: T, edit buffer: List<u8>, at: Size) -> Size? {
-    buffer.truncate(at)
-    while buffer.size < at { buffer.push(0) }
-    bytes.encode_deep_to(value, edit buffer) catch _ { return none }
-    buffer.size
+  var end: Size = at
+  if is_same(value, try @get(input, edit end)) { end } else { none }
+}
+
+// A value that holds a NaN isn't `==` to itself, so its bytes are compared. Bytes won't do for the
+// rest, since equal Maps may be written in different orders.
+pub fn is_same<T: Equal + Bytes<bytes.Anywhere>>(a: T, b: T) -> Bool {
+  a == b or (a != a and bytes.encode(a) == bytes.encode(b))
+}
+
+// Uses Stet's binary format, which suits every service.
+pub fn bytes_coder<T: Owned + Bytes<bytes.Anywhere>>() -> Coder<T> {
+  Coder {
+    put: encode_at,
+    get: decode_at,
+    prepare: encode_scratch,
+    end_if_written: end_if_scratch,
+    is_lossless: keeps_all<T>,
   }
+}
 
-  inline fn get(input: [u8], edit at: Size) -> T? {
-    var end: Int = at
-    value = bytes.try_decode_at<T>(input, edit end)
-    at = end
-    value
-  }
+// Whether Stet's binary format reads every T back as it was.
+pub const keeps_all<T: Bytes<bytes.Anywhere>>: Bool =
+  is_written_by_parts(bytes.layout<T, bytes.Anywhere>)
 
-  inline fn prepare(value: T, edit scratch: List<u8>) {
-    scratch.clear()
-    bytes.encode_deep_to(value, edit scratch) catch _ {}  // That leaves it empty.
-  }
+inline fn encode_at<T: Bytes<bytes.Anywhere>>(value: T, edit buffer: List<u8>, at: Size) -> Size? {
+  buffer.truncate(at)
+  while buffer.size < at { buffer.push(0) }
+  bytes.encode_deep_to(value, edit buffer) catch _ { return none }
+  buffer.size
+}
 
-  inline fn end_if_written(_value: T, scratch: [u8], input: [u8], at: Size) -> Size? {
-    if not scratch.is_empty() and input.slice(at, at + scratch.size) == scratch {
-      at + scratch.size
-    } else {
-      none
-    }
-  }
+pub inline fn encode_both_at<A: Bytes<bytes.Anywhere>, B: Bytes<bytes.Anywhere>>(
+  first: A,
+  second: B,
+  edit buffer: List<u8>,
+  at: Size,
+) -> Size? {
+  _ = try encode_at(first, edit buffer, at)
+  bytes.encode_deep_to(second, edit buffer) catch _ { return none }
+  buffer.size
+}
+
+inline fn decode_at<T: Owned + Bytes<bytes.Anywhere>>(input: [u8], edit at: Size) -> T? {
+  var end: Int = at
+  value = bytes.try_decode_at<T>(input, edit end)
+  at = end
+  value
+}
+
+inline fn encode_scratch<T: Bytes<bytes.Anywhere>>(value: T, edit scratch: List<u8>) {
+  scratch.clear()
+  bytes.encode_deep_to(value, edit scratch) catch _ {}  // That leaves it empty.
+}
+
+inline fn end_if_scratch<T>(_value: T, scratch: [u8], input: [u8], at: Size) -> Size? {
+  end = at + scratch.size
+  if not scratch.is_empty() and input.slice(at, end) == scratch { end } else { none }
 }
 
 // A type's own code for reading it may refuse or change a value.
@@ -68,38 +106,4 @@ fn is_written_by_parts(layout: format.Layout) -> Bool {
 fn is_standard(written: format.Written) -> Bool {
   written is not :by_hand(_) | :json_text(_) | :anything | :unknown
     and written.parts().all(is_standard)
-}
-
-// A codec is one for several types, and these say which is meant.
-
-pub fn is_lossless<C: Codec<T>, T>() -> Bool { C.is_lossless }
-
-pub inline fn put<C: Codec<T>, T>(value: T, edit buffer: List<u8>, at: Size) -> Size? {
-  C.put(value, edit buffer, at)
-}
-
-pub inline fn get<C: Codec<T>, T>(input: [u8], edit at: Size) -> T? { C.get(input, edit at) }
-
-pub inline fn prepare<C: Codec<T>, T>(value: T, edit scratch: List<u8>) {
-  if C.is_lossless { C.prepare(value, edit scratch) }
-}
-
-// If `value` is at `at`, returns where it ends. Call `prepare` first. This may miss an equal value
-// that's written differently, as 0.0 and -0.0 are.
-pub inline fn end_if_same<C: Codec<T>, T: Equal + Bytes<bytes.Anywhere>>(
-  value: T,
-  scratch: [u8],
-  input: [u8],
-  at: Size,
-) -> Size? {
-  if C.is_lossless { return try C.end_if_written(value, scratch, input, at) }
-
-  var end: Size = at
-  if is_same(value, try C.get(input, edit end)) { end } else { none }
-}
-
-// A value that holds a NaN isn't `==` to itself, so its bytes are compared. Bytes won't do for the
-// rest, since equal Maps may be written in different orders.
-pub fn is_same<T: Equal + Bytes<bytes.Anywhere>>(a: T, b: T) -> Bool {
-  a == b or (a != a and bytes.encode(a) == bytes.encode(b))
 }

@@ -13,7 +13,7 @@ Rounded is StandIn {
 }
 
 test "bytes stand for a value only if no part of it is skipped or converted" {
-  expect is_lossless<BytesCodec, Int>() and is_lossless<BytesCodec, Route>()
-  expect not is_lossless<BytesCodec, List<Cached>>()
-  expect not is_lossless<BytesCodec, (Int, Rounded)>()
+  expect keeps_all<Int> and keeps_all<Route>
+  expect not keeps_all<List<Cached>>
+  expect not keeps_all<(Int, Rounded)>
 }

@@ -4,28 +4,45 @@
 import bytes { Bytes }
 import hint
 import type_parts { Refused }
-import ./codec { BytesCodec, Codec }
+import ./codec { Coder }
 import ./fixed { Fixed }
+import ./service { Codec, Service }
 
-pub data PackedCodec {}
-
-pub PackedCodec is Codec<any Packable> {
-  is_lossless = T.is_lossless
-
-  inline fn put(value: T, edit buffer: List<u8>, at: Size) -> Size? {
-    _ = T.is_lossless  // To work this out refuses a type that contains itself.
-    end = value.pack(edit buffer, at) catch _ { return put_after_growing(value, edit buffer, at) }
-    if end > buffer.size { buffer.grow_to(end, 0) }  // A value may take no bytes.
-    end
+pub fn packed_codec<S: Service of Packable>() -> Codec<S> {
+  Codec {
+    request: coder(),
+    clock: coder(),
+    key: coder(),
+    value: coder(),
+    answer: coder(),
+    put_lookup: put_both_at,
   }
+}
 
-  inline fn get(input: [u8], edit at: Size) -> T? { T.unpack(input, edit at) }
+fn coder<T: Packable>() -> Coder<T> {
+  Coder { put: put_at, get: get_at, end_if_written: end_if_at, is_lossless: T.is_lossless }
+}
 
-  inline fn prepare(_value: T, edit _scratch: List<u8>) {}
+inline fn get_at<T: Packable>(input: [u8], edit at: Size) -> T? { T.unpack(input, edit at) }
 
-  inline fn end_if_written(value: T, _scratch: [u8], input: [u8], at: Size) -> Size? {
-    value.end_if_packed(input, at)
-  }
+inline fn end_if_at<T: Packable>(value: T, _scratch: [u8], input: [u8], at: Size) -> Size? {
+  value.end_if_packed(input, at)
+}
+
+inline fn put_at<T: Packable>(value: T, edit buffer: List<u8>, at: Size) -> Size? {
+  end = value.pack(edit buffer, at) catch _ { return put_after_growing(value, edit buffer, at) }
+  if end > buffer.size { buffer.grow_to(end, 0) }  // A value may take no bytes.
+  end
+}
+
+inline fn put_both_at<A: Packable, B: Packable>(
+  first: A,
+  second: B,
+  edit buffer: List<u8>,
+  at: Size,
+) -> Size? {
+  middle = first.pack(edit buffer, at) catch _ { try put_after_growing(first, edit buffer, at) }
+  put_at(second, edit buffer, middle)
 }
 
 fn put_after_growing<T: Packable>(value: T, edit buffer: List<u8>, at: Size) -> Size? {
@@ -223,7 +240,7 @@ List<T: Packable> is Packable {
 // A deep enough value would overflow the leader's stack.
 fn refuse_if_recursive(name: Str, nests: Bool) {
   if nests {
-    fail Refused { message: "{name} contains itself, so its service can't use shadow.Packed." }
+    fail Refused { message: "{name} contains itself, so its service can't use the packed codec." }
   }
 }
 
@@ -318,7 +335,7 @@ every variant of Packable is Packable {
 
 // Such as a Map, or a record with private fields. It's packed as a run of bytes in Stet's format.
 every other Bytes<bytes.Anywhere> is Packable {
-  is_lossless = codec.is_lossless<BytesCodec, Self>()
+  is_lossless = codec.keeps_all<Self>
 
   fn pack(self, edit out: [u8], at: Size) -> Size {
     pack_bytes(encoded(self) else fail PackError.too_deep, edit out, at)

@@ -29,7 +29,7 @@ Sample is Bytes
 
 fn packed_at<T: Packable>(value: T, at: Size) -> List<u8> {
   var buffer = List<u8>()
-  end = codec.put<PackedCodec, T>(value, edit buffer, at) else panic("it isn't deep")
+  end = coder<T>().put(value, edit buffer, at) else panic("it isn't deep")
   buffer[..end]
 }
 
@@ -37,12 +37,11 @@ fn packed_at<T: Packable>(value: T, at: Size) -> List<u8> {
 fn check_pair<T: Packable + Bytes<bytes.Anywhere> + Equal>(value: T, other: T) {
   input = packed_at(value, 3)
   var at: Size = 3
-  expect codec.get<PackedCodec, T>(input, edit at) is some(back)
-    and bytes.encode(back) == bytes.encode(value)
+  expect coder<T>().get(input, edit at) is some(back) and bytes.encode(back) == bytes.encode(value)
   expect at == input.size
-  expect codec.end_if_same<PackedCodec, T>(value, [], input, 3) == input.size
+  expect coder<T>().end_if_same(value, [], input, 3) == input.size
   if bytes.encode(other) != bytes.encode(value) {
-    expect codec.end_if_same<PackedCodec, T>(other, [], input, 3) is none
+    expect coder<T>().end_if_same(other, [], input, 3) is none
   }
 }
 
@@ -92,5 +91,11 @@ Chain is Bytes
 test "a part that's too deep for Stet's format isn't written" {
   var chain = Chain.end, buffer = List<u8>()
   for _ in 0..300 { chain = :link(chain) }
-  expect codec.put<PackedCodec, Map<Int, Chain>>(Map.of_pairs([(1, chain)]), edit buffer, 0) is none
+  expect coder<Map<Int, Chain>>().put(Map.of_pairs([(1, chain)]), edit buffer, 0) is none
+}
+
+test "a key and its value read back, wherever the buffer has to grow" {
+  var buffer = List.filled(each(0..20), u8(0)), at: Size = 2
+  end = put_both_at(Text("bridge"), 7, edit buffer, 2)
+  expect get_at<(Text, Int)>(buffer, edit at) == ("bridge", 7) and end == at
 }

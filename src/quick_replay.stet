@@ -3,9 +3,8 @@
 // Each call gets the earliest unused step that answers it. This only finds out whether that gives a
 // match, and leaves every other request to trace_replay.stet.
 
-import ./codec
 import ./rules { Rules }
-import ./service { Service }
+import ./service { Codec, Service }
 import ./trace { Call, Step }
 
 // A set of steps is a bit for each place in a window. In a longer record, the window moves on once
@@ -15,6 +14,7 @@ const window_size = 64
 type Place = Int where 0 <= it < window_size
 
 pub unique type QuickReplay<S: Service> {
+  codec: Codec<S>,
   rules: read Rules<S>,
   max_comparisons: Size,
   body: [u8] = [],
@@ -36,7 +36,7 @@ pub unique type QuickReplay<S: Service> {
 }
 
 pub fn QuickReplay.new(rules: Rules<S>, max_comparisons: Size) -> QuickReplay<S> {
-  QuickReplay { rules, max_comparisons }
+  QuickReplay { codec: S.shadow_codec(), rules, max_comparisons }
 }
 
 // Starts on another record, and returns its request.
@@ -44,7 +44,7 @@ pub fn QuickReplay.begin(edit self, body: [u8]) -> S.Request? {
   from body
 
   var at: Size = 0
-  request = try codec.get<S.Codec, S.Request>(body, edit at)
+  request = try @codec.request.get(body, edit at)
   @body = body
   @window_end = at
   @comparisons = 0
@@ -66,13 +66,13 @@ pub fn QuickReplay.now(edit self) -> Moment? {
   }
 
   var at: Size = Int(@starts[place]) + 1
-  codec.get<S.Codec, Moment>(@body, edit at)
+  @codec.clock.get(@body, edit at)
 }
 
 pub inline fn QuickReplay.lookup(edit self, key: S.Key) -> S.Value? {
   if @unused_lookups == 0 and not @move_window() { return none }
 
-  codec.prepare<S.Codec, S.Key>(key, edit @scratch)
+  @codec.key.prepare(key, edit @scratch)
   (place, value_at) = try @find_lookup(key)
   @unused_lookups ^= u64(1) << place
   is_allowed = @use(place, (rules, later) => match later {
@@ -83,7 +83,7 @@ pub inline fn QuickReplay.lookup(edit self, key: S.Key) -> S.Value? {
   if not is_allowed { return none }
 
   var at: Size = value_at
-  codec.get<S.Codec, S.Value>(@body, edit at)
+  @codec.value.get(@body, edit at)
 }
 
 // Call this when a call had no answer, so that a candidate can't match by carrying on.
@@ -96,12 +96,12 @@ pub fn QuickReplay.ends_with(edit self, answer: S.Answer) -> Bool {
   var unused = @unused_clocks | @unused_lookups
   while unused != 0 {
     var at: Size = @starts[take_first(edit unused)]
-    step = Step<S>.decode(@body, edit at) else return false
+    step = Step<S>.decode(@codec, @body, edit at) else return false
     if not @rules.allow_skipping(step) { return false }
   }
 
-  codec.prepare<S.Codec, S.Answer>(answer, edit @scratch)
-  codec.end_if_same<S.Codec, S.Answer>(answer, @scratch, @body, @window_end + 1) == @body.size
+  @codec.answer.prepare(answer, edit @scratch)
+  @codec.answer.end_if_same(answer, @scratch, @body, @window_end + 1) == @body.size
 }
 
 // The first unused lookup of `key`, and where its value starts.
@@ -110,9 +110,7 @@ inline fn QuickReplay.find_lookup(self, key: S.Key) -> (Place, Size)? {
   while untried != 0 {
     place = take_first(edit untried)
     key_at = Int(@starts[place]) + 1
-    if codec.end_if_same<S.Codec, S.Key>(key, @scratch, @body, key_at) is some(end) {
-      return (place, end)
-    }
+    if @codec.key.end_if_same(key, @scratch, @body, key_at) is some(end) { return (place, end) }
   }
 
   none
@@ -136,7 +134,7 @@ inline fn QuickReplay.use(
 }
 
 fn QuickReplay.decode_call(edit self, place: Place) -> Bool {
-  call = Call<S>.decode(@body, @starts[place]) else return false
+  call = Call<S>.decode(@codec, @body, @starts[place]) else return false
   @decoded |= u64(1) << place
   @call_positions[place] = u8(@calls.size)
   @calls.push(call)
@@ -152,7 +150,7 @@ fn QuickReplay.fill_window(edit self) -> Bool {
   while count < window_size and not trace.is_answer(body[at]) {
     @starts[count] = u32(at)
     if trace.is_clock(body[at]) { clocks |= next_bit }
-    at = trace.end_of_step<S>(body, at) else return false
+    at = trace.end_of_step(@codec, body, at) else return false
     next_bit = next_bit <<% 1
     count += 1
   }

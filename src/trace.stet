@@ -3,8 +3,7 @@
 // A record is a 32-bit length, the request, each step after a tag, and the answer after a tag. The
 // values are written as bytes, so the ring's memory is fixed and no allocation crosses threads.
 
-import ./codec { Codec }
-import ./service { Service }
+import ./service { Codec, Service }
 
 const header_size = 4
 const clock_tag: u8 = 0
@@ -31,22 +30,25 @@ pub data Trace<S: Service> { request: S.Request, steps: List<Step<S>>, answer: S
 // Builds one record at a time in a buffer that it reuses. It gives up on a record that passes
 // `max_size`, so that a runaway request doesn't take more and more of the leader's memory.
 pub type RecordWriter<S: Service> {
+  codec: Codec<S>,
   max_size: u32,
   buffer: List<u8> = [],
   size: u32 = 0,
   fits: Bool = true,
 }
 
-pub fn RecordWriter.new(max_size: u32) -> RecordWriter<S> { RecordWriter { max_size } }
+pub fn RecordWriter.new(max_size: u32) -> RecordWriter<S> {
+  RecordWriter { codec: S.shadow_codec(), max_size }
+}
 
 pub fn RecordWriter.begin(edit self, request: S.Request) {
   @fits = true
-  @advance_to(codec.put<S.Codec, S.Request>(request, edit @buffer, header_size))
+  @advance_to(@codec.request.put(request, edit @buffer, header_size))
 }
 
 pub fn RecordWriter.add_clock(edit self, reading: Moment) {
   if @fits {
-    @advance_to(@put_tagged<S.Codec, Moment>(clock_tag, reading))
+    @end_tagged(clock_tag, @codec.clock.put(reading, edit @buffer, Int(@size) + 1))
   }
 }
 
@@ -56,7 +58,7 @@ pub inline fn RecordWriter.add_lookup(edit self, key: S.Key, value: S.Value) {
 
 pub fn RecordWriter.finish(edit self, answer: S.Answer) {
   if @fits {
-    @advance_to(@put_tagged<S.Codec, S.Answer>(answer_tag, answer))
+    @end_tagged(answer_tag, @codec.answer.put(answer, edit @buffer, Int(@size) + 1))
   }
 
   if @fits { @buffer.store_le32(0, @size - header_size) }
@@ -67,18 +69,17 @@ pub fn RecordWriter.record(self) -> [u8]? {
   if @fits { @buffer[..@size] } else { none }
 }
 
-inline fn RecordWriter.put_tagged<S, C: Codec<T>, T>(edit self, tag: u8, value: T) -> Size? {
-  end = try C.put(value, edit @buffer, Int(@size) + 1)
-  @buffer[@size] = tag
-  end
+// Call this once a value has been put after the place for its tag.
+fn RecordWriter.end_tagged(edit self, tag: u8, end: Size?) {
+  if end is not none { @buffer[@size] = tag }
+  @advance_to(end)
 }
 
 inline fn RecordWriter.put_lookup(edit self, key: S.Key, value: S.Value) -> Size? {
   start = Int(@size)
-  value_at = try codec.put<S.Codec, S.Key>(key, edit @buffer, start + 1)
-  if value_at > @max_size { return none }
+  if start == @max_size { return none }
 
-  end = try codec.put<S.Codec, S.Value>(value, edit @buffer, value_at)
+  end = try @codec.put_lookup(key, value, edit @buffer, start + 1)
   @buffer[start] = u8.of(end - (start + 1) + lookup_tag) else lookup_tag
   end
 }
@@ -103,40 +104,41 @@ pub fn has_record(stream: [u8], at: Int) -> Bool {
 // Returns none if `body` isn't a trace, as happens if a service's type doesn't read back from its
 // bytes.
 pub fn Trace.decode(body: [u8]) -> Trace<S>? {
+  codec = S.shadow_codec()
   var at: Size = 0, steps = List<Step<S>>()
-  request = try codec.get<S.Codec, S.Request>(body, edit at)
-  while not is_answer(try body.get(at)) { steps.push(try Step<S>.decode(body, edit at)) }
+  request = try codec.request.get(body, edit at)
+  while not is_answer(try body.get(at)) { steps.push(try Step<S>.decode(codec, body, edit at)) }
 
   at += 1
-  answer = try codec.get<S.Codec, S.Answer>(body, edit at)
+  answer = try codec.answer.get(body, edit at)
   if at == body.size { Trace { request, steps, answer } } else { none }
 }
 
 // Reads the step whose tag is at `at`, and moves `at` past it.
-internal fn Step.decode(body: [u8], edit at: Size) -> Step<S>? {
+internal fn Step.decode(codec: Codec<S>, body: [u8], edit at: Size) -> Step<S>? {
   tag = body[at]
   at += 1
-  if is_clock(tag) { return :clock(try codec.get<S.Codec, Moment>(body, edit at)) }
+  if is_clock(tag) { return :clock(try codec.clock.get(body, edit at)) }
 
-  key = try codec.get<S.Codec, S.Key>(body, edit at)
-  :lookup(key, try codec.get<S.Codec, S.Value>(body, edit at))
+  key = try codec.key.get(body, edit at)
+  :lookup(key, try codec.value.get(body, edit at))
 }
 
 // Reads what was asked in the step whose tag is at `start`.
-internal fn Call.decode(body: [u8], start: Size) -> Call<S>? {
+internal fn Call.decode(codec: Codec<S>, body: [u8], start: Size) -> Call<S>? {
   if is_clock(body[start]) { return :clock }
 
   var at: Size = start + 1
-  :lookup(try codec.get<S.Codec, S.Key>(body, edit at))
+  :lookup(try codec.key.get(body, edit at))
 }
 
 // Returns none if the tag at `start` is the answer's, or the step has to be read and can't be.
-pub inline fn end_of_step<S: Service>(body: [u8], start: Size) -> Size? {
+pub inline fn end_of_step<S: Service>(codec: Codec<S>, body: [u8], start: Size) -> Size? {
   tag = body[start]
   if tag > lookup_tag { return start + 1 + (tag - lookup_tag) }
   if is_answer(tag) { return none }
 
   var end: Size = start
-  _ = try Step<S>.decode(body, edit end)
+  _ = try Step<S>.decode(codec, body, edit end)
   end
 }
