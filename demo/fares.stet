@@ -17,7 +17,11 @@ pub data Fares {}
 
 pub Fares is shadow.Service {
   Request = Trip
+  Key = Lookup
+  Value = Int
   Answer = Int
+
+  fn shadow_codec() -> shadow.Codec<Fares> { shadow.packed_codec() }
 
   fn now(self) -> Moment { Clock.now() }
 

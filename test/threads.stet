@@ -61,8 +61,8 @@ fn shadow_all(
 
 fn patient() -> shadow.Follower<Squares> { shadow.Follower { drain_time: forever } }
 
-fn check_busy_ring() {
-  with Shadowed = shadow.Ring<Squares>.new(10_007) {
+fn check_busy_ring(capacity: shadow.Capacity) {
+  with Shadowed = shadow.Ring<Squares>.new(capacity) {
     counts = shadow_all(3, List.filled_by(100_000, n => n % 40), patient(), sum_of_squares)
     check(counts.matching + counts.skipped.ring_full == 300_000, "no record is torn")
     check(
@@ -108,6 +108,21 @@ fn check_broken_candidate() {
   }
 }
 
+fn slow(count: Int, edit inputs: shadow.Replay<Squares>) -> Int {
+  var even = count * 2
+  for _ in 0..200_000 { even = (even * 7 + 2) % 1000 }
+  sum_of_squares(count, edit inputs) + even % 2
+}
+
+// Together these take longer than the limit, though they're all in one block of the ring.
+fn check_slow_candidate() {
+  with Shadowed = shadow.Ring<Squares>.new(1 << 20) {
+    follower = shadow.Follower<Squares> { ..patient(), limits: shadow.Limits { cpu: 300ms } }
+    counts = shadow_all(1, List.filled(1000, 1), follower, slow)
+    check(counts.matching == 1000, "the limit on time is for each request")
+  }
+}
+
 // To replay all of these would take over half an hour.
 fn check_shutdown() {
   with Shadowed = shadow.Ring<Squares>.new(1 << 20) {
@@ -121,8 +136,10 @@ fn check_shutdown() {
 }
 
 fn main() {
-  check_busy_ring()
+  check_busy_ring(10_007)
+  check_busy_ring(100_003)  // This one has several blocks.
   check_long_request()
   check_broken_candidate()
+  check_slow_candidate()
   check_shutdown()
 }
