@@ -1,8 +1,7 @@
-// A codec that's several times quicker than Stet's binary format. A record never leaves the
+// A codec that's over twice as quick as Stet's binary format. A record never leaves the
 // process, so it needs no names or kinds, and most numbers can have a fixed width.
 
 import bytes { Bytes }
-import hint
 import type_parts { Refused }
 import ./codec { Coder }
 import ./fixed { Fixed }
@@ -46,7 +45,6 @@ inline fn put_both_at<A: Packable, B: Packable>(
 }
 
 fn put_after_growing<T: Packable>(value: T, edit buffer: List<u8>, at: Size) -> Size? {
-  hint.no_inline()
   loop {
     buffer.grow_to(max(buffer.size * 2, at + 64), 0)
     return value.pack(edit buffer, at) catch problem {
@@ -110,7 +108,6 @@ Int is Packable {
       return end
     }
 
-    hint.cold_path()
     end = end_in(out, at, 12)
     out.store_le32(at, u32.wrap(wide_mark))
     out.store_le64(at + 4, u64.wrap(self))
@@ -124,7 +121,6 @@ Int is Packable {
       return if input.load_le32(at) == u32.wrap(self) { at + 4 } else { none }
     }
 
-    hint.cold_path()
     var end: Size = at
     if unpack_int(input, edit end) == self { end } else { none }
   }
@@ -135,7 +131,6 @@ inline fn unpack_int(input: [u8], edit at: Size) -> Int {
   at += 4
   if narrow != wide_mark { return narrow }
 
-  hint.cold_path()
   wide = Int.wrap(input.load_le64(at))
   at += 8
   wide
@@ -157,7 +152,6 @@ const long_count: u8 = 255
 inline fn pack_count(count: Size, edit out: [u8], at: Size) -> Size {
   if count < long_count { return Packable.pack(u8(count), edit out, at) }
 
-  hint.cold_path()
   Int(count).pack(edit out, Packable.pack(long_count, edit out, at))
 }
 
@@ -166,7 +160,6 @@ inline fn unpack_count(input: [u8], edit at: Size) -> Size {
   at += 1
   if count < long_count { return count }
 
-  hint.cold_path()
   unpack_int(input, edit at)
 }
 
@@ -175,7 +168,6 @@ inline fn end_if_count(count: Size, input: [u8], at: Size) -> Size? {
     return if input[at] == count { at + 1 } else { none }
   }
 
-  hint.cold_path()
   var end: Size = at
   if unpack_count(input, edit end) == count { end } else { none }
 }
