@@ -3,7 +3,7 @@
 ## Open questions
 - **Is a candidate that hangs a divergence?** The spec doesn't say. One that panics, or passes its limit on CPU time or memory, is reported as diverging, so that a team that watches that count doesn't ship it.
 - **Do rules cover the clock?** The spec only names lookups. So no lookup moves past a clock reading, and no reading is skipped, unless a rule of its own says so.
-- **May the leader wait for a lock?** The spec only rules out waiting for space. The ring has one lock, which the follower holds for short copies and never while the candidate runs. Counters that need no lock are only open to a package that's trusted with all of its program's rights.
+- **May the leader wait for a lock?** The spec only rules out waiting for space. The ring has one lock, which the follower holds to trade a block or add to the counts, and never while the candidate runs. Counters that need no lock are only open to a package that's trusted with all of its program's rights.
 
 ## Rules that must always hold
 1. Only the leader's answer ever reaches the caller, whatever the candidate does.
@@ -20,6 +20,7 @@
 - A candidate that makes a lookup more often than the live version did diverges, since the record has no value for the repeat.
 - Two lookups of one key may swap only if the key is declared independent of itself. Two clock readings never swap.
 - A request that diverges may be replayed several times, so a candidate's panic may be logged more than once. It's reported once, with the difference that's found when each call gets the earliest value that the rules allow.
+- A request is only called out of time or memory after a replay by itself. A batch that passes a limit is logged by the runtime, and its requests are then replayed one at a time.
 - A candidate that runs out of time while there are other allowed values to try is skipped as undecided, since each try might take as long.
 - A report that panics or passes the limits is lost, and its request still counts as diverging.
 - A follower that's canceled closes its ring. Starting a second follower on a ring panics.
