@@ -1,4 +1,5 @@
-import ./service { Inputs, Service }
+import ./packed { packed_codec }
+import ./service { Codec, Inputs, Service }
 import ./trace { RecordWriter, Trace }
 
 // Looking up a number gives its double, and the clock is the test's.
@@ -7,6 +8,22 @@ pub data Doubles {}
 pub Doubles is Service {
   Request = Int
   Answer = Int
+
+  fn now(self) -> Moment { Clock.now() }
+
+  fn lookup(self, key: Int) -> Int { key * 2 }
+}
+
+// The same, but its records are packed.
+pub data PackedDoubles {}
+
+pub PackedDoubles is Service {
+  Request = Int
+  Key = Int
+  Value = Int
+  Answer = Int
+
+  fn shadow_codec() -> Codec<PackedDoubles> { packed_codec() }
 
   fn now(self) -> Moment { Clock.now() }
 

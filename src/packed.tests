@@ -53,6 +53,10 @@ test "numbers at the edges of the two widths" {
   edges = [
     0,
     -1,
+    (1 << 30) - 1,
+    1 << 30,
+    -(1 << 30),
+    -(1 << 30) - 1,
     (1 << 31) - 1,
     1 << 31,
     wide_mark + 1,
@@ -65,6 +69,11 @@ test "numbers at the edges of the two widths" {
   for value in edges {
     for other in edges { check_pair(value, other) }
   }
+}
+
+test "an Int takes 4 bytes from -2^30 up to 2^30, and 12 beyond" {
+  sizes = [-(1 << 30) - 1, -(1 << 30), (1 << 30) - 1, 1 << 30].map(n => packed_at(n, 0).size)
+  expect sizes == [12, 4, 4, 12]
 }
 
 test "texts of every size are told apart by any one byte" {
