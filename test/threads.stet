@@ -1,11 +1,12 @@
 // Runs the harness on real threads, with the runtime's real limits, which the other tests simulate.
+// Each check is made with both codecs.
 
 import cores
-import shadow
+import shadow { Counts, Follower, Halted, Inputs, Replay, Ring, Service }
 
 data Squares {}
 
-Squares is shadow.Service {
+Squares is Service {
   Request = Int
   Answer = Int
 
@@ -14,72 +15,123 @@ Squares is shadow.Service {
   fn lookup(self, key: Int) -> Int { key * key }
 }
 
-locked port Shadowed = shadow.Ring<Squares>
+data PackedSquares {}
+
+PackedSquares is Service {
+  Request = Int
+  Key = Int
+  Value = Int
+  Answer = Int
+
+  fn shadow_codec() -> shadow.Codec<PackedSquares> { shadow.packed_codec() }
+
+  fn now(self) -> Moment { Clock.now() }
+
+  fn lookup(self, key: Int) -> Int { key * key }
+}
+
+locked port Unpacked = Ring<Squares>
+locked port Packed = Ring<PackedSquares>
 
 data Wrong { what: Text }
 
-fn check(holds: Bool, what: Str) {
-  if not holds { fail Wrong { what: "{what} ({Shadowed.counts()})" } }
+fn check(holds: Bool, what: Str, counts: Counts) {
+  if not holds { fail Wrong { what: "{what} ({counts})" } }
 }
 
-fn sum_of_squares(count: Int, edit inputs: any shadow.Inputs<Squares>) -> Int {
+fn sum_of_squares<S: Service of Int>(count: Int, edit inputs: any Inputs<S>) -> Int {
   var sum = 0
   for key in 1..=count { sum += inputs.lookup(key) }
   sum
 }
 
-fn serve_all(requests: [Int]) {
-  var leader = shadow.Leader.new(Shadowed, Squares {})
+fn serve_all<S: Copy + Service of Int>(ring: port Ring<S>, service: S, requests: [Int]) {
+  var leader = shadow.Leader.new(ring, service)
   for count in requests {
-    answer = leader.serve(Shadowed, count, sum_of_squares)
-    check(answer == count * (count + 1) * (2 * count + 1) / 6, "the caller gets the live answer")
+    answer = leader.serve(ring, count, (_, edit inputs) => sum_of_squares<S>(count, edit inputs))
+    if answer != count * (count + 1) * (2 * count + 1) / 6 {
+      fail Wrong { what: "the caller gets the live answer" }
+    }
   }
 }
 
-// Has each of `leaders` threads serve all of `requests`, while one more follows.
-fn shadow_all(
-  leaders: Int,
-  requests: [Int],
-  follower: shadow.Follower<Squares>,
-  candidate: pure fn(Int, edit shadow.Replay<Squares>) -> Int fails shadow.Halted,
-) -> shadow.Counts {
-  total = leaders * requests.size
-  cores.each(leaders + 1, thread => if thread < leaders {
-    serve_all(requests)
-    if Shadowed.counts().finished == total { Shadowed.close() }
+// Each of the leaders' threads serves all of the requests, while one more follows.
+data Load {
+  capacity: shadow.Capacity = 1 << 20,
+  leaders: Int = 1,
+  requests: List<Int>,
+  candidate: Candidate = :faithful,
+  limits: shadow.Limits = shadow.Limits {},
+  drain_time: Duration = forever,
+}
+
+fn Load.shadow<S: Copy + Service of Int>(self, ring: port Ring<S>, service: S) -> Counts {
+  total = @leaders * @requests.size
+  cores.each(@leaders + 1, thread => if thread < @leaders {
+    serve_all(ring, service, @requests)
+    if ring.counts().finished == total { ring.close() }
   } else {
-    shadow.follow(Shadowed, follower, candidate, _ => {})
+    follower = Follower<S> { limits: @limits, drain_time: @drain_time }
+    shadow.follow(
+      ring,
+      follower,
+      (count, edit inputs) => @candidate.run(count, edit inputs),
+      _ => {},
+    )
   })
 
-  counts = Shadowed.counts()
+  counts = ring.counts()
   check(
     counts.matching + counts.diverging + counts.skipped.total() == total,
     "each is counted once",
+    counts,
   )
   counts
 }
 
-fn patient() -> shadow.Follower<Squares> { shadow.Follower { drain_time: forever } }
+type Codec = default | packed
 
-fn check_busy_ring(capacity: shadow.Capacity) {
-  with Shadowed = shadow.Ring<Squares>.new(capacity) {
-    counts = shadow_all(3, List.filled_by(100_000, n => n % 40), patient(), sum_of_squares)
-    check(counts.matching + counts.skipped.ring_full == 300_000, "no record is torn")
-    check(
-      counts.matching > 0 and counts.skipped.ring_full > 0,
-      "some are replayed and some dropped",
-    )
+fn Load.run(self, codec: Codec) -> Counts {
+  match codec {
+    :default => with Unpacked = Ring<Squares>.new(@capacity) { @shadow(Unpacked, Squares {}) }
+    :packed => with Packed = Ring<PackedSquares>.new(@capacity) {
+      @shadow(Packed, PackedSquares {})
+    }
   }
 }
 
-fn check_long_request() {
-  with Shadowed = shadow.Ring<Squares>.new(1 << 20) {
-    counts = shadow_all(1, [90_000, 200_000], patient(), sum_of_squares)
-    check(
-      counts.matching == 1 and counts.skipped.too_large == 1,
-      "a record can nearly fill the ring",
-    )
+type Candidate = faithful | broken | slow
+
+fn Candidate.run<S: Service of Int>(self, count: Int, edit inputs: Replay<S>) -> Int {
+  match self {
+    :faithful => sum_of_squares<S>(count, edit inputs)
+    :broken => broken(count, edit inputs)
+    :slow => slow(count, edit inputs)
   }
+}
+
+fn check_busy_ring(codec: Codec, capacity: shadow.Capacity) {
+  counts = Load { capacity, leaders: 3, requests: List.filled_by(100_000, n => n % 40) }.run(codec)
+  check(counts.matching + counts.skipped.ring_full == 300_000, "no record is torn", counts)
+  check(
+    counts.matching > 0 and counts.skipped.ring_full > 0,
+    "some are replayed and some dropped",
+    counts,
+  )
+}
+
+fn check_long_request(codec: Codec) {
+  lookups = match codec {
+    :default => 90_000
+    :packed => 75_000
+  }
+
+  counts = Load { requests: [lookups, 200_000] }.run(codec)
+  check(
+    counts.matching == 1 and counts.skipped.too_large == 1,
+    "a record can nearly fill the ring",
+    counts,
+  )
 }
 
 // allow(may-not-terminate): it overflows the stack on purpose.
@@ -87,7 +139,7 @@ fn recurse_forever(depth: Int) -> Int {
   if depth < 0 { 0 } else { recurse_forever(depth + 1) / 2 + depth }
 }
 
-fn broken(count: Int, edit inputs: shadow.Replay<Squares>) -> Int {
+fn broken<S: Service of Int>(count: Int, edit inputs: Replay<S>) -> Int {
   match count {
     1 => panic("the candidate is broken on purpose")
     2 => recurse_forever(0)
@@ -97,49 +149,51 @@ fn broken(count: Int, edit inputs: shadow.Replay<Squares>) -> Int {
       while even != 1 { even = (even + 2) % 1000 }
       even
     }
-    else => sum_of_squares(count, edit inputs)
+    else => sum_of_squares<S>(count, edit inputs)
   }
 }
 
-fn check_broken_candidate() {
-  with Shadowed = shadow.Ring<Squares>.new(1000) {
-    counts = shadow_all(1, [1, 2, 3, 4, 5], patient(), broken)
-    check(counts.diverging == 4 and counts.matching == 1, "the follower outlives its candidate")
-  }
+fn check_broken_candidate(codec: Codec) {
+  counts = Load { capacity: 1000, requests: [1, 2, 3, 4, 5], candidate: :broken }.run(codec)
+  check(
+    counts.diverging == 4 and counts.matching == 1,
+    "the follower outlives its candidate",
+    counts,
+  )
 }
 
-fn slow(count: Int, edit inputs: shadow.Replay<Squares>) -> Int {
+fn slow<S: Service of Int>(count: Int, edit inputs: Replay<S>) -> Int {
   var even = count * 2
   for _ in 0..200_000 { even = (even * 7 + 2) % 1000 }
-  sum_of_squares(count, edit inputs) + even % 2
+  sum_of_squares<S>(count, edit inputs) + even % 2
 }
 
 // Together these take longer than the limit, though they're all in one block of the ring.
-fn check_slow_candidate() {
-  with Shadowed = shadow.Ring<Squares>.new(1 << 20) {
-    follower = shadow.Follower<Squares> { ..patient(), limits: shadow.Limits { cpu: 300ms } }
-    counts = shadow_all(1, List.filled(1000, 1), follower, slow)
-    check(counts.matching == 1000, "the limit on time is for each request")
-  }
+fn check_slow_candidate(codec: Codec) {
+  limits = shadow.Limits { cpu: 300ms }
+  counts = Load { requests: List.filled(1000, 1), candidate: :slow, limits }.run(codec)
+  check(counts.matching == 1000, "the limit on time is for each request", counts)
 }
 
 // To replay all of these would take over half an hour.
-fn check_shutdown() {
-  with Shadowed = shadow.Ring<Squares>.new(1 << 20) {
-    start = Clock.monotonic()
-    counts = shadow_all(1, List.filled(1000, 4), shadow.Follower { drain_time: 100ms }, broken)
-    check(
-      Clock.monotonic() - start < 30s and counts.skipped.closed > 990,
-      "a hung candidate is left",
-    )
-  }
+fn check_shutdown(codec: Codec) {
+  start = Clock.monotonic()
+  counts = Load { requests: List.filled(1000, 4), candidate: :broken, drain_time: 100ms }.run(codec)
+  check(
+    Clock.monotonic() - start < 30s and counts.skipped.closed > 990,
+    "a hung candidate is left",
+    counts,
+  )
 }
 
 fn main() {
-  check_busy_ring(10_007)
-  check_busy_ring(100_003)  // This one has several blocks.
-  check_long_request()
-  check_broken_candidate()
-  check_slow_candidate()
-  check_shutdown()
+  for codec in Codec.all {
+    Console.print("With the {codec.name} codec")
+    check_busy_ring(codec, 10_007)
+    check_busy_ring(codec, 100_003)  // This one has several blocks.
+    check_long_request(codec)
+    check_broken_candidate(codec)
+    check_slow_candidate(codec)
+    check_shutdown(codec)
+  }
 }
