@@ -116,6 +116,8 @@ pub fn Trace.decode(body: [u8]) -> Trace<S>? {
 
 // Reads the step whose tag is at `at`, and moves `at` past it.
 internal fn Step.decode(codec: Codec<S>, body: [u8], edit at: Size) -> Step<S>? {
+  require at < body.size
+
   tag = body[at]
   at += 1
   if is_clock(tag) { return :clock(try codec.clock.get(body, edit at)) }
@@ -134,6 +136,8 @@ internal fn Call.decode(codec: Codec<S>, body: [u8], start: Size) -> Call<S>? {
 
 // Returns none if the tag at `start` is the answer's, or the step has to be read and can't be.
 pub inline fn end_of_step<S: Service>(codec: Codec<S>, body: [u8], start: Size) -> Size? {
+  require start < body.size
+
   tag = body[start]
   if tag > lookup_tag { return start + 1 + (tag - lookup_tag) }
   if is_answer(tag) { return none }
