@@ -1,10 +1,10 @@
 // Compares the follower's verdicts with a model that tries every way to pair calls with steps.
 
 import random
-import ./helpers { Doubles, stream_of }
+import ./helpers { Doubles, PackedDoubles, stream_of }
 import ./judge { Limits, judge_request, screen }
 import ./replay { Replay }
-import ./service { Inputs }
+import ./service { Inputs, Service }
 import ./rules { Rules }
 import ./trace { Step, Trace }
 
@@ -13,9 +13,20 @@ const sources = 4
 
 data Reading { source: Int, value: Int }
 
-// The candidate gives the live answer only if each of its calls gets the value in `wanted`. The
-// rules are sets of bits, for each source and each pair of them.
-data Case { live: List<Reading>, wanted: List<Reading>, skippable: Int, independent: Int }
+// The candidate follows the first of its scripts that starts with what it has read so far, so its
+// calls depend on the values that it gets. It gives the live answer only if it gets to the end of
+// one. The rules are sets of bits, for each source and each pair of them.
+data Case { live: List<Reading>, scripts: List<List<Reading>>, skippable: Int, independent: Int }
+
+type Move = ask(Int) | answer_right | answer_wrong
+
+fn Case.next_move(self, seen: [Reading]) -> Move {
+  script =
+    @scripts.first_where(each => each.first_items(seen.size) == seen) else return :answer_wrong
+  if script.get(seen.size) is some(next) { :ask(next.source) } else { :answer_right }
+}
+
+// ## The model
 
 fn has_source(source: Int, bits: Int) -> Bool { (bits >> source) & 1 == 1 }
 
@@ -40,42 +51,77 @@ fn Case.allows(self, pairing: [Int]) -> Bool {
   true
 }
 
-// Whether some way to finish `pairing` gives the candidate what it wants, within the rules.
-fn Case.is_covered(self, pairing: List<Int>) -> Bool {
-  next = @wanted.get(pairing.size) else return @allows(pairing)
+// Whether some way to finish `pairing` leads to the live answer, within the rules.
+fn Case.is_covered(self, pairing: List<Int> = []) -> Bool {
+  move = @next_move(pairing.map(at => @live[at]))
+  :ask(source) = move else return move is :answer_right and @allows(pairing)
   for at, reading in @live {
-    if reading == next and not pairing.has(at) and @is_covered(pairing + [at]) { return true }
+    if reading.source == source and not pairing.has(at) and @is_covered(pairing + [at]) {
+      return true
+    }
   }
 
   false
 }
 
-// The candidate is the live version after a few edits, so that many cases are near the line.
-fn random_case(edit rng: random.Rng) -> Case {
-  live =
-    List.filled_by(rng.below(7), _ => Reading { source: rng.below(sources), value: rng.below(3) })
-  var wanted = copy live
+// ## Drawing cases
+
+fn random_reading(edit rng: random.Rng, sources_used: Int) -> Reading {
+  Reading { source: rng.below(sources_used), value: rng.below(3) }
+}
+
+fn edited(readings: [Reading], edit rng: random.Rng) -> List<Reading> {
+  var script = copy readings
   for _ in 0..rng.below(4) {
-    if wanted.is_empty() { break }
-    at = rng.below(wanted.size)
-    other = rng.below(wanted.size)
+    if script.is_empty() { break }
+    at = rng.below(script.size)
+    other = rng.below(script.size)
     match rng.below(8) {
-      0..=3 => wanted.swap(at, other)
-      4..=6 => _ = wanted.remove(at)
-      else => wanted.insert(at, Reading { source: rng.below(sources), value: rng.below(3) })
+      0..=3 => script.swap(at, other)
+      4..=6 => _ = script.remove(at)
+      else => script.insert(at, random_reading(edit rng, sources))
     }
   }
 
+  script
+}
+
+// The candidate is the live version after a few edits, so that many cases are near the line.
+fn random_case(edit rng: random.Rng, sources_used: Int = sources) -> Case {
+  live = List.filled_by(rng.below(7), _ => random_reading(edit rng, sources_used))
   Case {
+    scripts: [edited(live, edit rng)],
     live,
-    wanted,
     skippable: rng.below(1 << sources),
     independent: rng.below(1 << (sources * sources)),
   }
 }
 
-fn Case.recorded(self) -> Trace<Doubles> {
-  steps: List<Step<Doubles>> = @live.map(Reading { source, value } => if source == 0 {
+// Each further script leaves an earlier one where a call gets another value, and then makes other
+// calls.
+fn branching_case(edit rng: random.Rng) -> Case {
+  var case = random_case(edit rng, 2 + rng.below(3))
+  for _ in 0..6 {
+    var script = copy case.scripts[rng.below(case.scripts.size)]
+    if script.is_empty() { break }
+    at = rng.below(script.size)
+    script[at].value = (script[at].value + 1 + rng.below(2)) % 3
+
+    var rest = copy case.live
+    for made in script[..=at] {
+      if rest.find(made) is some(used) { _ = rest.remove(used) }
+    }
+
+    case.scripts.push(script[..=at] + edited(rest, edit rng))
+  }
+
+  case
+}
+
+// ## Running the real code
+
+fn Case.recorded<S: Service of Int>(self) -> Trace<S> {
+  steps: List<Step<S>> = @live.map(Reading { source, value } => if source == 0 {
     :clock(Moment.from_ms(value))
   } else {
     :lookup(source, value)
@@ -84,8 +130,8 @@ fn Case.recorded(self) -> Trace<Doubles> {
   Trace { request: 0, steps, answer: 0 }
 }
 
-fn Case.rules(self) -> Rules<Doubles> {
-  Rules<Doubles> {
+fn Case.rules<S: Service of Int>(self) -> Rules<S> {
+  Rules<S> {
     are_independent: has_pair(_, _, @independent),
     is_independent_of_clock: has_pair(0, _, @independent),
     may_skip: has_source(_, @skippable),
@@ -93,18 +139,23 @@ fn Case.rules(self) -> Rules<Doubles> {
   }
 }
 
-fn Case.candidate(self, edit inputs: Replay<Doubles>) -> Int {
-  for Reading { source, value } in @wanted {
-    given = if source == 0 { inputs.now().ms() } else { inputs.lookup(source) }
-    if given != value { return 1 }
+fn Case.candidate<S: Service of Int>(self, edit inputs: Replay<S>) -> Int {
+  var seen = List<Reading>()
+  while @next_move(seen) is :ask(source) {
+    value = if source == 0 { inputs.now().ms() } else { inputs.lookup(source) }
+    seen.push(Reading { source, value })
   }
 
-  0
+  if @next_move(seen) is :answer_right { 0 } else { 1 }
 }
 
 fn Case.judged_to_match(self, limits: Limits = Limits {}) -> Bool {
-  verdict =
-    judge_request(@recorded(), @rules(), limits, (_, edit inputs) => @candidate(edit inputs))
+  verdict = judge_request(
+    @recorded<Doubles>(),
+    @rules<Doubles>(),
+    limits,
+    (_, edit inputs) => @candidate(edit inputs),
+  )
   expect verdict is not :undecided
   verdict is :matching
 }
@@ -113,7 +164,7 @@ test "a request matches exactly when the rules cover the difference" (seed: u32)
   var rng = random.new(seed), covered = 0
   for _ in 0..200 {
     case = random_case(edit rng)
-    is_covered = case.is_covered([])
+    is_covered = case.is_covered()
     expect (case, case.judged_to_match()) == (case, is_covered)
     covered += Int(is_covered)
   }
@@ -121,13 +172,37 @@ test "a request matches exactly when the rules cover the difference" (seed: u32)
   expect 20 < covered < 180
 }
 
+test "so does one whose candidate chooses its calls by the values that it gets" (seed: u32) {
+  var rng = random.new(seed), covered = 0, covered_by_branch = 0
+  for _ in 0..300 {
+    case = branching_case(edit rng)
+    is_covered = case.is_covered()
+    expect (case, case.judged_to_match()) == (case, is_covered)
+    covered += Int(is_covered)
+    unbranched = Case { ..case, scripts: case.scripts[..1] }
+    covered_by_branch += Int(is_covered and not unbranched.is_covered())
+  }
+
+  expect 30 < covered < 270 and covered_by_branch > 0
+}
+
 // The request is screened twice in a row, so that nothing may be left over from the first.
-fn Case.passes_screening(self, limits: Limits = Limits {}) -> Bool {
-  stream = stream_of([@recorded(), @recorded()])
-  screened = screen(stream, @rules(), limits, (_, edit inputs) => @candidate(edit inputs))
+fn Case.passes_screening<S: Service of Int>(self, limits: Limits = Limits {}) -> Bool {
+  stream = stream_of([@recorded<S>(), @recorded<S>()])
+  screened = screen(stream, @rules<S>(), limits, (_, edit inputs) => @candidate(edit inputs))
     else panic("nothing stops it")
   expect screened.count == 2 and screened.doubtful.size != 1
   screened.doubtful.is_empty()
+}
+
+fn Case.check_screening<S: Service of Int>(self, hasty: Limits) {
+  if @passes_screening<S>(hasty) { expect @judged_to_match(hasty) }
+
+  if @passes_screening<S>() {
+    expect @is_covered()
+  } else if Set.of(@live.map(reading => reading.source)).size == @live.size {
+    expect not @is_covered()
+  }
 }
 
 test "screening passes only what's judged to match, and all of that if no call repeats" (
@@ -135,14 +210,10 @@ test "screening passes only what's judged to match, and all of that if no call r
 ) {
   var rng = random.new(seed)
   for _ in 0..50 {
-    case = random_case(edit rng)
-    hasty = Limits { max_comparisons: rng.below(20) }
-    if case.passes_screening(hasty) { expect case.judged_to_match(hasty) }
-
-    if case.passes_screening() {
-      expect case.is_covered([])
-    } else if Set.of(case.live.map(reading => reading.source)).size == case.live.size {
-      expect not case.is_covered([])
+    for case in [random_case(edit rng), branching_case(edit rng)] {
+      hasty = Limits { max_comparisons: rng.below(20) }
+      case.check_screening<Doubles>(hasty)
+      case.check_screening<PackedDoubles>(hasty)
     }
   }
 }
