@@ -217,3 +217,82 @@ test "screening passes only what's judged to match, and all of that if no call r
     }
   }
 }
+
+// ## Long requests
+//
+// These have too many pairings to try, but screening only ever uses one.
+
+// Gives each call the earliest step that's left for it. Returns none if one has no step.
+fn Case.earliest_pairing(self, script: [Reading]) -> List<Int>? {
+  var pairing = List<Int>(), is_used = List.filled(@live.size, false)
+  for wanted in script {
+    var at = 0
+    while (try @live.get(at)).source != wanted.source or is_used[at] { at += 1 }
+    is_used[at] = true
+    pairing.push(at)
+  }
+
+  pairing
+}
+
+const window = 64
+
+// Half of these are close to the edge of a window.
+fn place_below(size: Int, edit rng: random.Rng) -> Int {
+  near_edge = rng.below(4) * window + rng.below(7) - 3
+  if rng.below(2) == 0 and 0 <= near_edge < size { near_edge } else { rng.below(size) }
+}
+
+// Its few keys repeat all the time. The candidate moves and skips calls in any of the windows.
+fn long_case(edit rng: random.Rng) -> Case {
+  size = window - 2 + place_below(2 * window + 8, edit rng)
+  live = List.filled_by(size, _ => random_reading(edit rng, sources))
+  var script = copy live
+  for _ in 0..rng.below(4) {
+    at = place_below(script.size, edit rng)
+    late = script.size - 1 - rng.below(4)
+    match rng.below(8) {
+      0..=3 => script.insert((at + rng.below(9) - 4).clamp(0, script.size - 1), script.remove(at))
+      4 => _ = script.remove(at)
+      5 | 6 => _ = script.remove(late)
+      else => script.insert(at, random_reading(edit rng, sources))
+    }
+  }
+
+  var case = Case {
+    live,
+    scripts: [],
+    skippable: rng.below(1 << sources) | rng.below(1 << sources),
+    independent: rng.below(1 << (sources * sources)) | rng.below(1 << (sources * sources)),
+  }
+
+  // Most candidates are content with the values that their moved calls get.
+  if rng.below(4) > 0 and case.earliest_pairing(script) is some(pairing) {
+    script = pairing.map(at => live[at])
+  }
+
+  Case { ..case, scripts: [script] }
+}
+
+test "past one window, screening passes just the covered requests that use up each in turn" (
+  seed: u32,
+) {
+  var rng = random.new(seed), passed = 0, passed_with_edits = 0
+  for _ in 0..60 {
+    case = long_case(edit rng)
+    script = case.scripts[0]
+    pairing = case.earliest_pairing(script) else []
+    is_covered = pairing.map(at => case.live[at]) == script and case.allows(pairing)
+    if is_covered { expect (case, case.judged_to_match()) == (case, true) }
+
+    should_pass = is_covered
+      and pairing.map(at => at / window) == List.filled_by(script.size, call => call / window)
+      and (script.size - 1) / window == (case.live.size - 1) / window
+    expect (case, case.passes_screening<Doubles>()) == (case, should_pass)
+    expect (case, case.passes_screening<PackedDoubles>()) == (case, should_pass)
+    passed += Int(should_pass)
+    passed_with_edits += Int(should_pass and script != case.live)
+  }
+
+  expect passed < 60 and passed_with_edits > 0
+}
