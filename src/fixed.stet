@@ -19,10 +19,10 @@ pub inline fn store<T: Fixed>(value: T, edit out: [u8], at: Size) {
 
 pub inline fn load<T: Fixed>(input: [u8], at: Size) -> T? {
   T.from_word(match T.width {
-    1 => input[at]
-    2 => input.load_le16(at)
-    4 => input.load_le32(at)
-    else => input.load_le64(at)
+    1 => try input.get(at)
+    2 => try input.le16(at)
+    4 => try input.le32(at)
+    else => try input.le64(at)
   })
 }
 

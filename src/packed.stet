@@ -60,7 +60,8 @@ pub trait Packable: Owned reads, builds {
   // Writes it from `at` on, and returns where it ends.
   pack(self, edit out: [u8], at: Size) -> Size fails PackError uses nothing
 
-  // Reads what `pack` wrote at `at`, and moves `at` past it.
+  // Reads what `pack` wrote at `at`, and moves `at` past it. Other bytes may give none, but
+  // mustn't panic, since the follower reads a record outside the candidate's limits.
   unpack(input: [u8], edit at: Size) -> Self? uses nothing
 
   // `at` has a packed value of this type. If it's this one, returns where it ends.
@@ -84,7 +85,7 @@ every Fixed is Packable {
   }
 
   inline fn unpack(input: [u8], edit at: Size) -> Self? {
-    value = fixed.load<Self>(input, at)
+    value = try fixed.load<Self>(input, at)
     at += Self.width
     value
   }
@@ -126,12 +127,12 @@ Int is Packable {
   }
 }
 
-inline fn unpack_int(input: [u8], edit at: Size) -> Int {
-  narrow = Int(i32.wrap(input.load_le32(at)))
+inline fn unpack_int(input: [u8], edit at: Size) -> Int? {
+  narrow = Int(i32.wrap(try input.le32(at)))
   at += 4
   if narrow != wide_mark { return narrow }
 
-  wide = Int.wrap(input.load_le64(at))
+  wide = Int.wrap(try input.le64(at))
   at += 8
   wide
 }
@@ -139,7 +140,9 @@ inline fn unpack_int(input: [u8], edit at: Size) -> Int {
 every Decimal is Packable {
   inline fn pack(self, edit out: [u8], at: Size) -> Size { Int(@units).pack(edit out, at) }
 
-  inline fn unpack(input: [u8], edit at: Size) -> Self? { Self.units(unpack_int(input, edit at)) }
+  inline fn unpack(input: [u8], edit at: Size) -> Self? {
+    Self.units(try unpack_int(input, edit at))
+  }
 
   inline fn end_if_packed(self, input: [u8], at: Size) -> Size? {
     Int(@units).end_if_packed(input, at)
@@ -155,12 +158,12 @@ inline fn pack_count(count: Size, edit out: [u8], at: Size) -> Size {
   Int(count).pack(edit out, Packable.pack(long_count, edit out, at))
 }
 
-inline fn unpack_count(input: [u8], edit at: Size) -> Size {
-  count = input[at]
+inline fn unpack_count(input: [u8], edit at: Size) -> Size? {
+  count = try input.get(at)
   at += 1
   if count < long_count { return count }
 
-  unpack_int(input, edit at)
+  Size.of(try unpack_int(input, edit at))
 }
 
 inline fn end_if_count(count: Size, input: [u8], at: Size) -> Size? {
@@ -177,7 +180,9 @@ inline fn end_if_count(count: Size, input: [u8], at: Size) -> Size? {
 Text is Packable {
   inline fn pack(self, edit out: [u8], at: Size) -> Size { pack_bytes(@bytes, edit out, at) }
 
-  inline fn unpack(input: [u8], edit at: Size) -> Text? { unpack_bytes(input, edit at).utf8() }
+  inline fn unpack(input: [u8], edit at: Size) -> Text? {
+    (try unpack_bytes(input, edit at)).utf8()
+  }
 
   inline fn end_if_packed(self, input: [u8], at: Size) -> Size? { end_if_bytes(@bytes, input, at) }
 }
@@ -189,9 +194,9 @@ inline fn pack_bytes(run: [u8], edit out: [u8], at: Size) -> Size {
   end
 }
 
-inline fn unpack_bytes(input: [u8], edit at: Size) -> [u8] {
-  size = unpack_count(input, edit at)
-  run = input[at..at + size]
+inline fn unpack_bytes(input: [u8], edit at: Size) -> [u8]? {
+  size = try unpack_count(input, edit at)
+  run = try input.slice(at, at + size)
   at += size
   run
 }
@@ -212,9 +217,9 @@ List<T: Packable> is Packable {
   }
 
   fn unpack(input: [u8], edit at: Size) -> List<T>? {
-    count = unpack_count(input, edit at)
+    count = try unpack_count(input, edit at)
     var items = List<T>(), end: Size = at
-    items.reserve_exact(count)
+    items.reserve_exact(min(count, input.size))
     for _ in 0..count { items.push(try T.unpack(input, edit end)) }
     at = end
     items
@@ -308,7 +313,7 @@ every variant of Packable is Packable {
   }
 
   inline fn unpack(input: [u8], edit at: Size) -> Self? {
-    match Int(unpack_count(input, edit at)) {
+    match Int(try unpack_count(input, edit at)) {
       for case in Self => some(case { for _<F> => try F.unpack(input, edit at) })
       else => none
     }
@@ -334,7 +339,7 @@ every other Bytes<bytes.Anywhere> is Packable {
   }
 
   fn unpack(input: [u8], edit at: Size) -> Self? {
-    bytes.try_decode<Self>(unpack_bytes(input, edit at))
+    bytes.try_decode<Self>(try unpack_bytes(input, edit at))
   }
 
   fn end_if_packed(self, input: [u8], at: Size) -> Size? {

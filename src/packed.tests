@@ -49,6 +49,18 @@ test "a value reads back, and is told from any other" (value: Sample, other: Sam
   check_pair(value, other)
 }
 
+test "a value that's cut short or changed is read without a panic" (value: Sample, byte: u8) {
+  input = packed_at(value, 0)
+  for place in 0..min(input.size, 100) {
+    var at: Size = 0, changed = copy input
+    expect get_at<Sample>(input[..place], edit at) is none
+
+    at = 0
+    changed[place] = byte
+    _ = get_at<Sample>(changed, edit at)
+  }
+}
+
 test "numbers at the edges of the two widths" {
   edges = [
     0,
