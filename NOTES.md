@@ -20,7 +20,8 @@
 - A candidate that makes a lookup more often than the live version did diverges, since the record has no value for the repeat.
 - Two lookups of one key may swap only if the key is declared independent of itself. Two clock readings never swap.
 - A request that diverges may be replayed several times, so a candidate's panic may be logged more than once. It's reported once, with the difference that's found when each call gets the earliest value that the rules allow.
-- A request is only called out of time or memory after a replay by itself. A batch that passes a limit is logged by the runtime, and its requests are then replayed one at a time.
-- A candidate that runs out of time while there are other allowed values to try is skipped as undecided, since each try might take as long.
+- A request is only called out of time or memory after a replay by itself, in which the rules aren't asked and few steps are compared. If only that work passed a limit, the request is skipped as undecided. A batch that passes a limit is logged by the runtime, and its requests are then replayed one at a time.
+- A request that has several allowed values to try is skipped as undecided if a try runs out of time, since each might take as long, or if one runs out of memory and no other matches.
+- A rule that panics covers nothing, and is reported as a panic of the candidate. If the live version repeated a call, the request may be undecided instead.
 - A report that panics or passes the limits is lost, and its request still counts as diverging.
 - A follower that's canceled closes its ring. Starting a second follower on a ring panics.

@@ -2,11 +2,11 @@
 
 import tasks
 import ./divergence { Difference }
+import ./repeats { has_one_pairing, may_fork }
 import ./replay { Halted, Outcome, Plan, Replay, run_candidate }
 import ./rules { Rules }
 import ./service { Service }
 import ./trace { Trace, next_record }
-import ./trace_replay { has_one_pairing }
 
 // This keeps slow requests from adding up to the limit on CPU time, or holding up a cancel.
 const screening_time = 1ms
@@ -15,14 +15,18 @@ const screening_time = 1ms
 // up the candidate's memory.
 const decoded_bytes_per_byte = 64
 
+// A comparison takes nanoseconds, so one for each 10 µs is too few to use up a limit on CPU time.
+const micros_per_spare_comparison = 10
+
 // What the follower may spend on one request.
 pub data Limits {
-  // A candidate that passes either of these in one replay is stopped, and diverges. CPU time is
-  // sampled, so allow at least 50 ms.
+  // A replay that passes either of these is stopped. The request diverges if the candidate passes
+  // one without the rules' help, and is otherwise undecided. CPU time is sampled, so allow at least
+  // 50 ms.
   cpu: Duration = 1s,
   memory: Size = 64 << 20,
   // A request is skipped as undecided if it needs more replays than this, or if one replay compares
-  // more steps than this. Those count toward `cpu` too, so lower the two together.
+  // more steps than this.
   max_replays: Size where it >= 2 = 1000,
   max_comparisons: Size = 10_000_000,
 }
@@ -49,10 +53,34 @@ internal fn judge_request<S: Service>(
     :parted(found) => found
   }
 
-  if has_one_pairing(trace.steps, limits.max_comparisons) { return :diverging(difference) }
+  if not has_one_pairing(trace.steps, limits.max_comparisons) {
+    forks = limits.isolate(
+      () => may_fork(trace.steps, rules, limits.max_comparisons)
+    ) catch tasks.StopReport(stop) {
+      if stop.reason is :canceled | :shutdown { fail Interrupted {} }
+      return :undecided
+    }
 
+    if forks { return search(trace, rules, limits, difference, candidate) }
+  }
+
+  if difference is :out_of_time | :out_of_memory {
+    retry_without_rules(trace, limits, candidate)
+  } else {
+    :diverging(difference)
+  }
+}
+
+// Tries each pairing that the rules allow. If none matches, the request diverges by `difference`.
+fn search<S: Service>(
+  trace: Trace<S>,
+  rules: Rules<S>,
+  limits: Limits,
+  difference: Difference<S>,
+  candidate: pure fn(S.Request, edit Replay<S>) -> S.Answer fails Halted,
+) -> Verdict<S> {
   // A replay stops at each new fork, so that a panic down one side can't hide the other.
-  var untried: List<List<Bool>> = [[]]
+  var untried: List<List<Bool>> = [[]], has_tried_all = true
   for _ in 1..limits.max_replays {
     choices = untried.pop() else break
     plan = Plan { choices: choices[..], max_comparisons: limits.max_comparisons }
@@ -61,12 +89,31 @@ internal fn judge_request<S: Service>(
       :gave_up => return :undecided
       :forked => untried.append([choices + [true], choices + [false]])
       // Each of the other pairings might take as long.
-      :parted(:out_of_time) => break
+      :parted(:out_of_time) => return :undecided
+      // That may have been the rules' doing.
+      :parted(:out_of_memory) => has_tried_all = false
       :parted(_) => {}
     }
   }
 
-  if untried.is_empty() { :diverging(difference) } else { :undecided }
+  if has_tried_all and untried.is_empty() { :diverging(difference) } else { :undecided }
+}
+
+// The rules and the comparing of steps use up the same limits as the candidate. So before it's
+// blamed for passing one, it's replayed with next to none of that work. That gives it the same
+// values, as long as the replay can't fork.
+fn retry_without_rules<S: Service>(
+  trace: Trace<S>,
+  limits: Limits,
+  candidate: pure fn(S.Request, edit Replay<S>) -> S.Answer fails Halted,
+) -> Verdict<S> {
+  spare = (limits.cpu.micros() / micros_per_spare_comparison).clamp(0, limits.max_comparisons)
+  plan = Plan { choices: none, max_comparisons: max(trace.steps.size, spare) }
+  match contain<S>(limits, () => run_candidate(trace, Rules.allowing_all(), plan, candidate)) {
+    :parted(difference) => :diverging(difference)
+    // A match says nothing here, since the rules weren't asked.
+    :matched | :forked | :gave_up => :undecided
+  }
 }
 
 // The first `count` records of a stream, which all match but for those at these positions.

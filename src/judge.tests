@@ -1,5 +1,5 @@
 import sim
-import ./helpers { Doubles, any_key, any_pair, never_ends, stream_of }
+import ./helpers { Doubles, any_key, any_pair, is_key, never_ends, stream_of, sum_of_lookups }
 import ./trace { Step }
 
 fn trace_of(take steps: List<Step<Doubles>>, answer: Int) -> Trace<Doubles> {
@@ -127,4 +127,97 @@ test "screening follows a long request from one window of steps to the next" {
     expect not passes_screening(live, live[..at])
     expect not passes_screening(live, live[..at] + live[at + 1..])
   }
+}
+
+// ## Limits that are passed through no fault of the candidate's
+
+fn after_spinning(answer: Bool, turns: Int) -> Bool {
+  var even = 0
+  for _ in 0..turns { even = (even * 7 + 2) % 1000 }
+  answer and even != 1
+}
+
+fn slow_pair(_a: Int, _b: Int) -> Bool { after_spinning(true, 1_000_000) }
+
+fn slow_key(_key: Int) -> Bool { after_spinning(true, 1_000_000) }
+
+fn greedy_pair(a: Int, _b: Int) -> Bool {
+  List.filled_by(1000, n => List.filled(10_000, n + a)).size > 0
+}
+
+// Looks up the keys from `count` down to 1, and gets a 1 for each.
+fn countdown(count: Int) -> Trace<Doubles> {
+  Trace { request: count, steps: List.filled_by(count, n => :lookup(count - n, 1)), answer: count }
+}
+
+test "the time that the rules take is never held against the candidate" {
+  sim.allow_panics(1)
+  limits = Limits { cpu: 50ms }
+  swapping = Rules<Doubles> { are_independent: slow_pair }
+  skipping = Rules<Doubles> { may_skip: slow_key }
+  verdict = if each(true, false) {
+    judge_request(countdown(100), swapping, limits, sum_of_lookups)
+  } else {
+    judge_request(countdown(1000), skipping, limits, (count, edit _) => count)
+  }
+
+  expect verdict is :undecided
+}
+
+test "nor is their memory" {
+  sim.allow_panics(1)
+  rules = Rules<Doubles> { are_independent: greedy_pair }
+  limits = Limits { cpu: forever, memory: 1 << 20 }
+  expect judge_request(countdown(2), rules, limits, sum_of_lookups) is :undecided
+}
+
+test "nor is the time that it takes to compare steps" {
+  sim.allow_panics(2)
+  rules = Rules<Doubles> { are_independent: any_pair }
+  limits = Limits { cpu: 50ms, max_comparisons: 1 << 40 }
+  expect judge_request(countdown(30_000), rules, limits, sum_of_lookups) is :undecided
+}
+
+test "nor is the rules' time in the last pairing that a search tries" {
+  sim.allow_panics(1)
+
+  // Only the second value of key 0 gives the live answer, and only then are the others swapped.
+  rules = Rules<Doubles> { are_independent: is_slowly_different, may_skip: is_key(_, 0) }
+  recorded = trace_of([:lookup(0, 0), :lookup(0, 100)] + countdown(100).steps, 100)
+  verdict = judge_request(recorded, rules, Limits { cpu: 50ms }, (_, edit inputs) => {
+    count = inputs.lookup(0)
+    sum_of_lookups(count, edit inputs)
+  })
+
+  expect verdict is :undecided
+}
+
+fn is_slowly_different(a: Int, b: Int) -> Bool { a != b and slow_pair(a, b) }
+
+test "slow rules hide neither a wrong answer nor a hang" {
+  sim.allow_panics(2)
+  hangs = each(false, true)
+  rules = Rules<Doubles> { are_independent: slow_pair }
+  verdict = judge_request(countdown(50), rules, Limits { cpu: 50ms }, (count, edit inputs) => {
+    sum = sum_of_lookups(count, edit inputs)
+    if hangs { never_ends(sum, edit inputs) } else { sum + 1 }
+  })
+
+  expect verdict == :diverging(if hangs { :out_of_time } else { :answer(51) })
+}
+
+test "a hang diverges if no rule lets the repeated calls move" {
+  sim.allow_panics(2)
+  rules = Rules<Doubles> { may_skip: is_key(_, 2) }
+  steps: List<Step<Doubles>> = [:lookup(1, 0), :lookup(1, 5), :lookup(2, 3), :lookup(2, 3)]
+  verdict = judge_request(trace_of(steps, 0), rules, Limits { cpu: 50ms }, never_ends)
+  expect verdict is :diverging(:out_of_time)
+}
+
+fn broken_pair(_a: Int, _b: Int) -> Bool { panic("a bad rule") }
+
+test "a rule that panics covers nothing" {
+  sim.allow_panics(1)
+  rules = Rules<Doubles> { are_independent: broken_pair }
+  expect judge_request(countdown(2), rules, Limits {}, sum_of_lookups) is :diverging(:panicked)
 }

@@ -20,6 +20,20 @@ fn no_pair<K>(_a: K, _b: K) -> Bool { false }
 
 fn no_key<K>(_key: K) -> Bool { false }
 
+// These cost next to nothing to ask.
+internal fn Rules.allowing_all() -> Rules<S> {
+  Rules {
+    are_independent: every_pair,
+    is_independent_of_clock: every_key,
+    may_skip: every_key,
+    may_skip_clock: true,
+  }
+}
+
+fn every_pair<K>(_a: K, _b: K) -> Bool { true }
+
+fn every_key<K>(_key: K) -> Bool { true }
+
 internal fn Rules.allow_swapping(self, a: Step<S>, b: Step<S>) -> Bool {
   match (a, b) {
     (:lookup(one, _), :lookup(other, _)) => @allow_swapping_keys(one, other)

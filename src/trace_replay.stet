@@ -9,24 +9,6 @@ import ./rules { Rules }
 import ./service { Inputs, Service }
 import ./trace { Call, Step }
 
-// Whether a search for other pairings is sure to end within `max_comparisons` and find none. If no
-// call was repeated, each of the candidate's calls goes over the steps at most four times.
-internal fn has_one_pairing<S: Service>(steps: [Step<S>], max_comparisons: Size) -> Bool {
-  if steps.size > (max_comparisons / 4).isqrt() { return false }
-  for at, step in steps {
-    if steps[..at].any(earlier => is_same_call(earlier, step)) { return false }
-  }
-
-  true
-}
-
-fn is_same_call<S: Service>(a: Step<S>, b: Step<S>) -> Bool {
-  match a {
-    :clock(_) => b is :clock(_)
-    :lookup(key, _) => b is :lookup(other, _) and is_same(key, other)
-  }
-}
-
 pub unique type TraceReplay<S: Service> {
   steps: [Step<S>],
   rules: read Rules<S>,
