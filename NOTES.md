@@ -22,6 +22,7 @@
 - A request that diverges may be replayed several times, so a candidate's panic may be logged more than once. It's reported once, with the difference that's found when each call gets the earliest value that the rules allow.
 - A request is only called out of time or memory after a replay by itself, in which the rules aren't asked and few steps are compared. If only that work passed a limit, the request is skipped as undecided. A batch that passes a limit is logged by the runtime, and its requests are then replayed one at a time.
 - A request that has several allowed values to try is skipped as undecided if a try runs out of time, since each might take as long, or if one runs out of memory and no other matches.
+- A candidate that panics on a request with very many allowed values to try, such as ten readings of a clock that may be skipped, is skipped as undecided unless one try matches. It may have caught a `Halted` where the follower stopped to choose, so it only diverges once every way has been tried.
 - A rule that panics covers nothing, and is reported as a panic of the candidate. If the live version repeated a call, the request may be undecided instead.
 - A report that panics or passes the limits is lost, and its request still counts as diverging.
 - A follower that's canceled closes its ring. Starting a second follower on a ring panics.

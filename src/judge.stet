@@ -2,7 +2,7 @@
 
 import tasks
 import ./divergence { Difference }
-import ./repeats { has_one_pairing, may_fork }
+import ./repeats { has_one_pairing, most_forks }
 import ./replay { Halted, Outcome, Plan, Replay, run_candidate }
 import ./rules { Rules }
 import ./service { Service }
@@ -46,7 +46,7 @@ internal fn judge_request<S: Service>(
   candidate: pure fn(S.Request, edit Replay<S>) -> S.Answer fails Halted,
 ) -> Verdict<S> {
   earliest = Plan { choices: none, max_comparisons: limits.max_comparisons }
-  difference = match contain<S>(limits, () => run_candidate(trace, rules, earliest, candidate)) {
+  difference = match try_plan(trace, rules, limits, earliest, candidate) {
     :matched => return :matching
     :gave_up => return :undecided
     :forked => panic("a replay forked with no choices to follow")
@@ -55,13 +55,15 @@ internal fn judge_request<S: Service>(
 
   if not has_one_pairing(trace.steps, limits.max_comparisons) {
     forks = limits.isolate(
-      () => may_fork(trace.steps, rules, limits.max_comparisons)
+      () => most_forks(trace.steps, rules, limits.max_comparisons)
     ) catch tasks.StopReport(stop) {
       if stop.reason is :canceled | :shutdown { fail Interrupted {} }
       return :undecided
     }
 
-    if forks { return search(trace, rules, limits, difference, candidate) }
+    if forks > 0 {
+      return search(trace, rules, limits, forks, difference, candidate)
+    }
   }
 
   if difference is :out_of_time | :out_of_memory {
@@ -76,6 +78,7 @@ fn search<S: Service>(
   trace: Trace<S>,
   rules: Rules<S>,
   limits: Limits,
+  forks: Int,
   difference: Difference<S>,
   candidate: pure fn(S.Request, edit Replay<S>) -> S.Answer fails Halted,
 ) -> Verdict<S> {
@@ -84,7 +87,7 @@ fn search<S: Service>(
   for _ in 1..limits.max_replays {
     choices = untried.pop() else break
     plan = Plan { choices: choices[..], max_comparisons: limits.max_comparisons }
-    match contain<S>(limits, () => run_candidate(trace, rules, plan, candidate)) {
+    match try_plan(trace, rules, limits, plan, candidate) {
       :matched => return :matching
       :gave_up => return :undecided
       :forked => untried.append([choices + [true], choices + [false]])
@@ -92,11 +95,23 @@ fn search<S: Service>(
       :parted(:out_of_time) => return :undecided
       // That may have been the rules' doing.
       :parted(:out_of_memory) => has_tried_all = false
+      // The candidate may have caught the halt at a fork, and then panicked. That looks like any
+      // other panic, so both sides are tried as long as there could be a fork.
+      :parted(:panicked) if choices.size < forks => if limits.can_try_all(forks - choices.size) {
+        untried.append([choices + [true], choices + [false]])
+      } else {
+        has_tried_all = false
+      }
       :parted(_) => {}
     }
   }
 
   if has_tried_all and untried.is_empty() { :diverging(difference) } else { :undecided }
+}
+
+// Whether there are replays enough for both sides of this many forks in a row.
+fn Limits.can_try_all(self, forks: Int) -> Bool {
+  2.checked_pow(forks) is some(ways) and ways <= @max_replays / 2
 }
 
 // The rules and the comparing of steps use up the same limits as the candidate. So before it's
@@ -108,12 +123,34 @@ fn retry_without_rules<S: Service>(
   candidate: pure fn(S.Request, edit Replay<S>) -> S.Answer fails Halted,
 ) -> Verdict<S> {
   spare = (limits.cpu.micros() / micros_per_spare_comparison).clamp(0, limits.max_comparisons)
-  plan = Plan { choices: none, max_comparisons: max(trace.steps.size, spare) }
-  match contain<S>(limits, () => run_candidate(trace, Rules.allowing_all(), plan, candidate)) {
-    :parted(difference) => :diverging(difference)
-    // A match says nothing here, since the rules weren't asked.
-    :matched | :forked | :gave_up => :undecided
+  plan = Plan {
+    choices: none,
+    max_comparisons: max(trace.steps.size, spare),
+    panics_at_limit: true,
   }
+
+  match contain<S>(limits, () => run_candidate(trace, Rules.allowing_all(), plan, candidate)) {
+    // A match says nothing here, since the rules weren't asked, and a panic may be the plan's.
+    :matched | :parted(:panicked) | :forked | :gave_up => :undecided
+    :parted(difference) => :diverging(difference)
+  }
+}
+
+// A candidate may catch the halt of a replay that gave up, and then panic. So where a replay could
+// give up, a panic only counts if it also happens with no limit on comparisons.
+fn try_plan<S: Service>(
+  trace: Trace<S>,
+  rules: Rules<S>,
+  limits: Limits,
+  plan: Plan,
+  candidate: pure fn(S.Request, edit Replay<S>) -> S.Answer fails Halted,
+) -> Outcome<S> {
+  outcome = contain<S>(limits, () => run_candidate(trace, rules, plan, candidate))
+  if outcome is not :parted(:panicked) or not plan.may_give_up(trace.steps.size) { return outcome }
+
+  unlimited = Plan { ..plan, max_comparisons: Size.max_items() }
+  again = contain<S>(limits, () => run_candidate(trace, rules, unlimited, candidate))
+  if again is :parted(:panicked) { again } else { :gave_up }
 }
 
 // The first `count` records of a stream, which all match but for those at these positions.

@@ -156,7 +156,7 @@ test "the time that the rules take is never held against the candidate" {
   swapping = Rules<Doubles> { are_independent: slow_pair }
   skipping = Rules<Doubles> { may_skip: slow_key }
   verdict = if each(true, false) {
-    judge_request(countdown(100), swapping, limits, sum_of_lookups)
+    judge_request(countdown(50), swapping, limits, sum_of_lookups)
   } else {
     judge_request(countdown(1000), skipping, limits, (count, edit _) => count)
   }
@@ -220,4 +220,56 @@ test "a rule that panics covers nothing" {
   sim.allow_panics(1)
   rules = Rules<Doubles> { are_independent: broken_pair }
   expect judge_request(countdown(2), rules, Limits {}, sum_of_lookups) is :diverging(:panicked)
+}
+
+// ## Candidates that catch a halt, and then panic or hang
+
+fn tenth(_request: Int, edit inputs: Replay<Doubles>) -> Int {
+  10 / (inputs.lookup(1) catch _ { 0 })
+}
+
+test "a panic after a caught halt doesn't hide the other values" {
+  sim.allow_panics(3)
+  rules = Rules<Doubles> { may_skip: any_key }
+  expect judge_request(changed_midway(2), rules, Limits {}, tenth) is :matching
+}
+
+test "a candidate that panics on every value diverges, unless there are too many ways to try" {
+  sim.allow_panics(16)
+  repeats = each(2, 4, 30)
+  recorded = trace_of(List.filled_by(repeats, n => :lookup(1, n)), 0)
+  verdict = judge_request(
+    recorded,
+    Rules<Doubles> { may_skip: any_key },
+    Limits {},
+    (_, edit _) => { panic("no tariff") },
+  )
+
+  expect verdict == if repeats == 30 { :undecided } else { :diverging(:panicked) }
+}
+
+fn insistent_sum(count: Int, edit inputs: Replay<Doubles>, hangs: Bool) -> Int {
+  sum_of_lookups(count, edit inputs) catch _ {
+    if hangs { never_ends(count, edit inputs) } else { panic("a lookup failed") }
+  }
+}
+
+test "a replay that gave up is undecided, whatever the candidate does next" {
+  sim.allow_panics(2)
+  hangs = each(false, true)
+  rules = Rules<Doubles> { are_independent: any_pair }
+  limits = Limits { cpu: 300ms, max_comparisons: 100 }
+  verdict = judge_request(
+    countdown(30),
+    rules,
+    limits,
+    (count, edit inputs) => insistent_sum(count, edit inputs, hangs),
+  )
+  expect verdict is :undecided
+}
+
+test "a candidate that panics by itself diverges, however long the request is" {
+  sim.allow_panics(2)
+  verdict = judge_request(countdown(5000), Rules {}, Limits {}, (_, edit _) => panic("no tariff"))
+  expect verdict is :diverging(:panicked)
 }

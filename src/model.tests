@@ -1,6 +1,7 @@
 // Compares the follower's verdicts with a model that tries every way to pair calls with steps.
 
 import random
+import sim
 import ./helpers { Doubles, PackedDoubles, stream_of }
 import ./judge { Limits, judge_request, screen }
 import ./replay { Replay }
@@ -87,8 +88,8 @@ fn edited(readings: [Reading], edit rng: random.Rng) -> List<Reading> {
 }
 
 // The candidate is the live version after a few edits, so that many cases are near the line.
-fn random_case(edit rng: random.Rng, sources_used: Int = sources) -> Case {
-  live = List.filled_by(rng.below(7), _ => random_reading(edit rng, sources_used))
+fn random_case(edit rng: random.Rng, sources_used: Int = sources, max_steps: Int = 6) -> Case {
+  live = List.filled_by(rng.below(max_steps + 1), _ => random_reading(edit rng, sources_used))
   Case {
     scripts: [edited(live, edit rng)],
     live,
@@ -99,8 +100,8 @@ fn random_case(edit rng: random.Rng, sources_used: Int = sources) -> Case {
 
 // Each further script leaves an earlier one where a call gets another value, and then makes other
 // calls.
-fn branching_case(edit rng: random.Rng) -> Case {
-  var case = random_case(edit rng, 2 + rng.below(3))
+fn branching_case(edit rng: random.Rng, max_steps: Int = 6) -> Case {
+  var case = random_case(edit rng, 2 + rng.below(3), max_steps)
   for _ in 0..6 {
     var script = copy case.scripts[rng.below(case.scripts.size)]
     if script.is_empty() { break }
@@ -184,6 +185,26 @@ test "so does one whose candidate chooses its calls by the values that it gets" 
   }
 
   expect 30 < covered < 270 and covered_by_branch > 0
+}
+
+test "so does one whose candidate panics when it's halted or given a wrong value" (seed: u32) {
+  sim.allow_panics(1000)
+  var rng = random.new(seed)
+  for _ in 0..7 {
+    case = branching_case(edit rng, 4)  // Longer ones could pass the 1,000 panics.
+    verdict = judge_request(
+      case.recorded<Doubles>(),
+      case.rules<Doubles>(),
+      Limits {},
+      (_, edit inputs) => if (case.candidate(edit inputs) catch _ { 1 }) == 0 {
+        0
+      } else {
+        panic("lost")
+      },
+    )
+    expect verdict is not :undecided
+    expect (case, verdict is :matching) == (case, case.is_covered())
+  }
 }
 
 // The request is screened twice in a row, so that nothing may be left over from the first.

@@ -16,18 +16,28 @@ internal fn has_one_pairing<S: Service>(steps: [Step<S>], max_comparisons: Size)
   true
 }
 
-// If this is false, every pairing that the rules allow gives the candidate the same values.
-internal fn may_fork<S: Service>(steps: [Step<S>], rules: Rules<S>, max_comparisons: Size) -> Bool {
-  var comparisons = 0
-  for step in steps {
-    if not rules.allow_skipping(step) and not rules.allow_swapping(step, step) { continue }
+// No replay comes to more forks than this. If it's 0, every pairing that the rules allow gives the
+// candidate the same values.
+internal fn most_forks<S: Service>(
+  steps: [Step<S>],
+  rules: Rules<S>,
+  max_comparisons: Size,
+) -> Int {
+  var forks = 0, comparisons = 0
+  for at, step in steps {
+    may_swap = rules.allow_swapping(step, step)
+    if not may_swap and not rules.allow_skipping(step) { continue }
 
     comparisons += steps.size
-    if comparisons > max_comparisons { return true }
-    if steps.any(other => is_same_call(step, other) and other != step) { return true }
+    if comparisons > max_comparisons { return Int.max_value() }
+    if steps.any(other => is_same_call(step, other) and other != step) {
+      // A step that's passed over is offered again only if it may swap with its repeats.
+      repeats = steps[at + 1..].count(later => is_same_call(step, later))
+      forks += if may_swap { repeats } else { min(repeats, 1) }
+    }
   }
 
-  false
+  forks
 }
 
 fn is_same_call<S: Service>(a: Step<S>, b: Step<S>) -> Bool {

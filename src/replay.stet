@@ -24,6 +24,14 @@ internal data Plan {
   // the earliest step that's allowed.
   choices: [Bool]?,
   max_comparisons: Size,
+  // Whether to panic on passing that, where a halt that the candidate can catch won't do.
+  panics_at_limit: Bool = false,
+}
+
+// Each call goes over the steps at most four times, and with choices, once more for each repeat.
+internal fn Plan.may_give_up(self, steps: Size) -> Bool {
+  passes = if @choices is none { 4 } else { 4 + steps }
+  steps > (@max_comparisons / passes).isqrt()
 }
 
 internal fn run_candidate<S: Service>(

@@ -43,7 +43,10 @@ pub TraceReplay<S> is Inputs<S> {
 // Uses up a step that answers `call`, and returns its index.
 fn TraceReplay.pair(edit self, call: Call<S>) -> Size {
   if @halted_with is not none { fail Halted {} }
-  if @comparisons > @plan.max_comparisons { @halt(:gave_up) }
+  if @comparisons > @plan.max_comparisons {
+    if @plan.panics_at_limit { panic("a replay compared too many steps, so it's undecided") }
+    @halt(:gave_up)
+  }
 
   first = @find_unused(call, from: 0) else @halt(:parted(:unrecorded(@next - @passed.size, call)))
   var at = first
