@@ -273,3 +273,27 @@ test "a candidate that panics by itself diverges, however long the request is" {
   verdict = judge_request(countdown(5000), Rules {}, Limits {}, (_, edit _) => panic("no tariff"))
   expect verdict is :diverging(:panicked)
 }
+
+// ## Values that are equal, and that a candidate can still tell apart
+
+data Drivers {}
+
+Drivers is Service {
+  Request = Int
+  Answer = Int
+
+  fn now(self) -> Moment { Clock.now() }
+
+  fn lookup(self, _zone: Int) -> Set<Int> { Set() }
+}
+
+test "a repeat that only differs in its order is tried too" {
+  steps: List<Step<Drivers>> = [:lookup(1, Set.of([7, 8])), :lookup(1, Set.of([8, 7]))]
+  verdict = judge_request(
+    Trace<Drivers> { request: 1, steps, answer: 8 },
+    Rules<Drivers> { may_skip: any_key },
+    Limits {},
+    (zone, edit inputs) => inputs.lookup(zone).keys()[0],
+  )
+  expect verdict is :matching
+}

@@ -1,5 +1,6 @@
 // A candidate can only be replayed in more than one way if the live version repeated a call.
 
+import bytes
 import ./codec { is_same }
 import ./rules { Rules }
 import ./service { Service }
@@ -30,7 +31,7 @@ internal fn most_forks<S: Service>(
 
     comparisons += steps.size
     if comparisons > max_comparisons { return Int.max_value() }
-    if steps.any(other => is_same_call(step, other) and other != step) {
+    if steps.any(other => is_same_call(step, other) and not is_interchangeable(step, other)) {
       // A step that's passed over is offered again only if it may swap with its repeats.
       repeats = steps[at + 1..].count(later => is_same_call(step, later))
       forks += if may_swap { repeats } else { min(repeats, 1) }
@@ -38,6 +39,14 @@ internal fn most_forks<S: Service>(
   }
 
   forks
+}
+
+// `==` isn't enough, since a candidate can tell 0.0 from -0.0, and can see the order of a Map.
+internal fn is_interchangeable<S: Service>(a: Step<S>, b: Step<S>) -> Bool {
+  match (a, b) {
+    (:lookup(_, one), :lookup(_, other)) => a == b and bytes.encode(one) == bytes.encode(other)
+    else => a == b
+  }
 }
 
 fn is_same_call<S: Service>(a: Step<S>, b: Step<S>) -> Bool {

@@ -4,6 +4,7 @@
 // that were asked for out of order swap, and let every step that's left over be skipped.
 
 import ./codec { is_same }
+import ./repeats { is_interchangeable }
 import ./replay { Halted, Outcome, Plan }
 import ./rules { Rules }
 import ./service { Inputs, Service }
@@ -69,7 +70,7 @@ fn TraceReplay.choose_repeat(edit self, call: Call<S>, earliest: Size, choices: 
   var chosen = earliest, from = earliest + 1
   while @find_unused(call, from) is some(repeat) {
     from = repeat + 1
-    if @steps[repeat] == @steps[chosen] { continue }
+    if is_interchangeable(@steps[repeat], @steps[chosen]) { continue }
 
     moves_on = choices.get(@forks) else @halt(:forked)
     @forks += 1
