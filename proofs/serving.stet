@@ -3,6 +3,7 @@
 // so it can't treat this one differently.
 
 import shadow { Leader, Recorder, Ring, Service }
+import ../src/framing { is_record }
 import ../src/service { Inputs }
 
 pub port World {
@@ -42,6 +43,11 @@ pub fn serve(edit leader: Leader<Sample>, request: Int) -> Int {
   // The request is offered to the ring once, and only when it has been answered.
   claim Shadowed.publish.calls.size == 1
   claim before Shadowed.publish { World.answer returned _ }
+
+  // What's offered is one whole record, or nothing.
+  claim before Shadowed.publish(record) {
+    if record is some(bytes) { is_record(bytes) }
+  }
 
   // That's all that the leader asks of the ring, and it never waits for anything else.
   claim never uses Shadowed except [Shadowed.publish]

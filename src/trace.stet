@@ -3,6 +3,7 @@
 // A record is a 32-bit length, the request, each step after a tag, and the answer after a tag. The
 // values are written as bytes, so the ring's memory is fixed and no allocation crosses threads.
 
+import ./framing { first_record_size, is_record }
 import ./service { Codec, Service }
 
 const header_size = 4
@@ -57,6 +58,8 @@ pub inline fn RecordWriter.add_lookup(edit self, key: S.Key, value: S.Value) {
 }
 
 pub fn RecordWriter.finish(edit self, answer: S.Answer) {
+  claim if @record() is some(bytes) { is_record(bytes) and bytes.size <= @max_size }
+
   if @fits {
     @end_tagged(answer_tag, @codec.answer.put(answer, edit @buffer, Int(@size) + 1))
   }
@@ -91,6 +94,13 @@ inline fn RecordWriter.advance_to(edit self, end: Size?) {
 // Returns the body of the record that starts at `at`, and moves `at` past it. Returns none if
 // `stream` ends before the record does.
 pub fn next_record(stream: [u8], edit at: Int) -> [u8]? {
+  claim if 0 <= old at <= stream.size {
+    size = first_record_size(stream[old at..])
+    at == old at + size and (result is none) == (size == 0)
+  }
+
+  claim if result is some(found) { found == stream[old at + header_size..at] }
+
   end = at + header_size + try stream.le32(at)
   body = try stream.slice(at + header_size, end)
   at = end
@@ -98,6 +108,8 @@ pub fn next_record(stream: [u8], edit at: Int) -> [u8]? {
 }
 
 pub fn has_record(stream: [u8], at: Int) -> Bool {
+  claim if 0 <= at <= stream.size { result == (first_record_size(stream[at..]) > 0) }
+
   stream.le32(at) is some(size) and at + header_size + size <= stream.size
 }
 
