@@ -1,5 +1,5 @@
-// What's proved of serving a request. A claim can't name the calls of a parameter, so these are
-// about a sample service, whose clock, lookups and answers may be anything. The leader is generic,
+// What's proved of serving and following. A claim can't name the calls of a parameter, so these are
+// about a sample service, whose clock, lookups and answers may be anything. The package is generic,
 // so it can't treat this one differently.
 
 import shadow { Leader, Recorder, Ring, Service }
@@ -56,5 +56,21 @@ pub fn serve(edit leader: Leader<Sample>, request: Int) -> Int {
   leader.serve(Shadowed, request, live)
 }
 
+fn follow() {
+  // The follower makes only those calls of the ring that run no loop under its lock.
+  claim never uses Shadowed.publish
+
+  // It ends by skipping whatever is still pending.
+  claim Shadowed.abandon called
+
+  follower = shadow.Follower<Sample> {}
+  shadow.follow(Shadowed, follower, (request, edit inputs) => inputs.lookup(request), _ => {})
+}
+
 // This makes the file a program, so that it uses the package as any other would.
-fn main() {}
+fn main() {
+  with Shadowed = Ring<Sample>.new(1) {
+    Shadowed.close()
+    follow()
+  }
+}

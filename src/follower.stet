@@ -4,6 +4,7 @@ import tasks
 import ./byte_ring { Block, new_block }
 import ./counts { Tally }
 import ./divergence { Divergence }
+import ./framing { cuts_lose_no_record, leftover, record_count }
 import ./judge { Interrupted, Limits, judge_request, screen }
 import ./replay { Halted, Replay }
 import ./ring { Ring }
@@ -51,15 +52,26 @@ fn Follower.empty_ring(
   report: concurrent fn(Divergence<S>),
 ) {
   var block: Block = new_block(), stream = List<u8>()
+  spec var bytes_read: [u8] = []
+  spec var settled = 0
   while ring.read(edit block) is some(count) {
+    // The ring has had one verdict for each whole record that it gave, and the rest is still here.
+    invariant settled == record_count(bytes_read) and stream == leftover(bytes_read)
+
     stream.extend(block[..count])
+    proof cuts_lose_no_record(bytes_read, block[..count])
+    spec bytes_read = bytes_read + block[..count]
 
     var tally = Tally {}, is_interrupted = false
     @replay_records(edit stream, edit tally, candidate, report) catch Interrupted {} {
       is_interrupted = true
     }
 
-    if tally.total() > 0 { ring.settle(tally) }
+    if tally.total() > 0 {
+      ring.settle(tally)
+      spec settled += tally.total()
+    }
+
     if is_interrupted { return }
     if count < block.size and tasks.sleep(@poll_interval) is not :woke { return }
   }
@@ -73,13 +85,23 @@ fn Follower.replay_records(
   candidate: pure fn(S.Request, edit Replay<S>) -> S.Answer fails Halted,
   report: concurrent fn(Divergence<S>),
 ) {
+  // Each whole record gets one verdict. If it's interrupted, none gets more.
+  spec owed = (old tally).total() + record_count(old stream)
+
+  claim if succeeds { tally.total() == owed and stream == leftover(old stream) }
+  claim tally.total() <= owed
+
   var at = 0
   while has_record(stream, at) {
+    invariant is_judged_up_to(stream, at, owed - tally.total())
+
     if not tasks.yield_now() { fail Interrupted {} }
     screened = screen(stream[at..], @rules, @limits, candidate) else break
 
     var doubts = 0
     for position in 0..screened.count {
+      invariant is_judged_up_to(stream, at, owed - tally.total())
+
       body = next_record(stream, edit at) else panic("only whole records are screened")
       if screened.doubtful.get(doubts) == position {
         doubts += 1
@@ -92,10 +114,19 @@ fn Follower.replay_records(
 
   // If screening was stopped, this finds the request that did it.
   while next_record(stream, edit at) is some(body) {
+    invariant is_judged_up_to(stream, at, owed - tally.total())
+
     @judge_record(body, edit tally, candidate, report)
   }
 
   stream.remove_range(0, at)
+}
+
+// Whether a record ends at `at`, and `left` whole ones follow it.
+spec fn is_judged_up_to(stream: [u8], at: Int, left: Int) -> Bool {
+  0 <= at <= stream.size
+    and record_count(stream[at..]) == left
+    and leftover(stream[at..]) == leftover(stream)
 }
 
 fn Follower.judge_record(
@@ -105,6 +136,9 @@ fn Follower.judge_record(
   candidate: pure fn(S.Request, edit Replay<S>) -> S.Answer fails Halted,
   report: concurrent fn(Divergence<S>),
 ) {
+  claim (old tally).total() <= tally.total() <= (old tally).total() + 1
+  claim if succeeds { tally.total() == (old tally).total() + 1 }
+
   recorded = Trace<S>.decode(body) else {
     tally.unreadable += 1
     return
