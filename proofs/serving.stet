@@ -4,6 +4,7 @@
 
 import shadow { Leader, Recorder, Ring, Service }
 import ../src/framing { is_record }
+import ../src/pairing { treats_repeats_alike }
 import ../src/service { Inputs }
 
 pub port World {
@@ -65,6 +66,11 @@ fn follow() {
 
   follower = shadow.Follower<Sample> {}
   shadow.follow(Shadowed, follower, (request, edit inputs) => inputs.lookup(request), _ => {})
+}
+
+// The claims about the rules have this condition, which keys such as Ints always meet.
+pub proof fn equal_keys_are_alike(steps: [shadow.Step<Sample>], rules: shadow.Rules<Sample>) {
+  claim treats_repeats_alike(steps, rules)
 }
 
 // This makes the file a program, so that it uses the package as any other would.

@@ -1,6 +1,5 @@
 // Runs a candidate once, and answers its calls from what the live version recorded.
 
-import ./codec { is_same }
 import ./divergence { Difference }
 import ./quick_replay { QuickReplay }
 import ./rules { Rules }
@@ -43,11 +42,7 @@ internal fn run_candidate<S: Service>(
   var inputs = Replay<S> { source: :trace(TraceReplay.new(trace.steps, rules, plan)) }
   answer: S.Answer? = some(candidate(trace.request, edit inputs)) catch _ { none }
   :trace(ended) = inputs.source else panic("a replay keeps its source")
-  if ended.halted_with is some(outcome) { return outcome }
-
-  given = answer else panic("the candidate made up a Halted")
-  if ended.first_required_step() is some(at) { return :parted(:unused(at)) }
-  if is_same(given, trace.answer) { :matched } else { :parted(:answer(given)) }
+  ended.outcome(answer, trace.answer)
 }
 
 // The candidate's inputs, which come from the record.

@@ -1,3 +1,4 @@
+import ./codec { is_same }
 import ./helpers { Doubles, any_key, any_pair, is_key }
 import ./trace { Step }
 

@@ -4,6 +4,10 @@
 // that were asked for out of order swap, and let every step that's left over be skipped.
 
 import ./codec { is_same }
+import ./pairing {
+  is_allowed, is_step_for, may_come_next, may_leave_out, may_leave_rest, may_swap,
+  treats_repeats_alike,
+}
 import ./repeats { is_interchangeable }
 import ./replay { Halted, Outcome, Plan }
 import ./rules { Rules }
@@ -20,8 +24,19 @@ pub unique type TraceReplay<S: Service> {
   passed: List<Size> = [],
   forks: Size = 0,
   comparisons: Size = 0,
-  pub readonly halted_with: Outcome<S>? = none,
+  halted_with: Outcome<S>? = none,
+  // The calls that have been answered, and the step that each was given.
+  calls: ProofOnly<List<Call<S>>> = proof_only([]),
+  paired: ProofOnly<List<Size>> = proof_only([]),
 }
+  // The rules allow every call that has been answered.
+  claim if treats_repeats_alike(@steps, @rules) { is_allowed(@steps, @rules, @calls, @paired) }
+  claim @halted_with is not some(:matched)
+  claim @next <= @steps.size and every at in @passed { at < @next }
+  claim every n, at in @passed {
+    every before in 0..n { @passed[before] < at }
+  }
+  claim every at: Size { @paired.has(at) == (at < @next and not @passed.has(at)) }
 
 internal fn TraceReplay.new(steps: [Step<S>], rules: Rules<S>, plan: Plan) -> TraceReplay<S> {
   TraceReplay { steps, rules, plan }
@@ -29,20 +44,49 @@ internal fn TraceReplay.new(steps: [Step<S>], rules: Rules<S>, plan: Plan) -> Tr
 
 pub TraceReplay<S> is Inputs<S> {
   fn now(edit self) -> Moment fails Halted {
+    claim if succeeds {
+      @calls == old @calls + [:clock] and @last_step() is :clock(reading) and reading == result
+    }
+
     at = @pair(:clock)
     :clock(reading) = @steps[at] else panic("a clock reading was paired with a lookup")
     reading
   }
 
   fn lookup(edit self, key: S.Key) -> S.Value fails Halted {
+    claim if succeeds {
+      identical(@calls, old @calls + [:lookup(key)])
+        and @last_step() is :lookup(_, value)
+        and identical(value, result)
+    }
+
     at = @pair(:lookup(key))
     :lookup(_, value) = @steps[at] else panic("a lookup was paired with a clock reading")
     value
   }
 }
 
+spec fn TraceReplay.last_step(self) -> Step<S>? { @steps.get(try @paired.last()) }
+
 // Uses up a step that answers `call`, and returns its index.
 fn TraceReplay.pair(edit self, call: Call<S>) -> Size {
+  claim if succeeds {
+    @paired == old @paired + [result]
+      and identical(@calls, old @calls + [call])
+      and @halted_with is none
+  } else {
+    @halted_with is not none
+  }
+
+  // A call is only called a difference if the rules allow it none of the steps.
+  claim if old @halted_with is none
+      and @halted_with is some(:parted(_))
+      and treats_repeats_alike(@steps, @rules) {
+    every at, step in @steps {
+      not (is_step_for(step, call) and may_come_next(@steps, @rules, @paired, at))
+    }
+  }
+
   if @halted_with is not none { fail Halted {} }
   if @comparisons > @plan.max_comparisons {
     if @plan.panics_at_limit { panic("a replay compared too many steps, so it's undecided") }
@@ -57,18 +101,29 @@ fn TraceReplay.pair(edit self, call: Call<S>) -> Size {
   }
 
   if @plan.choices is some(choices) { at = @choose_repeat(call, at, choices) }
-  @mark_used(at)
+  @mark_used(at, call)
   at
 }
 
 // Picks among `earliest` and its later repeats that had other values. One with the same value
 // needn't be tried, since the earlier step leaves the rest of the calls at least as free.
 fn TraceReplay.choose_repeat(edit self, call: Call<S>, earliest: Size, choices: [Bool]) -> Size {
+  proved require @is_free_for(call, earliest)
+  claim if succeeds { result >= earliest and @is_free_for(call, result) }
+  claim identical(self, TraceReplay {
+    ..old self,
+    forks: @forks,
+    comparisons: @comparisons,
+    halted_with: if succeeds { old @halted_with } else { :forked },
+  })
+
   step = @steps[earliest]
   if not @rules.allow_skipping(step) and not @rules.allow_swapping(step, step) { return earliest }
 
   var chosen = earliest, from = earliest + 1
   while @find_unused(call, from) is some(repeat) {
+    invariant from > earliest and chosen >= earliest and @is_free_for(call, chosen)
+
     from = repeat + 1
     if is_interchangeable(@steps[repeat], @steps[chosen]) { continue }
 
@@ -82,11 +137,21 @@ fn TraceReplay.choose_repeat(edit self, call: Call<S>, earliest: Size, choices: 
 }
 
 fn TraceReplay.halt(edit self, take outcome: Outcome<S>) -> never {
+  proved require outcome is not :matched
+
   @halted_with = outcome
   fail Halted {}
 }
 
+spec fn TraceReplay.is_free_for(self, call: Call<S>, at: Int) -> Bool {
+  0 <= at < @steps.size and not @paired.has(at) and is_step_for(@steps[at], call)
+}
+
 fn TraceReplay.find_unused(edit self, call: Call<S>, from: Size) -> Size? {
+  claim if result is some(at) { at >= from and @is_free_for(call, at) }
+  claim every at in from..(result else @steps.size) { not @is_free_for(call, at) }
+  claim identical(self, TraceReplay { ..old self, comparisons: @comparisons })
+
   for at in @passed {
     @comparisons += 1
     if at >= from and answers(@steps[at], call) { return at }
@@ -102,8 +167,24 @@ fn TraceReplay.find_unused(edit self, call: Call<S>, from: Size) -> Size? {
 
 // The last used step that was recorded after `wanted`, and may not swap with it.
 fn TraceReplay.last_blocker(edit self, wanted: Size) -> Size? {
+  proved require wanted < @steps.size
+  claim if result is some(at) {
+    wanted < at < @steps.size
+      and @paired.has(at)
+      and not may_swap(@rules, @steps[wanted], @steps[at])
+  }
+
+  claim every at in (result else wanted) + 1..@steps.size {
+    if @paired.has(at) { may_swap(@rules, @steps[wanted], @steps[at]) }
+  }
+
+  claim identical(self, TraceReplay { ..old self, comparisons: @comparisons })
+
   var passed_left = @passed.size
   for at in reverse wanted + 1..@next {
+    invariant 0 <= passed_left <= @passed.size
+    invariant every n, unused in @passed { (n < passed_left) == (unused < at) }
+
     @comparisons += 1
     if passed_left > 0 and @passed[passed_left - 1] == at {
       passed_left -= 1
@@ -115,17 +196,53 @@ fn TraceReplay.last_blocker(edit self, wanted: Size) -> Size? {
   none
 }
 
-fn TraceReplay.mark_used(edit self, at: Size) {
+fn TraceReplay.mark_used(edit self, at: Size, call: Call<S>) {
+  proved require @is_free_for(call, at)
+  proved require if treats_repeats_alike(@steps, @rules) {
+    may_come_next(@steps, @rules, @paired, at)
+  }
+
+  claim @paired == old @paired + [at] and identical(@calls, old @calls + [call])
+
   if at < @next {
     _ = @passed.remove(@passed.partition_point(each => each < at))
   } else {
     for earlier in @next..at { @passed.push(earlier) }
     @next = at + 1
   }
+
+  @calls = proof_only(@calls + [call])
+  @paired = proof_only(@paired + [at])
+}
+
+// Judges the candidate once it has ended. `given` is its answer, or none if it failed.
+internal fn TraceReplay.outcome(self, given: S.Answer?, live: S.Answer) -> Outcome<S> {
+  // It matches exactly when it was never halted, it may leave out what it didn't ask for, and it
+  // gave the live answer.
+  claim (result is :matched)
+    == (@halted_with is none
+      and may_leave_rest(@steps, @rules, @paired)
+      and given is some(answer)
+      and is_same(answer, live))
+  claim if @halted_with is some(reason) { identical(result, reason) }
+  claim if @halted_with is none and result is :parted(:unused(at)) {
+    at < @steps.size and not @paired.has(at) and not may_leave_out(@rules, @steps[at])
+  }
+
+  if @halted_with is some(outcome) { return outcome }
+
+  answer = given else panic("the candidate made up a Halted")
+  if @first_required_step() is some(at) { return :parted(:unused(at)) }
+  if is_same(answer, live) { :matched } else { :parted(:answer(answer)) }
 }
 
 // The first unused step that may not be skipped.
-pub fn TraceReplay.first_required_step(self) -> Size? {
+fn TraceReplay.first_required_step(self) -> Size? {
+  claim match result {
+    some(at) => at < @steps.size and not @paired.has(at) and not may_leave_out(@rules, @steps[at])
+    none => may_leave_rest(@steps, @rules, @paired)
+  }
+
   for at in @passed {
     if not @rules.allow_skipping(@steps[at]) { return at }
   }

@@ -1,0 +1,108 @@
+// What it means for the rules to cover a difference. This is only for claims, so it's written from
+// the README, and shares nothing with the replays but `is_same`.
+//
+// A pairing has the index of a step for each of the candidate's calls, in the order of the calls.
+
+import ./codec { is_same }
+import ./rules { Rules }
+import ./service { Service }
+import ./trace { Call, Step }
+
+pub spec fn is_step_for<S: Service>(step: Step<S>, call: Call<S>) -> Bool {
+  match call {
+    :clock => step is :clock(_)
+    :lookup(wanted) => step is :lookup(key, _) and is_same(wanted, key)
+  }
+}
+
+pub spec fn may_swap<S: Service>(rules: Rules<S>, early: Step<S>, late: Step<S>) -> Bool {
+  match early {
+    :clock(_) => late is :lookup(key, _) and rules.is_independent_of_clock(key)
+    :lookup(key, _) => match late {
+      :clock(_) => rules.is_independent_of_clock(key)
+      :lookup(other, _) => rules.are_independent(key, other) or rules.are_independent(other, key)
+    }
+  }
+}
+
+pub spec fn may_leave_out<S: Service>(rules: Rules<S>, step: Step<S>) -> Bool {
+  if step is :lookup(key, _) { rules.may_skip(key) } else { rules.may_skip_clock }
+}
+
+// Whether step `at` is unused, and may come after each used one that was recorded later.
+pub spec fn may_come_next<S: Service>(
+  steps: [Step<S>],
+  rules: Rules<S>,
+  pairing: [Size],
+  at: Int,
+) -> Bool {
+  0 <= at < steps.size and not pairing.has(at) and every used in at + 1..steps.size {
+    if pairing.has(used) { may_swap(rules, steps[at], steps[used]) }
+  }
+}
+
+// Each call has a step of its own, and the rules allow their order.
+pub spec fn is_allowed<S: Service>(
+  steps: [Step<S>],
+  rules: Rules<S>,
+  calls: [Call<S>],
+  pairing: [Size],
+) -> Bool {
+  pairing.size == calls.size
+    and (every n, at in pairing { at < steps.size and is_step_for(steps[at], calls[n]) })
+    and every n, at in pairing {
+      every before in 0..n {
+        pairing[before] < at
+          or (pairing[before] > at and may_swap(rules, steps[at], steps[pairing[before]]))
+      }
+    }
+}
+
+pub spec fn may_leave_rest<S: Service>(steps: [Step<S>], rules: Rules<S>, pairing: [Size]) -> Bool {
+  every at, step in steps { pairing.has(at) or may_leave_out(rules, step) }
+}
+
+// This only fails if a rule tells apart two keys that are equal, such as 0.0 and -0.0.
+pub spec fn treats_repeats_alike<S: Service>(steps: [Step<S>], rules: Rules<S>) -> Bool {
+  every call: Call<S> {
+    every one in steps {
+      every other in steps {
+        if is_step_for(one, call) and is_step_for(other, call) {
+          every step in steps { may_swap(rules, one, step) == may_swap(rules, other, step) }
+        }
+      }
+    }
+  }
+}
+
+pub spec fn has_no_repeats<S: Service>(steps: [Step<S>]) -> Bool {
+  every call: Call<S> {
+    every at, step in steps {
+      every before in 0..at {
+        not (is_step_for(step, call) and is_step_for(steps[before], call))
+      }
+    }
+  }
+}
+
+// A replay only says that its own pairing can't go on. If no call was repeated, there's no other.
+pub proof fn there_is_one_pairing<S: Service>(
+  steps: [Step<S>],
+  rules: Rules<S>,
+  calls: [Call<S>],
+  replayed: [Size],
+  later_calls: [Call<S>],
+  other: [Size],
+) {
+  require has_no_repeats(steps), is_allowed(steps, rules, calls, replayed)
+  require is_allowed(steps, rules, calls + later_calls, other)
+  claim other[..calls.size] == replayed
+  claim if later_calls.size > 0 {
+    is_step_for(steps[other[calls.size]], later_calls[0])
+      and may_come_next(steps, rules, replayed, other[calls.size])
+  }
+
+  prove every n in 0..calls.size {
+    identical((calls + later_calls)[n], calls[n]) and other[n] == replayed[n]
+  }
+}
