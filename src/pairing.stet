@@ -15,14 +15,22 @@ pub spec fn is_step_for<S: Service>(step: Step<S>, call: Call<S>) -> Bool {
   }
 }
 
-pub spec fn may_swap<S: Service>(rules: Rules<S>, early: Step<S>, late: Step<S>) -> Bool {
+pub spec fn may_swap_calls<S: Service>(rules: Rules<S>, early: Call<S>, late: Call<S>) -> Bool {
   match early {
-    :clock(_) => late is :lookup(key, _) and rules.is_independent_of_clock(key)
-    :lookup(key, _) => match late {
-      :clock(_) => rules.is_independent_of_clock(key)
-      :lookup(other, _) => rules.are_independent(key, other) or rules.are_independent(other, key)
+    :clock => late is :lookup(key) and rules.is_independent_of_clock(key)
+    :lookup(key) => match late {
+      :clock => rules.is_independent_of_clock(key)
+      :lookup(other) => rules.are_independent(key, other) or rules.are_independent(other, key)
     }
   }
+}
+
+pub spec fn may_swap<S: Service>(rules: Rules<S>, early: Step<S>, late: Step<S>) -> Bool {
+  may_swap_calls(rules, call_of(early), call_of(late))
+}
+
+spec fn call_of<S: Service>(step: Step<S>) -> Call<S> {
+  if step is :lookup(key, _) { :lookup(key) } else { :clock }
 }
 
 pub spec fn may_leave_out<S: Service>(rules: Rules<S>, step: Step<S>) -> Bool {
