@@ -2,9 +2,12 @@
 
 import random
 import sim
+import ./counts { Counts }
+import ./follower { Follower, follow_ring }
 import ./helpers { Doubles, PackedDoubles, stream_of }
 import ./judge { Limits, judge_request, screen }
 import ./replay { Replay }
+import ./ring { Ring }
 import ./service { Inputs, Service }
 import ./rules { Rules }
 import ./trace { Step, Trace }
@@ -237,6 +240,43 @@ test "screening passes only what's judged to match, and all of that if no call r
       case.check_screening<PackedDoubles>(hasty)
     }
   }
+}
+
+locked port Shadowed = Ring<PackedDoubles>
+
+port Reports {
+  add(request: Int)
+}
+
+// Together they take more than one of the ring's blocks.
+test "the follower reports just the requests that the model doesn't cover" (seed: u32) {
+  var rng = random.new(seed)
+  first = branching_case(edit rng)
+  cases = List.filled_by(900, _ => Case {
+    ..branching_case(edit rng),
+    skippable: first.skippable,
+    independent: first.independent,
+  })
+
+  var uncovered = List<Int>()
+  with Shadowed = Ring<PackedDoubles>.new(1 << 20) {
+    for request, case in cases {
+      Shadowed.publish(stream_of([Trace { ..case.recorded<PackedDoubles>(), request }])[..])
+      if not case.is_covered() { uncovered.push(request) }
+    }
+
+    Shadowed.close()
+    follow_ring(
+      Shadowed,
+      Follower<PackedDoubles> { rules: first.rules<PackedDoubles>() },
+      (request, edit inputs) => cases[request].candidate(edit inputs),
+      found => Reports.add(found.trace.request),
+    )
+    expect Shadowed.counts()
+      == Counts { finished: 900, matching: 900 - uncovered.size, diverging: uncovered.size }
+  }
+
+  expect Reports.add.calls.map(call => call.args.request) == uncovered
 }
 
 // ## Long requests

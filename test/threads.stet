@@ -71,7 +71,12 @@ fn Load.shadow<S: Copy + Service of Int>(self, ring: port Ring<S>, service: S) -
     serve_all(ring, service, @requests)
     if ring.counts().finished == total { ring.close() }
   } else {
-    follower = Follower<S> { limits: @limits, drain_time: @drain_time }
+    follower = Follower<S> {
+      rules: shadow.Rules<S> { are_independent: are_slowly_different },
+      limits: @limits,
+      drain_time: @drain_time,
+    }
+
     shadow.follow(
       ring,
       follower,
@@ -100,13 +105,14 @@ fn Load.run(self, codec: Codec) -> Counts {
   }
 }
 
-type Candidate = faithful | broken | slow
+type Candidate = faithful | broken | slow | reversed
 
 fn Candidate.run<S: Service of Int>(self, count: Int, edit inputs: Replay<S>) -> Int {
   match self {
     :faithful => sum_of_squares<S>(count, edit inputs)
     :broken => broken(count, edit inputs)
     :slow => slow(count, edit inputs)
+    :reversed => reversed(count, edit inputs)
   }
 }
 
@@ -175,6 +181,33 @@ fn check_slow_candidate(codec: Codec) {
   check(counts.matching == 1000, "the limit on time is for each request", counts)
 }
 
+fn reversed<S: Service of Int>(count: Int, edit inputs: Replay<S>) -> Int {
+  var sum = 0
+  for key in reverse 1..count + 1 { sum += inputs.lookup(key) }
+  sum
+}
+
+fn are_slowly_different(a: Int, b: Int) -> Bool {
+  var even = a * 2
+  for _ in 0..2_000_000 { even = (even * 7 + 2) % 1000 }
+  a != b and even != 1
+}
+
+// The longer request asks the rule about 5,000 pairs, which would take many seconds.
+fn check_slow_rule(codec: Codec) {
+  counts = Load {
+    requests: [2, 100],
+    candidate: :reversed,
+    limits: shadow.Limits { cpu: 300ms },
+  }.run(codec)
+
+  check(
+    counts.matching == 1 and counts.skipped.undecided == 1,
+    "a slow rule isn't the candidate's fault",
+    counts,
+  )
+}
+
 // To replay all of these would take over half an hour.
 fn check_shutdown(codec: Codec) {
   start = Clock.monotonic()
@@ -194,6 +227,7 @@ fn main() {
     check_long_request(codec)
     check_broken_candidate(codec)
     check_slow_candidate(codec)
+    check_slow_rule(codec)
     check_shutdown(codec)
   }
 }
