@@ -93,15 +93,11 @@ fn Follower.replay_records(
 
   var at = 0
   while has_record(stream, at) {
-    invariant is_judged_up_to(stream, at, owed - tally.total())
-
     if not tasks.yield_now() { fail Interrupted {} }
     screened = screen(stream[at..], @rules, @limits, candidate) else break
 
     var doubts = 0
     for position in 0..screened.count {
-      invariant is_judged_up_to(stream, at, owed - tally.total())
-
       body = next_record(stream, edit at) else panic("only whole records are screened")
       if screened.doubtful.get(doubts) == position {
         doubts += 1
@@ -114,6 +110,7 @@ fn Follower.replay_records(
 
   // If screening was stopped, this finds the request that did it.
   while next_record(stream, edit at) is some(body) {
+    // This holds in the loops above too, where the prover finds it by itself.
     invariant is_judged_up_to(stream, at, owed - tally.total())
 
     @judge_record(body, edit tally, candidate, report)

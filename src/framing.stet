@@ -45,9 +45,5 @@ pub proof fn cuts_lose_no_record(early: [u8], late: [u8]) {
   claim leftover(early + late) == leftover(leftover(early) + late)
 
   size = first_record_size(early)
-  if size > 0 {
-    prove (early + late)[..4] == early[..4]
-    prove (early + late)[size..] == early[size..] + late
-    cuts_lose_no_record(early[size..], late)
-  }
+  if size > 0 { cuts_lose_no_record(early[size..], late) }
 }

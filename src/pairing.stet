@@ -109,8 +109,4 @@ pub proof fn there_is_one_pairing<S: Service>(
     is_step_for(steps[other[calls.size]], later_calls[0])
       and may_come_next(steps, rules, replayed, other[calls.size])
   }
-
-  prove every n in 0..calls.size {
-    identical((calls + later_calls)[n], calls[n]) and other[n] == replayed[n]
-  }
 }

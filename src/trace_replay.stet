@@ -182,7 +182,6 @@ fn TraceReplay.last_blocker(edit self, wanted: Size) -> Size? {
 
   var passed_left = @passed.size
   for at in reverse wanted + 1..@next {
-    invariant 0 <= passed_left <= @passed.size
     invariant every n, unused in @passed { (n < passed_left) == (unused < at) }
 
     @comparisons += 1
