@@ -87,6 +87,18 @@ fn TraceReplay.pair(edit self, call: Call<S>) -> Size {
     }
   }
 
+  // Nor is it refused for another reason, unless it's past the limit or has a choice to make.
+  claim if old @halted_with is none {
+    match @halted_with {
+      some(:gave_up) => old @comparisons > @plan.max_comparisons
+      some(:forked) => @plan.choices is not none
+      else => true
+    }
+  }
+
+  // A halt is final, so the candidate can't undo one by catching it.
+  claim if old @halted_with is not none { fails and identical(self, old self) }
+
   if @halted_with is not none { fail Halted {} }
   if @comparisons > @plan.max_comparisons {
     if @plan.panics_at_limit { panic("a replay compared too many steps, so it's undecided") }
