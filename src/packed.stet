@@ -119,7 +119,7 @@ Int is Packable {
 
   inline fn end_if_packed(self, input: [u8], at: Size) -> Size? {
     if is_narrow(self) {
-      return if input.load_le32(at) == u32.wrap(self) { at + 4 } else { none }
+      return if input.le32(at) == u32.wrap(self) { at + 4 } else { none }
     }
 
     var end: Size = at
@@ -168,7 +168,7 @@ inline fn unpack_count(input: [u8], edit at: Size) -> Size? {
 
 inline fn end_if_count(count: Size, input: [u8], at: Size) -> Size? {
   if count < long_count {
-    return if input[at] == count { at + 1 } else { none }
+    return if input.get(at) == count { at + 1 } else { none }
   }
 
   var end: Size = at
@@ -204,7 +204,7 @@ inline fn unpack_bytes(input: [u8], edit at: Size) -> [u8]? {
 inline fn end_if_bytes(run: [u8], input: [u8], at: Size) -> Size? {
   start = try end_if_count(run.size, input, at)
   end = start + run.size
-  if input[start..end] == run { end } else { none }
+  if input.slice(start, end) == run { end } else { none }
 }
 
 List<T: Packable> is Packable {

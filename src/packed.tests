@@ -54,10 +54,12 @@ test "a value that's cut short or changed is read without a panic" (value: Sampl
   for place in 0..min(input.size, 100) {
     var at: Size = 0, changed = copy input
     expect get_at<Sample>(input[..place], edit at) is none
+    expect end_if_at(value, [], input[..place], 0) is none
 
     at = 0
     changed[place] = byte
     _ = get_at<Sample>(changed, edit at)
+    _ = end_if_at(value, [], changed, 0)
   }
 }
 
