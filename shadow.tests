@@ -263,6 +263,25 @@ test "a generic service is shadowed, with lookups of every size" {
   }
 }
 
+type Zones = zone(Int) | group(List<Zones>)
+
+Zones is Bytes
+
+locked port Nested = Ring<Echo<Zones>>
+
+test "keys, values and answers may contain themselves" {
+  with Nested = Ring<Echo<Zones>>.new(1000) {
+    var own = Leader.new(Nested, Echo<Zones> {})
+    for request in [Zones.zone(1), :group([:zone(2)])] {
+      _ = own.serve(Nested, request, (zones, edit inputs) => inputs.lookup(zones))
+    }
+
+    Nested.close()
+    follow(Nested, Follower<Echo<Zones>> {}, (_, edit inputs) => inputs.lookup(:zone(1)), _ => {})
+    expect Nested.counts() == Counts { finished: 2, matching: 1, diverging: 1 }
+  }
+}
+
 // This asks that every type member of Service is Int, so Service mustn't gain another.
 fn first_value<S: Service of Int>(numbers: S) -> Int { numbers.lookup(1) }
 

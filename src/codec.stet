@@ -40,7 +40,19 @@ pub inline fn Coder.end_if_same<T: Owned + Equal + Bytes<bytes.Anywhere>>(
 // A value that holds a NaN isn't `==` to itself, so its bytes are compared. Bytes won't do for the
 // rest, since equal Maps may be written in different orders.
 pub fn is_same<T: Equal + Bytes<bytes.Anywhere>>(a: T, b: T) -> Bool {
-  a == b or (a != a and bytes.encode(a) == bytes.encode(b))
+  a == b or (a != a and is_written_alike(a, b))
+}
+
+pub fn is_written_alike<T: Bytes<bytes.Anywhere>>(a: T, b: T) -> Bool {
+  encoded(a) is some(run) and encoded(b) == run
+}
+
+// Returns none if `value` is nested too deeply. `bytes.encode` would refuse, at build time, every
+// service that has a recursive type.
+pub fn encoded(value: any Bytes<bytes.Anywhere>) -> List<u8>? {
+  var run = List<u8>()
+  bytes.encode_deep_to(value, edit run) catch _ { return none }
+  run
 }
 
 // Uses Stet's binary format, which suits every service.

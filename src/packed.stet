@@ -3,7 +3,7 @@
 
 import bytes { Bytes }
 import type_parts { Refused }
-import ./codec { Coder }
+import ./codec { Coder, encoded }
 import ./fixed { Fixed }
 import ./service { Codec, Service }
 
@@ -345,10 +345,4 @@ every other Bytes<bytes.Anywhere> is Packable {
   fn end_if_packed(self, input: [u8], at: Size) -> Size? {
     end_if_bytes(try encoded(self), input, at)
   }
-}
-
-fn encoded(value: any Bytes<bytes.Anywhere>) -> List<u8>? {
-  var run = List<u8>()
-  bytes.encode_deep_to(value, edit run) catch _ { return none }
-  run
 }

@@ -1,7 +1,6 @@
 // A candidate can only be replayed in more than one way if the live version repeated a call.
 
-import bytes
-import ./codec { is_same }
+import ./codec { is_same, is_written_alike }
 import ./rules { Rules }
 import ./service { Service }
 import ./trace { Step }
@@ -44,7 +43,7 @@ internal fn most_forks<S: Service>(
 // `==` isn't enough, since a candidate can tell 0.0 from -0.0, and can see the order of a Map.
 internal fn is_interchangeable<S: Service>(a: Step<S>, b: Step<S>) -> Bool {
   match (a, b) {
-    (:lookup(_, one), :lookup(_, other)) => a == b and bytes.encode(one) == bytes.encode(other)
+    (:lookup(_, one), :lookup(_, other)) => a == b and is_written_alike(one, other)
     else => a == b
   }
 }
