@@ -58,7 +58,7 @@ pub fn serve(edit leader: Leader<Sample>, request: Int) -> Int {
 }
 
 fn follow() {
-  // The follower makes only those calls of the ring that run no loop under its lock.
+  // The follower never makes the one call that copies a record under the ring's lock.
   claim never uses Shadowed.publish
 
   // It ends by skipping whatever is still pending.

@@ -67,6 +67,9 @@ pub fn ByteRing.pop_into(edit self, edit out: Block) -> Size {
   claim @contents() == (old self).contents()[result..]
   claim @capacity() == (old self).capacity()
 
+  // It only touches one block, however large the ring is.
+  claim @blocks == (old @blocks).with_item_at(old @first, old out)
+
   count = min(@size, block_size)
   swap(edit out, edit @blocks[@first])
   @size -= count
@@ -74,7 +77,11 @@ pub fn ByteRing.pop_into(edit self, edit out: Block) -> Size {
   count
 }
 
-pub fn ByteRing.clear(edit self) { @size = 0 }
+pub fn ByteRing.clear(edit self) {
+  claim @size == 0 and @blocks == old @blocks
+
+  @size = 0
+}
 
 fn ByteRing.block_after(self, count: Size) -> Size {
   require count <= @blocks.size

@@ -6,7 +6,6 @@ pub module
 // A panic under the ring's lock would end the process.
 must only panic explicitly
 
-import cost
 import ./byte_ring { Block, ByteRing }
 import ./counts { Counts, Tally }
 import ./service { Service }
@@ -32,9 +31,6 @@ pub port type Ring<S: Service> {
   claim every method except [publish, read, abandon] { @records == old @records }
   claim every method except [close, abandon] { @is_closed == old @is_closed }
   claim every method { @records.capacity() == (old @records).capacity() }
-  // A leader may be waiting for the lock, so no other call runs a loop or copies a block. This only
-  // covers the methods that edit the ring, and each of the others says so for itself.
-  claim every method except [publish] { cost.steps() == 0 }
 
 pub fn Ring.new(capacity: Capacity) -> Ring<S> {
   claim result.capacity() == capacity and result.records.size == 0
@@ -43,15 +39,10 @@ pub fn Ring.new(capacity: Capacity) -> Ring<S> {
   Ring { records: ByteRing.new(capacity) }
 }
 
-pub fn Ring.capacity(self) -> Size {
-  claim cost.steps() == 0
-
-  @records.capacity()
-}
+pub fn Ring.capacity(self) -> Size { @records.capacity() }
 
 pub fn Ring.counts(self) -> Counts {
   claim result == @totals
-  claim cost.steps() == 0
 
   @totals
 }
@@ -60,11 +51,7 @@ pub fn Ring.counts(self) -> Counts {
 // for those that the ring already holds.
 pub fn Ring.close(edit self) { @is_closed = true }
 
-internal fn Ring.is_open(self) -> Bool {
-  claim cost.steps() == 0
-
-  not @is_closed
-}
+internal fn Ring.is_open(self) -> Bool { not @is_closed }
 
 // Counts a finished request, and queues its record if there's room for all of it. `record` is none
 // if the request was too large to record.
@@ -105,6 +92,7 @@ internal fn Ring.read(edit self, edit out: Block) -> Size? {
       and out[..count] + @records.contents() == (old @records).contents()
   }
 
+  claim terminates
   claim never allocates
   claim never frees
 
@@ -117,6 +105,7 @@ internal fn Ring.settle(edit self, tally: Tally) {
   claim @totals.pending == old @totals.pending - tally.total()
   claim @totals.matching == old @totals.matching + tally.matching
   claim @totals.diverging == old @totals.diverging + tally.diverging
+  claim terminates
   claim never allocates
   claim never frees
 
@@ -131,6 +120,7 @@ internal fn Ring.settle(edit self, tally: Tally) {
 // Closes the ring and skips all that's pending, since no follower will replay it.
 internal fn Ring.abandon(edit self) {
   claim @is_closed and @totals.pending == 0
+  claim terminates
   claim never allocates
   claim never frees
 

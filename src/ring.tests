@@ -1,3 +1,4 @@
+import tasks
 import ./counts { Skipped }
 import ./helpers { Doubles }
 
@@ -32,4 +33,23 @@ test "abandoning a ring skips what's pending" {
   ring.abandon()
   expect ring.counts() == Counts { finished: 2, skipped: Skipped { too_large: 1, closed: 1 } }
   expect "{ring.counts()}" == "2 finished: 0 matching, 0 diverging, 2 skipped, 0 pending"
+}
+
+// These take milliseconds. A loop over the ring's 4,096 blocks in any of them would take seconds.
+test "the follower's calls take no longer on a large ring" {
+  rounds = tasks.isolated(limits: tasks.Limits { cpu: :total(1s) }, () => {
+    var ring = Ring<Doubles>.new(128 << 20), out: Block = byte_ring.new_block()
+    for _ in 0..200_000 {
+      ring.is_closed = false
+      ring.publish("ab".bytes)
+      _ = ring.attach_follower()
+      _ = ring.read(edit out)
+      ring.settle(Tally { matching: Int(ring.is_open()) })
+      ring.abandon()
+    }
+
+    ring.counts().matching
+  })
+
+  expect rounds == 200_000
 }
