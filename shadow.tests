@@ -237,6 +237,44 @@ test "a key, an answer or an unused value that doesn't read back is never a matc
   }
 }
 
+// It works out each share again as it's read, which divides by zero if nobody is paying.
+type Split { people: Int, percent_each: Int }
+
+fn split_among(people: Int) -> Split {
+  Split { people, percent_each: if people == 0 { 0 } else { 100 / people } }
+}
+
+Split is Bytes
+
+Split is StandIn {
+  fn stand_in(self) -> Int { @people }
+
+  fn from_stand_in(take people: Int) -> Split? { Split { people, percent_each: 100 / people } }
+}
+
+locked port Splits = Ring<Echo<Split>>
+
+test "a type that panics as it's read back doesn't take the leader down" {
+  sim.allow_panics(2)
+  with Splits = Ring<Echo<Split>>.new(1000) {
+    cores.each(2, thread => if thread == 0 {
+      var own = Leader.new(Splits, Echo<Split> {})
+      for people in [0, 2] {
+        request = split_among(people)
+        expect own.serve(Splits, request, (split, edit _) => split) == request
+        _ = tasks.sleep(1s)
+      }
+
+      Splits.close()
+    } else {
+      follow(Splits, Follower<Echo<Split>> {}, (split, edit _) => split, _ => {})
+    })
+
+    expect Splits.counts()
+      == Counts { finished: 2, matching: 1, skipped: Skipped { unreadable: 1 } }
+  }
+}
+
 // It knows no more of T than that it's Bytes, so Service mustn't ask for more.
 data Echo<T> {}
 
