@@ -1,0 +1,133 @@
+// A service's types bring code of their own, which the follower runs as it reads and compares them.
+
+import bytes { Bytes }
+import sim
+import ./counts { Counts, Skipped }
+import ./follower { Follower, follow_ring }
+import ./helpers { stream_of }
+import ./judge { Limits }
+import ./packed { packed_codec }
+import ./ring { Ring }
+import ./service { Codec, Service }
+import ./trace { Step, Trace }
+
+type Trouble = panics | hangs | hoards
+
+// It makes its trouble as it's read back.
+type Touchy { trouble: Trouble? = none }
+
+Touchy is Bytes
+
+Touchy is StandIn {
+  fn stand_in(self) -> List<Text> {
+    if @trouble is some(kind) { [kind.name] } else { [] }
+  }
+
+  fn from_stand_in(take names: List<Text>) -> Touchy? {
+    [name] = names else return Touchy {}
+    trouble = try Trouble.from_name(name)
+    var even = 0
+    match trouble {
+      :panics => panic("it can't be read")
+      :hangs => while even != 1 { even = (even + 2) % 1000 }
+      :hoards => even = List.filled_by(1000, n => List.filled(10_000, n)).size
+    }
+
+    if even > 0 { Touchy { trouble } } else { none }
+  }
+}
+
+data Touchies {}
+
+Touchies is Service {
+  Request = Touchy
+  Answer = Touchy
+
+  fn now(self) -> Moment { Clock.now() }
+
+  fn lookup(self, key: Touchy) -> Touchy { key }
+}
+
+data PackedTouchies {}
+
+PackedTouchies is Service {
+  Request = Touchy
+  Key = Touchy
+  Value = Touchy
+  Answer = Touchy
+
+  fn shadow_codec() -> Codec<PackedTouchies> { packed_codec() }
+
+  fn now(self) -> Moment { Clock.now() }
+
+  fn lookup(self, key: Touchy) -> Touchy { key }
+}
+
+locked port Unpacked = Ring<Touchies>
+locked port Packed = Ring<PackedTouchies>
+
+// `parts` has the request, the key, the value and the answer.
+fn trace_of<S: Service of Touchy>(parts: [Touchy]) -> Trace<S> {
+  Trace { request: parts[0], steps: [:lookup(parts[1], parts[2])], answer: parts[3] }
+}
+
+fn counts_around<S: Service of Touchy>(
+  ring: port Ring<S>,
+  parts: [Touchy],
+  limits: Limits,
+) -> Counts {
+  calm = List.filled(4, Touchy {})
+  for each in [calm, parts, calm] { ring.publish(stream_of([trace_of<S>(each)])[..]) }
+  ring.close()
+  follow_ring(ring, Follower<S> { limits }, (key, edit inputs) => inputs.lookup(key), _ => {})
+  ring.counts()
+}
+
+test "whatever reading a part of a record does, it costs only that request" {
+  sim.allow_panics(2)
+  trouble = each(Trouble.all)
+  limits = Limits { cpu: if trouble is :hangs { 50ms } else { forever }, memory: 1 << 20 }
+  var parts = List.filled(4, Touchy {})
+  parts[each(0..4)] = Touchy { trouble }
+  counts = if each(false, true) {
+    with Packed = Ring<PackedTouchies>.new(1000) { counts_around(Packed, parts, limits) }
+  } else {
+    with Unpacked = Ring<Touchies>.new(1000) { counts_around(Unpacked, parts, limits) }
+  }
+
+  skipped = if trouble is :panics { Skipped { unreadable: 1 } } else { Skipped { undecided: 1 } }
+  expect counts == Counts { finished: 3, matching: 2, skipped }
+}
+
+// Its keys are slow to compare.
+data Routes {}
+
+Routes is Service {
+  Request = Int
+  Answer = Int
+
+  fn now(self) -> Moment { Clock.now() }
+
+  fn lookup(self, _zones: Set<Int>) -> Int { 0 }
+}
+
+locked port Routed = Ring<Routes>
+
+fn zones_from(first: Int) -> Set<Int> { Set.of(List.filled_by(100, n => first + n)) }
+
+// The follower compares each key with every other, to find out whether a call was repeated.
+test "comparing a record's keys is kept to the limits too" {
+  sim.allow_panics(2)
+  steps: List<Step<Routes>> = List.filled_by(1500, n => :lookup(zones_from(n), 0))
+  with Routed = Ring<Routes>.new(1 << 20) {
+    Routed.publish(stream_of([Trace<Routes> { request: 0, steps, answer: 0 }])[..])
+    Routed.close()
+    follow_ring(
+      Routed,
+      Follower<Routes> { limits: Limits { cpu: 50ms } },
+      (_, edit _) => 1,
+      _ => {},
+    )
+    expect Routed.counts() == Counts { finished: 1, skipped: Skipped { undecided: 1 } }
+  }
+}
