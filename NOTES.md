@@ -16,6 +16,7 @@
 ## Other rules
 - A full ring drops the newest request. A smaller one that comes later may still fit.
 - A request whose record is larger than the ring, or has a value nested too deeply to write, is answered and skipped.
+- A request whose record panics as the follower reads it is skipped as unreadable. If reading it, or comparing its keys, passes the limits, it's skipped as undecided.
 - A request on which the live version panics never finishes, so it isn't counted.
 - A candidate that makes a lookup more often than the live version did diverges, since the record has no value for the repeat.
 - Two lookups of one key may swap only if the key is declared independent of itself. Two clock readings never swap.

@@ -10,7 +10,8 @@ pub data Skipped {
   too_large: Size = 0,
   // A recorded value didn't read back from its bytes.
   unreadable: Size = 0,
-  // Finding out whether the rules cover a difference would have passed the follower's limits.
+  // Reading the record, or finding out whether the rules cover a difference, would have passed the
+  // follower's limits.
   undecided: Size = 0,
   // The ring was closed, or the follower was canceled before it got to the request.
   closed: Size = 0,

@@ -5,12 +5,12 @@ import ./byte_ring { Block, new_block }
 import ./counts { Tally }
 import ./divergence { Divergence }
 import ./framing { cuts_lose_no_record, leftover, record_count }
-import ./judge { Interrupted, Limits, judge_request, screen }
+import ./judge { Interrupted, Limits, judge_request, read_trace, screen }
 import ./replay { Halted, Replay }
 import ./ring { Ring }
 import ./rules { Rules }
 import ./service { Service }
-import ./trace { Trace, has_record, next_record }
+import ./trace { has_record, next_record }
 
 const close_check_interval = 10ms
 
@@ -136,9 +136,16 @@ fn Follower.judge_record(
   claim (old tally).total() <= tally.total() <= (old tally).total() + 1
   claim if succeeds { tally.total() == (old tally).total() + 1 }
 
-  recorded = Trace<S>.decode(body) else {
-    tally.unreadable += 1
-    return
+  recorded = match take read_trace<S>(body, @limits) {
+    :trace(decoded) => decoded
+    :unreadable => {
+      tally.unreadable += 1
+      return
+    }
+    :undecided => {
+      tally.undecided += 1
+      return
+    }
   }
 
   match judge_request(recorded, @rules, @limits, candidate) {

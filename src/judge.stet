@@ -2,7 +2,7 @@
 
 import tasks
 import ./divergence { Difference }
-import ./repeats { has_one_pairing, most_forks }
+import ./repeats { most_forks }
 import ./replay { Halted, Outcome, Plan, Replay, run_candidate }
 import ./rules { Rules }
 import ./service { Service }
@@ -36,6 +36,25 @@ internal type Verdict<S: Service> = matching | diverging(Difference<S>) | undeci
 // The follower was canceled, or the process is shutting down.
 internal data Interrupted {}
 
+internal type Decoded<S: Service> = trace(Trace<S>) | unreadable | undecided
+
+// A service's types may have code of their own for reading, so this is kept to the limits too. The
+// memory that the trace takes isn't the candidate's, and is allowed on top.
+internal fn read_trace<S: Service>(body: [u8], limits: Limits) -> Decoded<S> {
+  memory = min(limits.memory + body.size * decoded_bytes_per_byte, Size.max_items())
+  recorded = Limits { ..limits, memory }.isolate(
+    () => Trace<S>.decode(body)
+  ) catch tasks.StopReport(stop) {
+    match stop.reason {
+      :panic => none
+      :cpu | :memory => return :undecided
+      :canceled | :shutdown => fail Interrupted {}
+    }
+  }
+
+  :trace(recorded else return :unreadable)
+}
+
 // A request matches if any pairing that the rules allow gives the live answer. There can be several
 // when the live version repeated a call and got different values, since the record can't say which
 // of those the candidate skipped or moved. If none matches, the difference is that of the earliest.
@@ -53,17 +72,15 @@ internal fn judge_request<S: Service>(
     :parted(found) => found
   }
 
-  if not has_one_pairing(trace.steps, limits.max_comparisons) {
-    forks = limits.isolate(
-      () => most_forks(trace.steps, rules, limits.max_comparisons)
-    ) catch tasks.StopReport(stop) {
-      if stop.reason is :canceled | :shutdown { fail Interrupted {} }
-      return :undecided
-    }
+  forks = limits.isolate(
+    () => most_forks(trace.steps, rules, limits.max_comparisons)
+  ) catch tasks.StopReport(stop) {
+    if stop.reason is :canceled | :shutdown { fail Interrupted {} }
+    return :undecided
+  }
 
-    if forks > 0 {
-      return search(trace, rules, limits, forks, difference, candidate)
-    }
+  if forks > 0 {
+    return search(trace, rules, limits, forks, difference, candidate)
   }
 
   if difference is :out_of_time | :out_of_memory {

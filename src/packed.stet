@@ -60,8 +60,7 @@ pub trait Packable: Owned reads, builds {
   // Writes it from `at` on, and returns where it ends.
   pack(self, edit out: [u8], at: Size) -> Size fails PackError uses nothing
 
-  // Reads what `pack` wrote at `at`, and moves `at` past it. Other bytes may give none, but
-  // mustn't panic, since the follower reads a record outside the candidate's limits.
+  // Reads what `pack` wrote at `at`, and moves `at` past it. Other bytes may give none.
   unpack(input: [u8], edit at: Size) -> Self? uses nothing
 
   // `at` has a packed value of this type. If it's this one, returns where it ends.

@@ -7,7 +7,7 @@ import ./trace { Step }
 
 // Whether a search for other pairings is sure to end within `max_comparisons` and find none. If no
 // call was repeated, each of the candidate's calls goes over the steps at most four times.
-internal fn has_one_pairing<S: Service>(steps: [Step<S>], max_comparisons: Size) -> Bool {
+fn has_one_pairing<S: Service>(steps: [Step<S>], max_comparisons: Size) -> Bool {
   if steps.size > (max_comparisons / 4).isqrt() { return false }
   for at, step in steps {
     if steps[..at].any(earlier => is_same_call(earlier, step)) { return false }
@@ -23,6 +23,8 @@ internal fn most_forks<S: Service>(
   rules: Rules<S>,
   max_comparisons: Size,
 ) -> Int {
+  if has_one_pairing(steps, max_comparisons) { return 0 }
+
   var forks = 0, comparisons = 0
   for at, step in steps {
     may_swap = rules.allow_swapping(step, step)
