@@ -5,37 +5,97 @@ set -eu
 mkdir -p tmp
 program=tmp/lossy_types.stet
 trap 'rm -f $program' EXIT
+status=0
 
-# The candidate forgets the tip, which isn't recorded.
-cat > $program <<END
+# Takes a codec, and the types of the request, the key, the value and the answer.
+check_service() {
+  case $1 in
+    packed) codec_line='fn shadow_codec() -> shadow.Codec<Fares> { shadow.packed_codec() }' ;;
+    default) codec_line='' ;;
+  esac
+
+  cat > $program <<END
 import bytes { Bytes }
+import json { Json }
 import shadow
+import time
+import uuid
 
 data Fare { total: Int, tip: Int = 0 }
-Fare is Bytes { skip tip }
+Fare is Bytes, Json { skip tip }
+
+type Rounded { cents: Int }
+Rounded is Bytes, Json
+Rounded is StandIn {
+  fn stand_in(self) -> Int { @cents / 100 }
+  fn from_stand_in(take dollars: Int) -> Rounded? { Rounded { cents: dollars * 100 } }
+}
+
+type Exact { cents: Int }
+Exact is Bytes
+Exact is StandIn {
+  is_lossless = true
+  fn stand_in(self) -> Int { @cents }
+  fn from_stand_in(take cents: Int) -> Exact? { Exact { cents } }
+}
+
+// Its own stand-in loses nothing, but holds a type that does.
+type Receipt { fare: Fare }
+Receipt is Bytes
+Receipt is StandIn {
+  is_lossless = true
+  fn stand_in(self) -> Fare { @fare }
+  fn from_stand_in(take fare: Fare) -> Receipt? { Receipt { fare } }
+}
 
 data Fares {}
 Fares is shadow.Service {
-  Request = Int
-  Answer = Fare
+  Request = $2
+  Key = $3
+  Value = $4
+  Answer = $5
+  $codec_line
   fn now(self) -> Moment { Clock.now() }
-  fn lookup(self, key: Int) -> Int { key }
+  fn lookup(self, _key: $3) -> $4 { panic("it's never run") }
 }
 
 locked port FareRing = shadow.Ring<Fares>
 
 fn main() {
-  with FareRing = shadow.Ring<Fares>.new(1000) {
-    var leader = shadow.Leader.new(FareRing, Fares {})
-    _ = leader.serve(FareRing, 900, (total, edit _) => Fare { total, tip: 200 })
-    FareRing.close()
-    shadow.follow(FareRing, shadow.Follower<Fares> {}, (total, edit _) => Fare { total }, _ => {})
-    Console.print("{FareRing.counts()}")
-  }
+  with FareRing = shadow.Ring<Fares>.new(1000) { _ = shadow.Leader.new(FareRing, Fares {}) }
 }
 END
-output=$(stet run $program 2>&1) || true
-case $output in
-  *"Fare skips"*) ;;
-  *) echo "A fare with a skipped field wasn't refused: $output"; exit 1 ;;
-esac
+  stet check $program 2>&1
+}
+
+# Takes what the error has to say, and then the service.
+refuses() {
+  reason=$1
+  shift
+  if output=$(check_service "$@"); then
+    echo "It compiled: $*"
+    status=1
+  elif ! echo "$output" | grep -q "$reason"; then
+    echo "It didn't say \"$reason\" for $*: $output"
+    status=1
+  fi
+}
+
+accepts() {
+  if ! output=$(check_service "$@"); then
+    echo "It didn't compile: $*: $output"
+    status=1
+  fi
+}
+
+for codec in default packed; do
+  refuses 'Fare skips' $codec Fare Int Int Int
+  refuses 'Rounded has a stand-in' $codec Int Rounded Int Int
+  refuses 'Rounded has a stand-in' $codec Int Int 'Map<Int, Rounded>' Int
+  refuses 'Fare skips' $codec Int Int Int '(Exact, List<Fare?>)'
+  refuses 'Fare skips' $codec Int Int Receipt Int
+  refuses 'Rounded has a stand-in' $codec Int Int Int 'json.AsText<Rounded>'
+  accepts $codec '(uuid.Uuid, time.Date)' Exact 'Deque<F64>' 'json.AsText<List<Int>>'
+done
+
+exit $status
