@@ -155,6 +155,8 @@ type Lossy {}
 Awkward is Bytes
 
 Lossy is StandIn {
+  is_lossless = true
+
   fn stand_in(self) -> Int { 0 }
 
   fn from_stand_in(take _number: Int) -> Lossy? { none }
@@ -247,6 +249,8 @@ fn split_among(people: Int) -> Split {
 Split is Bytes
 
 Split is StandIn {
+  is_lossless = true
+
   fn stand_in(self) -> Int { @people }
 
   fn from_stand_in(take people: Int) -> Split? { Split { people, percent_each: 100 / people } }

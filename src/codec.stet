@@ -2,6 +2,7 @@
 
 import bytes { Bytes }
 import format
+import type_parts { Refused }
 
 pub data Coder<T> {
   // Writes a value from a position on, and returns where it ends, or none if it's nested too
@@ -66,9 +67,12 @@ pub fn bytes_coder<T: Owned + Bytes<bytes.Anywhere>>() -> Coder<T> {
   }
 }
 
-// Whether Stet's binary format reads every T back as it was.
-pub const keeps_all<T: Bytes<bytes.Anywhere>>: Bool =
+// Whether Stet's binary format is sure to read every T back as it was. Both codecs ask this of each
+// type that they write in that format, so it's also where a T that may lose a part is refused.
+pub const keeps_all<T: Bytes<bytes.Anywhere>>: Bool = {
+  refuse_if_lossy(bytes.layout<T, bytes.Anywhere>)
   is_written_by_parts(bytes.layout<T, bytes.Anywhere>)
+}
 
 inline fn encode_at<T: Bytes<bytes.Anywhere>>(value: T, edit buffer: List<u8>, at: Size) -> Size? {
   buffer.truncate(at)
@@ -104,6 +108,36 @@ inline fn end_if_scratch<T>(_value: T, scratch: [u8], input: [u8], at: Size) -> 
   end = at + scratch.size
   if not scratch.is_empty() and input.slice(at, end) == scratch { end } else { none }
 }
+
+// The follower only sees what was written, so it couldn't tell that a part was lost, and would give
+// wrong verdicts. A library's stand-ins are trusted, since a service can't declare them lossless.
+// allow(may-not-terminate): it walks a type, and stops at the names of declared ones.
+fn refuse_if_lossy(layout: format.Layout) fails Refused {
+  var parts: List<format.Written> = [layout.root]
+  for declared in layout.types {
+    name = declared.full_name
+    if declared.laid is :record(record) and record.skipped.first() is some(field) {
+      fail Refused {
+        message: "{name} skips `{field}`, so it can't be replayed. Write that field, or shadow a type that doesn't have it.",
+      }
+    }
+
+    if declared.laid is :stand_in(_, false) and is_programs_own(name) {
+      fail Refused {
+        message: "{name} has a stand-in, so it may not be replayed as it was. If it loses nothing, put `is_lossless = true` in its line for StandIn.",
+      }
+    }
+
+    parts.append(declared.laid.parts())
+  }
+
+  while parts.pop() is some(written) {
+    if written is :json_text(inner) { refuse_if_lossy(inner) }
+    parts.append(written.parts())
+  }
+}
+
+fn is_programs_own(full_name: Str) -> Bool { full_name.starts_with("./") }
 
 // A type's own code for reading it may refuse or change a value.
 fn is_written_by_parts(layout: format.Layout) -> Bool {

@@ -14,6 +14,6 @@ Rounded is StandIn {
 
 test "bytes stand for a value only if no part of it is skipped or converted" {
   expect keeps_all<Int> and keeps_all<Route>
-  expect not keeps_all<List<Cached>>
-  expect not keeps_all<(Int, Rounded)>
+  expect not is_written_by_parts(bytes.layout<List<Cached>, bytes.Anywhere>)
+  expect not is_written_by_parts(bytes.layout<(Int, Rounded), bytes.Anywhere>)
 }

@@ -19,6 +19,8 @@ type Touchy { trouble: Trouble? = none }
 Touchy is Bytes
 
 Touchy is StandIn {
+  is_lossless = true
+
   fn stand_in(self) -> List<Text> {
     if @trouble is some(kind) { [kind.name] } else { [] }
   }
