@@ -219,6 +219,18 @@ fn check_shutdown(codec: Codec) {
   )
 }
 
+// It's `drain_time` that ends this replay, long before the limit on CPU time would.
+fn check_generous_limit(codec: Codec) {
+  start = Clock.monotonic()
+  limits = shadow.Limits { cpu: 20s }
+  counts = Load { requests: [4], candidate: :broken, limits, drain_time: 100ms }.run(codec)
+  check(
+    Clock.monotonic() - start < 10s and counts.skipped.closed == 1,
+    "a shutdown doesn't wait for a replay to end",
+    counts,
+  )
+}
+
 fn main() {
   for codec in Codec.all {
     Console.print("With the {codec.name} codec")
@@ -229,5 +241,6 @@ fn main() {
     check_slow_candidate(codec)
     check_slow_rule(codec)
     check_shutdown(codec)
+    check_generous_limit(codec)
   }
 }
