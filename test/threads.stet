@@ -219,16 +219,22 @@ fn check_shutdown(codec: Codec) {
   )
 }
 
-// It's `drain_time` that ends this replay, long before the limit on CPU time would.
+// It's `drain_time` that ends these replays, long before the limit on CPU time would. The first
+// hangs in the candidate and the second in a rule. A short time runs out while the request is
+// screened, and a long one while it's replayed by itself.
 fn check_generous_limit(codec: Codec) {
-  start = Clock.monotonic()
-  limits = shadow.Limits { cpu: 20s }
-  counts = Load { requests: [4], candidate: :broken, limits, drain_time: 100ms }.run(codec)
-  check(
-    Clock.monotonic() - start < 10s and counts.skipped.closed == 1,
-    "a shutdown doesn't wait for a replay to end",
-    counts,
-  )
+  for (request, candidate) in [(4, Candidate.broken), (1000, :reversed)] {
+    for drain_time in [100ms, 1.5s] {
+      start = Clock.monotonic()
+      limits = shadow.Limits { cpu: 30s }
+      counts = Load { requests: [request], candidate, limits, drain_time }.run(codec)
+      check(
+        Clock.monotonic() - start < 15s and counts.skipped.closed == 1,
+        "a shutdown doesn't wait for a replay to end",
+        counts,
+      )
+    }
+  }
 }
 
 fn main() {
