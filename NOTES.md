@@ -21,7 +21,7 @@
 - A candidate that makes a lookup more often than the live version did diverges, since the record has no value for the repeat.
 - Two lookups of one key may swap only if the key is declared independent of itself. Two clock readings never swap.
 - A request that diverges may be replayed several times, so a candidate's panic may be logged more than once. It's reported once, with the difference that's found when each call gets the earliest value that the rules allow.
-- A request is only called out of time or memory after a replay by itself, in which the rules aren't asked and few steps are compared. If only that work passed a limit, or that replay would compare too many steps, the request is skipped as undecided. A batch that passes a limit is logged by the runtime, and its requests are then replayed one at a time.
+- A request is only called out of time or memory after a replay by itself, in which the rules aren't asked and few steps are compared. If only that work passed a limit, or that replay would compare too many steps, the request is skipped as undecided. A batch that passes a limit, or 1 s of CPU time, is logged by the runtime, and its requests are then replayed one at a time.
 - A request that has several allowed values to try is skipped as undecided if a try runs out of time, since each might take as long, or if one runs out of memory and no other matches.
 - A candidate that panics on a request with very many allowed values to try, such as ten readings of a clock that may be skipped, is skipped as undecided unless one try matches. It may have caught a `Halted` where the follower stopped to choose, so it only diverges once every way has been tried.
 - A rule that panics covers nothing, and is reported as a panic of the candidate. If the live version repeated a call, the request may be undecided instead.

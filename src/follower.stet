@@ -156,7 +156,7 @@ fn Follower.judge_record(
       found = Divergence { trace: recorded, difference }
 
       // The runtime logs a stop, and the verdict stands without its report.
-      @limits.isolate(() => report(found)) catch tasks.StopReport(_) {}
+      @limits.isolate_without_yielding(() => report(found)) catch tasks.StopReport(_) {}
     }
   }
 

@@ -11,6 +11,10 @@ import ./trace { Trace, next_record }
 // This keeps slow requests from adding up to the limit on CPU time, or holding up a cancel.
 const screening_time = 1ms
 
+// How long a replay may keep the thread from its other tasks, such as the timer for `drain_time`. A
+// batch can't yield to them, so one that takes longer is stopped.
+const max_cpu_without_yielding = 1s
+
 // A generous guess at what a record grows to. Screening leaves one alone if decoding it might use
 // up the candidate's memory.
 const decoded_bytes_per_byte = 64
@@ -182,7 +186,8 @@ internal fn screen<S: Service>(
   limits: Limits,
   candidate: pure fn(S.Request, edit Replay<S>) -> S.Answer fails Halted,
 ) -> Screened? {
-  some(limits.isolate(() => tasks.limit_waits(screening_time, () => {
+  batch_limits = Limits { ..limits, cpu: min(limits.cpu, max_cpu_without_yielding) }
+  some(batch_limits.isolate_without_yielding(() => tasks.limit_waits(screening_time, () => {
     var inputs = Replay<S>.quick(rules, limits.max_comparisons), screened = Screened {}, at = 0
     while next_record(stream, edit at) is some(body) {
       if body.size > limits.memory / decoded_bytes_per_byte
@@ -201,12 +206,24 @@ internal fn screen<S: Service>(
   }
 }
 
-// Runs `work` so that a panic or a limit stops nothing else.
-internal fn Limits.isolate<R: Copy + Owned>(self, work: concurrent fn() -> R) -> R {
-  tasks.isolated(
-    limits: tasks.Limits { cpu: :total(@cpu), memory: @memory, stop_after_cancel: 0s },
-    work,
-  )
+// Runs `work` so that a panic or a limit stops nothing else. Work that may be long yields, so
+// that it can be canceled. For the rest, that would cost more than most replays.
+fn Limits.isolate<R: Copy + Owned>(self, work: concurrent fn() -> R) -> R {
+  if @cpu <= max_cpu_without_yielding { return @isolate_without_yielding(work) }
+
+  tasks.isolated_yielding(@for_task(), forever, work)
+}
+
+// Work that uses the host's ports has to call this, since the runtime can't make it yield.
+internal fn Limits.isolate_without_yielding<R: Copy + Owned>(
+  self,
+  work: concurrent fn() -> R,
+) -> R {
+  tasks.isolated(limits: @for_task(), work)
+}
+
+fn Limits.for_task(self) -> tasks.Limits {
+  tasks.Limits { cpu: :total(@cpu), memory: @memory, stop_after_cancel: 0s }
 }
 
 fn contain<S: Service>(limits: Limits, run: concurrent fn() -> Outcome<S>) -> Outcome<S> {
