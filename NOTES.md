@@ -4,7 +4,7 @@
 - **Is a candidate that hangs a divergence?** The spec doesn't say. One that panics, or passes its limit on CPU time or memory, is reported as diverging, so that a team that watches that count doesn't ship it. Where the follower can't be sure that the rules don't cover the request, rule 4 wins and it's skipped as undecided, so watch that count too.
 - **Do rules cover the clock?** The spec only names lookups. So no lookup moves past a clock reading, and no reading is skipped, unless a rule of its own says so.
 - **May the leader wait for a lock?** The spec only rules out waiting for space. The ring has one lock, which the follower holds to trade a block or add to the counts, and never while the candidate runs. Counters that need no lock are only open to a package that's trusted with all of its program's rights.
-- **Should a wrong answer be reported when the search can't finish?** Rule 4 wins, so it's skipped as undecided, with no report. With `may_skip_clock`, that's every wrong answer to a request that read ten different times. It also hides one among about 5,000 lookups that may be skipped or swap with themselves, and a candidate that retries a halted call forever. The alternative is to hand these to `report`, marked as unsure.
+- **Should a wrong answer be reported when the search can't finish?** Rule 4 wins, so it's skipped as undecided, with no report. With `may_skip_clock`, that happens once both versions read the clock ten times. It also hides one among about 5,000 lookups that may be skipped or swap with themselves, and a candidate that retries a halted call forever. The alternative is to hand these to `report`, marked as unsure.
 - **May a skip excuse using the wrong repeat?** With `may_skip_clock`, a candidate that prices by the first of two readings matches a live version that used the second. The alternative is to give each call only its earliest value, which would report candidates that rightly drop the first.
 - **Is a rule that panics the candidate's fault?** It's reported as "the candidate panicked", even if the candidate is right, and only the runtime's log names the rule. The alternative is a count of its own, but it can't be told from a candidate that panics on being halted without trusting the package with `runtime`.
 - **Should the leader check what it records?** It doesn't, so a stand-in that's wrongly declared lossless, or a lossy one from another package, still gives wrong verdicts. Reading each value back would catch that, but would slow the leader, and a reader's panic would reach the caller, as a writer's does now.
