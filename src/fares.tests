@@ -1,0 +1,180 @@
+// Follows README's fare service from its leader to its reports, with each codec.
+
+import shadow { Counts, Follower, Inputs, Leader, Replay, Ring, Rules, Service, Skipped }
+import sim
+import tasks
+import ./service { Codec, bytes_codec }
+
+data Fares<packing> {}
+
+Fares<packing> is Service {
+  Request = Int
+  Key = Text
+  Value = Int
+  Answer = Int
+
+  fn shadow_codec() -> Codec<Fares<packing>> {
+    if packing == 1 { shadow.packed_codec() } else { bytes_codec() }
+  }
+
+  // Each reading differs from the last.
+  fn now(self) -> Moment {
+    _ = tasks.sleep(1ms)
+    Clock.now()
+  }
+
+  fn lookup(self, key: Text) -> Int {
+    if key == "base" { 250 } else { 120 }
+  }
+}
+
+locked port Unpacked = Ring<Fares<0>>
+locked port Packed = Ring<Fares<1>>
+
+// What a version of the fare code does, in order. It looks up any word that has no meaning here.
+fn fare<packing>(km: Int, script: Str, edit inputs: any Inputs<Fares<packing>>) -> Int {
+  var cents = 0
+  for word in script.words() {
+    match word {
+      "base" => cents += inputs.lookup(word)
+      "per_km" => cents += inputs.lookup(word) * km
+      "toll" => if km % 10 == 0 { _ = inputs.lookup(word) }
+      "clock" => _ = inputs.now()
+      "panic" => panic("no tariff")
+      else => _ = inputs.lookup(word)
+    }
+  }
+
+  cents
+}
+
+fn are_different(a: Text, b: Text) -> Bool { a != b }
+
+// These panic on a key with no slash.
+fn zone_of(key: Str) -> Str { key.cut('/').1 else panic("a key has no zone") }
+
+fn are_in_different_zones(a: Text, b: Text) -> Bool { zone_of(a) != zone_of(b) }
+
+fn is_rural(key: Text) -> Bool { zone_of(key) == "rural" }
+
+type Rule = sound_swap | faulty_swap | faulty_skip | faulty_clock | skip_clock
+
+const faulty_rules: List<Rule> = [:faulty_swap, :faulty_skip, :faulty_clock]
+
+fn rules_of<packing>(chosen: [Rule]) -> Rules<Fares<packing>> {
+  var rules = Rules<Fares<packing>> {}
+  for rule in chosen {
+    match rule {
+      :sound_swap => rules.are_independent = are_different
+      :faulty_swap => rules.are_independent = are_in_different_zones
+      :faulty_skip => rules.may_skip = is_rural
+      :faulty_clock => rules.is_independent_of_clock = is_rural
+      :skip_clock => rules.may_skip_clock = true
+    }
+  }
+
+  rules
+}
+
+data Trial {
+  live: Text = "base per_km",
+  candidate: Text,
+  rules: List<Rule>,
+  requests: List<Int> = [3],
+}
+
+// The counts, and a line for each call that the team got.
+data Told { counts: Counts, lines: List<Text> = [] }
+
+type Lines { lines: List<Text> = [] }
+
+fn Lines.add(edit self, line: Str) { @lines.push(line) }
+
+fn Lines.all(self) -> List<Text> { @lines }
+
+shared port Team = Lines { add, all }
+
+fn Trial.run_on<packing>(self, ring: port Ring<Fares<packing>>) -> Told {
+  var leader = Leader.new(ring, Fares<packing> {})
+  for request in @requests {
+    _ = leader.serve(ring, request, (km, edit inputs) => fare<packing>(km, @live, edit inputs))
+  }
+
+  ring.close()
+  with Team = Lines {} {
+    shadow.follow(
+      ring,
+      Follower<Fares<packing>> { rules: rules_of<packing>(@rules) },
+      (km, edit inputs) => fare<packing>(km, @candidate, edit inputs),
+      divergence => Team.add("{divergence}"),
+    )
+    Told { counts: ring.counts(), lines: Team.all() }
+  }
+}
+
+fn Trial.run(self) -> Told {
+  if each(false, true) {
+    with Packed = Ring<Fares<1>>.new(1 << 20) { @run_on(Packed) }
+  } else {
+    with Unpacked = Ring<Fares<0>>.new(1 << 20) { @run_on(Unpacked) }
+  }
+}
+
+const one_matching = Counts { finished: 1, matching: 1 }
+const one_diverging = Counts { finished: 1, diverging: 1 }
+const one_undecided = Counts { finished: 1, skipped: Skipped { undecided: 1 } }
+
+test "a right candidate that needs a faulty rule is undecided" {
+  sim.allow_panics(30)
+  trial = each(
+    Trial { candidate: "per_km base", rules: [:faulty_swap] },
+    Trial { live: "promo base per_km", candidate: "base per_km", rules: [:faulty_skip] },
+    Trial { live: "clock base per_km", candidate: "base per_km clock", rules: [:faulty_clock] },
+  )
+  expect trial.run() == Told { counts: one_undecided }
+}
+
+test "so is one that would have panicked after the call that needed it" {
+  sim.allow_panics(30)
+  trial = Trial { candidate: "per_km base panic", rules: [:faulty_swap] }
+  expect trial.run() == Told { counts: one_undecided }
+}
+
+test "faulty rules don't matter to a candidate that makes the live calls" {
+  trial = Trial { candidate: "base per_km", rules: faulty_rules }
+  expect trial.run() == Told { counts: one_matching }
+}
+
+test "a candidate that panics by itself diverges, even beside a faulty rule" {
+  sim.allow_panics(30)
+  trial = each(
+    Trial { candidate: "per_km base panic", rules: [:sound_swap] },
+    Trial { candidate: "panic", rules: [:faulty_swap] },
+    Trial { candidate: "base per_km panic", rules: faulty_rules },
+    Trial { candidate: "per_km base panic", rules: [:sound_swap, :faulty_skip] },
+    Trial { live: "a/east a/west base", candidate: "a/west a/east panic", rules: faulty_rules },
+    Trial { live: "base base per_km", candidate: "base panic", rules: faulty_rules },
+    Trial {
+      live: "clock base clock",
+      candidate: "clock base panic",
+      rules: faulty_rules + [:skip_clock],
+    },
+  )
+  expect trial.run() == Told { counts: one_diverging, lines: ["3: the candidate panicked"] }
+}
+
+fn tolls() -> Trial {
+  Trial {
+    live: "base per_km toll",
+    candidate: "base per_km",
+    rules: [:faulty_skip],
+    requests: List.filled_by(30, n => n + 1),
+  }
+}
+
+const toll_counts = Counts { finished: 30, matching: 27, skipped: Skipped { undecided: 3 } }
+
+test "a faulty rule costs only the requests that need it" {
+  sim.allow_panics(30)
+  expect tolls().run() == Told { counts: toll_counts }
+}
