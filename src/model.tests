@@ -5,7 +5,7 @@ import sim
 import ./counts { Counts }
 import ./follower { Follower, follow_ring }
 import ./helpers { Doubles, PackedDoubles, stream_of }
-import ./judge { Limits, judge_request, screen }
+import ./judge { Limits, Verdict, judge_request, screen }
 import ./replay { Replay }
 import ./ring { Ring }
 import ./service { Inputs, Service }
@@ -277,6 +277,126 @@ test "the follower reports just the requests that the model doesn't cover" (seed
   }
 
   expect Reports.add.calls.map(call => call.args.request) == uncovered
+}
+
+// ## Rules that panic
+
+// The rules of `case`, except that they panic on the sources and pairs in these sets of bits.
+data Faulty { case: Case, skips: Int, pairs: Int }
+
+fn faulty_case(edit rng: random.Rng) -> Faulty {
+  var case = branching_case(edit rng, 4)
+  if rng.below(2) == 0 {
+    var live = List.filled_by(sources, source => Reading { source, value: 0 })
+    rng.shuffle(edit live)
+    case = Case { ..case, scripts: [edited(live, edit rng)], live }
+  }
+
+  // The rule for skipping the clock is only a Bool.
+  skips = rng.below(1 << sources) & rng.below(1 << sources) & ~1
+  pairs = rng.below(1 << (sources * sources)) & rng.below(1 << (sources * sources))
+  Faulty { case, skips, pairs }
+}
+
+fn has_source_or_panics(source: Int, bits: Int, faulty: Int) -> Bool {
+  if has_source(source, faulty) { panic("a faulty rule") }
+  has_source(source, bits)
+}
+
+fn has_pair_or_panics(a: Int, b: Int, bits: Int, faulty: Int) -> Bool {
+  has_source_or_panics(a * sources + b, bits, faulty)
+}
+
+fn Faulty.rules<S: Service of Int>(self) -> Rules<S> {
+  Rules<S> {
+    ..@case.rules<S>(),
+    are_independent: has_pair_or_panics(_, _, @case.independent, @pairs),
+    is_independent_of_clock: has_pair_or_panics(0, _, @case.independent, @pairs),
+    may_skip: has_source_or_panics(_, @case.skippable, @skips),
+  }
+}
+
+// Whether the rules would cover the difference, if each panic were mended to give this answer.
+fn Faulty.is_covered_if(self, answer: Bool) -> Bool {
+  Case {
+    ..@case,
+    skippable: if answer { @case.skippable | @skips } else { @case.skippable & ~@skips },
+    independent: if answer { @case.independent | @pairs } else { @case.independent & ~@pairs },
+  }.is_covered()
+}
+
+// Whether no call was repeated, and the rules are sound on all that the script moves or leaves out.
+fn Faulty.is_never_needed(self) -> Bool {
+  live = @case.live.map(reading => reading.source)
+  if Set.of(live).size < live.size or @case.scripts.size > 1 { return false }
+
+  asked = @case.scripts[0].map(reading => reading.source).filter(source => live.has(source))
+  faults = Case { ..@case, independent: @pairs }
+  for at, source in asked {
+    later_in_live = live[(live.find(source) else panic("it's there")) + 1..]
+    if asked[..at].any(other => later_in_live.has(other) and faults.may_swap(source, other)) {
+      return false
+    }
+  }
+
+  // It may stray from its script, and stop early.
+  @skips == 0 or asked.size == live.size and @case.scripts[0].all(each => @case.live.has(each))
+}
+
+type Temper = calm | panics_if_wrong | panics_if_wrong_or_halted
+
+fn Case.candidate_with<S: Service of Int>(self, temper: Temper, edit inputs: Replay<S>) -> Int {
+  answer = @candidate(edit inputs) catch halted {
+    if temper is :panics_if_wrong_or_halted { 1 } else { fail halted }
+  }
+
+  if answer == 0 or temper is :calm { answer } else { panic("lost") }
+}
+
+fn Case.verdict_under(self, rules: Rules<Doubles>, temper: Temper) -> Verdict<Doubles> {
+  judge_request(
+    @recorded<Doubles>(),
+    rules,
+    Limits {},
+    (_, edit inputs) => @candidate_with(temper, edit inputs),
+  )
+}
+
+test "a verdict never rests on a rule's panic, and one that isn't needed changes none" (seed: u32) {
+  sim.allow_panics(1000)
+  var rng = random.new(seed)
+  for _ in 0..10 {
+    faulty = faulty_case(edit rng)
+    temper = Temper.all[rng.below(3)]
+    verdict = faulty.case.verdict_under(faulty.rules<Doubles>(), temper)
+    match verdict {
+      :matching => expect (faulty, faulty.is_covered_if(false)) == (faulty, true)
+      :diverging(difference) => {
+        expect (faulty, faulty.is_covered_if(true)) == (faulty, false)
+        expect temper is not :calm or difference is not :panicked
+      }
+      :undecided => {}
+    }
+
+    // A panic on a caught halt is the limit that README gives.
+    if faulty.is_never_needed() and temper is not :panics_if_wrong_or_halted {
+      expect (faulty, verdict)
+        == (faulty, faulty.case.verdict_under(faulty.case.rules<Doubles>(), temper))
+    }
+  }
+}
+
+test "a candidate that panics before any call diverges, whatever the rules do" (seed: u32) {
+  sim.allow_panics(1000)
+  var rng = random.new(seed)
+  faulty = faulty_case(edit rng)
+  verdict = judge_request(
+    faulty.case.recorded<Doubles>(),
+    faulty.rules<Doubles>(),
+    Limits {},
+    (_, edit _) => panic("no tariff"),
+  )
+  expect (faulty, verdict) == (faulty, :diverging(:panicked))
 }
 
 // ## Long requests
