@@ -6,7 +6,6 @@
 - **May the leader wait for a lock?** The spec only rules out waiting for space. The ring has one lock, which the follower holds to trade a block or add to the counts, and never while the candidate runs. Counters that need no lock are only open to a package that's trusted with all of its program's rights.
 - **Should a wrong answer be reported when the search can't finish?** Rule 4 wins, so it's skipped as undecided, with no report. With `may_skip_clock`, that happens once both versions read the clock ten times. It also hides one among about 5,000 lookups that may be skipped or swap with themselves, and a candidate that retries a halted call forever. The alternative is to hand these to `report`, marked as unsure.
 - **May a skip excuse using the wrong repeat?** With `may_skip_clock`, a candidate that prices by the first of two readings matches a live version that used the second. The alternative is to give each call only its earliest value, which would report candidates that rightly drop the first.
-- **Is a rule that panics the candidate's fault?** It's reported as "the candidate panicked", even if the candidate is right, and only the runtime's log names the rule. The alternative is a count of its own, but it can't be told from a candidate that panics on being halted without trusting the package with `runtime`.
 - **Should the leader check what it records?** It doesn't, so a stand-in that's wrongly declared lossless, or a lossy one from another package, still gives wrong verdicts. Reading each value back would catch that, but would slow the leader, and a reader's panic would reach the caller, as a writer's does now.
 - **Should recording have a limit of its own?** A lookup that returns a shared table of two million names costs the leader 20 ms in each request, which is then skipped as too large. Stet's encoder can't be stopped partway, so the alternative is to stop recording for a while after that happens.
 
@@ -17,6 +16,7 @@
 4. A difference covered by a declared rule is never called a divergence.
 5. A difference that no rule covers is never called a match.
 6. Every finished request is counted once as matching, diverging or skipped.
+7. A rule's panic is never called a divergence, or a match.
 
 ## Other rules
 - A full ring drops the newest request. A smaller one that comes later may still fit.
@@ -29,6 +29,7 @@
 - A request is only called out of time or memory after a replay by itself, in which the rules aren't asked and few steps are compared. If only that work passed a limit, or that replay would compare too many steps, the request is skipped as undecided. A batch that passes a limit, or 1 s of CPU time, is logged by the runtime, and its requests are then replayed one at a time.
 - A request that has several allowed values to try is skipped as undecided if a try runs out of time, since each might take as long, or if one runs out of memory and no other matches.
 - A candidate that panics on a request with very many allowed values to try, such as ten readings of a clock that may be skipped, is skipped as undecided unless one try matches. It may have caught a `Halted` where the follower stopped to choose, so it only diverges once every way has been tried.
-- A rule that panics covers nothing, and is reported as a panic of the candidate. If the live version repeated a call, the request may be undecided instead.
+- After a replay panics, each rule is asked about all of the request's keys, for up to 1 s. So the log may show a rule's panic that no call needed.
+- A request whose earliest pairing comes to a rule that panics is undecided, even if the candidate would have gone wrong afterward. It still matches if another pairing does without that answer.
 - A report that panics, passes the limits or is still running when `drain_time` ends is lost, and its request still counts as diverging.
 - A follower that's canceled closes its ring. Starting a second follower on a ring panics.

@@ -1,6 +1,7 @@
 // Gives the verdict on one request, and keeps a broken candidate from harming the process.
 
 import tasks
+import ./blame { panics_in_followers_turn, vet_rules }
 import ./divergence { Difference }
 import ./repeats { most_forks }
 import ./replay { Halted, Outcome, Plan, Replay, run_candidate }
@@ -59,32 +60,72 @@ internal fn read_trace<S: Service>(body: [u8], limits: Limits) -> Decoded<S> {
   :trace(recorded else return :unreadable)
 }
 
-// A request matches if any pairing that the rules allow gives the live answer. There can be several
-// when the live version repeated a call and got different values, since the record can't say which
-// of those the candidate skipped or moved. If none matches, the difference is that of the earliest.
+// A replay that panics is first taken for the candidate's fault. If a rule might have panicked, the
+// request only diverges if it still does when that rule allows everything.
 internal fn judge_request<S: Service>(
   trace: Trace<S>,
   rules: Rules<S>,
   limits: Limits,
   candidate: pure fn(S.Request, edit Replay<S>) -> S.Answer fails Halted,
 ) -> Verdict<S> {
-  earliest = Plan { choices: none, max_comparisons: limits.max_comparisons }
-  difference = match try_plan(trace, rules, limits, earliest, candidate) {
+  var panics = Panics {}
+  verdict = try_pairings(trace, rules, limits, limits.max_comparisons, edit panics, candidate)
+  if verdict is :matching
+      or not (panics.in_earliest or panics.in_search and verdict is :diverging(_)) {
+    return verdict
+  }
+
+  vetted = vet_rules(rules, trace.steps, limits)
+  if vetted.fault is none { return verdict }
+
+  if panics.in_earliest
+      and panics_in_followers_turn(trace, rules, limits, limits.earliest_plan(), candidate) {
+    return :undecided
+  }
+
+  // The lenient rules let any step move, so only comparing every pair can rule out a repeat.
+  all_pairs = max(limits.max_comparisons, trace.steps.size * trace.steps.size)
+  var own_panics = Panics {}
+  match try_pairings(trace, vetted.lenient, limits, all_pairs, edit own_panics, candidate) {
+    :diverging(_) if not panics.in_earliest => verdict
+    :diverging(:panicked) => :diverging(:panicked)
+    else => :undecided
+  }
+}
+
+// Which of a request's replays panicked.
+data Panics { in_earliest: Bool = false, in_search: Bool = false }
+
+fn Limits.earliest_plan(self) -> Plan { Plan { choices: none, max_comparisons: @max_comparisons } }
+
+// A request matches if any pairing that the rules allow gives the live answer. There can be several
+// when the live version repeated a call and got different values, since the record can't say which
+// of those the candidate skipped or moved. If none matches, the difference is that of the earliest.
+fn try_pairings<S: Service>(
+  trace: Trace<S>,
+  rules: Rules<S>,
+  limits: Limits,
+  comparisons_for_repeats: Size,
+  edit panics: Panics,
+  candidate: pure fn(S.Request, edit Replay<S>) -> S.Answer fails Halted,
+) -> Verdict<S> {
+  difference = match try_plan(trace, rules, limits, limits.earliest_plan(), candidate) {
     :matched => return :matching
     :gave_up => return :undecided
     :forked => panic("a replay forked with no choices to follow")
     :parted(found) => found
   }
 
+  panics.in_earliest = difference is :panicked
   forks = limits.isolate(
-    () => most_forks(trace.steps, rules, limits.max_comparisons)
+    () => most_forks(trace.steps, rules, comparisons_for_repeats)
   ) catch tasks.StopReport(stop) {
     if stop.reason is :canceled | :shutdown { fail Interrupted {} }
     return :undecided
   }
 
   if forks > 0 {
-    return search(trace, rules, limits, forks, difference, candidate)
+    return search(trace, rules, limits, forks, difference, edit panics, candidate)
   }
 
   if difference is :out_of_time | :out_of_memory {
@@ -101,6 +142,7 @@ fn search<S: Service>(
   limits: Limits,
   forks: Int,
   difference: Difference<S>,
+  edit panics: Panics,
   candidate: pure fn(S.Request, edit Replay<S>) -> S.Answer fails Halted,
 ) -> Verdict<S> {
   // A replay stops at each new fork, so that a panic down one side can't hide the other.
@@ -108,7 +150,9 @@ fn search<S: Service>(
   for _ in 1..limits.max_replays {
     choices = untried.pop() else break
     plan = Plan { choices: choices[..], max_comparisons: limits.max_comparisons }
-    match try_plan(trace, rules, limits, plan, candidate) {
+    outcome = try_plan(trace, rules, limits, plan, candidate)
+    if outcome is :parted(:panicked) { panics.in_search = true }
+    match outcome {
       :matched => return :matching
       :gave_up => return :undecided
       :forked => untried.append([choices + [true], choices + [false]])
@@ -186,8 +230,7 @@ internal fn screen<S: Service>(
   limits: Limits,
   candidate: pure fn(S.Request, edit Replay<S>) -> S.Answer fails Halted,
 ) -> Screened? {
-  batch_limits = Limits { ..limits, cpu: min(limits.cpu, max_cpu_without_yielding) }
-  some(batch_limits.isolate_without_yielding(() => tasks.limit_waits(screening_time, () => {
+  some(limits.brief().isolate_without_yielding(() => tasks.limit_waits(screening_time, () => {
     var inputs = Replay<S>.quick(rules, limits.max_comparisons), screened = Screened {}, at = 0
     while next_record(stream, edit at) is some(body) {
       if body.size > limits.memory / decoded_bytes_per_byte
@@ -204,6 +247,10 @@ internal fn screen<S: Service>(
   }))) catch tasks.StopReport(_) {
     none
   }
+}
+
+internal fn Limits.brief(self) -> Limits {
+  Limits { ..self, cpu: min(@cpu, max_cpu_without_yielding) }
 }
 
 // Runs `work` so that a panic or a limit stops nothing else. Work that may be long yields, so
@@ -226,7 +273,7 @@ fn Limits.for_task(self) -> tasks.Limits {
   tasks.Limits { cpu: :total(@cpu), memory: @memory, stop_after_cancel: 0s }
 }
 
-fn contain<S: Service>(limits: Limits, run: concurrent fn() -> Outcome<S>) -> Outcome<S> {
+internal fn contain<S: Service>(limits: Limits, run: concurrent fn() -> Outcome<S>) -> Outcome<S> {
   limits.isolate(run) catch tasks.StopReport(stop) {
     match stop.reason {
       :panic => :parted(:panicked)

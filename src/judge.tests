@@ -214,12 +214,77 @@ test "a hang diverges if no rule lets the repeated calls move" {
   expect verdict is :diverging(:out_of_time)
 }
 
+// ## Rules that panic
+
 fn broken_pair(_a: Int, _b: Int) -> Bool { panic("a bad rule") }
 
-test "a rule that panics covers nothing" {
-  sim.allow_panics(1)
+test "a rule that panics is neither a match nor the candidate's fault" {
+  sim.allow_panics(4)
   rules = Rules<Doubles> { are_independent: broken_pair }
-  expect judge_request(countdown(2), rules, Limits {}, sum_of_lookups) is :diverging(:panicked)
+  expect judge_request(countdown(2), rules, Limits {}, sum_of_lookups) is :undecided
+}
+
+fn is_broken_above(a: Int, b: Int, last_sound: Int) -> Bool {
+  a != b and (max(a, b) <= last_sound or broken_pair(a, b))
+}
+
+test "a rule's panic is found at any call, even if the candidate would panic later" {
+  sim.allow_panics(10)
+  rules = Rules<Doubles> { are_independent: is_broken_above(_, _, each(1..20)) }
+  verdict = judge_request(countdown(20), rules, Limits {}, (count, edit inputs) => {
+    _ = sum_of_lookups(count, edit inputs)
+    panic("no tariff")
+  })
+
+  expect verdict is :undecided
+}
+
+// The keys are only swapped if key 0 gives its second value.
+fn swaps_on_second_value(_request: Int, edit inputs: Replay<Doubles>) -> Int {
+  if inputs.lookup(0) == 0 {
+    inputs.lookup(2) + inputs.lookup(1) + 1
+  } else {
+    sum_of_lookups(2, edit inputs)
+  }
+}
+
+test "a rule's panic in a later pairing leaves a wrong answer undecided, and a right one a match" {
+  sim.allow_panics(10)
+  rules = Rules<Doubles> { are_independent: is_broken_above(_, _, 1), may_skip: is_key(_, 0) }
+  steps = [Step<Doubles>.lookup(0, 0), :lookup(0, 5)] + countdown(2).steps
+  expect judge_request(trace_of(steps, 2), rules, Limits {}, swaps_on_second_value) is :undecided
+  expect judge_request(trace_of(steps, 3), rules, Limits {}, swaps_on_second_value) is :matching
+}
+
+test "a faulty rule doesn't hide a panic in a request that's too long to search" {
+  sim.allow_panics(20)
+  rules = Rules<Doubles> { are_independent: broken_pair }
+  limits = Limits { max_comparisons: 1000 }
+  verdict = judge_request(countdown(100), rules, limits, (_, edit _) => panic("no tariff"))
+  expect verdict is :diverging(:panicked)
+}
+
+test "nor do rules that are too slow to ask about every pair" {
+  sim.allow_panics(20)
+  rules = Rules<Doubles> { are_independent: is_slowly_different }
+  steps = [Step<Doubles>.lookup(0, 0), :lookup(0, 5)] + countdown(100).steps
+  verdict = judge_request(
+    trace_of(steps, 0),
+    rules,
+    Limits { cpu: 50ms },
+    (_, edit _) => panic("no tariff"),
+  )
+  expect verdict is :diverging(:panicked)
+}
+
+fn hanging_key(key: Int) -> Bool { after_spinning(key > 0, Int.max_value()) }
+
+test "nor does one that would hang, even with no limit on time" {
+  sim.allow_panics(10)
+  rules = Rules<Doubles> { may_skip: hanging_key }
+  verdict =
+    judge_request(countdown(2), rules, Limits { cpu: forever }, (_, edit _) => panic("no tariff"))
+  expect verdict is :diverging(:panicked)
 }
 
 // ## Candidates that catch a halt, and then panic or hang
@@ -266,6 +331,19 @@ test "a replay that gave up is undecided, whatever the candidate does next" {
     (count, edit inputs) => insistent_sum(count, edit inputs, hangs),
   )
   expect verdict is :undecided
+}
+
+test "a panic on a halt diverges if a sound rule refused the call, and not if a rule panicked" {
+  sim.allow_panics(10)
+  is_faulty = each(false, true)
+  rules = Rules<Doubles> { is_independent_of_clock: is_broken_above(_, 0, 0) }
+  verdict = judge_request(
+    countdown(2),
+    if is_faulty { Rules { ..rules, are_independent: broken_pair } } else { rules },
+    Limits {},
+    (count, edit inputs) => insistent_sum(count, edit inputs, false),
+  )
+  expect verdict == if is_faulty { :undecided } else { :diverging(:panicked) }
 }
 
 test "a candidate that panics by itself diverges, however long the request is" {

@@ -25,6 +25,9 @@ internal data Plan {
   max_comparisons: Size,
   // Whether to panic on passing that, where a halt that the candidate can catch won't do.
   panics_at_limit: Bool = false,
+  // The candidate has the first turn, and the follower has one to answer each call and one to judge
+  // the answer. The replay gives up when this many have ended.
+  max_turns: Size = Size.max_items(),
 }
 
 // Each call goes over the steps at most four times, and with choices, once more for each repeat.
@@ -39,14 +42,24 @@ internal fn run_candidate<S: Service>(
   plan: Plan,
   candidate: pure fn(S.Request, edit Replay<S>) -> S.Answer fails Halted,
 ) -> Outcome<S> {
-  var inputs = Replay<S> { source: :trace(TraceReplay.new(trace.steps, rules, plan)) }
+  var inputs = Replay<S> {
+    source: :trace(TraceReplay.new(trace.steps, rules, plan)),
+    turns_left: plan.max_turns,
+  }
+
   answer: S.Answer? = some(candidate(trace.request, edit inputs)) catch _ { none }
+  if answer is not none {
+    end_turn(edit inputs.turns_left) catch Halted {} {}
+  }
+
+  if inputs.turns_left == 0 { return :gave_up }
+
   :trace(ended) = inputs.source else panic("a replay keeps its source")
   ended.outcome(answer, trace.answer)
 }
 
 // The candidate's inputs, which come from the record.
-pub unique type Replay<S: Service> { source: Source<S> }
+pub unique type Replay<S: Service> { source: Source<S>, turns_left: Size = 0 }
 
 type Source<S: Service> = quick(QuickReplay<S>) | trace(TraceReplay<S>)
 
@@ -74,16 +87,29 @@ pub Replay<S> is Inputs<S> {
   fn now(edit self) -> Moment fails Halted {
     match edit @source {
       :quick(quick) => quick.now() else halt(edit quick)
-      :trace(decoded) => decoded.now()
+      :trace(decoded) => take_turn(edit @turns_left, () => decoded.now())
     }
   }
 
   fn lookup(edit self, key: S.Key) -> S.Value fails Halted {
     match edit @source {
       :quick(quick) => quick.lookup(key) else halt(edit quick)
-      :trace(decoded) => decoded.lookup(key)
+      :trace(decoded) => take_turn(edit @turns_left, () => decoded.lookup(key))
     }
   }
+}
+
+// Ends the candidate's turn, and then the one in which the follower answers its call.
+fn take_turn<R>(edit turns_left: Size, answer: fn() -> R fails Halted) -> R {
+  end_turn(edit turns_left)
+  value = answer()
+  end_turn(edit turns_left)
+  value
+}
+
+fn end_turn(edit turns_left: Size) {
+  if turns_left > 0 { turns_left -= 1 }
+  if turns_left == 0 { fail Halted {} }
 }
 
 fn halt<S: Service>(edit quick: QuickReplay<S>) -> never {
