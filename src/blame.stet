@@ -6,18 +6,19 @@
 import bytes { Bytes }
 import tasks
 import ./codec { is_same }
-import ./judge { Interrupted, Limits, contain }
+import ./judge { Limits, contain, reason_for_stop }
 import ./replay { Halted, Plan, Replay, run_candidate }
 import ./rules { Rules }
 import ./service { Service }
 import ./trace { Step, Trace }
+import ./undecided { Reason }
 
 internal data Vetted<S: Service> {
   // The same rules, except that each one that can't be relied on allows everything. So these never
   // panic, and cover all that the real ones would if they were mended.
   lenient: Rules<S>,
-  // Why the first of those was stopped. If it's none, no replay can panic in a rule.
-  fault: tasks.StopReason? = none,
+  // What stopped those rules. If it's none, no replay can panic in a rule.
+  fault: Reason? = none,
 }
 
 // Asks each rule all that a replay of these steps could.
@@ -33,6 +34,9 @@ internal fn vet_rules<S: Service>(rules: Rules<S>, steps: [Step<S>], limits: Lim
     vetted.lenient.is_independent_of_clock = all.is_independent_of_clock
   }
 
+  // The default refuses every pair, which would take a long request a while to find out.
+  if rules.are_independent == Rules<S> {}.are_independent { return vetted }
+
   // A long request has too many pairs to ask about. If its repeats were then free to swap, it would
   // also have too many pairings to try.
   if not vetted.can_ask(limits, () => keys.count(key => rules.are_independent(key, key))) {
@@ -47,8 +51,8 @@ internal fn vet_rules<S: Service>(rules: Rules<S>, steps: [Step<S>], limits: Lim
 // A rule may hang on a question that no replay needs, so even a generous limit is cut down.
 fn Vetted.can_ask(edit self, limits: Limits, ask: concurrent fn() -> Int) -> Bool {
   _ = limits.brief().isolate_without_yielding(ask) catch tasks.StopReport(stop) {
-    if stop.reason is :canceled | :shutdown { fail Interrupted {} }
-    @fault = @fault else stop.reason
+    reason = reason_for_stop(stop, :rule_panicked)
+    if @fault is not some(:rule_panicked) { @fault = reason }
     return false
   }
 

@@ -150,7 +150,7 @@ fn Follower.judge_record(
 
   match judge_request(recorded, @rules, @limits, candidate) {
     :matching => tally.matching += 1
-    :undecided => tally.undecided += 1
+    :undecided(_, _) => tally.undecided += 1
     :diverging(difference) => {
       tally.diverging += 1
       found = Divergence { trace: recorded, difference }

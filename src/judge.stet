@@ -3,11 +3,12 @@
 import tasks
 import ./blame { panics_in_followers_turn, vet_rules }
 import ./divergence { Difference }
-import ./repeats { most_forks }
+import ./repeats { most_forks, uncounted_forks }
 import ./replay { Halted, Outcome, Plan, Replay, run_candidate }
 import ./rules { Rules }
 import ./service { Service }
 import ./trace { Trace, next_record }
+import ./undecided { Reason }
 
 // This keeps slow requests from adding up to the limit on CPU time, or holding up a cancel.
 const screening_time = 1ms
@@ -36,10 +37,38 @@ pub data Limits {
   max_comparisons: Size = 10_000_000,
 }
 
-internal type Verdict<S: Service> = matching | diverging(Difference<S>) | undecided
+// A difference is the one that was found when each call got its earliest allowed value.
+internal type Verdict<S: Service> =
+  | matching
+  | diverging(Difference<S>)
+  | undecided(Reason, Difference<S>?)
+
+fn Verdict.difference(self) -> Difference<S>? {
+  match self {
+    :matching => none
+    :diverging(difference) => difference
+    :undecided(_, possible) => possible
+  }
+}
+
+// A limit that the earliest replay passed is left out, since the rules may have used it up.
+fn undecided_after<S: Service>(earliest: Difference<S>, reason: Reason) -> Verdict<S> {
+  :undecided(reason, if earliest is :out_of_time | :out_of_memory { none } else { earliest })
+}
 
 // The follower was canceled, or the process is shutting down.
 internal data Interrupted {}
+
+// Why a request is undecided when the follower's own work on it is stopped. `culprit` is the
+// reason if that was a panic.
+internal fn reason_for_stop(stop: tasks.StopReport, culprit: Reason) -> Reason {
+  match stop.reason {
+    :panic => culprit
+    :cpu => :out_of_time
+    :memory => :out_of_memory
+    :canceled | :shutdown => fail Interrupted {}
+  }
+}
 
 internal type Decoded<S: Service> = trace(Trace<S>) | unreadable | undecided
 
@@ -68,33 +97,29 @@ internal fn judge_request<S: Service>(
   limits: Limits,
   candidate: pure fn(S.Request, edit Replay<S>) -> S.Answer fails Halted,
 ) -> Verdict<S> {
-  var panics = Panics {}
-  verdict = try_pairings(trace, rules, limits, limits.max_comparisons, edit panics, candidate)
-  if verdict is :matching
-      or not (panics.in_earliest or panics.in_search and verdict is :diverging(_)) {
-    return verdict
-  }
+  var has_panicked = false
+  verdict = try_pairings(trace, rules, limits, limits.max_comparisons, edit has_panicked, candidate)
+  if verdict is :matching or not has_panicked { return verdict }
 
   vetted = vet_rules(rules, trace.steps, limits)
-  if vetted.fault is none { return verdict }
+  fault = vetted.fault else return verdict
 
-  if panics.in_earliest
+  earliest_panicked = verdict.difference() is some(:panicked)
+  if earliest_panicked
       and panics_in_followers_turn(trace, rules, limits, limits.earliest_plan(), candidate) {
-    return :undecided
+    return :undecided(:rule_panicked, none)
   }
 
   // The lenient rules let any step move, so only comparing every pair can rule out a repeat.
   all_pairs = max(limits.max_comparisons, trace.steps.size * trace.steps.size)
-  var own_panics = Panics {}
-  match try_pairings(trace, vetted.lenient, limits, all_pairs, edit own_panics, candidate) {
-    :diverging(_) if not panics.in_earliest => verdict
-    :diverging(:panicked) => :diverging(:panicked)
-    else => :undecided
+  possible = if earliest_panicked { none } else { verdict.difference() }
+  match try_pairings(trace, vetted.lenient, limits, all_pairs, edit has_panicked, candidate) {
+    :diverging(:panicked) if earliest_panicked => :diverging(:panicked)
+    :diverging(_) if not earliest_panicked and verdict is :diverging(_) => verdict
+    :diverging(_) | :matching => :undecided(fault, possible)
+    :undecided(reason, _) => :undecided(reason, possible)
   }
 }
-
-// Which of a request's replays panicked.
-data Panics { in_earliest: Bool = false, in_search: Bool = false }
 
 fn Limits.earliest_plan(self) -> Plan { Plan { choices: none, max_comparisons: @max_comparisons } }
 
@@ -106,32 +131,34 @@ fn try_pairings<S: Service>(
   rules: Rules<S>,
   limits: Limits,
   comparisons_for_repeats: Size,
-  edit panics: Panics,
+  edit has_panicked: Bool,
   candidate: pure fn(S.Request, edit Replay<S>) -> S.Answer fails Halted,
 ) -> Verdict<S> {
   difference = match try_plan(trace, rules, limits, limits.earliest_plan(), candidate) {
     :matched => return :matching
-    :gave_up => return :undecided
+    :gave_up => return :undecided(:too_many_comparisons, none)
+    :crowded_out => return :undecided(:out_of_memory, none)
     :forked => panic("a replay forked with no choices to follow")
     :parted(found) => found
   }
 
-  panics.in_earliest = difference is :panicked
+  if difference is :panicked { has_panicked = true }
   forks = limits.isolate(
     () => most_forks(trace.steps, rules, comparisons_for_repeats)
   ) catch tasks.StopReport(stop) {
-    if stop.reason is :canceled | :shutdown { fail Interrupted {} }
-    return :undecided
+    // If it was a rule that panicked, `judge_request` finds that out.
+    if stop.reason is :panic { has_panicked = true }
+    return undecided_after(difference, reason_for_stop(stop, :type_panicked))
   }
 
   if forks > 0 {
-    return search(trace, rules, limits, forks, difference, edit panics, candidate)
+    return search(trace, rules, limits, forks, difference, edit has_panicked, candidate)
   }
 
-  if difference is :out_of_time | :out_of_memory {
-    retry_without_rules(trace, limits, candidate)
-  } else {
-    :diverging(difference)
+  match difference {
+    :out_of_time => retry_without_rules(trace, limits, :out_of_time, candidate)
+    :out_of_memory => retry_without_rules(trace, limits, :out_of_memory, candidate)
+    else => :diverging(difference)
   }
 }
 
@@ -142,36 +169,38 @@ fn search<S: Service>(
   limits: Limits,
   forks: Int,
   difference: Difference<S>,
-  edit panics: Panics,
+  edit has_panicked: Bool,
   candidate: pure fn(S.Request, edit Replay<S>) -> S.Answer fails Halted,
 ) -> Verdict<S> {
   // A replay stops at each new fork, so that a panic down one side can't hide the other.
-  var untried: List<List<Bool>> = [[]], has_tried_all = true
+  var untried: List<List<Bool>> = [[]], gap: Reason? = none
   for _ in 1..limits.max_replays {
     choices = untried.pop() else break
     plan = Plan { choices: choices[..], max_comparisons: limits.max_comparisons }
     outcome = try_plan(trace, rules, limits, plan, candidate)
-    if outcome is :parted(:panicked) { panics.in_search = true }
+    if outcome is :parted(:panicked) { has_panicked = true }
     match outcome {
       :matched => return :matching
-      :gave_up => return :undecided
+      :gave_up => return undecided_after(difference, :too_many_comparisons)
+      :crowded_out => return undecided_after(difference, :out_of_memory)
       :forked => untried.append([choices + [true], choices + [false]])
       // Each of the other pairings might take as long.
-      :parted(:out_of_time) => return :undecided
+      :parted(:out_of_time) => return undecided_after(difference, :out_of_time)
       // That may have been the rules' doing.
-      :parted(:out_of_memory) => has_tried_all = false
+      :parted(:out_of_memory) => gap = :out_of_memory
       // The candidate may have caught the halt at a fork, and then panicked. That looks like any
       // other panic, so both sides are tried as long as there could be a fork.
       :parted(:panicked) if choices.size < forks => if limits.can_try_all(forks - choices.size) {
         untried.append([choices + [true], choices + [false]])
       } else {
-        has_tried_all = false
+        gap = if forks == uncounted_forks { :too_many_comparisons } else { :too_many_replays }
       }
       :parted(_) => {}
     }
   }
 
-  if has_tried_all and untried.is_empty() { :diverging(difference) } else { :undecided }
+  if not untried.is_empty() { gap = :too_many_replays }
+  if gap is some(reason) { undecided_after(difference, reason) } else { :diverging(difference) }
 }
 
 // Whether there are replays enough for both sides of this many forks in a row.
@@ -185,6 +214,7 @@ fn Limits.can_try_all(self, forks: Int) -> Bool {
 fn retry_without_rules<S: Service>(
   trace: Trace<S>,
   limits: Limits,
+  passed: Reason,
   candidate: pure fn(S.Request, edit Replay<S>) -> S.Answer fails Halted,
 ) -> Verdict<S> {
   spare = (limits.cpu.micros() / micros_per_spare_comparison).clamp(0, limits.max_comparisons)
@@ -196,7 +226,7 @@ fn retry_without_rules<S: Service>(
 
   match contain<S>(limits, () => run_candidate(trace, Rules.allowing_all(), plan, candidate)) {
     // A match says nothing here, since the rules weren't asked, and a panic may be the plan's.
-    :matched | :parted(:panicked) | :forked | :gave_up => :undecided
+    :matched | :parted(:panicked) | :forked | :gave_up | :crowded_out => :undecided(passed, none)
     :parted(difference) => :diverging(difference)
   }
 }
@@ -278,7 +308,7 @@ internal fn contain<S: Service>(limits: Limits, run: concurrent fn() -> Outcome<
     match stop.reason {
       :panic => :parted(:panicked)
       :cpu => :parted(:out_of_time)
-      :memory => if stop.out_of_shared_memory { :gave_up } else { :parted(:out_of_memory) }
+      :memory => if stop.out_of_shared_memory { :crowded_out } else { :parted(:out_of_memory) }
       :canceled | :shutdown => fail Interrupted {}
     }
   }

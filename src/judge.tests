@@ -72,7 +72,7 @@ test "a difference that no pairing explains is reported for the earliest" {
 test "a search that runs out of replays is undecided" {
   rules = Rules<Doubles> { are_independent: any_pair }
   expect judge_request(changed_midway(5), rules, Limits { max_replays: 3 }, first_less_second)
-    is :undecided
+    is :undecided(:too_many_replays, some(:answer(-5)))
   expect judge_request(changed_midway(7), rules, Limits { max_replays: 4 }, first_less_second)
     is :diverging(_)
 }
@@ -85,7 +85,7 @@ test "a search doesn't wait for a hung candidate in every pairing" {
     never_ends(value, edit inputs)
   })
 
-  expect verdict is :undecided
+  expect verdict is :undecided(:out_of_time, none)
 }
 
 test "a reordering that takes too many comparisons is undecided" {
@@ -98,7 +98,11 @@ test "a reordering that takes too many comparisons is undecided" {
     sum
   })
 
-  expect if limits.max_comparisons == 1000 { verdict is :undecided } else { verdict is :matching }
+  expect if limits.max_comparisons == 1000 {
+    verdict is :undecided(:too_many_comparisons, none)
+  } else {
+    verdict is :matching
+  }
 }
 
 fn passes_screening(live: [Int], asked: [Int]) -> Bool {
@@ -161,21 +165,23 @@ test "the time that the rules take is never held against the candidate" {
     judge_request(countdown(1000), skipping, limits, (count, edit _) => count)
   }
 
-  expect verdict is :undecided
+  expect verdict is :undecided(:out_of_time, none)
 }
 
 test "nor is their memory" {
   sim.allow_panics(1)
   rules = Rules<Doubles> { are_independent: greedy_pair }
   limits = Limits { cpu: forever, memory: 1 << 20 }
-  expect judge_request(countdown(2), rules, limits, sum_of_lookups) is :undecided
+  expect judge_request(countdown(2), rules, limits, sum_of_lookups)
+    is :undecided(:out_of_memory, none)
 }
 
 test "nor is the time that it takes to compare steps" {
   sim.allow_panics(2)
   rules = Rules<Doubles> { are_independent: any_pair }
   limits = Limits { cpu: 50ms, max_comparisons: 1 << 40 }
-  expect judge_request(countdown(30_000), rules, limits, sum_of_lookups) is :undecided
+  expect judge_request(countdown(30_000), rules, limits, sum_of_lookups)
+    is :undecided(:out_of_time, none)
 }
 
 test "nor is the rules' time in the last pairing that a search tries" {
@@ -189,7 +195,7 @@ test "nor is the rules' time in the last pairing that a search tries" {
     sum_of_lookups(count, edit inputs)
   })
 
-  expect verdict is :undecided
+  expect verdict is :undecided(:out_of_time, some(:unused(2)))
 }
 
 fn is_slowly_different(a: Int, b: Int) -> Bool { a != b and slow_pair(a, b) }
@@ -221,7 +227,8 @@ fn broken_pair(_a: Int, _b: Int) -> Bool { panic("a bad rule") }
 test "a rule that panics is neither a match nor the candidate's fault" {
   sim.allow_panics(4)
   rules = Rules<Doubles> { are_independent: broken_pair }
-  expect judge_request(countdown(2), rules, Limits {}, sum_of_lookups) is :undecided
+  expect judge_request(countdown(2), rules, Limits {}, sum_of_lookups)
+    is :undecided(:rule_panicked, none)
 }
 
 fn is_broken_above(a: Int, b: Int, last_sound: Int) -> Bool {
@@ -236,7 +243,7 @@ test "a rule's panic is found at any call, even if the candidate would panic lat
     panic("no tariff")
   })
 
-  expect verdict is :undecided
+  expect verdict is :undecided(:rule_panicked, none)
 }
 
 // The keys are only swapped if key 0 gives its second value.
@@ -252,7 +259,8 @@ test "a rule's panic in a later pairing leaves a wrong answer undecided, and a r
   sim.allow_panics(10)
   rules = Rules<Doubles> { are_independent: is_broken_above(_, _, 1), may_skip: is_key(_, 0) }
   steps = [Step<Doubles>.lookup(0, 0), :lookup(0, 5)] + countdown(2).steps
-  expect judge_request(trace_of(steps, 2), rules, Limits {}, swaps_on_second_value) is :undecided
+  expect judge_request(trace_of(steps, 2), rules, Limits {}, swaps_on_second_value)
+    is :undecided(:rule_panicked, some(:answer(3)))
   expect judge_request(trace_of(steps, 3), rules, Limits {}, swaps_on_second_value) is :matching
 }
 
@@ -287,6 +295,13 @@ test "nor does one that would hang, even with no limit on time" {
   expect verdict is :diverging(:panicked)
 }
 
+test "a wrong answer is kept as possible if a rule panics on a repeated call" {
+  sim.allow_panics(10)
+  rules = Rules<Doubles> { are_independent: broken_pair }
+  expect judge_request(changed_midway(5), rules, Limits {}, first_less_second)
+    is :undecided(:rule_panicked, some(:answer(-5)))
+}
+
 // ## Candidates that catch a halt, and then panic or hang
 
 fn tenth(_request: Int, edit inputs: Replay<Doubles>) -> Int {
@@ -310,7 +325,8 @@ test "a candidate that panics on every value diverges, unless there are too many
     (_, edit _) => { panic("no tariff") },
   )
 
-  expect verdict == if repeats == 30 { :undecided } else { :diverging(:panicked) }
+  expect verdict
+    == if repeats == 30 { :undecided(:too_many_replays, :panicked) } else { :diverging(:panicked) }
 }
 
 fn insistent_sum(count: Int, edit inputs: Replay<Doubles>, hangs: Bool) -> Int {
@@ -330,7 +346,7 @@ test "a replay that gave up is undecided, whatever the candidate does next" {
     limits,
     (count, edit inputs) => insistent_sum(count, edit inputs, hangs),
   )
-  expect verdict is :undecided
+  expect verdict == :undecided(if hangs { :out_of_time } else { :too_many_comparisons }, none)
 }
 
 test "a panic on a halt diverges if a sound rule refused the call, and not if a rule panicked" {
@@ -343,7 +359,15 @@ test "a panic on a halt diverges if a sound rule refused the call, and not if a 
     Limits {},
     (count, edit inputs) => insistent_sum(count, edit inputs, false),
   )
-  expect verdict == if is_faulty { :undecided } else { :diverging(:panicked) }
+  expect verdict == if is_faulty { :undecided(:rule_panicked, none) } else { :diverging(:panicked) }
+}
+
+test "its panic is only possible if there are too many steps to look for repeats" {
+  sim.allow_panics(4)
+  rules = Rules<Doubles> { may_skip: any_key }
+  limits = Limits { max_comparisons: 1000 }
+  verdict = judge_request(countdown(100), rules, limits, (_, edit _) => panic("no tariff"))
+  expect verdict is :undecided(:too_many_comparisons, some(:panicked))
 }
 
 test "a candidate that panics by itself diverges, however long the request is" {

@@ -160,7 +160,7 @@ fn Case.judged_to_match(self, limits: Limits = Limits {}) -> Bool {
     limits,
     (_, edit inputs) => @candidate(edit inputs),
   )
-  expect verdict is not :undecided
+  expect verdict is not :undecided(_, _)
   verdict is :matching
 }
 
@@ -205,7 +205,7 @@ test "so does one whose candidate panics when it's halted or given a wrong value
         panic("lost")
       },
     )
-    expect verdict is not :undecided
+    expect verdict is not :undecided(_, _)
     expect (case, verdict is :matching) == (case, case.is_covered())
   }
 }
@@ -375,7 +375,10 @@ test "a verdict never rests on a rule's panic, and one that isn't needed changes
         expect (faulty, faulty.is_covered_if(true)) == (faulty, false)
         expect temper is not :calm or difference is not :panicked
       }
-      :undecided => {}
+      :undecided(reason, possible) => {
+        expect (faulty, reason) == (faulty, :rule_panicked)
+        expect possible is not some(:panicked)
+      }
     }
 
     // A panic on a caught halt is the limit that README gives.

@@ -5,7 +5,8 @@ import sim
 import ./counts { Counts, Skipped }
 import ./follower { Follower, follow_ring }
 import ./helpers { stream_of }
-import ./judge { Limits }
+import ./judge { Limits, judge_request }
+import ./rules { Rules }
 import ./packed { packed_codec }
 import ./ring { Ring }
 import ./service { Codec, Service }
@@ -132,4 +133,38 @@ test "comparing a record's keys is kept to the limits too" {
     )
     expect Routed.counts() == Counts { finished: 1, skipped: Skipped { undecided: 1 } }
   }
+}
+
+// Two of these can only be compared if they're in one city.
+type Zone { city: Int }
+
+Zone is Bytes
+
+Zone is Equal {
+  fn equals(self, other: Zone) -> Bool { @city == other.city or panic("another city") }
+}
+
+data Zones {}
+
+Zones is Service {
+  Request = Int
+  Answer = Int
+
+  fn now(self) -> Moment { Clock.now() }
+
+  fn lookup(self, _zone: Zone) -> Int { 0 }
+}
+
+test "a key that panics as it's compared with the others isn't taken for a rule" {
+  sim.allow_panics(1)
+  zones = [Zone { city: 1 }, Zone { city: 2 }]
+  steps: List<Step<Zones>> = zones.map(zone => :lookup(zone, 0))
+  verdict = judge_request(
+    Trace<Zones> { request: 0, steps, answer: 0 },
+    Rules {},
+    Limits {},
+    (_, edit inputs) => { inputs.lookup(zones[0]) + inputs.lookup(zones[1]) + 1 },
+  )
+
+  expect verdict is :undecided(:type_panicked, some(:answer(1)))
 }

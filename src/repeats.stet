@@ -16,6 +16,9 @@ fn has_one_pairing<S: Service>(steps: [Step<S>], max_comparisons: Size) -> Bool 
   true
 }
 
+// Stands for a number of forks that would take too many comparisons to count.
+internal const uncounted_forks = Int.max_value()
+
 // No replay comes to more forks than this. If it's 0, every pairing that the rules allow gives the
 // candidate the same values.
 internal fn most_forks<S: Service>(
@@ -31,7 +34,7 @@ internal fn most_forks<S: Service>(
     if not may_swap and not rules.allow_skipping(step) { continue }
 
     comparisons += steps.size
-    if comparisons > max_comparisons { return Int.max_value() }
+    if comparisons > max_comparisons { return uncounted_forks }
     if steps.any(other => is_same_call(step, other) and not is_interchangeable(step, other)) {
       // A step that's passed over is offered again only if it may swap with its repeats.
       repeats = steps[at + 1..].count(later => is_same_call(step, later))

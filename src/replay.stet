@@ -17,6 +17,8 @@ internal type Outcome<S: Service> =
   | forked
   // The replay was cut short through no fault of the candidate's.
   | gave_up
+  // It was stopped because other work held most of the process's memory.
+  | crowded_out
 
 internal data Plan {
   // For each fork in turn, whether to move on to the later step. If this is none, each call gets
