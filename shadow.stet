@@ -18,6 +18,7 @@ import ./src/ring
 import ./src/rules
 import ./src/service
 import ./src/trace
+import ./src/undecided
 
 // The code that's shadowed.
 pub trait Service = service.Service
@@ -49,6 +50,8 @@ pub type Counts = counts.Counts
 pub type Skipped = counts.Skipped
 pub type Divergence<S: Service> = divergence.Divergence<S>
 pub type Difference<S: Service> = divergence.Difference<S>
+pub type Undecided<S: Service> = undecided.Undecided<S>
+pub type Reason = undecided.Reason
 pub type Trace<S: Service> = trace.Trace<S>
 pub type Step<S: Service> = trace.Step<S>
 pub type Call<S: Service> = trace.Call<S>

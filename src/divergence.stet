@@ -23,21 +23,28 @@ pub data Divergence<S: Service> { trace: Trace<S>, difference: Difference<S> }
 
 pub Divergence<S: Service of Shown> is Shown {
   fn text(self) -> Text {
-    steps = @trace.steps
-    what = match @difference {
-      :unrecorded(before, call) =>
-        "asked for {describe_call(call)} (call {before}), which wasn't recorded"
-      :out_of_order(late, early) =>
-        "asked for {describe_step(steps, late)} after {describe_step(steps, early)}"
-      :unused(at) => "left out {describe_step(steps, at)}"
-      :answer(answer) => "answered {answer} instead of {@trace.answer}"
-      :panicked => "panicked"
-      :out_of_time => "ran out of time"
-      :out_of_memory => "ran out of memory"
-    }
-
-    "{@trace.request}: the candidate {what}"
+    "{@trace.request}: {describe_difference(@trace, @difference)}"
   }
+}
+
+internal fn describe_difference<S: Service of Shown>(
+  trace: Trace<S>,
+  difference: Difference<S>,
+) -> Text {
+  steps = trace.steps
+  what = match difference {
+    :unrecorded(before, call) =>
+      "asked for {describe_call(call)} (call {before}), which wasn't recorded"
+    :out_of_order(late, early) =>
+      "asked for {describe_step(steps, late)} after {describe_step(steps, early)}"
+    :unused(at) => "left out {describe_step(steps, at)}"
+    :answer(answer) => "answered {answer} instead of {trace.answer}"
+    :panicked => "panicked"
+    :out_of_time => "ran out of time"
+    :out_of_memory => "ran out of memory"
+  }
+
+  "the candidate {what}"
 }
 
 fn describe_call<S: Service of Shown>(call: Call<S>) -> Text {

@@ -1,5 +1,9 @@
 // A request on which the follower couldn't tell whether the candidate matches.
 
+import ./divergence { Difference, describe_difference }
+import ./service { Service }
+import ./trace { Trace }
+
 pub type Reason =
   // The runtime logs where, and with what message.
   | rule_panicked
@@ -10,3 +14,29 @@ pub type Reason =
   | too_many_comparisons
   | out_of_time
   | out_of_memory
+
+pub data Undecided<S: Service> {
+  // What the live version did.
+  trace: Trace<S>,
+  reason: Reason,
+  // What was found when each call got its earliest allowed value. Other values might have matched.
+  // It's never a passed limit, or a panic that may have been a rule's.
+  possible_difference: Difference<S>?,
+}
+
+pub Undecided<S: Service of Shown> is Shown {
+  fn text(self) -> Text {
+    line = "{@trace.request}: undecided because {describe_reason(@reason)}"
+    difference = @possible_difference else return line
+    "{line} (possible difference: {describe_difference(@trace, difference)})"
+  }
+}
+
+table describe_reason(reason: Reason) -> Str {
+  :rule_panicked        => "a rule panicked"
+  :type_panicked        => "a type panicked as it was compared"
+  :too_many_replays     => "it needs too many replays"
+  :too_many_comparisons => "it needs too many comparisons"
+  :out_of_time          => "the follower ran out of time"
+  :out_of_memory        => "the follower ran out of memory"
+}

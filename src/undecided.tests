@@ -1,0 +1,17 @@
+import ./helpers { Doubles }
+
+fn text_of(reason: Reason, take possible_difference: Difference<Doubles>?) -> Text {
+  trace = Trace<Doubles> { request: 7, steps: [:lookup(3, 6)], answer: 6 }
+  "{Undecided { trace, reason, possible_difference }}"
+}
+
+test text_of {
+  :rule_panicked, none        => "7: undecided because a rule panicked"
+  :type_panicked, none        => "7: undecided because a type panicked as it was compared"
+  :too_many_comparisons, none => "7: undecided because it needs too many comparisons"
+  :out_of_time, none          => "7: undecided because the follower ran out of time"
+  :out_of_memory, none        => "7: undecided because the follower ran out of memory"
+}
+
+expect text_of(:too_many_replays, :unused(0))
+  == "7: undecided because it needs too many replays (possible difference: the candidate left out 3 (step 0))"
