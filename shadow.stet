@@ -62,11 +62,18 @@ pub type Call<S: Service> = trace.Call<S>
 //
 // `candidate` is pure, so it can reach nothing but the record. `report` is given each divergence.
 // It runs under the candidate's limits, since a wild answer could make it panic.
+//
+// `report_undecided` is given each request that's counted as undecided, under the same limits,
+// unless it was reading the record that passed them.
 pub fn follow<S: Service>(
   ring: port Ring<S>,
   follower: Follower<S>,
   candidate: pure fn(S.Request, edit Replay<S>) -> S.Answer fails Halted,
   report: concurrent fn(Divergence<S>),
+  report_undecided: concurrent fn(Undecided<S>) = ignore_undecided,
 ) uses tasks {
-  follow_ring(ring, follower, candidate, report)
+  follow_ring(ring, follower, candidate, report, report_undecided)
 }
+
+// Leaves an undecided request to the counts.
+pub fn ignore_undecided<S: Service>(_request: Undecided<S>) {}

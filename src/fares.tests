@@ -1,6 +1,8 @@
 // Follows README's fare service from its leader to its reports, with each codec.
 
-import shadow { Counts, Follower, Inputs, Leader, Replay, Ring, Rules, Service, Skipped }
+import shadow {
+  Counts, Follower, Inputs, Leader, Replay, Ring, Rules, Service, Skipped, Trace, Undecided,
+}
 import sim
 import tasks
 import ./service { Codec, bytes_codec }
@@ -40,6 +42,7 @@ fn fare<packing>(km: Int, script: Str, edit inputs: any Inputs<Fares<packing>>) 
       "per_km" => cents += inputs.lookup(word) * km
       "toll" => if km % 10 == 0 { _ = inputs.lookup(word) }
       "clock" => _ = inputs.now()
+      "cent" => cents += 1
       "panic" => panic("no tariff")
       else => _ = inputs.lookup(word)
     }
@@ -81,9 +84,15 @@ data Trial {
   candidate: Text,
   rules: List<Rule>,
   requests: List<Int> = [3],
+  capacity: shadow.Capacity = 1 << 20,
+  listener: Listener = :present,
 }
 
-// The counts, and a line for each call that the team got.
+// The team's function for undecided requests.
+type Listener = absent | present | panics_on_10
+
+// The counts, and a line for each call that the team got. One for an undecided request is followed
+// by a line for its trace.
 data Told { counts: Counts, lines: List<Text> = [] }
 
 type Lines { lines: List<Text> = [] }
@@ -94,6 +103,21 @@ fn Lines.all(self) -> List<Text> { @lines }
 
 shared port Team = Lines { add, all }
 
+fn describe<packing>(recorded: Trace<Fares<packing>>) -> Text {
+  steps = recorded.steps.map(step => match step {
+    :clock(_) => "clock"
+    :lookup(key, value) => "{key}={value}"
+  })
+
+  "{steps.join(" ")} gave {recorded.answer}"
+}
+
+fn Listener.hear<packing>(self, found: Undecided<Fares<packing>>) {
+  if self is :panics_on_10 and found.trace.request == 10 { panic("a bad notice") }
+  Team.add("{found}")
+  Team.add(describe(found.trace))
+}
+
 fn Trial.run_on<packing>(self, ring: port Ring<Fares<packing>>) -> Told {
   var leader = Leader.new(ring, Fares<packing> {})
   for request in @requests {
@@ -102,42 +126,63 @@ fn Trial.run_on<packing>(self, ring: port Ring<Fares<packing>>) -> Told {
 
   ring.close()
   with Team = Lines {} {
-    shadow.follow(
-      ring,
-      Follower<Fares<packing>> { rules: rules_of<packing>(@rules) },
-      (km, edit inputs) => fare<packing>(km, @candidate, edit inputs),
-      divergence => Team.add("{divergence}"),
-    )
+    follower = Follower<Fares<packing>> { rules: rules_of<packing>(@rules) }
+    if @listener is :absent {
+      shadow.follow(
+        ring,
+        follower,
+        (km, edit inputs) => fare<packing>(km, @candidate, edit inputs),
+        divergence => Team.add("{divergence}"),
+      )
+    } else {
+      shadow.follow(
+        ring,
+        follower,
+        (km, edit inputs) => fare<packing>(km, @candidate, edit inputs),
+        divergence => Team.add("{divergence}"),
+        found => @listener.hear(found),
+      )
+    }
+
     Told { counts: ring.counts(), lines: Team.all() }
   }
 }
 
 fn Trial.run(self) -> Told {
   if each(false, true) {
-    with Packed = Ring<Fares<1>>.new(1 << 20) { @run_on(Packed) }
+    with Packed = Ring<Fares<1>>.new(@capacity) { @run_on(Packed) }
   } else {
-    with Unpacked = Ring<Fares<0>>.new(1 << 20) { @run_on(Unpacked) }
+    with Unpacked = Ring<Fares<0>>.new(@capacity) { @run_on(Unpacked) }
   }
 }
 
 const one_matching = Counts { finished: 1, matching: 1 }
 const one_diverging = Counts { finished: 1, diverging: 1 }
 const one_undecided = Counts { finished: 1, skipped: Skipped { undecided: 1 } }
+const rule_panicked = "3: undecided because a rule panicked"
+const usual_trace = "base=250 per_km=120 gave 610"
 
 test "a right candidate that needs a faulty rule is undecided" {
   sim.allow_panics(30)
-  trial = each(
-    Trial { candidate: "per_km base", rules: [:faulty_swap] },
-    Trial { live: "promo base per_km", candidate: "base per_km", rules: [:faulty_skip] },
-    Trial { live: "clock base per_km", candidate: "base per_km clock", rules: [:faulty_clock] },
+  (trial, first_step) = each(
+    (Trial { candidate: "per_km base", rules: [:faulty_swap] }, ""),
+    (
+      Trial { live: "promo base per_km", candidate: "base per_km", rules: [:faulty_skip] },
+      "promo=120 ",
+    ),
+    (
+      Trial { live: "clock base per_km", candidate: "base per_km clock", rules: [:faulty_clock] },
+      "clock ",
+    ),
   )
-  expect trial.run() == Told { counts: one_undecided }
+  expect trial.run()
+    == Told { counts: one_undecided, lines: [rule_panicked, "{first_step}{usual_trace}"] }
 }
 
 test "so is one that would have panicked after the call that needed it" {
   sim.allow_panics(30)
   trial = Trial { candidate: "per_km base panic", rules: [:faulty_swap] }
-  expect trial.run() == Told { counts: one_undecided }
+  expect trial.run() == Told { counts: one_undecided, lines: [rule_panicked, usual_trace] }
 }
 
 test "faulty rules don't matter to a candidate that makes the live calls" {
@@ -163,18 +208,59 @@ test "a candidate that panics by itself diverges, even beside a faulty rule" {
   expect trial.run() == Told { counts: one_diverging, lines: ["3: the candidate panicked"] }
 }
 
-fn tolls() -> Trial {
-  Trial {
+test "a fare that's a cent out after ten clock readings is handed over, and a right one matches" {
+  readings = "clock ".repeat(10)
+  live = "{readings}base per_km"
+  right = Trial { live, candidate: live, rules: [:skip_clock] }
+  if each(true, false) {
+    expect right.run() == Told { counts: one_matching }
+  } else {
+    expect Trial { ..right, candidate: "{live} cent" }.run() == Told {
+      counts: one_undecided,
+      lines: [
+        "3: undecided because it needs too many replays (possible difference: the candidate answered 611 instead of 610)",
+        "{readings}{usual_trace}",
+      ],
+    }
+  }
+}
+
+test "5,000 lookups in reverse are handed over with no difference" {
+  keys = List.filled_by(5000, n => "k{n}")
+  trial = Trial { live: keys.join(" "), candidate: keys.reversed().join(" "), rules: [:sound_swap] }
+  expect trial.run() == Told {
+    counts: one_undecided,
+    lines: [
+      "3: undecided because it needs too many comparisons",
+      "{keys.map(key => "{key}=120").join(" ")} gave 0",
+    ],
+  }
+}
+
+test "a faulty rule costs only the requests that need it, and a lost notice only itself" {
+  sim.allow_panics(30)
+  (listener, heard) =
+    each<(Listener, List<Int>)>((:present, [10, 20, 30]), (:absent, []), (:panics_on_10, [20, 30]))
+  trial = Trial {
     live: "base per_km toll",
     candidate: "base per_km",
     rules: [:faulty_skip],
     requests: List.filled_by(30, n => n + 1),
+    listener,
+  }
+
+  expect trial.run() == Told {
+    counts: Counts { finished: 30, matching: 27, skipped: Skipped { undecided: 3 } },
+    lines: heard.flat_map(
+      km => [
+        "{km}: undecided because a rule panicked",
+        "base=250 per_km=120 toll=120 gave {250 + 120 * km}",
+      ].list()
+    ),
   }
 }
 
-const toll_counts = Counts { finished: 30, matching: 27, skipped: Skipped { undecided: 3 } }
-
-test "a faulty rule costs only the requests that need it" {
-  sim.allow_panics(30)
-  expect tolls().run() == Told { counts: toll_counts }
+test "a request that's too large for the ring isn't handed over" {
+  trial = Trial { candidate: "per_km base", rules: [:faulty_swap], capacity: 1 }
+  expect trial.run() == Told { counts: Counts { finished: 1, skipped: Skipped { too_large: 1 } } }
 }

@@ -11,6 +11,7 @@ import ./ring { Ring }
 import ./rules { Rules }
 import ./service { Service }
 import ./trace { has_record, next_record }
+import ./undecided { Undecided }
 
 const close_check_interval = 10ms
 
@@ -31,6 +32,7 @@ pub fn follow_ring<S: Service>(
   follower: Follower<S>,
   candidate: pure fn(S.Request, edit Replay<S>) -> S.Answer fails Halted,
   report: concurrent fn(Divergence<S>),
+  _report_undecided: concurrent fn(Undecided<S>),
 ) uses tasks {
   if not ring.attach_follower() { panic("a ring can have only one follower") }
 

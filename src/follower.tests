@@ -15,7 +15,7 @@ fn serve_all(requests: [Int]) {
 }
 
 fn follow(candidate: pure fn(Int, edit Replay<Doubles>) -> Int fails Halted) {
-  follow_ring(Shadowed, Follower<Doubles> {}, candidate, found => Reports.add("{found}"))
+  follow_ring(Shadowed, Follower<Doubles> {}, candidate, found => Reports.add("{found}"), _ => {})
 }
 
 fn buggy(count: Int, edit inputs: Replay<Doubles>) -> Int {
@@ -58,7 +58,7 @@ test "the follower outlives a report that panics" {
   with Shadowed = Ring<Doubles>.new(1000) {
     serve_all([4, 5])
     Shadowed.close()
-    follow_ring(Shadowed, Follower<Doubles> {}, buggy, _ => panic("a bad report"))
+    follow_ring(Shadowed, Follower<Doubles> {}, buggy, _ => panic("a bad report"), _ => {})
     expect Shadowed.counts() == Counts { finished: 2, matching: 1, diverging: 1 }
   }
 }
@@ -66,9 +66,16 @@ test "the follower outlives a report that panics" {
 test "a canceled follower keeps its verdicts, and the rest are skipped" {
   with Shadowed = Ring<Doubles>.new(100_000) {
     serve_all([5, 4, 5, 3000])
-    tasks.limit_waits(1s, () => follow_ring(Shadowed, Follower<Doubles> {}, buggy, _ => {
-      _ = tasks.sleep(1h)
-    }))
+    tasks.limit_waits(
+      1s,
+      () => follow_ring(
+        Shadowed,
+        Follower<Doubles> {},
+        buggy,
+        _ => { _ = tasks.sleep(1h) },
+        _ => {},
+      ),
+    )
 
     serve_all([5])
     expect Shadowed.counts()
@@ -93,7 +100,7 @@ test "an undecided request is skipped, and isn't reported" {
     serve_all([5, 1])
     Shadowed.close()
     hasty = Follower<Doubles> { limits: Limits { max_comparisons: 2 } }
-    follow_ring(Shadowed, hasty, sum_of_lookups, found => Reports.add("{found}"))
+    follow_ring(Shadowed, hasty, sum_of_lookups, found => Reports.add("{found}"), _ => {})
     expect Shadowed.counts()
       == Counts { finished: 2, matching: 1, skipped: Skipped { undecided: 1 } }
   }

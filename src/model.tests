@@ -271,6 +271,7 @@ test "the follower reports just the requests that the model doesn't cover" (seed
       Follower<PackedDoubles> { rules: first.rules<PackedDoubles>() },
       (request, edit inputs) => cases[request].candidate(edit inputs),
       found => Reports.add(found.trace.request),
+      _ => {},
     )
     expect Shadowed.counts()
       == Counts { finished: 900, matching: 900 - uncovered.size, diverging: uncovered.size }

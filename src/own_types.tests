@@ -82,7 +82,13 @@ fn counts_around<S: Service of Touchy>(
   calm = List.filled(4, Touchy {})
   for each in [calm, parts, calm] { ring.publish(stream_of([trace_of<S>(each)])[..]) }
   ring.close()
-  follow_ring(ring, Follower<S> { limits }, (key, edit inputs) => inputs.lookup(key), _ => {})
+  follow_ring(
+    ring,
+    Follower<S> { limits },
+    (key, edit inputs) => inputs.lookup(key),
+    _ => {},
+    _ => {},
+  )
   ring.counts()
 }
 
@@ -129,6 +135,7 @@ test "comparing a record's keys is kept to the limits too" {
       Routed,
       Follower<Routes> { limits: Limits { cpu: 50ms } },
       (_, edit _) => 1,
+      _ => {},
       _ => {},
     )
     expect Routed.counts() == Counts { finished: 1, skipped: Skipped { undecided: 1 } }
