@@ -2,7 +2,8 @@
 
 import random
 import sim
-import ./counts { Counts }
+import ./counts { Counts, Skipped }
+import ./divergence { Divergence }
 import ./follower { Follower, follow_ring }
 import ./helpers { Doubles, PackedDoubles, stream_of }
 import ./judge { Limits, Verdict, judge_request, screen }
@@ -11,6 +12,7 @@ import ./ring { Ring }
 import ./service { Inputs, Service }
 import ./rules { Rules }
 import ./trace { Step, Trace }
+import ./undecided { Undecided }
 
 // Source 0 is the clock, and the others are keys.
 const sources = 4
@@ -401,6 +403,64 @@ test "a candidate that panics before any call diverges, whatever the rules do" (
     (_, edit _) => panic("no tariff"),
   )
   expect (faulty, verdict) == (faulty, :diverging(:panicked))
+}
+
+port Told {
+  add(line: Str)
+}
+
+// The limits are tight, so that requests are undecided for several reasons.
+test "each request that doesn't match is counted and handed over once, with its verdict" (
+  seed: u32,
+) {
+  sim.allow_panics(1000)
+  var rng = random.new(seed)
+  faulty = faulty_case(edit rng)
+  rules = if rng.below(2) == 0 {
+    faulty.rules<PackedDoubles>()
+  } else {
+    faulty.case.rules<PackedDoubles>()
+  }
+
+  limits = Limits { max_replays: 2 + rng.below(4), max_comparisons: rng.below(40) }
+  temper = Temper.all[rng.below(3)]
+  cases = List.filled_by(20, _ => branching_case(edit rng))
+
+  var owed = List<Text>(), diverging = 0
+  with Shadowed = Ring<PackedDoubles>.new(1 << 20) {
+    for request, case in cases {
+      recorded = Trace { ..case.recorded<PackedDoubles>(), request }
+      Shadowed.publish(stream_of([recorded])[..])
+      match judge_request(
+        recorded,
+        rules,
+        limits,
+        (_, edit inputs) => case.candidate_with(temper, edit inputs),
+      ) {
+        :matching => {}
+        :diverging(difference) => {
+          owed.push("{Divergence { trace: recorded, difference }}")
+          diverging += 1
+        }
+        :undecided(reason, possible_difference) =>
+          owed.push("{Undecided { trace: recorded, reason, possible_difference }}")
+      }
+    }
+
+    Shadowed.close()
+    follow_ring(
+      Shadowed,
+      Follower<PackedDoubles> { rules, limits },
+      (request, edit inputs) => cases[request].candidate_with(temper, edit inputs),
+      found => Told.add("{found}"),
+      found => Told.add("{found}"),
+    )
+    skipped = Skipped { undecided: owed.size - diverging }
+    expect Shadowed.counts()
+      == Counts { finished: 20, matching: 20 - owed.size, diverging, skipped }
+  }
+
+  expect Told.add.calls.map(call => call.args.line) == owed
 }
 
 // ## Long requests

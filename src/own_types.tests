@@ -66,6 +66,10 @@ PackedTouchies is Service {
   fn lookup(self, key: Touchy) -> Touchy { key }
 }
 
+port Notices {
+  add()
+}
+
 locked port Unpacked = Ring<Touchies>
 locked port Packed = Ring<PackedTouchies>
 
@@ -87,7 +91,7 @@ fn counts_around<S: Service of Touchy>(
     Follower<S> { limits },
     (key, edit inputs) => inputs.lookup(key),
     _ => {},
-    _ => {},
+    _ => Notices.add(),
   )
   ring.counts()
 }
@@ -106,6 +110,7 @@ test "whatever reading a part of a record does, it costs only that request" {
 
   skipped = if trouble is :panics { Skipped { unreadable: 1 } } else { Skipped { undecided: 1 } }
   expect counts == Counts { finished: 3, matching: 2, skipped }
+  expect Notices.add never called
 }
 
 // Its keys are slow to compare.
@@ -136,10 +141,12 @@ test "comparing a record's keys is kept to the limits too" {
       Follower<Routes> { limits: Limits { cpu: 50ms } },
       (_, edit _) => 1,
       _ => {},
-      _ => {},
+      _ => Notices.add(),
     )
     expect Routed.counts() == Counts { finished: 1, skipped: Skipped { undecided: 1 } }
   }
+
+  expect Notices.add.calls.size == 1
 }
 
 // Two of these can only be compared if they're in one city.
