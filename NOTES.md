@@ -17,6 +17,7 @@
 5. A difference that no rule covers is never called a match.
 6. Every finished request is counted once as matching, diverging or skipped.
 7. A rule's panic is never called a divergence, or a match.
+8. Every undecided request whose record was read is handed over once, unless that call itself is lost, and it's counted once, as skipped.
 
 ## Other rules
 - A full ring drops the newest request. A smaller one that comes later may still fit.

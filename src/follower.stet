@@ -32,12 +32,12 @@ pub fn follow_ring<S: Service>(
   follower: Follower<S>,
   candidate: pure fn(S.Request, edit Replay<S>) -> S.Answer fails Halted,
   report: concurrent fn(Divergence<S>),
-  _report_undecided: concurrent fn(Undecided<S>),
+  report_undecided: concurrent fn(Undecided<S>),
 ) uses tasks {
   if not ring.attach_follower() { panic("a ring can have only one follower") }
 
   tasks.cancel_when(
-    () => follower.empty_ring(ring, candidate, report),
+    () => follower.empty_ring(ring, candidate, report, report_undecided),
     () => {
       while ring.is_open() and tasks.sleep(close_check_interval) is :woke {}
       _ = tasks.sleep(follower.drain_time)
@@ -52,6 +52,7 @@ fn Follower.empty_ring(
   ring: port Ring<S>,
   candidate: pure fn(S.Request, edit Replay<S>) -> S.Answer fails Halted,
   report: concurrent fn(Divergence<S>),
+  report_undecided: concurrent fn(Undecided<S>),
 ) {
   var block: Block = new_block(), stream = List<u8>()
   spec var bytes_read: [u8] = []
@@ -65,7 +66,13 @@ fn Follower.empty_ring(
     spec bytes_read = bytes_read + block[..count]
 
     var tally = Tally {}, is_interrupted = false
-    @replay_records(edit stream, edit tally, candidate, report) catch Interrupted {} {
+    @replay_records(
+      edit stream,
+      edit tally,
+      candidate,
+      report,
+      report_undecided,
+    ) catch Interrupted {} {
       is_interrupted = true
     }
 
@@ -86,6 +93,7 @@ fn Follower.replay_records(
   edit tally: Tally,
   candidate: pure fn(S.Request, edit Replay<S>) -> S.Answer fails Halted,
   report: concurrent fn(Divergence<S>),
+  report_undecided: concurrent fn(Undecided<S>),
 ) {
   // Each whole record gets one verdict. If it's interrupted, none gets more.
   spec owed = (old tally).total() + record_count(old stream)
@@ -103,7 +111,7 @@ fn Follower.replay_records(
       body = next_record(stream, edit at) else panic("only whole records are screened")
       if screened.doubtful.get(doubts) == position {
         doubts += 1
-        @judge_record(body, edit tally, candidate, report)
+        @judge_record(body, edit tally, candidate, report, report_undecided)
       } else {
         tally.matching += 1
       }
@@ -115,7 +123,7 @@ fn Follower.replay_records(
     // This holds in the loops above too, where the prover finds it by itself.
     invariant is_judged_up_to(stream, at, owed - tally.total())
 
-    @judge_record(body, edit tally, candidate, report)
+    @judge_record(body, edit tally, candidate, report, report_undecided)
   }
 
   stream.remove_range(0, at)
@@ -134,6 +142,7 @@ fn Follower.judge_record(
   edit tally: Tally,
   candidate: pure fn(S.Request, edit Replay<S>) -> S.Answer fails Halted,
   report: concurrent fn(Divergence<S>),
+  report_undecided: concurrent fn(Undecided<S>),
 ) {
   claim (old tally).total() <= tally.total() <= (old tally).total() + 1
   claim if succeeds { tally.total() == (old tally).total() + 1 }
@@ -152,15 +161,24 @@ fn Follower.judge_record(
 
   match judge_request(recorded, @rules, @limits, candidate) {
     :matching => tally.matching += 1
-    :undecided(_, _) => tally.undecided += 1
+    :undecided(reason, possible_difference) => {
+      tally.undecided += 1
+      hand_over(
+        Undecided { trace: recorded, reason, possible_difference },
+        @limits,
+        report_undecided,
+      )
+    }
     :diverging(difference) => {
       tally.diverging += 1
-      found = Divergence { trace: recorded, difference }
-
-      // The runtime logs a stop, and the verdict stands without its report.
-      @limits.isolate_without_yielding(() => report(found)) catch tasks.StopReport(_) {}
+      hand_over(Divergence { trace: recorded, difference }, @limits, report)
     }
   }
 
   if not tasks.yield_now() { fail Interrupted {} }
+}
+
+// The runtime logs a stop, and the verdict stands without its report.
+fn hand_over<T>(found: T, limits: Limits, report: concurrent fn(T)) {
+  limits.isolate_without_yielding(() => report(found)) catch tasks.StopReport(_) {}
 }
