@@ -33,6 +33,14 @@ PackedSquares is Service {
 locked port Unpacked = Ring<Squares>
 locked port Packed = Ring<PackedSquares>
 
+type Count { count: Int = 0 }
+
+fn Count.add(edit self) { @count += 1 }
+
+fn Count.total(self) -> Int { @count }
+
+locked port Notices = Count { add, total }
+
 data Wrong { what: Text }
 
 fn check(holds: Bool, what: Str, counts: Counts) {
@@ -61,6 +69,7 @@ data Load {
   leaders: Int = 1,
   requests: List<Int>,
   candidate: Candidate = :faithful,
+  are_independent: fn(Int, Int) -> Bool = are_slowly_different,
   limits: shadow.Limits = shadow.Limits {},
   drain_time: Duration = forever,
 }
@@ -72,7 +81,7 @@ fn Load.shadow<S: Copy + Service of Int>(self, ring: port Ring<S>, service: S) -
     if ring.counts().finished == total { ring.close() }
   } else {
     follower = Follower<S> {
-      rules: shadow.Rules<S> { are_independent: are_slowly_different },
+      rules: shadow.Rules<S> { are_independent: @are_independent },
       limits: @limits,
       drain_time: @drain_time,
     }
@@ -82,6 +91,7 @@ fn Load.shadow<S: Copy + Service of Int>(self, ring: port Ring<S>, service: S) -
       follower,
       (count, edit inputs) => @candidate.run(count, edit inputs),
       _ => {},
+      _ => Notices.add(),
     )
   })
 
@@ -91,21 +101,24 @@ fn Load.shadow<S: Copy + Service of Int>(self, ring: port Ring<S>, service: S) -
     "each is counted once",
     counts,
   )
+  check(Notices.total() == counts.skipped.undecided, "each undecided one is handed over", counts)
   counts
 }
 
 type Codec = default | packed
 
 fn Load.run(self, codec: Codec) -> Counts {
-  match codec {
-    :default => with Unpacked = Ring<Squares>.new(@capacity) { @shadow(Unpacked, Squares {}) }
-    :packed => with Packed = Ring<PackedSquares>.new(@capacity) {
-      @shadow(Packed, PackedSquares {})
+  with Notices = Count {} {
+    match codec {
+      :default => with Unpacked = Ring<Squares>.new(@capacity) { @shadow(Unpacked, Squares {}) }
+      :packed => with Packed = Ring<PackedSquares>.new(@capacity) {
+        @shadow(Packed, PackedSquares {})
+      }
     }
   }
 }
 
-type Candidate = faithful | broken | slow | reversed
+type Candidate = faithful | broken | slow | reversed | panics_last
 
 fn Candidate.run<S: Service of Int>(self, count: Int, edit inputs: Replay<S>) -> Int {
   match self {
@@ -113,6 +126,10 @@ fn Candidate.run<S: Service of Int>(self, count: Int, edit inputs: Replay<S>) ->
     :broken => broken(count, edit inputs)
     :slow => slow(count, edit inputs)
     :reversed => reversed(count, edit inputs)
+    :panics_last => {
+      _ = sum_of_squares<S>(count, edit inputs)
+      panic("the candidate is broken on purpose")
+    }
   }
 }
 
@@ -208,6 +225,38 @@ fn check_slow_rule(codec: Codec) {
   )
 }
 
+fn are_faultily_different(a: Int, b: Int) -> Bool {
+  if max(a, b) > 2 { panic("the rule is broken on purpose") }
+  a != b
+}
+
+fn check_faulty_rule(codec: Codec) {
+  load = Load {
+    requests: [2, 3, 70_000],
+    candidate: :reversed,
+    are_independent: are_faultily_different,
+  }
+
+  counts = load.run(codec)
+  check(
+    counts.matching == 1 and counts.skipped.undecided == 2,
+    "a faulty rule isn't the candidate's fault",
+    counts,
+  )
+
+  own = Load { ..load, requests: [3, 5000], candidate: :panics_last }.run(codec)
+  check(own.diverging == 2, "a faulty rule doesn't hide the candidate's panic", own)
+}
+
+fn are_different(a: Int, b: Int) -> Bool { a != b }
+
+// There isn't time to ask the rule about every pair of these keys.
+fn check_long_panic(codec: Codec) {
+  counts =
+    Load { requests: [70_000], candidate: :panics_last, are_independent: are_different }.run(codec)
+  check(counts.diverging == 1, "a panic diverges in a request that nearly fills the ring", counts)
+}
+
 // To replay all of these would take over half an hour.
 fn check_shutdown(codec: Codec) {
   start = Clock.monotonic()
@@ -246,6 +295,8 @@ fn main() {
     check_broken_candidate(codec)
     check_slow_candidate(codec)
     check_slow_rule(codec)
+    check_faulty_rule(codec)
+    check_long_panic(codec)
     check_shutdown(codec)
     check_generous_limit(codec)
   }
