@@ -7,7 +7,7 @@ import bytes { Bytes }
 import tasks
 import ./codec { is_same }
 import ./judge { Limits, contain, reason_for_stop }
-import ./replay { Halted, Plan, Replay, run_candidate }
+import ./replay { Halted, Plan, Replay, run_turns }
 import ./rules { Rules }
 import ./service { Service }
 import ./trace { Step, Trace }
@@ -26,11 +26,11 @@ internal fn vet_rules<S: Service>(rules: Rules<S>, steps: [Step<S>], limits: Lim
   keys = steps.filter_map(step => if step is :lookup(key, _) { some(key) } else { none })
   all = Rules<S>.allowing_all()
   var vetted = Vetted { lenient: copy rules }
-  if not vetted.can_ask(limits, () => keys.count(key => rules.may_skip(key))) {
+  if vetted.ask(limits, () => keys.count(key => rules.may_skip(key))) is none {
     vetted.lenient.may_skip = all.may_skip
   }
 
-  if not vetted.can_ask(limits, () => keys.count(key => rules.is_independent_of_clock(key))) {
+  if vetted.ask(limits, () => keys.count(key => rules.is_independent_of_clock(key))) is none {
     vetted.lenient.is_independent_of_clock = all.is_independent_of_clock
   }
 
@@ -39,24 +39,26 @@ internal fn vet_rules<S: Service>(rules: Rules<S>, steps: [Step<S>], limits: Lim
 
   // A long request has too many pairs to ask about. If its repeats were then free to swap, it would
   // also have too many pairings to try.
-  if not vetted.can_ask(limits, () => keys.count(key => rules.are_independent(key, key))) {
-    vetted.lenient.are_independent = all.are_independent
-  } else if not vetted.can_ask(limits, () => count_swaps(rules, keys)) {
-    vetted.lenient.are_independent = any_but_repeats(_, _, rules.are_independent)
+  self_swaps = vetted.ask(limits, () => keys.count(key => rules.are_independent(key, key)))
+  if self_swaps is none or vetted.ask(limits, () => count_swaps(rules, keys)) is none {
+    vetted.lenient.are_independent = if self_swaps == 0 {
+      are_different
+    } else {
+      all.are_independent
+    }
   }
 
   vetted
 }
 
-// A rule may hang on a question that no replay needs, so even a generous limit is cut down.
-fn Vetted.can_ask(edit self, limits: Limits, ask: concurrent fn() -> Int) -> Bool {
-  _ = limits.brief().isolate_without_yielding(ask) catch tasks.StopReport(stop) {
+// Returns none if the rule was stopped. It may hang on a question that no replay needs, so even a
+// generous limit is cut down.
+fn Vetted.ask(edit self, limits: Limits, count_allowed: concurrent fn() -> Int) -> Int? {
+  some(limits.brief().isolate_without_yielding(count_allowed)) catch tasks.StopReport(stop) {
     reason = reason_for_stop(stop, :rule_panicked)
     if @fault is not some(:rule_panicked) { @fault = reason }
-    return false
+    none
   }
-
-  true
 }
 
 fn count_swaps<S: Service>(rules: Rules<S>, keys: [S.Key]) -> Int {
@@ -68,9 +70,9 @@ fn count_swaps<S: Service>(rules: Rules<S>, keys: [S.Key]) -> Int {
   swaps
 }
 
-fn any_but_repeats<K: Equal + Bytes<bytes.Anywhere>>(a: K, b: K, rule: fn(K, K) -> Bool) -> Bool {
-  not is_same(a, b) or rule(a, a)
-}
+// This doesn't wrap the real rule, since a stored function that holds another slows every call of a
+// rule, even in screening.
+fn are_different<K: Equal + Bytes<bytes.Anywhere>>(a: K, b: K) -> Bool { not is_same(a, b) }
 
 // Takes a plan whose replay panics, and finds the turn after which it does. If this is true, it
 // wasn't the candidate's. If it's false, the candidate may only have panicked at being cut short,
@@ -86,8 +88,7 @@ internal fn panics_in_followers_turn<S: Service>(
   var survived = 0, panicked = 2 * (trace.steps.size + 1)
   while panicked - survived > 1 {
     turns = (survived + panicked) / 2
-    short = Plan { ..plan, max_turns: turns }
-    outcome = contain<S>(limits, () => run_candidate(trace, rules, short, candidate))
+    outcome = contain<S>(limits, () => run_turns(trace, rules, plan, turns, candidate))
     if outcome is :parted(:panicked) { panicked = turns } else { survived = turns }
   }
 

@@ -27,9 +27,6 @@ internal data Plan {
   max_comparisons: Size,
   // Whether to panic on passing that, where a halt that the candidate can catch won't do.
   panics_at_limit: Bool = false,
-  // The candidate has the first turn, and the follower has one to answer each call and one to judge
-  // the answer. The replay gives up when this many have ended.
-  max_turns: Size = Size.max_items(),
 }
 
 // Each call goes over the steps at most four times, and with choices, once more for each repeat.
@@ -44,26 +41,36 @@ internal fn run_candidate<S: Service>(
   plan: Plan,
   candidate: pure fn(S.Request, edit Replay<S>) -> S.Answer fails Halted,
 ) -> Outcome<S> {
-  var inputs = Replay<S> {
-    source: :trace(TraceReplay.new(trace.steps, rules, plan)),
-    turns_left: plan.max_turns,
-  }
-
+  var inputs = Replay<S> { source: :trace(TraceReplay.new(trace.steps, rules, plan)) }
   answer: S.Answer? = some(candidate(trace.request, edit inputs)) catch _ { none }
-  if answer is not none {
-    end_turn(edit inputs.turns_left) catch Halted {} {}
-  }
-
-  if inputs.turns_left == 0 { return :gave_up }
-
   :trace(ended) = inputs.source else panic("a replay keeps its source")
   ended.outcome(answer, trace.answer)
 }
 
-// The candidate's inputs, which come from the record.
-pub unique type Replay<S: Service> { source: Source<S>, turns_left: Size = 0 }
+// Ends the replay after this many turns. The candidate has the first, and the follower has one to
+// answer each call and one to judge the answer.
+internal fn run_turns<S: Service>(
+  trace: Trace<S>,
+  rules: Rules<S>,
+  plan: Plan,
+  turns: Size,
+  candidate: pure fn(S.Request, edit Replay<S>) -> S.Answer fails Halted,
+) -> Outcome<S> {
+  var inputs = Replay<S> { source: :in_turns(TraceReplay.new(trace.steps, rules, plan), turns) }
+  answer: S.Answer? = some(candidate(trace.request, edit inputs)) catch _ { none }
+  :in_turns(ended, left) = inputs.source else panic("a replay keeps its source")
+  if left == 0 or (left == 1 and answer is not none) { return :gave_up }
+  ended.outcome(answer, trace.answer)
+}
 
-type Source<S: Service> = quick(QuickReplay<S>) | trace(TraceReplay<S>)
+// The candidate's inputs, which come from the record.
+pub unique type Replay<S: Service> { source: Source<S> }
+
+type Source<S: Service> =
+  | quick(QuickReplay<S>)
+  | trace(TraceReplay<S>)
+  // This has the turns that are left. To count them in every replay would slow those that match.
+  | in_turns(TraceReplay<S>, Size)
 
 // Makes inputs for `matches_quickly`, which keep their buffers from one record to the next.
 internal fn Replay.quick(rules: Rules<S>, max_comparisons: Size) -> Replay<S> {
@@ -89,14 +96,16 @@ pub Replay<S> is Inputs<S> {
   fn now(edit self) -> Moment fails Halted {
     match edit @source {
       :quick(quick) => quick.now() else halt(edit quick)
-      :trace(decoded) => take_turn(edit @turns_left, () => decoded.now())
+      :trace(decoded) => decoded.now()
+      :in_turns(decoded, left) => take_turn(edit left, () => decoded.now())
     }
   }
 
   fn lookup(edit self, key: S.Key) -> S.Value fails Halted {
     match edit @source {
       :quick(quick) => quick.lookup(key) else halt(edit quick)
-      :trace(decoded) => take_turn(edit @turns_left, () => decoded.lookup(key))
+      :trace(decoded) => decoded.lookup(key)
+      :in_turns(decoded, left) => take_turn(edit left, () => decoded.lookup(key))
     }
   }
 }
