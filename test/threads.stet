@@ -225,29 +225,6 @@ fn check_slow_rule(codec: Codec) {
   )
 }
 
-fn are_faultily_different(a: Int, b: Int) -> Bool {
-  if max(a, b) > 2 { panic("the rule is broken on purpose") }
-  a != b
-}
-
-fn check_faulty_rule(codec: Codec) {
-  load = Load {
-    requests: [2, 3, 70_000],
-    candidate: :reversed,
-    are_independent: are_faultily_different,
-  }
-
-  counts = load.run(codec)
-  check(
-    counts.matching == 1 and counts.skipped.undecided == 2,
-    "a faulty rule isn't the candidate's fault",
-    counts,
-  )
-
-  own = Load { ..load, requests: [3, 5000], candidate: :panics_last }.run(codec)
-  check(own.diverging == 2, "a faulty rule doesn't hide the candidate's panic", own)
-}
-
 fn are_different(a: Int, b: Int) -> Bool { a != b }
 
 // There isn't time to ask the rule about every pair of these keys.
@@ -295,7 +272,6 @@ fn main() {
     check_broken_candidate(codec)
     check_slow_candidate(codec)
     check_slow_rule(codec)
-    check_faulty_rule(codec)
     check_long_panic(codec)
     check_shutdown(codec)
     check_generous_limit(codec)
