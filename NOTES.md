@@ -9,16 +9,23 @@ None.
 3. A request is replayed whole or dropped whole.
 4. A difference covered by a declared rule is never called a divergence.
 5. A difference that no rule covers is never called a match.
-6. Every finished request is counted once as matching, diverging or skipped.
+6. Every finished request is counted once as matching, diverging or skipped, however many replays and fetches it takes.
 7. A rule's panic is never called a divergence, or a match.
 8. Every undecided request whose record was read is handed over once, unless that call itself is lost, and it's counted once, as skipped.
+9. A key that's in the record is never fetched. Any other is fetched only if the candidate asks for it and its rule allows, and at most once for a request.
+10. A fetch that fails is never held against the candidate, and never reaches the caller.
 
 ## Other rules
 - A full ring drops the newest request. A smaller one that comes later may still fit.
 - A request whose record is larger than the ring, or has a value nested too deeply to write, is answered and skipped.
 - A request whose record panics as the follower reads it is skipped as unreadable. If reading it, or comparing its keys, passes the limits, it's skipped as undecided.
 - A request on which the live version panics never finishes, so it isn't counted.
-- A candidate that makes a lookup more often than the live version did diverges, since the record has no value for the repeat.
+- A candidate that makes a lookup more often than the live version did diverges, unless that key may be repeated. Each further lookup then gets the value that the candidate last got for it.
+- A fetched key may be asked for again without a rule on repeats. Neither kind of extra lookup needs a rule on order, and each counts in a call's number.
+- All the pairings of a request share its fetched values and its limits on fetching, and a report lists them all. A fetch that failed counts toward those limits, and isn't listed or tried again.
+- A request still matches if one pairing comes to a fetch that fails, and another matches without it.
+- A key that the rule refuses is a divergence, even once the limits on fetching are used up.
+- A candidate that catches the halt at a key that isn't in the record, and then panics or hangs, is undecided if any key may be fetched. It's never blamed, since the halt may have been for a fetch.
 - Two lookups of one key may swap only if the key is declared independent of itself. Two clock readings never swap.
 - A request that diverges may be replayed several times, so a candidate's panic may be logged more than once. It's reported once, with the difference that's found when each call gets the earliest value that the rules allow.
 - A request is only called out of time or memory after a replay by itself, in which the rules aren't asked and few steps are compared. If only that work passed a limit, or that replay would compare too many steps, the request is skipped as undecided. A batch that passes a limit, or 1 s of CPU time, is logged by the runtime, and its requests are then replayed one at a time.
