@@ -24,7 +24,7 @@ internal data Vetted<S: Service> {
 // Asks each rule all that a replay of these steps could.
 internal fn vet_rules<S: Service>(rules: Rules<S>, steps: [Step<S>], limits: Limits) -> Vetted<S> {
   keys = steps.filter_map(step => if step is :lookup(key, _) { some(key) } else { none })
-  all = Rules<S>.allowing_all()
+  all = rules.allowing_all()
   var vetted = Vetted { lenient: copy rules }
   if vetted.ask(limits, () => keys.count(key => rules.may_skip(key))) is none {
     vetted.lenient.may_skip = all.may_skip

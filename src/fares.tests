@@ -7,6 +7,18 @@ import sim
 import tasks
 import ./service { Codec, bytes_codec }
 
+// It's 1 at first, and has risen each time that it's read.
+type Rising { level: Int = 0 }
+
+fn Rising.read(edit self) -> Int {
+  @level += 1
+  @level
+}
+
+shared port Surge = Rising { read }
+
+with Surge = Rising {}
+
 data Fares<packing> {}
 
 Fares<packing> is Service {
@@ -26,25 +38,31 @@ Fares<packing> is Service {
   }
 
   fn lookup(self, key: Text) -> Int {
-    if key == "base" { 250 } else { 120 }
+    match key {
+      "base" => 250
+      "surge" => Surge.read()
+      else => 120
+    }
   }
 }
 
 locked port Unpacked = Ring<Fares<0>>
 locked port Packed = Ring<Fares<1>>
 
-// What a version of the fare code does, in order. It looks up any word that has no meaning here.
+// What a version of the fare code does, in order. It looks up any word that has no meaning here,
+// and ignores the value. A "?" before a key takes its meaning away.
 fn fare<packing>(km: Int, script: Str, edit inputs: any Inputs<Fares<packing>>) -> Int {
   var cents = 0
   for word in script.words() {
     match word {
       "base" => cents += inputs.lookup(word)
       "per_km" => cents += inputs.lookup(word) * km
+      "surge" => cents = cents * 10 + inputs.lookup(word)
       "toll" => if km % 10 == 0 { _ = inputs.lookup(word) }
       "clock" => _ = inputs.now()
       "cent" => cents += 1
       "panic" => panic("no tariff")
-      else => _ = inputs.lookup(word)
+      else => _ = inputs.lookup(word.trim_prefix("?"))
     }
   }
 
@@ -53,6 +71,8 @@ fn fare<packing>(km: Int, script: Str, edit inputs: any Inputs<Fares<packing>>) 
 
 fn are_different(a: Text, b: Text) -> Bool { a != b }
 
+fn has_prefix(key: Text, prefix: Str) -> Bool { key.starts_with(prefix) }
+
 // These panic on a key with no slash.
 fn zone_of(key: Str) -> Str { key.cut('/').1 else panic("a key has no zone") }
 
@@ -60,7 +80,7 @@ fn are_in_different_zones(a: Text, b: Text) -> Bool { zone_of(a) != zone_of(b) }
 
 fn is_rural(key: Text) -> Bool { zone_of(key) == "rural" }
 
-type Rule = sound_swap | faulty_swap | faulty_skip | faulty_clock | skip_clock
+type Rule = sound_swap | faulty_swap | faulty_skip | faulty_clock | skip_clock | repeat(Text)
 
 const faulty_rules: List<Rule> = [:faulty_swap, :faulty_skip, :faulty_clock]
 
@@ -73,6 +93,7 @@ fn rules_of<packing>(chosen: [Rule]) -> Rules<Fares<packing>> {
       :faulty_skip => rules.may_skip = is_rural
       :faulty_clock => rules.is_independent_of_clock = is_rural
       :skip_clock => rules.may_skip_clock = true
+      :repeat(prefix) => rules.may_repeat = has_prefix(_, prefix)
     }
   }
 
@@ -263,4 +284,30 @@ test "a faulty rule costs only the requests that need it, and a lost notice only
 test "a request that's too large for the ring isn't handed over" {
   trial = Trial { candidate: "per_km base", rules: [:faulty_swap], capacity: 1 }
   expect trial.run() == Told { counts: Counts { finished: 1, skipped: Skipped { too_large: 1 } } }
+}
+
+// ## Repeated lookups
+
+const matched = Told { counts: one_matching }
+
+fn diverged(line: Str) -> Told {
+  Told { counts: one_diverging, lines: ["3: the candidate {line}"] }
+}
+
+test "a candidate that reads the tariff twice matches if it may, and if its answer is the live one" {
+  (candidate, key, told) = each(
+    ("base per_km ?base", "base", matched),
+    ("base per_km base", "base", diverged("answered 860 instead of 610")),
+    ("base per_km ?base", "per_km", diverged("asked for base (call 2), which wasn't recorded")),
+  )
+  expect Trial { candidate, rules: [:repeat(key)] }.run() == told
+}
+
+test "a repeat gets the last of the recorded values, and counts as a call" {
+  (candidate, told) = each(
+    ("surge surge surge", diverged("answered 122 instead of 12")),
+    ("surge surge ?surge", matched),
+    ("surge surge ?surge clock", diverged("asked for the clock (call 3), which wasn't recorded")),
+  )
+  expect Trial { live: "surge surge", candidate, rules: [:repeat("surge")] }.run() == told
 }

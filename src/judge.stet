@@ -156,8 +156,8 @@ fn try_pairings<S: Service>(
   }
 
   match difference {
-    :out_of_time => retry_without_rules(trace, limits, :out_of_time, candidate)
-    :out_of_memory => retry_without_rules(trace, limits, :out_of_memory, candidate)
+    :out_of_time => retry_without_rules(trace, rules, limits, :out_of_time, candidate)
+    :out_of_memory => retry_without_rules(trace, rules, limits, :out_of_memory, candidate)
     else => :diverging(difference)
   }
 }
@@ -213,6 +213,7 @@ fn Limits.can_try_all(self, forks: Int) -> Bool {
 // values, as long as the replay can't fork.
 fn retry_without_rules<S: Service>(
   trace: Trace<S>,
+  rules: Rules<S>,
   limits: Limits,
   passed: Reason,
   candidate: pure fn(S.Request, edit Replay<S>) -> S.Answer fails Halted,
@@ -224,7 +225,7 @@ fn retry_without_rules<S: Service>(
     panics_at_limit: true,
   }
 
-  match contain<S>(limits, () => run_candidate(trace, Rules.allowing_all(), plan, candidate)) {
+  match contain<S>(limits, () => run_candidate(trace, rules.allowing_all(), plan, candidate)) {
     // A match says nothing here, since the rules weren't asked, and a panic may be the plan's.
     :matched | :parted(:panicked) | :forked | :gave_up | :crowded_out => :undecided(passed, none)
     :parted(difference) => :diverging(difference)

@@ -399,3 +399,17 @@ test "a repeat that only differs in its order is tried too" {
   )
   expect verdict is :matching
 }
+
+// ## Repeated lookups
+
+fn digits_of_three(_request: Int, edit inputs: Replay<Doubles>) -> Int {
+  inputs.lookup(1) * 100 + inputs.lookup(1) * 10 + inputs.lookup(1)
+}
+
+test "a repeat gets the value that the candidate last got, in whichever order that was" {
+  rules = Rules<Doubles> { are_independent: any_pair, may_repeat: any_key }
+  expect judge_request(changed_midway(each(55, 500)), rules, Limits {}, digits_of_three)
+    is :matching
+  expect judge_request(changed_midway(505), rules, Limits {}, digits_of_three)
+    is :diverging(:answer(55))
+}

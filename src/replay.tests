@@ -92,3 +92,14 @@ test "neither a NaN nor a Map's order is a difference" {
   expect not is_same(0.0 / 0.0, 1.0)
   expect is_same(Map.of_pairs([(1, 2), (3, 4)]), Map.of_pairs([(3, 4), (1, 2)]))
 }
+
+test "a lookup that may be repeated can come again anywhere, and excuses nothing else" {
+  rules = Rules<Doubles> { may_repeat: is_key(_, 1) }
+  expect outcome_of([1, clock, 2], [1, 1, clock, 1, 2, 1], rules) is :matched
+  expect outcome_of([1, 2], [1, 1, 2, 2], rules) is :parted(:unrecorded(3, :lookup(2)))
+  expect outcome_of([1, 2], [1, 1], rules) is :parted(:unused(1))
+  expect outcome_of([2], [2, 1], rules) is :parted(:unrecorded(1, :lookup(1)))
+
+  // Its recorded steps are used first, so the extra lookups are always the last ones.
+  expect outcome_of([1, 2, 1], [1, 1, 2, 1], rules) is :parted(:out_of_order(1, 2))
+}

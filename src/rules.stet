@@ -4,7 +4,7 @@ import ./service { Service }
 import ./trace { Step }
 
 // `Rules {}` allows no difference. Clock readings always keep their order among themselves, and no
-// rule allows another answer, or a call that the live version didn't make.
+// rule allows another answer, or a reading that the live version didn't make.
 pub data Rules<S: Service> {
   // Whether two lookups may be made in either order. It's enough to declare a pair one way round.
   are_independent: fn(S.Key, S.Key) -> Bool = no_pair,
@@ -14,19 +14,25 @@ pub data Rules<S: Service> {
   may_skip: fn(S.Key) -> Bool = no_key,
   // Whether the candidate may leave clock readings out.
   may_skip_clock: Bool = false,
+  // Whether the candidate may look a recorded key up more often than the live version did. Each
+  // further lookup gets the value that the candidate last got for it.
+  may_repeat: fn(S.Key) -> Bool = no_key,
 }
 
 fn no_pair<K>(_a: K, _b: K) -> Bool { false }
 
 fn no_key<K>(_key: K) -> Bool { false }
 
-// These cost next to nothing to ask.
-internal fn Rules.allowing_all() -> Rules<S> {
+internal fn Rules.declare_repeats(self) -> Bool { @may_repeat != Rules<S> {}.may_repeat }
+
+// These cost next to nothing to ask. They only allow repeats if there's a rule on those.
+internal fn Rules.allowing_all(self) -> Rules<S> {
   Rules {
     are_independent: every_pair,
     is_independent_of_clock: every_key,
     may_skip: every_key,
     may_skip_clock: true,
+    may_repeat: if @declare_repeats() { every_key } else { no_key },
   }
 }
 

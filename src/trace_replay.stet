@@ -2,6 +2,8 @@
 //
 // Each call is paired with a step of its own. A pairing is allowed if the rules let every two steps
 // that were asked for out of order swap, and let every step that's left over be skipped.
+//
+// A lookup for which no step is left is an extra one. It has no part in the pairing.
 
 import ./codec { is_same }
 import ./pairing {
@@ -24,8 +26,12 @@ pub unique type TraceReplay<S: Service> {
   passed: List<Size> = [],
   forks: Size = 0,
   comparisons: Size = 0,
+  extras: Size = 0,
+  // The used steps, in the order of their calls. Only extra lookups need this.
+  keeps_history: Bool,
+  history: List<Size> = [],
   halted_with: Outcome<S>? = none,
-  // The calls that have been answered, and the step that each was given.
+  // The calls that have been given steps, and the step that each was given.
   calls: ProofOnly<List<Call<S>>> = proof_only([]),
   paired: ProofOnly<List<Size>> = proof_only([]),
 }
@@ -39,7 +45,7 @@ pub unique type TraceReplay<S: Service> {
   claim every at: Size { @paired.has(at) == (at < @next and not @passed.has(at)) }
 
 internal fn TraceReplay.new(steps: [Step<S>], rules: Rules<S>, plan: Plan) -> TraceReplay<S> {
-  TraceReplay { steps, rules, plan }
+  TraceReplay { steps, rules, plan, keeps_history: rules.declare_repeats() }
 }
 
 pub TraceReplay<S> is Inputs<S> {
@@ -48,7 +54,7 @@ pub TraceReplay<S> is Inputs<S> {
       @calls == old @calls + [:clock] and @last_step() is :clock(reading) and reading == result
     }
 
-    at = @pair(:clock)
+    at = @pair(:clock) else @refuse(:clock)
     :clock(reading) = @steps[at] else panic("a clock reading was paired with a lookup")
     reading
   }
@@ -60,7 +66,7 @@ pub TraceReplay<S> is Inputs<S> {
         and identical(value, result)
     }
 
-    at = @pair(:lookup(key))
+    at = @pair(:lookup(key)) else return @extra_lookup(key)
     :lookup(_, value) = @steps[at] else panic("a lookup was paired with a clock reading")
     value
   }
@@ -68,12 +74,14 @@ pub TraceReplay<S> is Inputs<S> {
 
 spec fn TraceReplay.last_step(self) -> Step<S>? { @steps.get(try @paired.last()) }
 
-// Uses up a step that answers `call`, and returns its index.
-fn TraceReplay.pair(edit self, call: Call<S>) -> Size {
+// Uses up a step that answers `call`, and returns its index, or none if no such step is left.
+fn TraceReplay.pair(edit self, call: Call<S>) -> Size? {
   claim if succeeds {
-    @paired == old @paired + [result]
-      and identical(@calls, old @calls + [call])
-      and @halted_with is none
+    @halted_with is none and match result {
+      some(at) => @paired == old @paired + [at] and identical(@calls, old @calls + [call])
+      none => identical(self, TraceReplay { ..old self, comparisons: @comparisons })
+        and every at in 0..@steps.size { not @is_free_for(call, at) }
+    }
   } else {
     @halted_with is not none
   }
@@ -105,7 +113,7 @@ fn TraceReplay.pair(edit self, call: Call<S>) -> Size {
     @halt(:gave_up)
   }
 
-  first = @find_unused(call, from: 0) else @halt(:parted(:unrecorded(@next - @passed.size, call)))
+  first = try @find_unused(call, from: 0)
   var at = first
   if @last_blocker(first) is some(blocker) {
     // The candidate may have skipped that step, and be asking for a repeat of it.
@@ -116,6 +124,32 @@ fn TraceReplay.pair(edit self, call: Call<S>) -> Size {
   @mark_used(at, call)
   at
 }
+
+// Answers a lookup for which no step is left.
+fn TraceReplay.extra_lookup(edit self, key: S.Key) -> S.Value {
+  at = @last_used_for(:lookup(key)) else @refuse(:lookup(key))
+  :lookup(recorded, value) = @steps[at] else panic("a lookup was paired with a clock reading")
+
+  // Equal keys may differ, and it's the record's that blame.stet tries the rule on.
+  if not @rules.may_repeat(recorded) { @refuse(:lookup(key)) }
+  @extras += 1
+  value
+}
+
+fn TraceReplay.last_used_for(edit self, call: Call<S>) -> Size? {
+  for at in reverse @history {
+    @comparisons += 1
+    if answers(@steps[at], call) { return at }
+  }
+
+  none
+}
+
+fn TraceReplay.refuse(edit self, call: Call<S>) -> never {
+  @halt(:parted(:unrecorded(@calls_answered(), call)))
+}
+
+fn TraceReplay.calls_answered(self) -> Size { @next - @passed.size + @extras }
 
 // Picks among `earliest` and its later repeats that had other values. One with the same value
 // needn't be tried, since the earlier step leaves the rest of the calls at least as free.
@@ -222,6 +256,7 @@ fn TraceReplay.mark_used(edit self, at: Size, call: Call<S>) {
     @next = at + 1
   }
 
+  if @keeps_history { @history.push(at) }
   @calls = proof_only(@calls + [call])
   @paired = proof_only(@paired + [at])
 }
