@@ -34,6 +34,11 @@ internal fn vet_rules<S: Service>(rules: Rules<S>, steps: [Step<S>], limits: Lim
     vetted.lenient.is_independent_of_clock = all.is_independent_of_clock
   }
 
+  if rules.declare_repeats()
+      and vetted.ask(limits, () => keys.count(key => rules.may_repeat(key))) is none {
+    vetted.lenient.may_repeat = all.may_repeat
+  }
+
   // The default refuses every pair, which would take a long request a while to find out.
   if rules.are_independent == Rules<S> {}.are_independent { return vetted }
 
@@ -86,6 +91,14 @@ internal fn panics_in_followers_turn<S: Service>(
 ) -> Bool {
   // The follower has a turn for each step, and one to judge the answer or refuse a call.
   var survived = 0, panicked = 2 * (trace.steps.size + 1)
+
+  // It also has one for each extra lookup, and there may be any number of those.
+  while rules.declare_repeats()
+      and contain<S>(limits, () => run_turns(trace, rules, plan, panicked, candidate)) is :gave_up {
+    survived = panicked
+    panicked *= 2
+  }
+
   while panicked - survived > 1 {
     turns = (survived + panicked) / 2
     outcome = contain<S>(limits, () => run_turns(trace, rules, plan, turns, candidate))

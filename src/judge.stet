@@ -21,6 +21,9 @@ const max_cpu_without_yielding = 1s
 // up the candidate's memory.
 const decoded_bytes_per_byte = 64
 
+// What a replay that allows extra lookups takes to list its used steps, as that list grows.
+const history_bytes_per_step = 32
+
 // A comparison takes nanoseconds, so one for each 10 µs is too few to use up a limit on CPU time.
 const micros_per_spare_comparison = 10
 
@@ -75,10 +78,8 @@ internal type Decoded<S: Service> = trace(Trace<S>) | unreadable | undecided
 // A service's types may have code of their own for reading, so this is kept to the limits too. The
 // memory that the trace takes isn't the candidate's, and is allowed on top.
 internal fn read_trace<S: Service>(body: [u8], limits: Limits) -> Decoded<S> {
-  memory = min(limits.memory + body.size * decoded_bytes_per_byte, Size.max_items())
-  recorded = Limits { ..limits, memory }.isolate(
-    () => Trace<S>.decode(body)
-  ) catch tasks.StopReport(stop) {
+  recorded = limits.with_more_memory(body.size * decoded_bytes_per_byte)
+      .isolate(() => Trace<S>.decode(body)) catch tasks.StopReport(stop) {
     match stop.reason {
       :panic => none
       :cpu | :memory => return :undecided
@@ -225,7 +226,9 @@ fn retry_without_rules<S: Service>(
     panics_at_limit: true,
   }
 
-  match contain<S>(limits, () => run_candidate(trace, rules.allowing_all(), plan, candidate)) {
+  history = if rules.declare_repeats() { trace.steps.size * history_bytes_per_step } else { 0 }
+  roomy = limits.with_more_memory(history)
+  match contain<S>(roomy, () => run_candidate(trace, rules.allowing_all(), plan, candidate)) {
     // A match says nothing here, since the rules weren't asked, and a panic may be the plan's.
     :matched | :parted(:panicked) | :forked | :gave_up | :crowded_out => :undecided(passed, none)
     :parted(difference) => :diverging(difference)
@@ -233,7 +236,8 @@ fn retry_without_rules<S: Service>(
 }
 
 // A candidate may catch the halt of a replay that gave up, and then panic. So where a replay could
-// give up, a panic only counts if it also happens with no limit on comparisons.
+// give up, as any can that allows extra lookups, a panic only counts if it also happens with no
+// limit on comparisons.
 fn try_plan<S: Service>(
   trace: Trace<S>,
   rules: Rules<S>,
@@ -242,7 +246,8 @@ fn try_plan<S: Service>(
   candidate: pure fn(S.Request, edit Replay<S>) -> S.Answer fails Halted,
 ) -> Outcome<S> {
   outcome = contain<S>(limits, () => run_candidate(trace, rules, plan, candidate))
-  if outcome is not :parted(:panicked) or not plan.may_give_up(trace.steps.size) { return outcome }
+  if outcome is not :parted(:panicked) { return outcome }
+  if not rules.declare_repeats() and not plan.may_give_up(trace.steps.size) { return outcome }
 
   unlimited = Plan { ..plan, max_comparisons: Size.max_items() }
   again = contain<S>(limits, () => run_candidate(trace, rules, unlimited, candidate))
@@ -278,6 +283,10 @@ internal fn screen<S: Service>(
   }))) catch tasks.StopReport(_) {
     none
   }
+}
+
+fn Limits.with_more_memory(self, bytes: Int) -> Limits {
+  Limits { ..self, memory: min(@memory + bytes, Size.max_items()) }
 }
 
 internal fn Limits.brief(self) -> Limits {

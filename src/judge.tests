@@ -413,3 +413,71 @@ test "a repeat gets the value that the candidate last got, in whichever order th
   expect judge_request(changed_midway(505), rules, Limits {}, digits_of_three)
     is :diverging(:answer(55))
 }
+
+// Looks up key 1 this many times, and then key 2 twice. The live version looked each up once.
+fn rereads(times: Int, edit inputs: Replay<Doubles>) -> Int {
+  for _ in 0..times { _ = inputs.lookup(1) }
+  inputs.lookup(2) + inputs.lookup(2)
+}
+
+fn read_once(times: Int) -> Trace<Doubles> {
+  Trace { request: times, steps: [:lookup(1, 2), :lookup(2, 4)], answer: 8 }
+}
+
+fn is_broken_on(key: Int, broken: Int) -> Bool { key != broken or panic("a bad rule") }
+
+test "a rule on repeats that panics is told from the candidate, after any number of repeats" {
+  sim.allow_panics(30)
+  recorded = read_once(each(1, 2, 3, 100))
+  rules = Rules<Doubles> { may_repeat: is_broken_on(_, 2) }
+  match each("right", "panics later", "panics first") {
+    "right" =>
+      expect judge_request(recorded, rules, Limits {}, rereads) is :undecided(:rule_panicked, none)
+    "panics later" => expect judge_request(recorded, rules, Limits {}, (times, edit inputs) => {
+      _ = rereads(times, edit inputs)
+      panic("no tariff")
+    }) is :undecided(:rule_panicked, none)
+    else => expect judge_request(recorded, rules, Limits {}, (times, edit inputs) => {
+      for _ in 0..times { _ = inputs.lookup(1) }
+      panic("no tariff")
+    }) is :diverging(:panicked)
+  }
+}
+
+test "a slow rule on repeats isn't held against the candidate, and doesn't hide a wrong answer" {
+  sim.allow_panics(1)
+  error = each(0, 1)
+  verdict = judge_request(
+    read_once(1000),
+    Rules<Doubles> { may_repeat: slow_key },
+    Limits { cpu: 50ms },
+    (times, edit inputs) => rereads(times, edit inputs) + error,
+  )
+  expect verdict == if error == 0 { :undecided(:out_of_time, none) } else { :diverging(:answer(9)) }
+}
+
+test "too many repeats are undecided, even if the candidate panics at being halted" {
+  sim.allow_panics(1)
+  panics = each(false, true)
+  verdict = judge_request(
+    read_once(1000),
+    Rules<Doubles> { may_repeat: any_key },
+    Limits { max_comparisons: 1000 },
+    (times, edit inputs) => rereads(times, edit inputs) catch halted {
+      if panics { panic("a lookup failed") } else { fail halted }
+    },
+  )
+  expect verdict is :undecided(:too_many_comparisons, none)
+}
+
+test "the memory that it takes to allow repeats isn't held against the candidate" {
+  sim.allow_panics(2)
+  recorded = trace_of(List.filled_by(100_000, n => :lookup(n + 1, 0)), 0)
+  verdict = judge_request(
+    recorded,
+    Rules<Doubles> { may_repeat: any_key },
+    Limits { cpu: forever, memory: 1 << 17 },
+    (_, edit inputs) => sum_of_lookups(100_000, edit inputs),
+  )
+  expect verdict is :undecided(:out_of_memory, none)
+}

@@ -30,6 +30,7 @@ internal data Plan {
 }
 
 // Each call goes over the steps at most four times, and with choices, once more for each repeat.
+// This leaves out extra lookups.
 internal fn Plan.may_give_up(self, steps: Size) -> Bool {
   passes = if @choices is none { 4 } else { 4 + steps }
   steps > (@max_comparisons / passes).isqrt()
