@@ -55,6 +55,7 @@ pub type Reason = undecided.Reason
 pub type Trace<S: Service> = trace.Trace<S>
 pub type Step<S: Service> = trace.Step<S>
 pub type Call<S: Service> = trace.Call<S>
+pub type Fetched<S: Service> = trace.Fetched<S>
 
 // Replays requests until the ring is closed and empty. If the follower's `drain_time` runs out
 // first, or this task is canceled, the rest are skipped. So none is pending when this returns. Run

@@ -1,7 +1,7 @@
 // Where a candidate parted from the live version.
 
 import ./service { Service }
-import ./trace { Call, Step, Trace }
+import ./trace { Call, Fetched, Step, Trace }
 
 // A step is named by its index in the trace's `steps`.
 pub type Difference<S: Service> =
@@ -18,13 +18,26 @@ pub type Difference<S: Service> =
   | out_of_time
   | out_of_memory
 
-// `trace` is what the live version did, which is all that it takes to reproduce the difference.
-pub data Divergence<S: Service> { trace: Trace<S>, difference: Difference<S> }
+// `trace` and `fetched` are all that it takes to reproduce the difference.
+pub data Divergence<S: Service> {
+  // What the live version did.
+  trace: Trace<S>,
+  difference: Difference<S>,
+  // What was fetched for the request, in that order.
+  fetched: List<Fetched<S>> = [],
+}
 
 pub Divergence<S: Service of Shown> is Shown {
   fn text(self) -> Text {
-    "{@trace.request}: {describe_difference(@trace, @difference)}"
+    "{@trace.request}: {describe_difference(@trace, @difference)}{fetched_suffix(@fetched)}"
   }
+}
+
+internal fn fetched_suffix<S: Service of Shown>(fetched: [Fetched<S>]) -> Text {
+  if fetched.is_empty() { return "" }
+
+  pairs = fetched.map(each => "{each.key} = {each.value}")
+  " (fetched {pairs.join(", ")})"
 }
 
 internal fn describe_difference<S: Service of Shown>(

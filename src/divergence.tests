@@ -12,3 +12,13 @@ test text_of {
   :out_of_time               => "7: the candidate ran out of time"
   :out_of_memory             => "7: the candidate ran out of memory"
 }
+
+test "a line ends with what was fetched, in that order" {
+  found = Divergence<Doubles> {
+    trace: Trace { request: 7, steps: [], answer: 6 },
+    difference: :answer(8),
+    fetched: [Fetched { key: 9, value: 1 }, Fetched { key: 2, value: 40 }],
+  }
+
+  expect "{found}" == "7: the candidate answered 8 instead of 6 (fetched 9 = 1, 2 = 40)"
+}

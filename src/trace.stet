@@ -28,6 +28,9 @@ pub type Step<S: Service> = clock(Moment) | lookup(S.Key, S.Value)
 
 pub data Trace<S: Service> { request: S.Request, steps: List<Step<S>>, answer: S.Answer }
 
+// A lookup that the follower made, since the candidate asked for it and the live version didn't.
+pub data Fetched<S: Service> { key: S.Key, value: S.Value }
+
 // Builds one record at a time in a buffer that it reuses. It gives up on a record that passes
 // `max_size`, so that a runaway request doesn't take more and more of the leader's memory.
 pub type RecordWriter<S: Service> {

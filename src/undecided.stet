@@ -1,8 +1,8 @@
 // A request on which the follower couldn't tell whether the candidate matches.
 
-import ./divergence { Difference, describe_difference }
+import ./divergence { Difference, describe_difference, fetched_suffix }
 import ./service { Service }
-import ./trace { Trace }
+import ./trace { Fetched, Trace }
 
 pub type Reason =
   // The runtime logs where, and with what message.
@@ -22,13 +22,18 @@ pub data Undecided<S: Service> {
   // What was found when each call got its earliest allowed value. Other values might have matched.
   // It's never a passed limit, or a panic that may have been a rule's.
   possible_difference: Difference<S>?,
+  // What was fetched for the request, in that order.
+  fetched: List<Fetched<S>> = [],
 }
 
 pub Undecided<S: Service of Shown> is Shown {
   fn text(self) -> Text {
-    line = "{@trace.request}: undecided because {describe_reason(@reason)}"
-    difference = @possible_difference else return line
-    "{line} (possible difference: {describe_difference(@trace, difference)})"
+    var line = "{@trace.request}: undecided because {describe_reason(@reason)}"
+    if @possible_difference is some(difference) {
+      line.add(" (possible difference: {describe_difference(@trace, difference)})")
+    }
+
+    line + fetched_suffix(@fetched)
   }
 }
 

@@ -15,3 +15,15 @@ test text_of {
 
 expect text_of(:too_many_replays, :unused(0))
   == "7: undecided because it needs too many replays (possible difference: the candidate left out 3 (step 0))"
+
+test "what was fetched comes after a possible difference" {
+  found = Undecided<Doubles> {
+    trace: Trace { request: 7, steps: [], answer: 6 },
+    reason: :rule_panicked,
+    possible_difference: :answer(8),
+    fetched: [Fetched { key: 9, value: 1 }],
+  }
+
+  expect "{found}"
+    == "7: undecided because a rule panicked (possible difference: the candidate answered 8 instead of 6) (fetched 9 = 1)"
+}
