@@ -86,14 +86,14 @@ internal fn panics_in_followers_turn<S: Service>(
   trace: Trace<S>,
   rules: Rules<S>,
   limits: Limits,
-  plan: Plan,
+  plan: Plan<S>,
   candidate: pure fn(S.Request, edit Replay<S>) -> S.Answer fails Halted,
 ) -> Bool {
   // The follower has a turn for each step, and one to judge the answer or refuse a call.
   var survived = 0, panicked = 2 * (trace.steps.size + 1)
 
   // It also has one for each extra lookup, and there may be any number of those.
-  while rules.declare_repeats()
+  while plan.allows_extras(rules)
       and contain<S>(limits, () => run_turns(trace, rules, plan, panicked, candidate)) is :gave_up {
     survived = panicked
     panicked *= 2

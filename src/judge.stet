@@ -122,7 +122,9 @@ internal fn judge_request<S: Service>(
   }
 }
 
-fn Limits.earliest_plan(self) -> Plan { Plan { choices: none, max_comparisons: @max_comparisons } }
+fn Limits.earliest_plan<S: Service>(self) -> Plan<S> {
+  Plan { choices: none, max_comparisons: @max_comparisons }
+}
 
 // A request matches if any pairing that the rules allow gives the live answer. There can be several
 // when the live version repeated a call and got different values, since the record can't say which
@@ -140,6 +142,7 @@ fn try_pairings<S: Service>(
     :gave_up => return :undecided(:too_many_comparisons, none)
     :crowded_out => return :undecided(:out_of_memory, none)
     :forked => panic("a replay forked with no choices to follow")
+    :new_key(_, _) => panic("a replay asked for a fetch with no rule on fetching")
     :parted(found) => found
   }
 
@@ -177,7 +180,7 @@ fn search<S: Service>(
   var untried: List<List<Bool>> = [[]], gap: Reason? = none
   for _ in 1..limits.max_replays {
     choices = untried.pop() else break
-    plan = Plan { choices: choices[..], max_comparisons: limits.max_comparisons }
+    plan = Plan<S> { choices: choices[..], max_comparisons: limits.max_comparisons }
     outcome = try_plan(trace, rules, limits, plan, candidate)
     if outcome is :parted(:panicked) { has_panicked = true }
     match outcome {
@@ -197,6 +200,7 @@ fn search<S: Service>(
         gap = if forks == uncounted_forks { :too_many_comparisons } else { :too_many_replays }
       }
       :parted(_) => {}
+      :new_key(_, _) => panic("a replay asked for a fetch with no rule on fetching")
     }
   }
 
@@ -220,34 +224,34 @@ fn retry_without_rules<S: Service>(
   candidate: pure fn(S.Request, edit Replay<S>) -> S.Answer fails Halted,
 ) -> Verdict<S> {
   spare = (limits.cpu.micros() / micros_per_spare_comparison).clamp(0, limits.max_comparisons)
-  plan = Plan {
+  plan = Plan<S> {
     choices: none,
     max_comparisons: max(trace.steps.size, spare),
     panics_at_limit: true,
   }
 
-  history = if rules.declare_repeats() { trace.steps.size * history_bytes_per_step } else { 0 }
+  history = if plan.allows_extras(rules) { trace.steps.size * history_bytes_per_step } else { 0 }
   roomy = limits.with_more_memory(history)
   match contain<S>(roomy, () => run_candidate(trace, rules.allowing_all(), plan, candidate)) {
     // A match says nothing here, since the rules weren't asked, and a panic may be the plan's.
-    :matched | :parted(:panicked) | :forked | :gave_up | :crowded_out => :undecided(passed, none)
+    :matched | :parted(:panicked) | :forked | :new_key(_, _) | :gave_up | :crowded_out =>
+      :undecided(passed, none)
     :parted(difference) => :diverging(difference)
   }
 }
 
 // A candidate may catch the halt of a replay that gave up, and then panic. So where a replay could
-// give up, as any can that allows extra lookups, a panic only counts if it also happens with no
-// limit on comparisons.
+// give up, a panic only counts if it also happens with no limit on comparisons.
 fn try_plan<S: Service>(
   trace: Trace<S>,
   rules: Rules<S>,
   limits: Limits,
-  plan: Plan,
+  plan: Plan<S>,
   candidate: pure fn(S.Request, edit Replay<S>) -> S.Answer fails Halted,
 ) -> Outcome<S> {
   outcome = contain<S>(limits, () => run_candidate(trace, rules, plan, candidate))
   if outcome is not :parted(:panicked) { return outcome }
-  if not rules.declare_repeats() and not plan.may_give_up(trace.steps.size) { return outcome }
+  if not plan.may_give_up(trace.steps.size, rules) { return outcome }
 
   unlimited = Plan { ..plan, max_comparisons: Size.max_items() }
   again = contain<S>(limits, () => run_candidate(trace, rules, unlimited, candidate))

@@ -4,7 +4,7 @@ import ./divergence { Difference }
 import ./quick_replay { QuickReplay }
 import ./rules { Rules }
 import ./service { Inputs, Service }
-import ./trace { Trace }
+import ./trace { Fetched, Trace }
 import ./trace_replay { TraceReplay }
 
 // The failure that ends a candidate whose call can't be answered. Catching it hides nothing.
@@ -15,31 +15,46 @@ internal type Outcome<S: Service> =
   | parted(Difference<S>)
   // A call could be given either of two values, and the plan doesn't say which.
   | forked
+  // After this many calls, it asked for a key that's neither in the record nor fetched.
+  | new_key(Size, S.Key)
   // The replay was cut short through no fault of the candidate's.
   | gave_up
   // It was stopped because other work held most of the process's memory.
   | crowded_out
 
-internal data Plan {
+// What a replay does at a key that's neither in the record nor fetched.
+internal type AtNewKey =
+  // There's no rule on fetching, so that's a difference.
+  | parts
+  // It halts, so that the key can be fetched for the next replay. A pure candidate can't wait.
+  | asks
+
+internal data Plan<S: Service> {
   // For each fork in turn, whether to move on to the later step. If this is none, each call gets
   // the earliest step that's allowed.
   choices: [Bool]?,
   max_comparisons: Size,
   // Whether to panic on passing that, where a halt that the candidate can catch won't do.
   panics_at_limit: Bool = false,
+  fetched: [Fetched<S>] = [],
+  at_new_key: AtNewKey = :parts,
+}
+
+internal fn Plan.allows_extras(self, rules: Rules<S>) -> Bool {
+  @at_new_key is not :parts or rules.declare_repeats()
 }
 
 // Each call goes over the steps at most four times, and with choices, once more for each repeat.
-// This leaves out extra lookups.
-internal fn Plan.may_give_up(self, steps: Size) -> Bool {
+// There may be any number of extra lookups.
+internal fn Plan.may_give_up(self, steps: Size, rules: Rules<S>) -> Bool {
   passes = if @choices is none { 4 } else { 4 + steps }
-  steps > (@max_comparisons / passes).isqrt()
+  @allows_extras(rules) or steps > (@max_comparisons / passes).isqrt()
 }
 
 internal fn run_candidate<S: Service>(
   trace: Trace<S>,
   rules: Rules<S>,
-  plan: Plan,
+  plan: Plan<S>,
   candidate: pure fn(S.Request, edit Replay<S>) -> S.Answer fails Halted,
 ) -> Outcome<S> {
   var inputs = Replay<S> { source: :trace(TraceReplay.new(trace.steps, rules, plan)) }
@@ -53,7 +68,7 @@ internal fn run_candidate<S: Service>(
 internal fn run_turns<S: Service>(
   trace: Trace<S>,
   rules: Rules<S>,
-  plan: Plan,
+  plan: Plan<S>,
   turns: Size,
   candidate: pure fn(S.Request, edit Replay<S>) -> S.Answer fails Halted,
 ) -> Outcome<S> {

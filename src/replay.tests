@@ -5,23 +5,23 @@ import ./trace { Step }
 // In a list of calls, this stands for a clock reading, and any other number for a lookup.
 const clock = 0
 
-fn earliest() -> Plan { Plan { choices: none, max_comparisons: 1000 } }
+fn earliest() -> Plan<Doubles> { Plan { choices: none, max_comparisons: 1000 } }
 
-fn outcome_of(live: [Int], candidate: [Int], rules: Rules<Doubles> = Rules {}) -> Outcome<Doubles> {
+fn outcome_of(
+  live: [Int],
+  candidate: [Int],
+  rules: Rules<Doubles> = Rules {},
+  plan: Plan<Doubles> = earliest(),
+) -> Outcome<Doubles> {
   steps: List<Step<Doubles>> =
     live.map(key => if key == clock { :clock(Moment.epoch()) } else { :lookup(key, key * 2) })
-  run_candidate(
-    Trace<Doubles> { request: 0, steps, answer: 0 },
-    rules,
-    earliest(),
-    (_, edit inputs) => {
-      for key in candidate {
-        if key == clock { _ = inputs.now() } else { _ = inputs.lookup(key) }
-      }
+  run_candidate(Trace<Doubles> { request: 0, steps, answer: 0 }, rules, plan, (_, edit inputs) => {
+    for key in candidate {
+      if key == clock { _ = inputs.now() } else { _ = inputs.lookup(key) }
+    }
 
-      0
-    },
-  )
+    0
+  })
 }
 
 fn is_one_then_two(a: Int, b: Int) -> Bool { a == 1 and b == 2 }
@@ -102,4 +102,14 @@ test "a lookup that may be repeated can come again anywhere, and excuses nothing
 
   // Its recorded steps are used first, so the extra lookups are always the last ones.
   expect outcome_of([1, 2, 1], [1, 1, 2, 1], rules) is :parted(:out_of_order(1, 2))
+}
+
+test "a replay that may fetch asks for a new key, and takes a fetched one anywhere" {
+  fetched = [Fetched<Doubles> { key: 8, value: 0 }]
+  plan = Plan { ..earliest(), fetched, at_new_key: :asks }
+  expect outcome_of([1, clock], [8, 1, 8, clock, 8], plan: plan) is :matched
+  expect outcome_of([1, 2], [8, 1, 8, 9], plan: plan) is :new_key(3, 9)
+  expect outcome_of([1, 2], [8, 2, 1], plan: plan) is :parted(:out_of_order(0, 1))
+  expect outcome_of([1, 2], [1, 8, 2, 1], plan: plan) is :parted(:unrecorded(3, :lookup(1)))
+  expect outcome_of([1], [8, clock], plan: plan) is :parted(:unrecorded(1, :clock))
 }

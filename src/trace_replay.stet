@@ -19,7 +19,7 @@ import ./trace { Call, Step }
 pub unique type TraceReplay<S: Service> {
   steps: [Step<S>],
   rules: read Rules<S>,
-  plan: Plan,
+  plan: Plan<S>,
   // The unused steps are those in `passed`, which is in order, and all from `next` on. So a call
   // that comes in the recorded order takes one comparison.
   next: Size = 0,
@@ -44,8 +44,8 @@ pub unique type TraceReplay<S: Service> {
   }
   claim every at: Size { @paired.has(at) == (at < @next and not @passed.has(at)) }
 
-internal fn TraceReplay.new(steps: [Step<S>], rules: Rules<S>, plan: Plan) -> TraceReplay<S> {
-  TraceReplay { steps, rules, plan, keeps_history: rules.declare_repeats() }
+internal fn TraceReplay.new(steps: [Step<S>], rules: Rules<S>, plan: Plan<S>) -> TraceReplay<S> {
+  TraceReplay { steps, rules, plan, keeps_history: plan.allows_extras(rules) }
 }
 
 pub TraceReplay<S> is Inputs<S> {
@@ -127,13 +127,27 @@ fn TraceReplay.pair(edit self, call: Call<S>) -> Size? {
 
 // Answers a lookup for which no step is left.
 fn TraceReplay.extra_lookup(edit self, key: S.Key) -> S.Value {
-  at = @last_used_for(:lookup(key)) else @refuse(:lookup(key))
+  if @find_fetched(key) is some(at) {
+    @extras += 1
+    return @plan.fetched[at].value
+  }
+
+  at = @last_used_for(:lookup(key)) else @halt_at_new_key(key)
   :lookup(recorded, value) = @steps[at] else panic("a lookup was paired with a clock reading")
 
   // Equal keys may differ, and it's the record's that blame.stet tries the rule on.
   if not @rules.may_repeat(recorded) { @refuse(:lookup(key)) }
   @extras += 1
   value
+}
+
+fn TraceReplay.find_fetched(edit self, key: S.Key) -> Size? {
+  for at, fetched in @plan.fetched {
+    @comparisons += 1
+    if is_same(key, fetched.key) { return at }
+  }
+
+  none
 }
 
 fn TraceReplay.last_used_for(edit self, call: Call<S>) -> Size? {
@@ -143,6 +157,13 @@ fn TraceReplay.last_used_for(edit self, call: Call<S>) -> Size? {
   }
 
   none
+}
+
+fn TraceReplay.halt_at_new_key(edit self, key: S.Key) -> never {
+  match @plan.at_new_key {
+    :parts => @refuse(:lookup(key))
+    :asks => @halt(:new_key(@calls_answered(), key))
+  }
 }
 
 fn TraceReplay.refuse(edit self, call: Call<S>) -> never {
