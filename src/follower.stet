@@ -4,6 +4,7 @@ import tasks
 import ./byte_ring { Block, new_block }
 import ./counts { Tally }
 import ./divergence { Divergence }
+import ./fetches { Fetches }
 import ./framing { cuts_lose_no_record, leftover, record_count }
 import ./judge { Interrupted, Limits, judge_request, read_trace, screen }
 import ./replay { Halted, Replay }
@@ -159,7 +160,15 @@ fn Follower.judge_record(
     }
   }
 
-  match judge_request(recorded, @rules, @limits, candidate) {
+  var fetches = Fetches<S>.new(none)
+  match judge_request(
+    recorded,
+    @rules,
+    @limits,
+    edit fetches,
+    (_, _) => panic("there's no rule on fetching"),
+    candidate,
+  ) {
     :matching => tally.matching += 1
     :undecided(reason, possible_difference) => {
       tally.undecided += 1

@@ -1,4 +1,8 @@
+import ./fetches { Fetches }
+import ./judge { Limits, Verdict, judge_request }
 import ./packed { packed_codec }
+import ./replay { Halted, Replay }
+import ./rules { Rules }
 import ./service { Codec, Inputs, Service }
 import ./trace { RecordWriter, Trace }
 
@@ -68,4 +72,15 @@ pub fn stream_of<S: Service>(traces: [Trace<S>]) -> List<u8> {
   }
 
   stream
+}
+
+// Judges a request with no rule on fetching.
+internal fn verdict_on<S: Service>(
+  recorded: Trace<S>,
+  rules: Rules<S>,
+  limits: Limits,
+  candidate: pure fn(S.Request, edit Replay<S>) -> S.Answer fails Halted,
+) -> Verdict<S> {
+  var fetches = Fetches<S>.new(none)
+  judge_request(recorded, rules, limits, edit fetches, (_, _) => panic("it fetched"), candidate)
 }

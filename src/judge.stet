@@ -3,6 +3,7 @@
 import tasks
 import ./blame { panics_in_followers_turn, vet_rules }
 import ./divergence { Difference }
+import ./fetches { Attempt, Fetches }
 import ./repeats { most_forks, uncounted_forks }
 import ./replay { Halted, Outcome, Plan, Replay, run_candidate }
 import ./rules { Rules }
@@ -38,6 +39,10 @@ pub data Limits {
   // more steps than this.
   max_replays: Size where it >= 2 = 1000,
   max_comparisons: Size = 10_000_000,
+  // So is one that needs more fetches than this, or more elapsed time for all of them. They use up
+  // none of the limits above, though each fetch may take only as much `memory` as a replay.
+  max_fetches: Size = 100,
+  fetch_time: Duration = 1s,
 }
 
 // A difference is the one that was found when each call got its earliest allowed value.
@@ -54,9 +59,11 @@ fn Verdict.difference(self) -> Difference<S>? {
   }
 }
 
-// A limit that the earliest replay passed is left out, since the rules may have used it up.
-fn undecided_after<S: Service>(earliest: Difference<S>, reason: Reason) -> Verdict<S> {
-  :undecided(reason, if earliest is :out_of_time | :out_of_memory { none } else { earliest })
+// A limit that the earliest replay passed is left out, since the rules may have used it up. If that
+// replay was undecided already, its reason stands.
+fn undecided_after<S: Service>(earliest: Verdict<S>, reason: Reason) -> Verdict<S> {
+  :diverging(found) = earliest else return earliest
+  :undecided(reason, if found is :out_of_time | :out_of_memory { none } else { found })
 }
 
 // The follower was canceled, or the process is shutting down.
@@ -96,10 +103,21 @@ internal fn judge_request<S: Service>(
   trace: Trace<S>,
   rules: Rules<S>,
   limits: Limits,
+  edit fetches: Fetches<S>,
+  fetch: fn(S.Key, Duration) -> Attempt<S> fails Interrupted,
   candidate: pure fn(S.Request, edit Replay<S>) -> S.Answer fails Halted,
 ) -> Verdict<S> {
   var has_panicked = false
-  verdict = try_pairings(trace, rules, limits, limits.max_comparisons, edit has_panicked, candidate)
+  verdict = try_pairings(
+    trace,
+    rules,
+    limits,
+    limits.max_comparisons,
+    edit has_panicked,
+    edit fetches,
+    fetch,
+    candidate,
+  )
   if verdict is :matching or not has_panicked { return verdict }
 
   vetted = vet_rules(rules, trace.steps, limits)
@@ -107,14 +125,32 @@ internal fn judge_request<S: Service>(
 
   earliest_panicked = verdict.difference() is some(:panicked)
   if earliest_panicked
-      and panics_in_followers_turn(trace, rules, limits, limits.earliest_plan(), candidate) {
+      and panics_in_followers_turn(
+        trace,
+        rules,
+        limits,
+        plan_for(none, limits, fetches),
+        candidate,
+      ) {
     return :undecided(:rule_panicked, none)
   }
+
+  // Nothing is fetched for a call that the candidate only comes to under the lenient rules.
+  fetches.stop(fault)
 
   // The lenient rules let any step move, so only comparing every pair can rule out a repeat.
   all_pairs = max(limits.max_comparisons, trace.steps.size * trace.steps.size)
   possible = if earliest_panicked { none } else { verdict.difference() }
-  match try_pairings(trace, vetted.lenient, limits, all_pairs, edit has_panicked, candidate) {
+  match try_pairings(
+    trace,
+    vetted.lenient,
+    limits,
+    all_pairs,
+    edit has_panicked,
+    edit fetches,
+    fetch,
+    candidate,
+  ) {
     :diverging(:panicked) if earliest_panicked => :diverging(:panicked)
     :diverging(_) if not earliest_panicked and verdict is :diverging(_) => verdict
     :diverging(_) | :matching => :undecided(fault, possible)
@@ -122,8 +158,13 @@ internal fn judge_request<S: Service>(
   }
 }
 
-fn Limits.earliest_plan<S: Service>(self) -> Plan<S> {
-  Plan { choices: none, max_comparisons: @max_comparisons }
+fn plan_for<S: Service>(choices: [Bool]?, limits: Limits, fetches: Fetches<S>) -> Plan<S> {
+  Plan {
+    choices,
+    max_comparisons: limits.max_comparisons,
+    fetched: fetches.values,
+    at_new_key: if fetches.are_declared() { :asks } else { :parts },
+  }
 }
 
 // A request matches if any pairing that the rules allow gives the live answer. There can be several
@@ -135,63 +176,90 @@ fn try_pairings<S: Service>(
   limits: Limits,
   comparisons_for_repeats: Size,
   edit has_panicked: Bool,
+  edit fetches: Fetches<S>,
+  fetch: fn(S.Key, Duration) -> Attempt<S> fails Interrupted,
   candidate: pure fn(S.Request, edit Replay<S>) -> S.Answer fails Halted,
 ) -> Verdict<S> {
-  difference = match try_plan(trace, rules, limits, limits.earliest_plan(), candidate) {
+  earliest: Verdict<S> = match try_choices(
+    trace,
+    rules,
+    limits,
+    none,
+    edit fetches,
+    fetch,
+    candidate,
+  ) {
     :matched => return :matching
     :gave_up => return :undecided(:too_many_comparisons, none)
     :crowded_out => return :undecided(:out_of_memory, none)
     :forked => panic("a replay forked with no choices to follow")
-    :new_key(_, _) => panic("a replay asked for a fetch with no rule on fetching")
-    :parted(found) => found
+    :new_key(_, _) => panic("a new key was neither fetched nor refused")
+    :unfetched(reason) => :undecided(reason, none)
+    :parted(difference) => :diverging(difference)
   }
 
-  if difference is :panicked { has_panicked = true }
+  if earliest is :diverging(:panicked) { has_panicked = true }
   forks = limits.isolate(
     () => most_forks(trace.steps, rules, comparisons_for_repeats)
   ) catch tasks.StopReport(stop) {
     // If it was a rule that panicked, `judge_request` finds that out.
     if stop.reason is :panic { has_panicked = true }
-    return undecided_after(difference, reason_for_stop(stop, :type_panicked))
+    return undecided_after(earliest, reason_for_stop(stop, :type_panicked))
   }
 
   if forks > 0 {
-    return search(trace, rules, limits, forks, difference, edit has_panicked, candidate)
+    return search(
+      trace,
+      rules,
+      limits,
+      forks,
+      earliest,
+      edit has_panicked,
+      edit fetches,
+      fetch,
+      candidate,
+    )
   }
 
-  match difference {
-    :out_of_time => retry_without_rules(trace, rules, limits, :out_of_time, candidate)
-    :out_of_memory => retry_without_rules(trace, rules, limits, :out_of_memory, candidate)
-    else => :diverging(difference)
+  match earliest {
+    :diverging(:out_of_time) =>
+      retry_without_rules(trace, rules, limits, :out_of_time, fetches, candidate)
+    :diverging(:out_of_memory) =>
+      retry_without_rules(trace, rules, limits, :out_of_memory, fetches, candidate)
+    else => earliest
   }
 }
 
-// Tries each pairing that the rules allow. If none matches, the request diverges by `difference`.
+// Tries each pairing that the rules allow. If none matches, the verdict is that of the earliest.
 fn search<S: Service>(
   trace: Trace<S>,
   rules: Rules<S>,
   limits: Limits,
   forks: Int,
-  difference: Difference<S>,
+  earliest: Verdict<S>,
   edit has_panicked: Bool,
+  edit fetches: Fetches<S>,
+  fetch: fn(S.Key, Duration) -> Attempt<S> fails Interrupted,
   candidate: pure fn(S.Request, edit Replay<S>) -> S.Answer fails Halted,
 ) -> Verdict<S> {
   // A replay stops at each new fork, so that a panic down one side can't hide the other.
   var untried: List<List<Bool>> = [[]], gap: Reason? = none
   for _ in 1..limits.max_replays {
     choices = untried.pop() else break
-    plan = Plan<S> { choices: choices[..], max_comparisons: limits.max_comparisons }
-    outcome = try_plan(trace, rules, limits, plan, candidate)
+    outcome = try_choices(trace, rules, limits, choices[..], edit fetches, fetch, candidate)
     if outcome is :parted(:panicked) { has_panicked = true }
     match outcome {
       :matched => return :matching
-      :gave_up => return undecided_after(difference, :too_many_comparisons)
-      :crowded_out => return undecided_after(difference, :out_of_memory)
+      :gave_up => return undecided_after(earliest, :too_many_comparisons)
+      :crowded_out => return undecided_after(earliest, :out_of_memory)
       :forked => untried.append([choices + [true], choices + [false]])
       // Each of the other pairings might take as long.
-      :parted(:out_of_time) => return undecided_after(difference, :out_of_time)
+      :parted(:out_of_time) | :unfetched(:out_of_time) =>
+        return undecided_after(earliest, :out_of_time)
       // That may have been the rules' doing.
       :parted(:out_of_memory) => gap = :out_of_memory
+      // Another pairing may do without that key.
+      :unfetched(reason) => gap = reason
       // The candidate may have caught the halt at a fork, and then panicked. That looks like any
       // other panic, so both sides are tried as long as there could be a fork.
       :parted(:panicked) if choices.size < forks => if limits.can_try_all(forks - choices.size) {
@@ -200,12 +268,12 @@ fn search<S: Service>(
         gap = if forks == uncounted_forks { :too_many_comparisons } else { :too_many_replays }
       }
       :parted(_) => {}
-      :new_key(_, _) => panic("a replay asked for a fetch with no rule on fetching")
+      :new_key(_, _) => panic("a new key was neither fetched nor refused")
     }
   }
 
   if not untried.is_empty() { gap = :too_many_replays }
-  if gap is some(reason) { undecided_after(difference, reason) } else { :diverging(difference) }
+  if gap is some(reason) { undecided_after(earliest, reason) } else { earliest }
 }
 
 // Whether there are replays enough for both sides of this many forks in a row.
@@ -221,11 +289,12 @@ fn retry_without_rules<S: Service>(
   rules: Rules<S>,
   limits: Limits,
   passed: Reason,
+  fetches: Fetches<S>,
   candidate: pure fn(S.Request, edit Replay<S>) -> S.Answer fails Halted,
 ) -> Verdict<S> {
   spare = (limits.cpu.micros() / micros_per_spare_comparison).clamp(0, limits.max_comparisons)
   plan = Plan<S> {
-    choices: none,
+    ..plan_for(none, limits, fetches),
     max_comparisons: max(trace.steps.size, spare),
     panics_at_limit: true,
   }
@@ -234,9 +303,36 @@ fn retry_without_rules<S: Service>(
   roomy = limits.with_more_memory(history)
   match contain<S>(roomy, () => run_candidate(trace, rules.allowing_all(), plan, candidate)) {
     // A match says nothing here, since the rules weren't asked, and a panic may be the plan's.
-    :matched | :parted(:panicked) | :forked | :new_key(_, _) | :gave_up | :crowded_out =>
-      :undecided(passed, none)
+    :matched
+      | :parted(:panicked)
+      | :forked
+      | :new_key(_, _)
+      | :unfetched(_)
+      | :gave_up
+      | :crowded_out => :undecided(passed, none)
     :parted(difference) => :diverging(difference)
+  }
+}
+
+// Tries one pairing. The replay starts again after each key that's fetched, with all of its limits,
+// and counts as one however often it does.
+fn try_choices<S: Service>(
+  trace: Trace<S>,
+  rules: Rules<S>,
+  limits: Limits,
+  choices: [Bool]?,
+  edit fetches: Fetches<S>,
+  fetch: fn(S.Key, Duration) -> Attempt<S> fails Interrupted,
+  candidate: pure fn(S.Request, edit Replay<S>) -> S.Answer fails Halted,
+) -> Outcome<S> {
+  loop {
+    outcome = try_plan(trace, rules, limits, plan_for(choices, limits, fetches), candidate)
+    :new_key(before, key) = outcome else return outcome
+    match fetches.supply(key, limits, fetch) {
+      :fetched => {}
+      :refused => return :parted(:unrecorded(before, :lookup(key)))
+      :failed(reason) => return :unfetched(reason)
+    }
   }
 }
 
@@ -299,7 +395,7 @@ internal fn Limits.brief(self) -> Limits {
 
 // Runs `work` so that a panic or a limit stops nothing else. Work that may be long yields, so
 // that it can be canceled. For the rest, that would cost more than most replays.
-fn Limits.isolate<R: Copy + Owned>(self, work: concurrent fn() -> R) -> R {
+internal fn Limits.isolate<R: Copy + Owned>(self, work: concurrent fn() -> R) -> R {
   if @cpu <= max_cpu_without_yielding { return @isolate_without_yielding(work) }
 
   tasks.isolated_yielding(@for_task(), forever, work)

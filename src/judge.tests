@@ -1,5 +1,7 @@
 import sim
-import ./helpers { Doubles, any_key, any_pair, is_key, never_ends, stream_of, sum_of_lookups }
+import ./helpers {
+  Doubles, any_key, any_pair, is_key, never_ends, stream_of, sum_of_lookups, verdict_on,
+}
 import ./trace { Step }
 
 fn trace_of(take steps: List<Step<Doubles>>, answer: Int) -> Trace<Doubles> {
@@ -8,20 +10,20 @@ fn trace_of(take steps: List<Step<Doubles>>, answer: Int) -> Trace<Doubles> {
 
 test "a candidate that panics diverges, and isn't run again if no call was repeated" {
   sim.allow_panics(1)
-  verdict = judge_request(trace_of([], 0), Rules {}, Limits {}, (_, edit _) => panic("no tariff"))
+  verdict = verdict_on(trace_of([], 0), Rules {}, Limits {}, (_, edit _) => panic("no tariff"))
   expect verdict is :diverging(:panicked)
 }
 
 test "a candidate that never ends diverges" {
   sim.allow_panics(2)
-  verdict = judge_request(trace_of([], 0), Rules {}, Limits { cpu: 50ms }, never_ends)
+  verdict = verdict_on(trace_of([], 0), Rules {}, Limits { cpu: 50ms }, never_ends)
   expect verdict is :diverging(:out_of_time)
 }
 
 test "a candidate that hoards memory diverges" {
   sim.allow_panics(2)
   limits = Limits { cpu: forever, memory: 1 << 20 }
-  verdict = judge_request(
+  verdict = verdict_on(
     trace_of([], 0),
     Rules {},
     limits,
@@ -34,7 +36,7 @@ test "a cancel stops a candidate, and isn't its fault" {
   recorded = trace_of([], 0)
   tasks.limit_waits(1ms, () => {
     _ = tasks.sleep(1s)
-    expect judge_request(recorded, Rules {}, Limits {}, never_ends) fails Interrupted {}
+    expect verdict_on(recorded, Rules {}, Limits {}, never_ends) fails Interrupted {}
   })
 }
 
@@ -47,7 +49,7 @@ test "skipping the first of two repeats isn't a divergence, even if its value wo
   sim.allow_panics(2)
   rules = Rules<Doubles> { may_skip: any_key }
   verdict =
-    judge_request(changed_midway(2), rules, Limits {}, (_, edit inputs) => 10 / inputs.lookup(1))
+    verdict_on(changed_midway(2), rules, Limits {}, (_, edit inputs) => 10 / inputs.lookup(1))
   expect verdict is :matching
 }
 
@@ -58,29 +60,29 @@ fn first_less_second(_request: Int, edit inputs: Replay<Doubles>) -> Int {
 
 test "repeats swap only if their key is independent of itself" {
   swapping = Rules<Doubles> { are_independent: any_pair }
-  expect judge_request(changed_midway(5), swapping, Limits {}, first_less_second) is :matching
-  expect judge_request(changed_midway(5), Rules {}, Limits {}, first_less_second)
+  expect verdict_on(changed_midway(5), swapping, Limits {}, first_less_second) is :matching
+  expect verdict_on(changed_midway(5), Rules {}, Limits {}, first_less_second)
     is :diverging(:answer(-5))
 }
 
 test "a difference that no pairing explains is reported for the earliest" {
   rules = Rules<Doubles> { are_independent: any_pair, may_skip: any_key }
-  expect judge_request(changed_midway(7), rules, Limits {}, first_less_second)
+  expect verdict_on(changed_midway(7), rules, Limits {}, first_less_second)
     is :diverging(:answer(-5))
 }
 
 test "a search that runs out of replays is undecided" {
   rules = Rules<Doubles> { are_independent: any_pair }
-  expect judge_request(changed_midway(5), rules, Limits { max_replays: 3 }, first_less_second)
+  expect verdict_on(changed_midway(5), rules, Limits { max_replays: 3 }, first_less_second)
     is :undecided(:too_many_replays, some(:answer(-5)))
-  expect judge_request(changed_midway(7), rules, Limits { max_replays: 4 }, first_less_second)
+  expect verdict_on(changed_midway(7), rules, Limits { max_replays: 4 }, first_less_second)
     is :diverging(_)
 }
 
 test "a search doesn't wait for a hung candidate in every pairing" {
   sim.allow_panics(2)
   rules = Rules<Doubles> { may_skip: any_key }
-  verdict = judge_request(changed_midway(5), rules, Limits { cpu: 50ms }, (_, edit inputs) => {
+  verdict = verdict_on(changed_midway(5), rules, Limits { cpu: 50ms }, (_, edit inputs) => {
     value = inputs.lookup(1)
     never_ends(value, edit inputs)
   })
@@ -92,7 +94,7 @@ test "a reordering that takes too many comparisons is undecided" {
   reversed = trace_of(List.filled_by(100, n => :lookup(99 - n, 1)), 100)
   limits = Limits { max_comparisons: each(1000, 10_000) }
   rules = Rules<Doubles> { are_independent: any_pair }
-  verdict = judge_request(reversed, rules, limits, (_, edit inputs) => {
+  verdict = verdict_on(reversed, rules, limits, (_, edit inputs) => {
     var sum = 0
     for key in 0..100 { sum += inputs.lookup(key) }
     sum
@@ -160,9 +162,9 @@ test "the time that the rules take is never held against the candidate" {
   swapping = Rules<Doubles> { are_independent: slow_pair }
   skipping = Rules<Doubles> { may_skip: slow_key }
   verdict = if each(true, false) {
-    judge_request(countdown(50), swapping, limits, sum_of_lookups)
+    verdict_on(countdown(50), swapping, limits, sum_of_lookups)
   } else {
-    judge_request(countdown(1000), skipping, limits, (count, edit _) => count)
+    verdict_on(countdown(1000), skipping, limits, (count, edit _) => count)
   }
 
   expect verdict is :undecided(:out_of_time, none)
@@ -172,15 +174,14 @@ test "nor is their memory" {
   sim.allow_panics(1)
   rules = Rules<Doubles> { are_independent: greedy_pair }
   limits = Limits { cpu: forever, memory: 1 << 20 }
-  expect judge_request(countdown(2), rules, limits, sum_of_lookups)
-    is :undecided(:out_of_memory, none)
+  expect verdict_on(countdown(2), rules, limits, sum_of_lookups) is :undecided(:out_of_memory, none)
 }
 
 test "nor is the time that it takes to compare steps" {
   sim.allow_panics(2)
   rules = Rules<Doubles> { are_independent: any_pair }
   limits = Limits { cpu: 50ms, max_comparisons: 1 << 40 }
-  expect judge_request(countdown(30_000), rules, limits, sum_of_lookups)
+  expect verdict_on(countdown(30_000), rules, limits, sum_of_lookups)
     is :undecided(:out_of_time, none)
 }
 
@@ -190,7 +191,7 @@ test "nor is the rules' time in the last pairing that a search tries" {
   // Only the second value of key 0 gives the live answer, and only then are the others swapped.
   rules = Rules<Doubles> { are_independent: is_slowly_different, may_skip: is_key(_, 0) }
   recorded = trace_of([:lookup(0, 0), :lookup(0, 100)] + countdown(100).steps, 100)
-  verdict = judge_request(recorded, rules, Limits { cpu: 50ms }, (_, edit inputs) => {
+  verdict = verdict_on(recorded, rules, Limits { cpu: 50ms }, (_, edit inputs) => {
     count = inputs.lookup(0)
     sum_of_lookups(count, edit inputs)
   })
@@ -204,7 +205,7 @@ test "slow rules hide neither a wrong answer nor a hang" {
   sim.allow_panics(2)
   hangs = each(false, true)
   rules = Rules<Doubles> { are_independent: slow_pair }
-  verdict = judge_request(countdown(50), rules, Limits { cpu: 50ms }, (count, edit inputs) => {
+  verdict = verdict_on(countdown(50), rules, Limits { cpu: 50ms }, (count, edit inputs) => {
     sum = sum_of_lookups(count, edit inputs)
     if hangs { never_ends(sum, edit inputs) } else { sum + 1 }
   })
@@ -216,7 +217,7 @@ test "a hang diverges if no rule lets the repeated calls move" {
   sim.allow_panics(2)
   rules = Rules<Doubles> { may_skip: is_key(_, 2) }
   steps: List<Step<Doubles>> = [:lookup(1, 0), :lookup(1, 5), :lookup(2, 3), :lookup(2, 3)]
-  verdict = judge_request(trace_of(steps, 0), rules, Limits { cpu: 50ms }, never_ends)
+  verdict = verdict_on(trace_of(steps, 0), rules, Limits { cpu: 50ms }, never_ends)
   expect verdict is :diverging(:out_of_time)
 }
 
@@ -227,7 +228,7 @@ fn broken_pair(_a: Int, _b: Int) -> Bool { panic("a bad rule") }
 test "a rule that panics is neither a match nor the candidate's fault" {
   sim.allow_panics(4)
   rules = Rules<Doubles> { are_independent: broken_pair }
-  expect judge_request(countdown(2), rules, Limits {}, sum_of_lookups)
+  expect verdict_on(countdown(2), rules, Limits {}, sum_of_lookups)
     is :undecided(:rule_panicked, none)
 }
 
@@ -238,7 +239,7 @@ fn is_broken_above(a: Int, b: Int, last_sound: Int) -> Bool {
 test "a rule's panic is found at any call, even if the candidate would panic later" {
   sim.allow_panics(10)
   rules = Rules<Doubles> { are_independent: is_broken_above(_, _, each(1..20)) }
-  verdict = judge_request(countdown(20), rules, Limits {}, (count, edit inputs) => {
+  verdict = verdict_on(countdown(20), rules, Limits {}, (count, edit inputs) => {
     _ = sum_of_lookups(count, edit inputs)
     panic("no tariff")
   })
@@ -259,16 +260,16 @@ test "a rule's panic in a later pairing leaves a wrong answer undecided, and a r
   sim.allow_panics(10)
   rules = Rules<Doubles> { are_independent: is_broken_above(_, _, 1), may_skip: is_key(_, 0) }
   steps = [Step<Doubles>.lookup(0, 0), :lookup(0, 5)] + countdown(2).steps
-  expect judge_request(trace_of(steps, 2), rules, Limits {}, swaps_on_second_value)
+  expect verdict_on(trace_of(steps, 2), rules, Limits {}, swaps_on_second_value)
     is :undecided(:rule_panicked, some(:answer(3)))
-  expect judge_request(trace_of(steps, 3), rules, Limits {}, swaps_on_second_value) is :matching
+  expect verdict_on(trace_of(steps, 3), rules, Limits {}, swaps_on_second_value) is :matching
 }
 
 test "a faulty rule doesn't hide a panic in a request that's too long to search" {
   sim.allow_panics(20)
   rules = Rules<Doubles> { are_independent: broken_pair }
   limits = Limits { max_comparisons: 1000 }
-  verdict = judge_request(countdown(100), rules, limits, (_, edit _) => panic("no tariff"))
+  verdict = verdict_on(countdown(100), rules, limits, (_, edit _) => panic("no tariff"))
   expect verdict is :diverging(:panicked)
 }
 
@@ -276,12 +277,8 @@ test "nor do rules that are too slow to ask about every pair" {
   sim.allow_panics(20)
   rules = Rules<Doubles> { are_independent: is_slowly_different }
   steps = [Step<Doubles>.lookup(0, 0), :lookup(0, 5)] + countdown(100).steps
-  verdict = judge_request(
-    trace_of(steps, 0),
-    rules,
-    Limits { cpu: 50ms },
-    (_, edit _) => panic("no tariff"),
-  )
+  verdict =
+    verdict_on(trace_of(steps, 0), rules, Limits { cpu: 50ms }, (_, edit _) => panic("no tariff"))
   expect verdict is :diverging(:panicked)
 }
 
@@ -291,14 +288,14 @@ test "nor does one that would hang, even with no limit on time" {
   sim.allow_panics(10)
   rules = Rules<Doubles> { may_skip: hanging_key }
   verdict =
-    judge_request(countdown(2), rules, Limits { cpu: forever }, (_, edit _) => panic("no tariff"))
+    verdict_on(countdown(2), rules, Limits { cpu: forever }, (_, edit _) => panic("no tariff"))
   expect verdict is :diverging(:panicked)
 }
 
 test "a wrong answer is kept as possible if a rule panics on a repeated call" {
   sim.allow_panics(10)
   rules = Rules<Doubles> { are_independent: broken_pair }
-  expect judge_request(changed_midway(5), rules, Limits {}, first_less_second)
+  expect verdict_on(changed_midway(5), rules, Limits {}, first_less_second)
     is :undecided(:rule_panicked, some(:answer(-5)))
 }
 
@@ -311,19 +308,16 @@ fn tenth(_request: Int, edit inputs: Replay<Doubles>) -> Int {
 test "a panic after a caught halt doesn't hide the other values" {
   sim.allow_panics(3)
   rules = Rules<Doubles> { may_skip: any_key }
-  expect judge_request(changed_midway(2), rules, Limits {}, tenth) is :matching
+  expect verdict_on(changed_midway(2), rules, Limits {}, tenth) is :matching
 }
 
 test "a candidate that panics on every value diverges, unless there are too many ways to try" {
   sim.allow_panics(16)
   repeats = each(2, 4, 30)
   recorded = trace_of(List.filled_by(repeats, n => :lookup(1, n)), 0)
-  verdict = judge_request(
-    recorded,
-    Rules<Doubles> { may_skip: any_key },
-    Limits {},
-    (_, edit _) => { panic("no tariff") },
-  )
+  verdict = verdict_on(recorded, Rules<Doubles> { may_skip: any_key }, Limits {}, (_, edit _) => {
+    panic("no tariff")
+  })
 
   expect verdict
     == if repeats == 30 { :undecided(:too_many_replays, :panicked) } else { :diverging(:panicked) }
@@ -340,7 +334,7 @@ test "a replay that gave up is undecided, whatever the candidate does next" {
   hangs = each(false, true)
   rules = Rules<Doubles> { are_independent: any_pair }
   limits = Limits { cpu: 300ms, max_comparisons: 100 }
-  verdict = judge_request(
+  verdict = verdict_on(
     countdown(30),
     rules,
     limits,
@@ -353,7 +347,7 @@ test "a panic on a halt diverges if a sound rule refused the call, and not if a 
   sim.allow_panics(10)
   is_faulty = each(false, true)
   rules = Rules<Doubles> { is_independent_of_clock: is_broken_above(_, 0, 0) }
-  verdict = judge_request(
+  verdict = verdict_on(
     countdown(2),
     if is_faulty { Rules { ..rules, are_independent: broken_pair } } else { rules },
     Limits {},
@@ -366,13 +360,13 @@ test "its panic is only possible if there are too many steps to look for repeats
   sim.allow_panics(4)
   rules = Rules<Doubles> { may_skip: any_key }
   limits = Limits { max_comparisons: 1000 }
-  verdict = judge_request(countdown(100), rules, limits, (_, edit _) => panic("no tariff"))
+  verdict = verdict_on(countdown(100), rules, limits, (_, edit _) => panic("no tariff"))
   expect verdict is :undecided(:too_many_comparisons, some(:panicked))
 }
 
 test "a candidate that panics by itself diverges, however long the request is" {
   sim.allow_panics(2)
-  verdict = judge_request(countdown(5000), Rules {}, Limits {}, (_, edit _) => panic("no tariff"))
+  verdict = verdict_on(countdown(5000), Rules {}, Limits {}, (_, edit _) => panic("no tariff"))
   expect verdict is :diverging(:panicked)
 }
 
@@ -391,7 +385,7 @@ Drivers is Service {
 
 test "a repeat that only differs in its order is tried too" {
   steps: List<Step<Drivers>> = [:lookup(1, Set.of([7, 8])), :lookup(1, Set.of([8, 7]))]
-  verdict = judge_request(
+  verdict = verdict_on(
     Trace<Drivers> { request: 1, steps, answer: 8 },
     Rules<Drivers> { may_skip: any_key },
     Limits {},
@@ -408,9 +402,8 @@ fn digits_of_three(_request: Int, edit inputs: Replay<Doubles>) -> Int {
 
 test "a repeat gets the value that the candidate last got, in whichever order that was" {
   rules = Rules<Doubles> { are_independent: any_pair, may_repeat: any_key }
-  expect judge_request(changed_midway(each(55, 500)), rules, Limits {}, digits_of_three)
-    is :matching
-  expect judge_request(changed_midway(505), rules, Limits {}, digits_of_three)
+  expect verdict_on(changed_midway(each(55, 500)), rules, Limits {}, digits_of_three) is :matching
+  expect verdict_on(changed_midway(505), rules, Limits {}, digits_of_three)
     is :diverging(:answer(55))
 }
 
@@ -432,12 +425,12 @@ test "a rule on repeats that panics is told from the candidate, after any number
   rules = Rules<Doubles> { may_repeat: is_broken_on(_, 2) }
   match each("right", "panics later", "panics first") {
     "right" =>
-      expect judge_request(recorded, rules, Limits {}, rereads) is :undecided(:rule_panicked, none)
-    "panics later" => expect judge_request(recorded, rules, Limits {}, (times, edit inputs) => {
+      expect verdict_on(recorded, rules, Limits {}, rereads) is :undecided(:rule_panicked, none)
+    "panics later" => expect verdict_on(recorded, rules, Limits {}, (times, edit inputs) => {
       _ = rereads(times, edit inputs)
       panic("no tariff")
     }) is :undecided(:rule_panicked, none)
-    else => expect judge_request(recorded, rules, Limits {}, (times, edit inputs) => {
+    else => expect verdict_on(recorded, rules, Limits {}, (times, edit inputs) => {
       for _ in 0..times { _ = inputs.lookup(1) }
       panic("no tariff")
     }) is :diverging(:panicked)
@@ -447,7 +440,7 @@ test "a rule on repeats that panics is told from the candidate, after any number
 test "a slow rule on repeats isn't held against the candidate, and doesn't hide a wrong answer" {
   sim.allow_panics(1)
   error = each(0, 1)
-  verdict = judge_request(
+  verdict = verdict_on(
     read_once(1000),
     Rules<Doubles> { may_repeat: slow_key },
     Limits { cpu: 50ms },
@@ -459,7 +452,7 @@ test "a slow rule on repeats isn't held against the candidate, and doesn't hide 
 test "too many repeats are undecided, even if the candidate panics at being halted" {
   sim.allow_panics(1)
   panics = each(false, true)
-  verdict = judge_request(
+  verdict = verdict_on(
     read_once(1000),
     Rules<Doubles> { may_repeat: any_key },
     Limits { max_comparisons: 1000 },
@@ -473,7 +466,7 @@ test "too many repeats are undecided, even if the candidate panics at being halt
 test "the memory that it takes to allow repeats isn't held against the candidate" {
   sim.allow_panics(2)
   recorded = trace_of(List.filled_by(100_000, n => :lookup(n + 1, 0)), 0)
-  verdict = judge_request(
+  verdict = verdict_on(
     recorded,
     Rules<Doubles> { may_repeat: any_key },
     Limits { cpu: forever, memory: 1 << 17 },

@@ -5,8 +5,8 @@ import sim
 import ./counts { Counts, Skipped }
 import ./divergence { Divergence }
 import ./follower { Follower, follow_ring }
-import ./helpers { Doubles, PackedDoubles, stream_of }
-import ./judge { Limits, Verdict, judge_request, screen }
+import ./helpers { Doubles, PackedDoubles, stream_of, verdict_on }
+import ./judge { Limits, Verdict, screen }
 import ./replay { Replay }
 import ./ring { Ring }
 import ./service { Inputs, Service }
@@ -156,7 +156,7 @@ fn Case.candidate<S: Service of Int>(self, edit inputs: Replay<S>) -> Int {
 }
 
 fn Case.judged_to_match(self, limits: Limits = Limits {}) -> Bool {
-  verdict = judge_request(
+  verdict = verdict_on(
     @recorded<Doubles>(),
     @rules<Doubles>(),
     limits,
@@ -197,7 +197,7 @@ test "so does one whose candidate panics when it's halted or given a wrong value
   var rng = random.new(seed)
   for _ in 0..7 {
     case = branching_case(edit rng, 4)  // Longer ones could pass the 1,000 panics.
-    verdict = judge_request(
+    verdict = verdict_on(
       case.recorded<Doubles>(),
       case.rules<Doubles>(),
       Limits {},
@@ -357,7 +357,7 @@ fn Case.candidate_with<S: Service of Int>(self, temper: Temper, edit inputs: Rep
 }
 
 fn Case.verdict_under(self, rules: Rules<Doubles>, temper: Temper) -> Verdict<Doubles> {
-  judge_request(
+  verdict_on(
     @recorded<Doubles>(),
     rules,
     Limits {},
@@ -396,7 +396,7 @@ test "a candidate that panics before any call diverges, whatever the rules do" (
   sim.allow_panics(1000)
   var rng = random.new(seed)
   faulty = faulty_case(edit rng)
-  verdict = judge_request(
+  verdict = verdict_on(
     faulty.case.recorded<Doubles>(),
     faulty.rules<Doubles>(),
     Limits {},
@@ -431,7 +431,7 @@ test "each request that doesn't match is counted and handed over once, with its 
     for request, case in cases {
       recorded = Trace { ..case.recorded<PackedDoubles>(), request }
       Shadowed.publish(stream_of([recorded])[..])
-      match judge_request(
+      match verdict_on(
         recorded,
         rules,
         limits,

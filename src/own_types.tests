@@ -4,8 +4,8 @@ import bytes { Bytes }
 import sim
 import ./counts { Counts, Skipped }
 import ./follower { Follower, follow_ring }
-import ./helpers { stream_of }
-import ./judge { Limits, judge_request }
+import ./helpers { stream_of, verdict_on }
+import ./judge { Limits }
 import ./rules { Rules }
 import ./packed { packed_codec }
 import ./ring { Ring }
@@ -173,7 +173,7 @@ test "a key that panics as it's compared with the others isn't taken for a rule"
   sim.allow_panics(1)
   zones = [Zone { city: 1 }, Zone { city: 2 }]
   steps: List<Step<Zones>> = zones.map(zone => :lookup(zone, 0))
-  verdict = judge_request(
+  verdict = verdict_on(
     Trace<Zones> { request: 0, steps, answer: 0 },
     Rules {},
     Limits {},

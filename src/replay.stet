@@ -6,6 +6,7 @@ import ./rules { Rules }
 import ./service { Inputs, Service }
 import ./trace { Fetched, Trace }
 import ./trace_replay { TraceReplay }
+import ./undecided { Reason }
 
 // The failure that ends a candidate whose call can't be answered. Catching it hides nothing.
 pub data Halted {}
@@ -17,6 +18,8 @@ internal type Outcome<S: Service> =
   | forked
   // After this many calls, it asked for a key that's neither in the record nor fetched.
   | new_key(Size, S.Key)
+  // It asked for such a key, and that couldn't be fetched.
+  | unfetched(Reason)
   // The replay was cut short through no fault of the candidate's.
   | gave_up
   // It was stopped because other work held most of the process's memory.

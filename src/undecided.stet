@@ -14,6 +14,11 @@ pub type Reason =
   | too_many_comparisons
   | out_of_time
   | out_of_memory
+  // A key that the candidate needed wasn't fetched. The runtime logs a fetch's panic too.
+  | fetch_panicked
+  | fetch_out_of_time
+  | fetch_out_of_memory
+  | too_many_fetches
 
 pub data Undecided<S: Service> {
   // What the live version did.
@@ -44,4 +49,8 @@ table describe_reason(reason: Reason) -> Str {
   :too_many_comparisons => "it needs too many comparisons"
   :out_of_time          => "the follower ran out of time"
   :out_of_memory        => "the follower ran out of memory"
+  :fetch_panicked       => "a fetch panicked"
+  :fetch_out_of_time    => "a fetch took too long"
+  :fetch_out_of_memory  => "a fetch took too much memory"
+  :too_many_fetches     => "it needs too many fetches"
 }

@@ -11,6 +11,7 @@ test text_of {
   :too_many_comparisons, none => "7: undecided because it needs too many comparisons"
   :out_of_time, none          => "7: undecided because the follower ran out of time"
   :out_of_memory, none        => "7: undecided because the follower ran out of memory"
+  :fetch_out_of_memory, none  => "7: undecided because a fetch took too much memory"
 }
 
 expect text_of(:too_many_replays, :unused(0))

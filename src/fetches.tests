@@ -1,0 +1,130 @@
+import sim
+import ./helpers { Doubles, any_key, is_key, sum_of_lookups }
+import ./judge { Verdict, judge_request }
+import ./replay { Halted, Replay }
+import ./rules { Rules }
+import ./trace { Step, Trace }
+
+data Trial {
+  steps: List<Step<Doubles>> = [],
+  answer: Int = 0,
+  rules: Rules<Doubles> = Rules {},
+  may_fetch: fn(Int) -> Bool = any_key,
+  limits: Limits = Limits {},
+}
+
+// `asked` has each key that the team's fetch was called for.
+data Judged { verdict: Verdict<Doubles>, asked: List<Int> }
+
+// A fetch takes 100 ms and gives 0, or panics if its key is negative.
+fn Trial.judge(self, candidate: pure fn(Int, edit Replay<Doubles>) -> Int fails Halted) -> Judged {
+  var fetches = Fetches<Doubles>.new(@may_fetch), asked = List<Int>()
+  verdict = judge_request(
+    Trace<Doubles> { request: 0, steps: @steps, answer: @answer },
+    @rules,
+    @limits,
+    edit fetches,
+    (key, time_left) => {
+      asked.push(key)
+      if time_left <= 100ms { return :failed(:fetch_out_of_time, time_left) }
+      if key < 0 { :failed(:fetch_panicked, 100ms) } else { :got(0, 100ms) }
+    },
+    candidate,
+  )
+
+  Judged { verdict, asked }
+}
+
+fn ask_for(keys: [Int], edit inputs: Replay<Doubles>) -> Int {
+  for key in keys { _ = inputs.lookup(key) }
+  0
+}
+
+test "fetches share their time, and use up no replays" {
+  count = each(9, 10, 11)
+  judged = Trial { limits: Limits { max_replays: 2 } }.judge(
+    (_, edit inputs) => sum_of_lookups(count, edit inputs)
+  )
+  expect judged.verdict == if count == 9 { :matching } else { :undecided(:fetch_out_of_time, none) }
+  expect judged.asked == List.filled_by(min(count, 10), n => n + 1)
+}
+
+test "a key that the rule refuses diverges, even once the fetches are used up" {
+  trial = Trial { may_fetch: is_key(_, 1), limits: Limits { max_fetches: 1 } }
+  expect trial.judge((_, edit inputs) => ask_for([1, 1, 2], edit inputs))
+    == Judged { verdict: :diverging(:unrecorded(2, :lookup(2))), asked: [1] }
+}
+
+// The live version got each of these values for key 0, and the candidate needs just one.
+fn one_of(values: [Int]) -> Trial {
+  Trial { steps: values.map(value => :lookup(0, value)), rules: Rules { may_skip: any_key } }
+}
+
+fn follows_key(_request: Int, edit inputs: Replay<Doubles>) -> Int {
+  inputs.lookup(inputs.lookup(0))
+}
+
+test "a fetch that fails isn't tried again, and doesn't hide a pairing that matches without it" {
+  expect one_of([-1, -2, -1, 5]).judge(follows_key)
+    == Judged { verdict: :matching, asked: [-1, -2, 5] }
+  expect one_of([-1, -2, -1]).judge(follows_key)
+    == Judged { verdict: :undecided(:fetch_panicked, none), asked: [-1, -2] }
+}
+
+test "a fetch that fails in a later pairing leaves a wrong answer undecided" {
+  expect Trial { ..one_of([5, -1]), answer: 9 }.judge(follows_key)
+    == Judged { verdict: :undecided(:fetch_panicked, some(:answer(0))), asked: [5, -1] }
+}
+
+test "fetches that fail count toward the limits" {
+  limits = each(Limits { max_fetches: 2 }, Limits { fetch_time: 200ms })
+  expect Trial { ..one_of([-1, -2, 5]), limits }.judge(follows_key)
+    == Judged { verdict: :undecided(:fetch_panicked, none), asked: [-1, -2] }
+}
+
+fn broken_pair(_a: Int, _b: Int) -> Bool { panic("a bad rule") }
+
+fn broken_key(_key: Int) -> Bool { panic("a bad rule") }
+
+fn hanging_key(key: Int) -> Bool {
+  var even = key * 2
+  while even != 1 { even = (even + 2) % 1000 }
+  true
+}
+
+test "nothing is fetched if its rule panics or hangs" {
+  sim.allow_panics(2)
+  trial = Trial { ..one_of([1, 2, 3]), limits: Limits { cpu: 50ms } }
+  if each(true, false) {
+    expect Trial { may_fetch: broken_key }.judge((_, edit inputs) => inputs.lookup(1))
+      == Judged { verdict: :undecided(:rule_panicked, none), asked: [] }
+  } else {
+    expect Trial { ..trial, may_fetch: hanging_key }.judge(follows_key)
+      == Judged { verdict: :undecided(:out_of_time, none), asked: [] }
+  }
+}
+
+test "a faulty rule on fetching doesn't hide the candidate's own panic" {
+  sim.allow_panics(2)
+  expect Trial { may_fetch: broken_key }.judge((_, edit _) => panic("no tariff"))
+    == Judged { verdict: :diverging(:panicked), asked: [] }
+}
+
+test "another rule's panic is found after any number of fetches, and none comes after it" {
+  sim.allow_panics(30)
+  before = List.filled_by(each(0, 1, 8), n => n + 10)
+  trial = Trial {
+    steps: [:lookup(1, 0), :lookup(2, 0)],
+    rules: Rules { are_independent: broken_pair },
+  }
+
+  expect trial.judge((_, edit inputs) => ask_for(before + [2, 1, 9], edit inputs))
+    == Judged { verdict: :undecided(:rule_panicked, none), asked: before }
+}
+
+test "nothing is fetched for a pairing that only a faulty rule could allow" {
+  sim.allow_panics(30)
+  trial = Trial { ..one_of([5, 6]), answer: 9, rules: Rules { are_independent: broken_pair } }
+  expect trial.judge(follows_key)
+    == Judged { verdict: :undecided(:rule_panicked, some(:unused(1))), asked: [5] }
+}
