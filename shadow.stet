@@ -9,7 +9,7 @@ pub module
 import tasks
 import ./src/counts
 import ./src/divergence
-import ./src/follower { follow_ring }
+import ./src/follower { follow_ring, follow_ring_and_fetch }
 import ./src/judge
 import ./src/leader
 import ./src/packed
@@ -74,6 +74,23 @@ pub fn follow<S: Service>(
   report_undecided: concurrent fn(Undecided<S>) = ignore_undecided,
 ) uses tasks {
   follow_ring(ring, follower, candidate, report, report_undecided)
+}
+
+// Does what `follow` does, and also lets the candidate look up keys that the live version didn't.
+//
+// If `may_fetch` allows such a key, `fetch` is called for it on this thread, at most once for a
+// request. It may use ports and wait, within the follower's `Limits`. It runs later than the
+// request was served, so its value may not be the one that the live version would have got.
+pub fn follow_and_fetch<S: Service>(
+  ring: port Ring<S>,
+  follower: Follower<S>,
+  candidate: pure fn(S.Request, edit Replay<S>) -> S.Answer fails Halted,
+  take may_fetch: fn(S.Key) -> Bool,
+  fetch: concurrent fn(S.Key) -> S.Value,
+  report: concurrent fn(Divergence<S>),
+  report_undecided: concurrent fn(Undecided<S>) = ignore_undecided,
+) uses tasks {
+  follow_ring_and_fetch(ring, follower, candidate, may_fetch, fetch, report, report_undecided)
 }
 
 // Leaves an undecided request to the counts.

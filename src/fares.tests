@@ -17,7 +17,9 @@ fn Rising.read(edit self) -> Int {
 
 shared port Surge = Rising { read }
 
-with Surge = Rising {}
+shared port Ticks = Rising { read }
+
+with Surge = Rising {}, Ticks = Rising {}
 
 data Fares<packing> {}
 
@@ -32,10 +34,7 @@ Fares<packing> is Service {
   }
 
   // Each reading differs from the last.
-  fn now(self) -> Moment {
-    _ = tasks.sleep(1ms)
-    Clock.now()
-  }
+  fn now(self) -> Moment { Moment.from_ms(Ticks.read()) }
 
   fn lookup(self, key: Text) -> Int {
     match key {
@@ -58,6 +57,10 @@ fn fare<packing>(km: Int, script: Str, edit inputs: any Inputs<Fares<packing>>) 
       "base" => cents += inputs.lookup(word)
       "per_km" => cents += inputs.lookup(word) * km
       "surge" => cents = cents * 10 + inputs.lookup(word)
+      "airport" => cents += inputs.lookup(word)
+      "airport/" => cents += inputs.lookup("airport/{km}")
+      "zone" => cents += inputs.lookup("fee/{inputs.lookup(word)}")
+      "time" => cents += inputs.now().ms()
       "toll" => if km % 10 == 0 { _ = inputs.lookup(word) }
       "clock" => _ = inputs.now()
       "cent" => cents += 1
@@ -107,6 +110,26 @@ data Trial {
   requests: List<Int> = [3],
   capacity: shadow.Capacity = 1 << 20,
   listener: Listener = :present,
+  may_fetch: (fn(Text) -> Bool)? = none,
+  airport_fee: Int = 0,
+  limits: shadow.Limits = shadow.Limits {},
+  drain_time: Duration = 5s,
+}
+
+// The team's way to fetch, which adds a line for each call.
+fn Trial.fetch(self, key: Text) -> Int {
+  Team.add("fetching {key}")
+  match key {
+    "airport" => @airport_fee
+    "zone" => 7
+    "fee/7" => 40
+    "airport/10" => panic("no airport")
+    "airport/20" => {
+      _ = tasks.sleep(10s)
+      0
+    }
+    else => 0
+  }
 }
 
 // The team's function for undecided requests.
@@ -147,8 +170,23 @@ fn Trial.run_on<packing>(self, ring: port Ring<Fares<packing>>) -> Told {
 
   ring.close()
   with Team = Lines {} {
-    follower = Follower<Fares<packing>> { rules: rules_of<packing>(@rules) }
-    if @listener is :absent {
+    follower = Follower<Fares<packing>> {
+      rules: rules_of<packing>(@rules),
+      limits: @limits,
+      drain_time: @drain_time,
+    }
+
+    if @may_fetch is some(may_fetch) {
+      shadow.follow_and_fetch(
+        ring,
+        follower,
+        (km, edit inputs) => fare<packing>(km, @candidate, edit inputs),
+        may_fetch,
+        key => @fetch(key),
+        divergence => Team.add("{divergence}; {describe(divergence.trace)}"),
+        found => @listener.hear(found),
+      )
+    } else if @listener is :absent {
       shadow.follow(
         ring,
         follower,
@@ -310,4 +348,127 @@ test "a repeat gets the last of the recorded values, and counts as a call" {
     ("surge surge ?surge clock", diverged("asked for the clock (call 3), which wasn't recorded")),
   )
   expect Trial { live: "surge surge", candidate, rules: [:repeat("surge")] }.run() == told
+}
+
+// ## Fetched lookups
+
+fn fetching(prefix: Str, candidate: Str) -> Trial {
+  Trial { candidate, rules: [], may_fetch: has_prefix(_, prefix) }
+}
+
+// A divergence still has the live version's trace.
+fn Told.after_fetching(self, keys: [Str]) -> Told {
+  reported = if @counts == one_diverging { ["{@lines[0]}; {usual_trace}"].list() } else { @lines }
+  Told { ..self, lines: keys.map(key => "fetching {key}") + reported }
+}
+
+test "a key that's in the record isn't fetched" {
+  expect fetching("base", "base per_km ?base").run()
+    == diverged("asked for base (call 2), which wasn't recorded").after_fetching([])
+}
+
+test "a new key is fetched once for each request, and reported beside the live trace" {
+  trial = fetching("", "base airport per_km ?airport")
+  match each("free", "dear", "twice") {
+    "free" => expect trial.run() == matched.after_fetching(["airport"])
+    "dear" => expect Trial { ..trial, airport_fee: 300 }.run()
+      == diverged("answered 910 instead of 610 (fetched airport = 300)").after_fetching(["airport"])
+    else => expect Trial { ..trial, requests: [3, 3] }.run()
+      == Told { counts: Counts { finished: 2, matching: 2 } }.after_fetching(["airport", "airport"])
+  }
+}
+
+test "one fetched value may decide the next key" {
+  (prefix, line, keys) = each<(Str, Str, List<Str>)>(
+    ("", "answered 650 instead of 610 (fetched zone = 7, fee/7 = 40)", ["zone", "fee/7"]),
+    ("zone", "asked for fee/7 (call 3), which wasn't recorded (fetched zone = 7)", ["zone"]),
+  )
+  expect fetching(prefix, "base per_km zone").run() == diverged(line).after_fetching(keys)
+}
+
+test "a fetch doesn't excuse recorded steps that are moved" {
+  (rules, told) = each<(List<Rule>, Told)>(
+    ([], diverged("asked for base (step 0) after per_km (step 1) (fetched airport = 0)")),
+    ([:sound_swap], matched),
+  )
+  expect Trial { ..fetching("airport", "airport per_km base"), rules }.run()
+    == told.after_fetching(["airport"])
+}
+
+test "each clock reading is still tried, with one fetch for them all" {
+  trial = Trial { ..fetching("airport", "time airport"), live: "clock time", rules: [:skip_clock] }
+  expect trial.run() == matched.after_fetching(["airport"])
+}
+
+fn thirty_airports() -> Trial {
+  Trial { ..fetching("airport/", "base per_km airport/"), requests: List.filled_by(30, n => n + 1) }
+}
+
+fn undecided_lines(km: Int, reason: Str) -> List<Text> {
+  ["{km}: undecided because {reason}", "base=250 per_km=120 gave {250 + 120 * km}"]
+}
+
+test "a fetch that panics or takes too long costs only its request" {
+  sim.allow_panics(1)
+  start = Clock.monotonic()
+  trial = thirty_airports()
+  lines = trial.requests.flat_map(
+    km => ["fetching airport/{km}"].list() + match km {
+      10 => undecided_lines(km, "a fetch panicked")
+      20 => undecided_lines(km, "a fetch took too long")
+      else => []
+    }
+  )
+
+  expect trial.run() == Told {
+    counts: Counts { finished: 30, matching: 28, skipped: Skipped { undecided: 2 } },
+    lines,
+  }
+
+  expect Clock.monotonic() - start < 2s
+}
+
+fn is_broken(_key: Text) -> Bool { panic("a bad rule") }
+
+test "if the rule on fetching panics, every request is undecided and nothing is fetched" {
+  sim.allow_panics(30)
+  trial = Trial { ..thirty_airports(), may_fetch: is_broken }
+  expect trial.run() == Told {
+    counts: Counts { finished: 30, skipped: Skipped { undecided: 30 } },
+    lines: trial.requests.flat_map(km => undecided_lines(km, "a rule panicked")),
+  }
+}
+
+test "a request may have 100 fetches, which use up no replays" {
+  sim.set_max_delay(0ms)
+  keys = List.filled_by(each(100, 101), n => "k{n}")
+  trial = Trial {
+    ..fetching("k", "base per_km {keys.join(" ")}"),
+    limits: shadow.Limits { max_replays: 2 },
+  }
+
+  fetched = keys[..100].map(key => "{key} = 0").join(", ")
+  too_many = Told {
+    counts: one_undecided,
+    lines: undecided_lines(3, "it needs too many fetches (fetched {fetched})"),
+  }
+
+  told = if keys.size == 100 { matched } else { too_many }
+  expect trial.run() == told.after_fetching(keys[..100].map(key => key[..]))
+}
+
+test "the drain time ends a fetch that's waiting" {
+  start = Clock.monotonic()
+  trial = Trial {
+    ..fetching("", "base per_km airport/20 k1"),
+    limits: shadow.Limits { fetch_time: 1h },
+    drain_time: 100ms,
+  }
+
+  expect trial.run() == Told {
+    counts: Counts { finished: 1, skipped: Skipped { closed: 1 } },
+    lines: ["fetching airport/20"],
+  }
+
+  expect Clock.monotonic() - start < 2s
 }

@@ -4,7 +4,8 @@ import tasks
 import ./byte_ring { Block, new_block }
 import ./counts { Tally }
 import ./divergence { Divergence }
-import ./fetches { Fetches }
+import ./fetcher { attempt_fetch, with_stopwatch }
+import ./fetches { Attempt, Fetches, KeyRule }
 import ./framing { cuts_lose_no_record, leftover, record_count }
 import ./judge { Interrupted, Limits, judge_request, read_trace, screen }
 import ./replay { Halted, Replay }
@@ -34,17 +35,46 @@ pub fn follow_ring<S: Service>(
   candidate: pure fn(S.Request, edit Replay<S>) -> S.Answer fails Halted,
   report: concurrent fn(Divergence<S>),
   report_undecided: concurrent fn(Undecided<S>),
+  may_fetch: read KeyRule<S>? = none,
+  fetch: fn(S.Key, Duration) -> Attempt<S> fails Interrupted = never_fetch,
 ) uses tasks {
   if not ring.attach_follower() { panic("a ring can have only one follower") }
 
   tasks.cancel_when(
-    () => follower.empty_ring(ring, candidate, report, report_undecided),
+    () => follower.empty_ring(ring, candidate, report, report_undecided, may_fetch, fetch),
     () => {
       while ring.is_open() and tasks.sleep(close_check_interval) is :woke {}
       _ = tasks.sleep(follower.drain_time)
     },
   )
   ring.abandon()
+}
+
+pub fn never_fetch<S: Service>(_key: S.Key, _time_left: Duration) -> Attempt<S> {
+  panic("there's no rule on fetching")
+}
+
+// Does the work of `shadow.follow_and_fetch`.
+pub fn follow_ring_and_fetch<S: Service>(
+  ring: port Ring<S>,
+  follower: Follower<S>,
+  candidate: pure fn(S.Request, edit Replay<S>) -> S.Answer fails Halted,
+  take may_fetch: KeyRule<S>,
+  fetch: concurrent fn(S.Key) -> S.Value,
+  report: concurrent fn(Divergence<S>),
+  report_undecided: concurrent fn(Undecided<S>),
+) uses tasks {
+  with_stopwatch(
+    () => follow_ring(
+      ring,
+      follower,
+      candidate,
+      report,
+      report_undecided,
+      may_fetch,
+      (key, time_left) => attempt_fetch<S>(key, time_left, follower.limits, fetch),
+    )
+  )
 }
 
 // Returns once the ring is closed and empty, or this task is canceled.
@@ -54,6 +84,8 @@ fn Follower.empty_ring(
   candidate: pure fn(S.Request, edit Replay<S>) -> S.Answer fails Halted,
   report: concurrent fn(Divergence<S>),
   report_undecided: concurrent fn(Undecided<S>),
+  may_fetch: read KeyRule<S>?,
+  fetch: fn(S.Key, Duration) -> Attempt<S> fails Interrupted,
 ) {
   var block: Block = new_block(), stream = List<u8>()
   spec var bytes_read: [u8] = []
@@ -73,6 +105,8 @@ fn Follower.empty_ring(
       candidate,
       report,
       report_undecided,
+      may_fetch,
+      fetch,
     ) catch Interrupted {} {
       is_interrupted = true
     }
@@ -95,6 +129,8 @@ fn Follower.replay_records(
   candidate: pure fn(S.Request, edit Replay<S>) -> S.Answer fails Halted,
   report: concurrent fn(Divergence<S>),
   report_undecided: concurrent fn(Undecided<S>),
+  may_fetch: read KeyRule<S>?,
+  fetch: fn(S.Key, Duration) -> Attempt<S> fails Interrupted,
 ) {
   // Each whole record gets one verdict. If it's interrupted, none gets more.
   spec owed = (old tally).total() + record_count(old stream)
@@ -112,7 +148,7 @@ fn Follower.replay_records(
       body = next_record(stream, edit at) else panic("only whole records are screened")
       if screened.doubtful.get(doubts) == position {
         doubts += 1
-        @judge_record(body, edit tally, candidate, report, report_undecided)
+        @judge_record(body, edit tally, candidate, report, report_undecided, may_fetch, fetch)
       } else {
         tally.matching += 1
       }
@@ -124,7 +160,7 @@ fn Follower.replay_records(
     // This holds in the loops above too, where the prover finds it by itself.
     invariant is_judged_up_to(stream, at, owed - tally.total())
 
-    @judge_record(body, edit tally, candidate, report, report_undecided)
+    @judge_record(body, edit tally, candidate, report, report_undecided, may_fetch, fetch)
   }
 
   stream.remove_range(0, at)
@@ -144,6 +180,8 @@ fn Follower.judge_record(
   candidate: pure fn(S.Request, edit Replay<S>) -> S.Answer fails Halted,
   report: concurrent fn(Divergence<S>),
   report_undecided: concurrent fn(Undecided<S>),
+  may_fetch: read KeyRule<S>?,
+  fetch: fn(S.Key, Duration) -> Attempt<S> fails Interrupted,
 ) {
   claim (old tally).total() <= tally.total() <= (old tally).total() + 1
   claim if succeeds { tally.total() == (old tally).total() + 1 }
@@ -160,27 +198,24 @@ fn Follower.judge_record(
     }
   }
 
-  var fetches = Fetches<S>.new(none)
-  match judge_request(
-    recorded,
-    @rules,
-    @limits,
-    edit fetches,
-    (_, _) => panic("there's no rule on fetching"),
-    candidate,
-  ) {
+  var fetches = Fetches<S>.new(may_fetch)
+  match judge_request(recorded, @rules, @limits, edit fetches, fetch, candidate) {
     :matching => tally.matching += 1
     :undecided(reason, possible_difference) => {
       tally.undecided += 1
       hand_over(
-        Undecided { trace: recorded, reason, possible_difference },
+        Undecided { trace: recorded, reason, possible_difference, fetched: fetches.values },
         @limits,
         report_undecided,
       )
     }
     :diverging(difference) => {
       tally.diverging += 1
-      hand_over(Divergence { trace: recorded, difference }, @limits, report)
+      hand_over(
+        Divergence { trace: recorded, difference, fetched: fetches.values },
+        @limits,
+        report,
+      )
     }
   }
 
