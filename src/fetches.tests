@@ -1,5 +1,5 @@
 import sim
-import ./helpers { Doubles, any_key, is_key, sum_of_lookups }
+import ./helpers { Doubles, any_key, is_key, never_ends, sum_of_lookups }
 import ./judge { Verdict, judge_request }
 import ./replay { Halted, Replay }
 import ./rules { Rules }
@@ -127,4 +127,54 @@ test "nothing is fetched for a pairing that only a faulty rule could allow" {
   trial = Trial { ..one_of([5, 6]), answer: 9, rules: Rules { are_independent: broken_pair } }
   expect trial.judge(follows_key)
     == Judged { verdict: :undecided(:rule_panicked, some(:unused(1))), asked: [5] }
+}
+
+// ## Candidates that catch the halt for a fetch
+
+test "a candidate that catches each halt and carries on gets the same verdict" {
+  answer = each(0, 9)
+  judged = Trial { answer }.judge(
+    (_, edit inputs) => (inputs.lookup(1) catch _ { 4 }) + (inputs.lookup(2) catch _ { 5 })
+  )
+  expect judged == Judged {
+    verdict: if answer == 0 { :matching } else { :diverging(:answer(0)) },
+    asked: [1, 2],
+  }
+}
+
+test "one that then panics isn't blamed, in any pairing and with any limit on memory" {
+  sim.allow_panics(30)
+  limits = Limits { memory: each(1 << 20, Size.max_items()) }
+  judged = Trial { ..one_of(each<List<Int>>([1], [1, 2])), limits }.judge(
+    (_, edit inputs) => follows_key(0, edit inputs) catch _ { panic("a lookup failed") }
+  )
+  expect judged == Judged { verdict: :undecided(:panicked_at_halt, none), asked: [] }
+}
+
+test "nor is one that then hangs or hoards memory" {
+  sim.allow_panics(2)
+  hangs = each(true, false)
+  limits = Limits { cpu: if hangs { 50ms } else { forever }, memory: 1 << 20 }
+  judged = Trial { limits }.judge((_, edit inputs) => inputs.lookup(1) catch _ {
+    if hangs {
+      never_ends(0, edit inputs)
+    } else {
+      List.filled_by(1000, n => List.filled(10_000, n)).size
+    }
+  })
+
+  reason: Reason = if hangs { :out_of_time } else { :out_of_memory }
+  expect judged == Judged { verdict: :undecided(reason, none), asked: [] }
+}
+
+test "one that panics or hangs by itself after a fetch diverges" {
+  sim.allow_panics(2)
+  hangs = each(true, false)
+  judged = Trial { limits: Limits { cpu: 50ms } }.judge((_, edit inputs) => {
+    fee = inputs.lookup(1)
+    if hangs { never_ends(fee, edit inputs) } else { 10 / fee }
+  })
+
+  expect judged
+    == Judged { verdict: :diverging(if hangs { :out_of_time } else { :panicked }), asked: [1] }
 }

@@ -5,7 +5,7 @@ import ./blame { panics_in_followers_turn, vet_rules }
 import ./divergence { Difference }
 import ./fetches { Attempt, Fetches }
 import ./repeats { most_forks, uncounted_forks }
-import ./replay { Halted, Outcome, Plan, Replay, run_candidate }
+import ./replay { Halted, Outcome, Plan, Replay, impossible_memory, run_candidate }
 import ./rules { Rules }
 import ./service { Service }
 import ./trace { Trace, next_record }
@@ -297,6 +297,7 @@ fn retry_without_rules<S: Service>(
     ..plan_for(none, limits, fetches),
     max_comparisons: max(trace.steps.size, spare),
     panics_at_limit: true,
+    at_new_key: if fetches.are_declared() { :panics } else { :parts },
   }
 
   history = if plan.allows_extras(rules) { trace.steps.size * history_bytes_per_step } else { 0 }
@@ -336,8 +337,8 @@ fn try_choices<S: Service>(
   }
 }
 
-// A candidate may catch the halt of a replay that gave up, and then panic. So where a replay could
-// give up, a panic only counts if it also happens with no limit on comparisons.
+// A candidate may catch the halt of a replay that gave up or asked for a fetch, and then panic. So
+// where a replay could do either, a panic only counts if it also happens in one that can't.
 fn try_plan<S: Service>(
   trace: Trace<S>,
   rules: Rules<S>,
@@ -349,9 +350,19 @@ fn try_plan<S: Service>(
   if outcome is not :parted(:panicked) { return outcome }
   if not plan.may_give_up(trace.steps.size, rules) { return outcome }
 
-  unlimited = Plan { ..plan, max_comparisons: Size.max_items() }
-  again = contain<S>(limits, () => run_candidate(trace, rules, unlimited, candidate))
-  if again is :parted(:panicked) { again } else { :gave_up }
+  asks = plan.at_new_key is :asks
+  unhalted = Plan {
+    ..plan,
+    max_comparisons: Size.max_items(),
+    at_new_key: if asks { :runs_out_of_memory } else { :parts },
+  }
+
+  bounded = Limits { ..limits, memory: min(limits.memory, impossible_memory / 2) }
+  match contain<S>(bounded, () => run_candidate(trace, rules, unhalted, candidate)) {
+    :parted(:panicked) => :parted(:panicked)
+    :parted(:out_of_memory) | :crowded_out if asks => :unfetched(:panicked_at_halt)
+    else => :gave_up
+  }
 }
 
 // The first `count` records of a stream, which all match but for those at these positions.

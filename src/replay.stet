@@ -31,6 +31,13 @@ internal type AtNewKey =
   | parts
   // It halts, so that the key can be fetched for the next replay. A pure candidate can't wait.
   | asks
+  // A candidate can catch a halt, but not these. Each shows whether a replay that was stopped in
+  // the other way, or for time, had come to such a key.
+  | panics
+  | runs_out_of_memory
+
+// What `runs_out_of_memory` asks for. The runtime refuses it without touching any.
+internal const impossible_memory = 1 << 41
 
 internal data Plan<S: Service> {
   // For each fork in turn, whether to move on to the later step. If this is none, each call gets

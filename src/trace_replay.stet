@@ -11,7 +11,7 @@ import ./pairing {
   treats_repeats_alike,
 }
 import ./repeats { is_interchangeable }
-import ./replay { Halted, Outcome, Plan }
+import ./replay { Halted, Outcome, Plan, impossible_memory }
 import ./rules { Rules }
 import ./service { Inputs, Service }
 import ./trace { Call, Step }
@@ -163,6 +163,12 @@ fn TraceReplay.halt_at_new_key(edit self, key: S.Key) -> never {
   match @plan.at_new_key {
     :parts => @refuse(:lookup(key))
     :asks => @halt(:new_key(@calls_answered(), key))
+    :panics => panic("a replay came to a key that wasn't fetched, so it's undecided")
+    :runs_out_of_memory => {
+      var hoard = List<u8>()
+      hoard.reserve(impossible_memory)
+      panic("a replay had no limit on its memory")
+    }
   }
 }
 

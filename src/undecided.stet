@@ -19,6 +19,8 @@ pub type Reason =
   | fetch_out_of_time
   | fetch_out_of_memory
   | too_many_fetches
+  // The candidate caught the halt that asks for a fetch, and panicked, so its key was lost.
+  | panicked_at_halt
 
 pub data Undecided<S: Service> {
   // What the live version did.
@@ -53,4 +55,5 @@ table describe_reason(reason: Reason) -> Str {
   :fetch_out_of_time    => "a fetch took too long"
   :fetch_out_of_memory  => "a fetch took too much memory"
   :too_many_fetches     => "it needs too many fetches"
+  :panicked_at_halt     => "the candidate caught a halted lookup and panicked"
 }

@@ -12,6 +12,7 @@ test text_of {
   :out_of_time, none          => "7: undecided because the follower ran out of time"
   :out_of_memory, none        => "7: undecided because the follower ran out of memory"
   :fetch_out_of_memory, none  => "7: undecided because a fetch took too much memory"
+  :panicked_at_halt, none     => "7: undecided because the candidate caught a halted lookup and panicked"
 }
 
 expect text_of(:too_many_replays, :unused(0))
