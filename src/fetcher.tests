@@ -4,7 +4,9 @@ import ./helpers { Doubles }
 // Gives the fetch 50 ms and 1 MiB.
 fn attempt(fetch: concurrent fn(Int) -> Int) -> Attempt<Doubles> {
   limits = Limits { memory: 1 << 20 }
-  with_stopwatch(() => attempt_fetch<Doubles>(7, 50ms, limits, fetch) catch _ { panic("canceled") })
+  with_stopwatch(() => attempt_fetch<Doubles>(7, 50ms, limits, 5s, () => true, fetch) catch _ {
+    panic("canceled")
+  })
 }
 
 test "a fetch is timed" {

@@ -72,7 +72,14 @@ pub fn follow_ring_and_fetch<S: Service>(
       report,
       report_undecided,
       may_fetch,
-      (key, time_left) => attempt_fetch<S>(key, time_left, follower.limits, fetch),
+      (key, time_left) => attempt_fetch<S>(
+        key,
+        time_left,
+        follower.limits,
+        follower.drain_time,
+        () => ring.is_open(),
+        fetch,
+      ),
     )
   )
 }

@@ -16,7 +16,7 @@ const screening_time = 1ms
 
 // How long a replay may keep the thread from its other tasks, such as the timer for `drain_time`. A
 // batch can't yield to them, so one that takes longer is stopped.
-const max_cpu_without_yielding = 1s
+internal const max_cpu_without_yielding = 1s
 
 // A generous guess at what a record grows to. Screening leaves one alone if decoding it might use
 // up the candidate's memory.
