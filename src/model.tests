@@ -4,10 +4,11 @@ import random
 import sim
 import ./counts { Counts, Skipped }
 import ./divergence { Divergence }
+import ./fetches { Fetches }
 import ./follower { Follower, follow_ring }
 import ./helpers { Doubles, PackedDoubles, stream_of, verdict_on }
-import ./judge { Limits, Verdict, screen }
-import ./replay { Replay }
+import ./judge { Limits, Verdict, judge_request, screen }
+import ./replay { Halted, Replay }
 import ./ring { Ring }
 import ./service { Inputs, Service }
 import ./rules { Rules }
@@ -461,6 +462,146 @@ test "each request that doesn't match is counted and handed over once, with its 
   }
 
   expect Told.add.calls.map(call => call.args.line) == owed
+}
+
+// ## Extra lookups
+
+// The rules of `case`, and sets of bits for the keys that may be repeated, that may be fetched, and
+// whose fetches panic.
+data Extended { case: Case, repeatable: Int, fetchable: Int, failing: Int }
+
+fn fetched_value(source: Int) -> Int { source % 3 }
+
+// What the candidate gets for a call that isn't paired with a step, if the rules allow one.
+fn Extended.extra_value(self, seen: [Reading], source: Int) -> Int? {
+  if source == 0 { return none }
+
+  recorded = @case.live.count(reading => reading.source == source)
+  if recorded == 0 {
+    is_fetched = has_source(source, @fetchable) and not has_source(source, @failing)
+    return if is_fetched { fetched_value(source) } else { none }
+  }
+
+  got = seen.filter(reading => reading.source == source)
+  if got.size >= recorded and has_source(source, @repeatable) {
+    got[got.size - 1].value
+  } else {
+    none
+  }
+}
+
+fn Extended.is_covered(self, seen: List<Reading> = [], pairing: List<Int> = []) -> Bool {
+  move = @case.next_move(seen)
+  :ask(source) = move else return move is :answer_right and @case.allows(pairing)
+  if @extra_value(seen, source) is some(value) {
+    return @is_covered(seen + [Reading { source, value }], pairing)
+  }
+
+  for at, reading in @case.live {
+    if reading.source == source
+        and not pairing.has(at)
+        and @is_covered(seen + [reading], pairing + [at]) {
+      return true
+    }
+  }
+
+  false
+}
+
+// Each script gains a few lookups, most of which expect the value that they'd be given.
+fn extended_case(edit rng: random.Rng, max_steps: Int = 6) -> Extended {
+  var case = branching_case(edit rng, max_steps)
+  for _ in 0..1 + rng.below(3) {
+    source = 1 + rng.below(sources - 1)
+    place = rng.below(max_steps + 2)
+    is_recorded = case.live.any(reading => reading.source == source)
+    for edit script in case.scripts {
+      at = min(place, script.size)
+      last = script[..at].last_where(reading => reading.source == source).map(each => each.value)
+      value = if is_recorded { last else rng.below(3) } else { fetched_value(source) }
+      script.insert(at, Reading { source, value })
+    }
+  }
+
+  Extended {
+    case,
+    repeatable: rng.below(1 << sources) | rng.below(1 << sources),
+    fetchable: rng.below(1 << sources) | rng.below(1 << sources),
+    failing: rng.below(1 << sources) & rng.below(1 << sources),
+  }
+}
+
+// Also checks each fetch that's made.
+fn Extended.verdict(
+  self,
+  candidate: pure fn(edit Replay<Doubles>) -> Int fails Halted,
+) -> Verdict<Doubles> {
+  may_fetch: fn(Int) -> Bool = has_source(_, @fetchable)
+  var fetches = Fetches<Doubles>.new(may_fetch), asked = List<Int>()
+  verdict = judge_request(
+    @case.recorded<Doubles>(),
+    Rules { ..@case.rules<Doubles>(), may_repeat: has_source(_, @repeatable) },
+    Limits {},
+    edit fetches,
+    (key, _) => {
+      asked.push(key)
+      if has_source(key, @failing) {
+        :failed(:fetch_panicked, 0s)
+      } else {
+        :got(fetched_value(key), 0s)
+      }
+    },
+    (_, edit inputs) => candidate(edit inputs),
+  )
+
+  expect Set.of(asked).size == asked.size
+  for key in asked {
+    expect has_source(key, @fetchable) and @case.live.all(reading => reading.source != key)
+    expect @case.scripts.any(script => script.any(reading => reading.source == key))
+  }
+
+  expect fetches.values.map(each => each.key) == asked.filter(key => not has_source(key, @failing))
+  verdict
+}
+
+test "with extra lookups, a request matches exactly when the rules cover it, and no failed fetch is blamed" (
+  seed: u32,
+) {
+  var rng = random.new(seed), by_repeat = 0, by_fetch = 0
+  for _ in 0..300 {
+    drawn = extended_case(edit rng)
+    verdict = drawn.verdict((edit inputs) => drawn.case.candidate(edit inputs))
+    is_covered = drawn.is_covered()
+    expect (drawn, verdict is :matching) == (drawn, is_covered)
+    if verdict is :diverging(_) {
+      expect (drawn, Extended { ..drawn, failing: 0 }.is_covered()) == (drawn, false)
+    }
+
+    if verdict is :undecided(reason, _) { expect reason is :fetch_panicked and drawn.failing != 0 }
+
+    // It makes no difference if the candidate catches a halt, and even gives the live answer.
+    expect drawn.verdict((edit inputs) => drawn.case.candidate(edit inputs) catch _ { 0 })
+      == verdict
+
+    by_repeat += Int(is_covered and not Extended { ..drawn, repeatable: 0 }.is_covered())
+    by_fetch += Int(is_covered and not Extended { ..drawn, fetchable: 0 }.is_covered())
+  }
+
+  expect by_repeat > 0 and by_fetch > 0
+}
+
+test "with extra lookups, a candidate that panics is never given the wrong verdict" (seed: u32) {
+  sim.allow_panics(1000)
+  var rng = random.new(seed)
+  for _ in 0..4 {
+    drawn = Extended { ..extended_case(edit rng, 4), failing: 0 }
+    temper = Temper.all[1 + rng.below(2)]
+    match drawn.verdict((edit inputs) => drawn.case.candidate_with(temper, edit inputs)) {
+      :undecided(reason, _) =>
+        expect reason is :panicked_at_halt and temper is :panics_if_wrong_or_halted
+      verdict => expect (drawn, verdict is :matching) == (drawn, drawn.is_covered())
+    }
+  }
 }
 
 // ## Long requests
