@@ -35,7 +35,7 @@ internal fn vet_rules<S: Service>(rules: Rules<S>, steps: [Step<S>], limits: Lim
   }
 
   if rules.declare_repeats()
-      and vetted.ask(limits, () => keys.count(key => rules.may_repeat(key))) is none {
+      and vetted.ask(limits, () => keys.count(key => rules.allow_repeating(key))) is none {
     vetted.lenient.may_repeat = all.may_repeat
   }
 

@@ -6,7 +6,7 @@
 import ./codec { is_same }
 import ./rules { Rules }
 import ./service { Service }
-import ./trace { Call, Step }
+import ./trace { Call, Fetched, Step }
 
 pub spec fn is_step_for<S: Service>(step: Step<S>, call: Call<S>) -> Bool {
   match call {
@@ -35,6 +35,10 @@ spec fn call_of<S: Service>(step: Step<S>) -> Call<S> {
 
 pub spec fn may_leave_out<S: Service>(rules: Rules<S>, step: Step<S>) -> Bool {
   if step is :lookup(key, _) { rules.may_skip(key) } else { rules.may_skip_clock }
+}
+
+pub spec fn may_ask_again<S: Service>(rules: Rules<S>, key: S.Key) -> Bool {
+  rules.may_repeat is some(may_repeat) and may_repeat(key)
 }
 
 // Whether step `at` is unused, and may come after each used one that was recorded later.
@@ -68,6 +72,34 @@ pub spec fn is_allowed<S: Service>(
 
 pub spec fn may_leave_rest<S: Service>(steps: [Step<S>], rules: Rules<S>, pairing: [Size]) -> Bool {
   every at, step in steps { pairing.has(at) or may_leave_out(rules, step) }
+}
+
+pub spec fn is_recorded<S: Service>(steps: [Step<S>], call: Call<S>) -> Bool {
+  any step in steps { is_step_for(step, call) }
+}
+
+pub spec fn is_fetched<S: Service>(fetched: [Fetched<S>], key: S.Key) -> Bool {
+  any each in fetched { is_same(key, each.key) }
+}
+
+// Whether the candidate has made this call as often as the live version did, and last got step `at`
+// for it.
+pub spec fn is_used_up<S: Service>(
+  steps: [Step<S>],
+  pairing: [Size],
+  call: Call<S>,
+  at: Int,
+) -> Bool {
+  (every other, step in steps {
+    if is_step_for(step, call) { pairing.has(other) }
+  })
+    and 0 <= at < steps.size
+    and is_step_for(steps[at], call)
+    and any n in 0..pairing.size {
+      pairing[n] == at and every later in n + 1..pairing.size {
+        pairing[later] < steps.size and not is_step_for(steps[pairing[later]], call)
+      }
+    }
 }
 
 // This only fails if a rule tells apart two keys that are equal, such as 0.0 and -0.0.

@@ -15,15 +15,16 @@ pub data Rules<S: Service> {
   // Whether the candidate may leave clock readings out.
   may_skip_clock: Bool = false,
   // Whether the candidate may look a recorded key up more often than the live version did. Each
-  // further lookup gets the value that the candidate last got for it.
-  may_repeat: fn(S.Key) -> Bool = no_key,
+  // further lookup gets the value that the candidate last got for it. Without this rule, a
+  // replay is spared remembering those.
+  may_repeat: (fn(S.Key) -> Bool)? = none,
 }
 
 fn no_pair<K>(_a: K, _b: K) -> Bool { false }
 
 fn no_key<K>(_key: K) -> Bool { false }
 
-internal fn Rules.declare_repeats(self) -> Bool { @may_repeat != Rules<S> {}.may_repeat }
+internal fn Rules.declare_repeats(self) -> Bool { @may_repeat is not none }
 
 // These cost next to nothing to ask. They only allow repeats if there's a rule on those.
 internal fn Rules.allowing_all(self) -> Rules<S> {
@@ -32,7 +33,7 @@ internal fn Rules.allowing_all(self) -> Rules<S> {
     is_independent_of_clock: every_key,
     may_skip: every_key,
     may_skip_clock: true,
-    may_repeat: if @declare_repeats() { every_key } else { no_key },
+    may_repeat: if @declare_repeats() { every_key } else { none },
   }
 }
 
@@ -57,4 +58,8 @@ internal fn Rules.allow_skipping(self, step: Step<S>) -> Bool {
     :clock(_) => @may_skip_clock
     :lookup(key, _) => @may_skip(key)
   }
+}
+
+internal fn Rules.allow_repeating(self, key: S.Key) -> Bool {
+  @may_repeat is some(rule) and rule(key)
 }

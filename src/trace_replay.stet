@@ -7,8 +7,8 @@
 
 import ./codec { is_same }
 import ./pairing {
-  is_allowed, is_step_for, may_come_next, may_leave_out, may_leave_rest, may_swap,
-  treats_repeats_alike,
+  is_allowed, is_fetched, is_recorded, is_step_for, is_used_up, may_ask_again, may_come_next,
+  may_leave_out, may_leave_rest, may_swap, treats_repeats_alike,
 }
 import ./repeats { is_interchangeable }
 import ./replay { Halted, Outcome, Plan, impossible_memory }
@@ -43,6 +43,8 @@ pub unique type TraceReplay<S: Service> {
     every before in 0..n { @passed[before] < at }
   }
   claim every at: Size { @paired.has(at) == (at < @next and not @passed.has(at)) }
+  claim @keeps_history == @plan.allows_extras(@rules)
+    and @history == if @keeps_history { @paired } else { [] }
 
 internal fn TraceReplay.new(steps: [Step<S>], rules: Rules<S>, plan: Plan<S>) -> TraceReplay<S> {
   TraceReplay { steps, rules, plan, keeps_history: plan.allows_extras(rules) }
@@ -54,6 +56,8 @@ pub TraceReplay<S> is Inputs<S> {
       @calls == old @calls + [:clock] and @last_step() is :clock(reading) and reading == result
     }
 
+    claim if @has_parted_since(old self) { @allows_no_step_for(:clock) }
+
     at = @pair(:clock) else @refuse(:clock)
     :clock(reading) = @steps[at] else panic("a clock reading was paired with a lookup")
     reading
@@ -61,9 +65,22 @@ pub TraceReplay<S> is Inputs<S> {
 
   fn lookup(edit self, key: S.Key) -> S.Value fails Halted {
     claim if succeeds {
-      identical(@calls, old @calls + [:lookup(key)])
-        and @last_step() is :lookup(_, value)
-        and identical(value, result)
+      if @extras == old @extras {
+        identical(@calls, old @calls + [:lookup(key)])
+          and @last_step() is :lookup(_, value)
+          and identical(value, result)
+      } else {
+        @extras == old @extras + 1 and @paired == old @paired and @allows_extra(key, result)
+      }
+    }
+
+    claim if @has_parted_since(old self) {
+      @allows_no_step_for(:lookup(key)) and @refuses_extra(key)
+    }
+
+    // It only asks for the candidate's key to be fetched, and only if it has no value for it.
+    claim if old @halted_with is none and @halted_with is some(:new_key(_, asked)) {
+      identical(asked, key) and @is_new(key)
     }
 
     at = @pair(:lookup(key)) else return @extra_lookup(key)
@@ -73,6 +90,42 @@ pub TraceReplay<S> is Inputs<S> {
 }
 
 spec fn TraceReplay.last_step(self) -> Step<S>? { @steps.get(try @paired.last()) }
+
+spec fn TraceReplay.has_parted_since(self, before: TraceReplay<S>) -> Bool {
+  before.halted_with is none and @halted_with is some(:parted(_))
+}
+
+spec fn TraceReplay.allows_no_step_for(self, call: Call<S>) -> Bool {
+  not treats_repeats_alike(@steps, @rules) or every at, step in @steps {
+    not (is_step_for(step, call) and may_come_next(@steps, @rules, @paired, at))
+  }
+}
+
+spec fn TraceReplay.is_new(self, key: S.Key) -> Bool {
+  not is_recorded(@steps, :lookup(key)) and not is_fetched(@plan.fetched, key)
+}
+
+// Whether this value was fetched for the key, or is the one that a repeat of it may get.
+spec fn TraceReplay.allows_extra(self, key: S.Key, value: S.Value) -> Bool {
+  (any each in @plan.fetched { is_same(key, each.key) and identical(each.value, value) })
+    or any at, step in @steps {
+      is_used_up(@steps, @paired, :lookup(key), at)
+        and step is :lookup(recorded, got)
+        and may_ask_again(@rules, recorded)
+        and identical(got, value)
+    }
+}
+
+// Whether the key may not be repeated now, or isn't in the record and there's no way to fetch it.
+spec fn TraceReplay.refuses_extra(self, key: S.Key) -> Bool {
+  if not is_recorded(@steps, :lookup(key)) { return @is_new(key) and @plan.at_new_key is :parts }
+
+  every at, step in @steps {
+    if is_used_up(@steps, @paired, :lookup(key), at) and step is :lookup(recorded, _) {
+      not may_ask_again(@rules, recorded)
+    }
+  }
+}
 
 // Uses up a step that answers `call`, and returns its index, or none if no such step is left.
 fn TraceReplay.pair(edit self, call: Call<S>) -> Size? {
@@ -87,12 +140,8 @@ fn TraceReplay.pair(edit self, call: Call<S>) -> Size? {
   }
 
   // A call is only called a difference if the rules allow it none of the steps.
-  claim if old @halted_with is none
-      and @halted_with is some(:parted(_))
-      and treats_repeats_alike(@steps, @rules) {
-    every at, step in @steps {
-      not (is_step_for(step, call) and may_come_next(@steps, @rules, @paired, at))
-    }
+  claim if @has_parted_since(old self) {
+    @allows_no_step_for(call) and any at in 0..@steps.size { @is_free_for(call, at) }
   }
 
   // Nor is it refused for another reason, unless it's past the limit or has a choice to make.
@@ -100,7 +149,8 @@ fn TraceReplay.pair(edit self, call: Call<S>) -> Size? {
     match @halted_with {
       some(:gave_up) => old @comparisons > @plan.max_comparisons
       some(:forked) => @plan.choices is not none
-      else => true
+      some(:parted(_)) | none => true
+      else => false
     }
   }
 
@@ -127,6 +177,27 @@ fn TraceReplay.pair(edit self, call: Call<S>) -> Size? {
 
 // Answers a lookup for which no step is left.
 fn TraceReplay.extra_lookup(edit self, key: S.Key) -> S.Value {
+  proved require @halted_with is none
+  proved require every at in 0..@steps.size { not @is_free_for(:lookup(key), at) }
+  claim identical(self, TraceReplay {
+    ..old self,
+    comparisons: @comparisons,
+    extras: @extras,
+    halted_with: @halted_with,
+  })
+
+  claim if succeeds {
+    @extras == old @extras + 1 and @halted_with is none and @allows_extra(key, result)
+  }
+
+  claim if fails {
+    match @halted_with {
+      some(:parted(_)) => @refuses_extra(key)
+      some(:new_key(_, asked)) => identical(asked, key) and @is_new(key)
+      else => false
+    }
+  }
+
   if @find_fetched(key) is some(at) {
     @extras += 1
     return @plan.fetched[at].value
@@ -136,12 +207,19 @@ fn TraceReplay.extra_lookup(edit self, key: S.Key) -> S.Value {
   :lookup(recorded, value) = @steps[at] else panic("a lookup was paired with a clock reading")
 
   // Equal keys may differ, and it's the record's that blame.stet tries the rule on.
-  if not @rules.may_repeat(recorded) { @refuse(:lookup(key)) }
+  if not @rules.allow_repeating(recorded) { @refuse(:lookup(key)) }
   @extras += 1
   value
 }
 
 fn TraceReplay.find_fetched(edit self, key: S.Key) -> Size? {
+  claim match result {
+    some(at) => at < @plan.fetched.size and is_same(key, @plan.fetched[at].key)
+    none => not is_fetched(@plan.fetched, key)
+  }
+
+  claim identical(self, TraceReplay { ..old self, comparisons: @comparisons })
+
   for at, fetched in @plan.fetched {
     @comparisons += 1
     if is_same(key, fetched.key) { return at }
@@ -151,6 +229,14 @@ fn TraceReplay.find_fetched(edit self, key: S.Key) -> Size? {
 }
 
 fn TraceReplay.last_used_for(edit self, call: Call<S>) -> Size? {
+  proved require every at in 0..@steps.size { not @is_free_for(call, at) }
+  claim match result {
+    some(at) => is_used_up(@steps, @paired, call, at)
+    none => not @keeps_history or not is_recorded(@steps, call)
+  }
+
+  claim identical(self, TraceReplay { ..old self, comparisons: @comparisons })
+
   for at in reverse @history {
     @comparisons += 1
     if answers(@steps[at], call) { return at }
