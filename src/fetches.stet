@@ -39,6 +39,17 @@ internal fn Fetches.supply(
   limits: Limits,
   fetch: fn(S.Key, Duration) -> Attempt<S> fails Interrupted,
 ) -> Supply {
+  // A value is only kept if the rule allows its key, and there's room under the limit.
+  claim if succeeds and result is :fetched {
+    @may_fetch is some(rule)
+      and rule(key)
+      and old @values.size + old @failures.size < limits.max_fetches
+      and @values.size == old @values.size + 1
+      and identical(@values[old @values.size].key, key)
+  } else {
+    identical(@values, old @values)
+  }
+
   if @earlier_failure(key, limits) is some(reason) { return :failed(reason) }
 
   may_fetch = @may_fetch else return :refused
