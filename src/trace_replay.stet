@@ -63,7 +63,8 @@ pub TraceReplay<S> is Inputs<S> {
     reading
   }
 
-  fn lookup(edit self, key: S.Key) -> S.Value fails Halted {
+  // As a call of its own, this adds half a percent to the follower's work.
+  inline fn lookup(edit self, key: S.Key) -> S.Value fails Halted {
     claim if succeeds {
       if @extras == old @extras {
         identical(@calls, old @calls + [:lookup(key)])
