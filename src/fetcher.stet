@@ -8,6 +8,9 @@ import ./service { Service }
 // The runtime takes a much longer deadline for none at all.
 const stopwatch_span = 30 * 365 * 24h
 
+// A fetch whose wait was cut short gets this long to return, so that only a hung one is stopped.
+const time_to_return = 50ms
+
 // The package may not read a clock, so it times fetches by what's left of a deadline that never
 // comes. That's in whole milliseconds, and quick fetches only add up if they share one deadline.
 internal fn with_stopwatch<R>(work: fn() -> R) -> R { tasks.limit_waits(stopwatch_span, work) }
@@ -29,7 +32,7 @@ internal fn attempt_fetch<S: Service>(
   contained = tasks.Limits {
     cpu: :per_slice(if longest_run < time_left { longest_run } else { forever }),
     memory: limits.memory,
-    stop_after_cancel: 0s,
+    stop_after_cancel: time_to_return,
   }
 
   start = tasks.deadline_left()
