@@ -1,7 +1,7 @@
 # Notes
 
 ## Open questions
-None.
+- Should a fetch be allowed to compute without waiting for longer than `drain_time`? The runtime can't pause one, so it can't both run on and be ended by the drain time. Today the drain time wins: the fetch is stopped after `drain_time` of such work, or 1 s if that's longer. With the default limits this never comes up.
 
 ## Rules that must always hold
 1. Only the leader's answer ever reaches the caller, whatever the candidate does.
@@ -20,18 +20,17 @@ None.
 - A request whose record is larger than the ring, or has a value nested too deeply to write, is answered and skipped.
 - A request whose record panics as the follower reads it is skipped as unreadable. If reading it, or comparing its keys, passes the limits, it's skipped as undecided.
 - A request on which the live version panics never finishes, so it isn't counted.
-- A candidate that makes a lookup more often than the live version did diverges, unless that key may be repeated. Each further lookup then gets the value that the candidate last got for it.
-- A fetched key may be asked for again without a rule on repeats. Neither kind of extra lookup needs a rule on order, and each counts in a call's number.
+- A candidate that looks a recorded key up more often than the live version did diverges, unless that key may be repeated. A fetched key may be asked for again without that rule.
 - All the pairings of a request share its fetched values and its limits on fetching, and a report lists them all. A fetch that failed counts toward those limits, and isn't listed or tried again.
-- A request still matches if one pairing comes to a fetch that fails, and another matches without it.
 - A key that the rule refuses is a divergence, even once the limits on fetching are used up.
-- A candidate that catches the halt at a key that isn't in the record, and then panics or hangs, is undecided if any key may be fetched. It's never blamed, since the halt may have been for a fetch.
+- Nothing is fetched for a call that the candidate would only come to if a faulty rule allowed everything. That request is undecided.
+- The rule on fetching has the limits to itself each time that it's asked, and its time isn't part of `fetch_time`.
 - Two lookups of one key may swap only if the key is declared independent of itself. Two clock readings never swap.
 - A request that diverges may be replayed several times, so a candidate's panic may be logged more than once. It's reported once, with the difference that's found when each call gets the earliest value that the rules allow.
 - A request is only called out of time or memory after a replay by itself, in which the rules aren't asked and few steps are compared. If only that work passed a limit, or that replay would compare too many steps, the request is skipped as undecided. A batch that passes a limit, or 1 s of CPU time, is logged by the runtime, and its requests are then replayed one at a time.
 - A request that has several allowed values to try is skipped as undecided if a try runs out of time, since each might take as long, or if one runs out of memory and no other matches.
 - A candidate that panics on a request with very many allowed values to try, such as ten readings of a clock that may be skipped, is skipped as undecided unless one try matches. It may have caught a `Halted` where the follower stopped to choose, so it only diverges once every way has been tried.
-- After a replay panics, each rule is asked about all of the request's keys, for up to 1 s. So the log may show a rule's panic that no call needed.
+- After a replay panics, each rule but the one on fetching is asked about all of the request's keys, for up to 1 s. So the log may show a rule's panic that no call needed.
 - A request whose earliest pairing comes to a rule that panics is undecided, even if the candidate would have gone wrong afterward. It still matches if another pairing does without that answer.
 - If the live version repeated a call, or made over about 1,500, the rules are asked about each step before any other pairing is tried. If one panics there, a request that didn't match at first is undecided, unless the candidate panicked by itself.
 - A report of a divergence that panics, passes the limits or is still running when `drain_time` ends is lost, and its request still counts as diverging.

@@ -11,7 +11,7 @@ pub data Skipped {
   // A recorded value didn't read back from its bytes.
   unreadable: Size = 0,
   // Reading the record, or finding out whether the rules cover a difference, would have passed the
-  // follower's limits, or needed a rule that panics.
+  // follower's limits, or needed a rule that panics or a fetch that failed.
   undecided: Size = 0,
   // The ring was closed, or the follower was canceled before it got to the request.
   closed: Size = 0,
