@@ -1,7 +1,7 @@
 # Notes
 
 ## Open questions
-- Should a fetch be allowed to compute without waiting for longer than `drain_time`? The runtime can't pause one, so it can't both run on and be ended by the drain time. Today the drain time wins: the fetch is stopped after `drain_time` of such work, or 1 s if that's longer. With the default limits this never comes up.
+- Should a ring that drops its oldest requests also drop those that the follower has taken, but not yet replayed? The follower takes up to 32 KiB of records at a time. Today those are no longer "waiting in the ring", so they're all replayed, and a slow fetch ages the last of them by the time that the rest take.
 
 ## Rules that must always hold
 1. Only the leader's answer ever reaches the caller, whatever the candidate does.
@@ -14,10 +14,13 @@
 8. Every undecided request whose record was read is handed over once, unless that call itself is lost, and it's counted once, as skipped.
 9. A key that's in the record is never fetched. Any other is fetched only if the candidate asks for it and its rule allows, and at most once for a request.
 10. A fetch that fails is never held against the candidate, and never reaches the caller.
+11. A request that's waiting in the ring is only dropped to make room for a newer one, and only if the ring was made to drop its oldest. It's never reported, and nothing is fetched for it.
+12. Making room takes no longer in a larger ring.
 
 ## Other rules
-- A full ring drops the newest request. A smaller one that comes later may still fit.
-- A request whose record is larger than the ring, or has a value nested too deeply to write, is answered and skipped.
+- Unless it was made to drop its oldest, a full ring drops the newest request. A smaller one that comes later may still fit.
+- A request that the follower has taken only a part of is still waiting in the ring, so it's dropped first, and whole.
+- A request whose record is larger than the ring, or has a value nested too deeply to write, is answered and skipped. It drops nothing, and nor does one that finishes after the ring is closed.
 - A request whose record panics as the follower reads it is skipped as unreadable. If reading it, or comparing its keys, passes the limits, it's skipped as undecided.
 - A request on which the live version panics never finishes, so it isn't counted.
 - A candidate that looks a recorded key up more often than the live version did diverges, unless that key may be repeated. A fetched key may be asked for again without that rule.
