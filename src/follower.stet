@@ -97,13 +97,17 @@ fn Follower.empty_ring(
   var block: Block = new_block(), stream = List<u8>()
   spec var bytes_read: [u8] = []
   spec var settled = 0
-  while ring.read(edit block) is some(count) {
+  while ring.read(edit block) is some(taken) {
     // The ring has had one verdict for each whole record that it gave, and the rest is still here.
     invariant settled == record_count(bytes_read) and stream == leftover(bytes_read)
 
-    stream.extend(block[..count])
-    proof cuts_lose_no_record(bytes_read, block[..count])
-    spec bytes_read = bytes_read + block[..count]
+    // What's left here is the start of a request that the ring has dropped, and counted.
+    if taken.follows_drop { stream.clear() }
+
+    bytes = block[taken.start..taken.end]
+    stream.extend(bytes)
+    proof cuts_lose_no_record(bytes_read, bytes)
+    spec bytes_read = bytes_read + bytes
 
     var tally = Tally {}, is_interrupted = false
     @replay_records(
@@ -124,7 +128,7 @@ fn Follower.empty_ring(
     }
 
     if is_interrupted { return }
-    if count < block.size and tasks.sleep(@poll_interval) is not :woke { return }
+    if taken.end < block.size and tasks.sleep(@poll_interval) is not :woke { return }
   }
 }
 

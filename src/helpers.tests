@@ -65,6 +65,14 @@ pub fn record_of<S: Service>(written: Trace<S>, edit writer: RecordWriter<S>) ->
   writer.record()
 }
 
+// A record of `size` bytes in all, whose body counts up from `mark`.
+pub fn record_sized(size: Int, mark: Int = 0) -> List<u8> {
+  var record = List<u8>()
+  record.put_le32(u32(size - 4))
+  for at in 0..size - 4 { record.push(u8((mark + at) % 251)) }
+  record
+}
+
 pub fn stream_of<S: Service>(traces: [Trace<S>]) -> List<u8> {
   var writer = RecordWriter<S>.new(1 << 30), stream = List<u8>()
   for written in traces {

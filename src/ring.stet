@@ -6,7 +6,7 @@ pub module
 // A panic under the ring's lock would end the process.
 must only panic explicitly
 
-import ./byte_ring { Block, ByteRing }
+import ./byte_ring { Block, ByteRing, Taken }
 import ./counts { Counts, Tally }
 import ./service { Service }
 
@@ -83,13 +83,13 @@ internal fn Ring.publish(edit self, record: [u8]?) {
 // Returns false if the ring has had a follower already. Two would each read parts of one record.
 internal fn Ring.attach_follower(edit self) -> Bool { not replace(edit @has_follower, true) }
 
-// Trades `out` for a block that starts with the oldest bytes, and returns their number, or none if
+// Trades `out` for the block with the oldest bytes, and returns where they are in it, or none if
 // there will never be any more. They may end partway through a record.
-internal fn Ring.read(edit self, edit out: Block) -> Size? {
+internal fn Ring.read(edit self, edit out: Block) -> Taken? {
   claim (result is none) == (@is_closed and old @records.size == 0)
-  claim if result is some(count) {
-    count == min(old @records.size, out.size)
-      and out[..count] + @records.contents() == (old @records).contents()
+  claim if result is some(taken) {
+    taken.end == min(taken.start + old @records.size, out.size)
+      and out[taken.start..taken.end] + @records.contents() == (old @records).contents()
   }
 
   claim terminates

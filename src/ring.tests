@@ -9,9 +9,9 @@ test "a full ring drops the newest request, and takes more once it has been read
   expect ring.counts() == Counts { finished: 2, pending: 1, skipped: Skipped { ring_full: 1 } }
 
   ring.publish("gh".bytes)
-  expect ring.read(edit out) == 5 and out.starts_with("abcgh")
+  expect ring.read(edit out) == Taken { end: 5 } and out.starts_with("abcgh")
   ring.publish("ijklm".bytes)
-  expect ring.read(edit out) == 5 and out.starts_with("ijklm")
+  expect ring.read(edit out) == Taken { end: 5 } and out.starts_with("ijklm")
 }
 
 test "a closed ring still gives up what it holds" {
@@ -19,7 +19,7 @@ test "a closed ring still gives up what it holds" {
   ring.publish("abc".bytes)
   ring.close()
   ring.publish("def".bytes)
-  expect ring.read(edit out) == 3
+  expect ring.read(edit out) == Taken { end: 3 }
   expect ring.read(edit out) is none
 
   ring.settle(Tally { matching: 1 })

@@ -16,7 +16,7 @@ fn main() {
     start = FineClock.nanos()
     while ring.push(out) {}
     filled = FineClock.nanos()
-    while ring.pop_into(edit out) > 0 {}
+    while ring.pop_into(edit out).end > 0 {}
     emptied = FineClock.nanos()
     copying_nanos = min(copying_nanos, filled - start)
     trading_nanos = min(trading_nanos, emptied - filled)
