@@ -35,6 +35,7 @@ pub fn packed_codec<S: Service of Packable>() -> Codec<S> { packed.packed_codec(
 // The leader's side.
 pub type Ring<S: Service> = ring.Ring<S>
 pub type Capacity = ring.Capacity
+pub type WhenFull = ring.WhenFull
 pub type Leader<S: Service> = leader.Leader<S>
 pub type Recorder<S: Service> = leader.Recorder<S>
 

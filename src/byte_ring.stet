@@ -109,8 +109,21 @@ pub fn ByteRing.pop_into(edit self, edit out: Block) -> Taken {
   taken
 }
 
+// Drops the oldest records until `wanted` bytes are free, and returns their number.
+pub fn ByteRing.make_room(edit self, wanted: Size) -> Size {
+  require @may_drop and wanted <= @capacity()
+
+  var dropped: Size = 0
+  while @size + wanted > @limit {
+    @drop_oldest()
+    dropped += 1
+  }
+
+  dropped
+}
+
 // Drops the oldest record, or what's left of it. This reads only its header.
-pub fn ByteRing.drop_oldest(edit self) {
+fn ByteRing.drop_oldest(edit self) {
   require @may_drop and @size > 0
 
   count = if @cut_size > 0 { @cut_size } else { header_size + @first_header() }

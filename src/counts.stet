@@ -4,7 +4,7 @@ pub module
 
 // Skipped requests, by cause.
 pub data Skipped {
-  // The follower had fallen behind.
+  // The follower had fallen behind, so there was no room, or a newer request took its place.
   ring_full: Size = 0,
   // The record was larger than the whole ring, or a value nested too deeply to be written.
   too_large: Size = 0,

@@ -13,6 +13,13 @@ import ./service { Service }
 // A ring's size in bytes. A record's length has to fit in 32 bits.
 pub type Capacity = Int where 1 <= it < 1 << 32
 
+// What a ring does with a finished request that it has no room for.
+pub type WhenFull =
+  // It skips that request.
+  | drop_newest
+  // It skips the oldest that are waiting, only as many as it takes, and keeps that request.
+  | drop_oldest
+
 // Make a `locked port` from this, and provide it around the call that starts the threads. S ties
 // the follower to the types that the leader wrote.
 pub port type Ring<S: Service> {
@@ -32,11 +39,11 @@ pub port type Ring<S: Service> {
   claim every method except [close, abandon] { @is_closed == old @is_closed }
   claim every method { @records.capacity() == (old @records).capacity() }
 
-pub fn Ring.new(capacity: Capacity) -> Ring<S> {
+pub fn Ring.new(capacity: Capacity, when_full: WhenFull = :drop_newest) -> Ring<S> {
   claim result.capacity() == capacity and result.records.size == 0
   claim not result.is_closed and result.totals.finished == 0
 
-  Ring { records: ByteRing.new(capacity) }
+  Ring { records: ByteRing.new(capacity, may_drop: when_full is :drop_oldest) }
 }
 
 pub fn Ring.capacity(self) -> Size { @records.capacity() }
@@ -53,8 +60,8 @@ pub fn Ring.close(edit self) { @is_closed = true }
 
 internal fn Ring.is_open(self) -> Bool { not @is_closed }
 
-// Counts a finished request, and queues its record if there's room for all of it. `record` is none
-// if the request was too large to record.
+// Counts a finished request, and queues its record if the ring has or may make room for all of it.
+// `record` is none if the request was too large to record.
 internal fn Ring.publish(edit self, record: [u8]?) {
   claim @totals.finished == old @totals.finished + 1
   claim if record is some(bytes)
@@ -74,6 +81,13 @@ internal fn Ring.publish(edit self, record: [u8]?) {
   if @is_closed {
     @totals.skipped.closed += 1
   } else if record is some(bytes) {
+    if @records.may_drop and bytes.size <= @capacity() {
+      dropped = @records.make_room(bytes.size)
+      if dropped > @totals.pending { panic("a request in the ring wasn't pending") }
+      @totals.pending -= dropped
+      @totals.skipped.ring_full += dropped
+    }
+
     if @records.push(bytes) { @totals.pending += 1 } else { @totals.skipped.ring_full += 1 }
   } else {
     @totals.skipped.too_large += 1

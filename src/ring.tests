@@ -1,6 +1,6 @@
 import tasks
 import ./counts { Skipped }
-import ./helpers { Doubles }
+import ./helpers { Doubles, record_sized }
 
 test "a full ring drops the newest request, and takes more once it has been read" {
   var ring = Ring<Doubles>.new(5), out: Block = byte_ring.new_block()
@@ -52,4 +52,28 @@ test "the follower's calls take no longer on a large ring" {
   })
 
   expect rounds == 200_000
+}
+
+// ## Dropping the oldest
+
+// A leader that was made for a larger ring can offer one.
+test "a record that could never fit drops nothing" {
+  var ring = Ring<Doubles>.new(20, :drop_oldest), out: Block = byte_ring.new_block()
+  ring.publish(record_sized(10)[..])
+  ring.publish(record_sized(21)[..])
+  expect ring.counts() == Counts { finished: 2, pending: 1, skipped: Skipped { ring_full: 1 } }
+  expect ring.read(edit out) == Taken { end: 10 }
+}
+
+// This takes a fraction of a second. A loop over the ring's 2,048 blocks for each drop would take
+// many.
+test "making room takes no longer in a large ring" {
+  counts = tasks.isolated(limits: tasks.Limits { cpu: :total(2s) }, () => {
+    var ring = Ring<Doubles>.new(64 << 20, :drop_oldest)
+    record = record_sized(256)
+    for _ in 0..1 << 20 { ring.publish(record[..]) }
+    ring.counts()
+  })
+
+  expect counts.pending == 1 << 18 and counts.skipped.ring_full == 3 << 18
 }
