@@ -40,9 +40,10 @@ fn wrong_when_odd(request: Int, edit inputs: any Inputs<SlowDoubles>) -> Int {
 
 test "overlapping requests on several threads get live answers, and are each counted once" {
   capacity = each(50, 1000)
+  when_full = each(WhenFull.all)
   simulate(
     only: [],
-    () => with Overlapping = Ring<SlowDoubles>.new(capacity), Reports = Reported {} {
+    () => with Overlapping = Ring<SlowDoubles>.new(capacity, when_full), Reports = Reported {} {
       cores.each(3, thread => if thread == 2 {
         follow(
           Overlapping,

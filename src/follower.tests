@@ -53,6 +53,17 @@ test "records that span several reads of the ring are replayed whole" {
   }
 }
 
+test "after a drop, the follower doesn't sleep while requests are waiting" {
+  with Shadowed = Ring<Doubles>.new(100_000, :drop_oldest) {
+    serve_all(List.filled(100, 700))
+    Shadowed.close()
+    follower = Follower<Doubles> { poll_interval: 1h, drain_time: 1m }
+    follow_ring(Shadowed, follower, sum_of_lookups, _ => {}, _ => {})
+    counts = Shadowed.counts()
+    expect counts.skipped.ring_full > 0 and counts.matching + counts.skipped.ring_full == 100
+  }
+}
+
 test "the follower outlives a report that panics" {
   sim.allow_panics(1)
   with Shadowed = Ring<Doubles>.new(1000) {

@@ -1,6 +1,7 @@
 import tasks
 import ./counts { Skipped }
 import ./helpers { Doubles, record_sized }
+import ./trace { next_record }
 
 test "a full ring drops the newest request, and takes more once it has been read" {
   var ring = Ring<Doubles>.new(5), out: Block = byte_ring.new_block()
@@ -76,4 +77,77 @@ test "making room takes no longer in a large ring" {
   })
 
   expect counts.pending == 1 << 18 and counts.skipped.ring_full == 3 << 18
+}
+
+// A plain list of the requests that are waiting. The follower may have a part of the first.
+data Model {
+  capacity: Int,
+  waiting: List<List<u8>> = [],
+  part: Int = 0,
+  given: List<List<u8>> = [],
+  dropped: Int = 0,
+}
+
+fn Model.bytes_waiting(self) -> Int { @waiting.sum(record => record.size) - @part }
+
+fn Model.publish(edit self, record: [u8]) {
+  if record.size > @capacity {
+    @dropped += 1
+    return
+  }
+
+  @waiting.push(record)
+  while @bytes_waiting() > @capacity {
+    _ = @waiting.remove(0)
+    @part = 0
+    @dropped += 1
+  }
+}
+
+fn Model.read(edit self, count: Int) {
+  @part += count
+  while @waiting.first() is some(record) and record.size <= @part {
+    @part -= record.size
+    @given.push(@waiting.remove(0))
+  }
+}
+
+// A record's size is near a number of quarter blocks, so that records and their headers often meet
+// the end of a block or of the room.
+type Quarters = Int where 0 <= it <= 10
+type Slack = Int where -4 <= it <= 4
+
+data Length { quarters: Quarters, slack: Slack }
+
+fn Length.bytes(self) -> Int {
+  (@quarters * byte_ring.block_size / 4 + @slack - 4).abs() + 4
+}
+
+test "it drops what a plain list of requests would" (room: Length, turns: [Length?; 24]) {
+  set_time_limit(120s)
+  capacity = room.bytes() + each(0, 2 * byte_ring.block_size)
+  var ring = Ring<Doubles>.new(capacity, :drop_oldest), model = Model { capacity }
+  var out: Block = byte_ring.new_block(), stream = List<u8>(), whole = List<u8>()
+  for mark, turn in turns.list() + List.filled(6, none) {
+    if turn is some(length) {
+      record = record_sized(length.bytes(), mark)
+      ring.publish(record[..])
+      model.publish(record)
+    } else {
+      taken = ring.read(edit out) else panic("it's open")
+      if taken.follows_drop { stream.clear() }
+      stream.extend(out[taken.start..taken.end])
+      model.read(taken.end - taken.start)
+
+      var at = 0
+      while next_record(stream, edit at) is not none {}
+      whole.extend(stream[..at])
+      stream.remove_range(0, at)
+    }
+
+    expect ring.counts().pending == model.waiting.size + model.given.size
+    expect ring.counts().skipped == Skipped { ring_full: model.dropped }
+  }
+
+  expect model.waiting.is_empty() and stream.is_empty() and whole == model.given.join([])
 }

@@ -66,6 +66,7 @@ fn serve_all<S: Copy + Service of Int>(ring: port Ring<S>, service: S, requests:
 // Each of the leaders' threads serves all of the requests, while one more follows.
 data Load {
   capacity: shadow.Capacity = 1 << 20,
+  when_full: shadow.WhenFull = :drop_newest,
   leaders: Int = 1,
   requests: List<Int>,
   candidate: Candidate = :faithful,
@@ -110,8 +111,10 @@ type Codec = default | packed
 fn Load.run(self, codec: Codec) -> Counts {
   with Notices = Count {} {
     match codec {
-      :default => with Unpacked = Ring<Squares>.new(@capacity) { @shadow(Unpacked, Squares {}) }
-      :packed => with Packed = Ring<PackedSquares>.new(@capacity) {
+      :default => with Unpacked = Ring<Squares>.new(@capacity, @when_full) {
+        @shadow(Unpacked, Squares {})
+      }
+      :packed => with Packed = Ring<PackedSquares>.new(@capacity, @when_full) {
         @shadow(Packed, PackedSquares {})
       }
     }
@@ -133,14 +136,33 @@ fn Candidate.run<S: Service of Int>(self, count: Int, edit inputs: Replay<S>) ->
   }
 }
 
-fn check_busy_ring(codec: Codec, capacity: shadow.Capacity) {
-  counts = Load { capacity, leaders: 3, requests: List.filled_by(100_000, n => n % 40) }.run(codec)
+fn check_busy_ring(codec: Codec, capacity: shadow.Capacity, when_full: shadow.WhenFull) {
+  counts = Load {
+    capacity,
+    when_full,
+    leaders: 3,
+    requests: List.filled_by(100_000, n => n % 40),
+  }.run(codec)
+
   check(counts.matching + counts.skipped.ring_full == 300_000, "no record is torn", counts)
   check(
     counts.matching > 0 and counts.skipped.ring_full > 0,
     "some are replayed and some dropped",
     counts,
   )
+}
+
+// The longer records take several blocks, so the follower often has a part of one that's dropped.
+fn check_dropped_parts(codec: Codec) {
+  counts = Load {
+    capacity: 200_003,
+    when_full: :drop_oldest,
+    leaders: 3,
+    requests: List.filled_by(1000, n => n % 7 * n % 11 * 1000),
+  }.run(codec)
+
+  check(counts.matching + counts.skipped.ring_full == 3000, "no long record is torn", counts)
+  check(counts.skipped.ring_full > 0, "some long records are dropped", counts)
 }
 
 fn check_long_request(codec: Codec) {
@@ -266,8 +288,12 @@ fn check_generous_limit(codec: Codec) {
 fn main() {
   for codec in Codec.all {
     Console.print("With the {codec.name} codec")
-    check_busy_ring(codec, 10_007)
-    check_busy_ring(codec, 100_003)  // This one has several blocks.
+    for when_full in shadow.WhenFull.all {
+      check_busy_ring(codec, 10_007, when_full)
+      check_busy_ring(codec, 100_003, when_full)  // This one has several blocks.
+    }
+
+    check_dropped_parts(codec)
     check_long_request(codec)
     check_broken_candidate(codec)
     check_slow_candidate(codec)
