@@ -119,6 +119,12 @@ pub fn ByteRing.make_room(edit self, wanted: Size) -> Size {
     dropped += 1
   }
 
+  // The next drops read these bytes and later pushes overwrite them. In a ring that's larger than
+  // the cache, both would otherwise wait for memory.
+  if dropped > 0 {
+    prefetch(@blocks[@first], @start + max_prefetch, min(wanted, max_prefetch))
+  }
+
   dropped
 }
 

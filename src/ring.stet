@@ -81,7 +81,7 @@ internal fn Ring.publish(edit self, record: [u8]?) {
   if @is_closed {
     @totals.skipped.closed += 1
   } else if record is some(bytes) {
-    if @records.may_drop and bytes.size <= @capacity() {
+    if @records.may_drop and bytes.size <= @records.capacity() {
       dropped = @records.make_room(bytes.size)
       if dropped > @totals.pending { panic("a request in the ring wasn't pending") }
       @totals.pending -= dropped
