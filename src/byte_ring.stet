@@ -5,6 +5,8 @@
 // This runs under the lock that the leader takes, where a panic would end the process.
 must not panic
 
+import hint
+
 pub const block_size = 32 << 10
 
 const header_size = 4
@@ -16,29 +18,16 @@ pub type Block = List<u8> where it.size == block_size
 // Zeros might be mapped lazily, and the leader would then pay for the page faults.
 pub fn new_block() -> Block { List.filled(block_size, u8(0xff)) }
 
-// The oldest byte is at `start` in block `first`. That's the start of the block, except after a
-// drop.
-pub type ByteRing {
-  blocks: List<Block>,
-  // For each block that's filled to its end, how many bytes of its last record lie beyond it. This
-  // saves walking through a block's records as the reader takes it.
-  overhangs: List<Size>,
-  first: Size = 0,
-  start: Size = 0,
-  limit: Size,
-  pub readonly size: Size = 0,
-  // How many of the oldest bytes are the rest of a record that the reader has a part of.
-  pub readonly cut_size: Size = 0,
-  // Whether a record has been dropped since the reader last took a block.
-  pub readonly has_dropped: Bool = false,
-  pub readonly may_drop: Bool,
-}
-  where first < blocks.size,
-    overhangs.size == blocks.size,
+// If a block's first queued byte is partway through a record, `carried` is how much of that record
+// is left from there. So the reader can take a block without walking through its records.
+type Slot { block: Block, carried: Size = 0 }
+
+// `front` is where the oldest byte is, counting through all the blocks. That's the start of a
+// block, except after a drop.
+pub type ByteRing { slots: List<Slot>, front: Size, limit: Size, pub readonly size: Size }
+  where front / block_size < slots.size,
     size <= limit,
-    start < block_size,
-    may_drop or start == 0,
-    limit + Int(may_drop) * block_size <= blocks.size * block_size
+    front % block_size + limit <= slots.size * block_size
 
 // Where the bytes are in a block that the reader has taken. If they follow a drop, they begin with
 // a new record, and the rest of any that the reader has a part of will never come.
@@ -51,18 +40,21 @@ pub spec fn ByteRing.contents(self) -> [u8] { List.filled_by(@size, at => @byte(
 pub fn ByteRing.new(capacity: Size, may_drop: Bool = false) -> ByteRing {
   require capacity > 0
   claim result.capacity() == capacity and result.size == 0
+  claim result.may_drop() == may_drop
 
-  // A drop leaves a gap at the start of the first block. The newest bytes can't wrap around into
-  // that, since the reader takes the whole block, so they need a spare one.
   count = capacity.ceil_div(block_size) + Int(may_drop)
-  blocks = List.filled_by(count, _ => new_block())
-  ByteRing { blocks, overhangs: List.filled(count, 0), limit: capacity, may_drop }
+  slots = List.filled_by(count, _ => Slot { block: new_block() })
+  ByteRing { slots, front: 0, limit: capacity, size: 0 }
 }
 
 pub fn ByteRing.capacity(self) -> Size { @limit }
 
+// A drop leaves a gap at the start of the first block. The newest bytes can't wrap around into
+// that, since the reader takes the whole block, so they need a spare one.
+pub fn ByteRing.may_drop(self) -> Bool { @limit + block_size <= @slots.size * block_size }
+
 // Adds all of `bytes`, or returns false and adds none of them.
-pub fn ByteRing.push(edit self, bytes: [u8]) -> Bool {
+pub inline fn ByteRing.push(edit self, bytes: [u8]) -> Bool {
   claim result == (old @size + bytes.size <= @capacity())
   claim if result { @contents() == (old self).contents() + bytes } else { self == old self }
   claim @capacity() == (old self).capacity()
@@ -71,19 +63,21 @@ pub fn ByteRing.push(edit self, bytes: [u8]) -> Bool {
 
   var done = 0
   while done < bytes.size {
-    end = @start + @size
-    start = end % block_size
+    start = (@front + @size) % block_size
     count = min(bytes.size - done, block_size - start)
-    last = @block_after(end / block_size)
-    @blocks[last][start..start + count].copy_from(bytes[done..done + count])
+    last = @slot_at(@size)
+    @slots[last].block[start..start + count].copy_from(bytes[done..done + count])
+    if start == 0 {
+      @slots[last].carried = if done == 0 { 0 } else { bytes.size - done }
+    }
+
     @size += count
     done += count
-    if start + count == block_size { @overhangs[last] = bytes.size - done }
 
     // The next push would otherwise wait for memory. In a fuller ring, this only holds the lock
     // longer, since the block is still in the reader's cache.
     if @size < @limit / 2 {
-      prefetch(@blocks[last], start + count, min(count, max_prefetch))
+      prefetch(@slots[last].block, start + count, min(count, max_prefetch))
     }
   }
 
@@ -97,60 +91,60 @@ pub fn ByteRing.pop_into(edit self, edit out: Block) -> Taken {
   claim @capacity() == (old self).capacity()
 
   // It only touches one block, however large the ring is.
-  claim @blocks == (old @blocks).with_item_at(old @first, old out)
+  spec traded = (old self).slot_at(0)
 
-  end = min(@start + @size, block_size)
-  taken = Taken { start: @start, end, follows_drop: replace(edit @has_dropped, false) }
-  swap(edit out, edit @blocks[@first])
-  @size -= end - @start
-  @cut_size = if @size == 0 { 0 } else { @overhangs[@first] }
-  @first = @block_after(1)
-  @start = 0
-  taken
+  claim @slots == (old @slots).with_item_at(traded, Slot { ..(old @slots)[traded], block: old out })
+
+  start = @front % block_size
+  end = min(start + @size, block_size)
+  first = @slot_at(0)
+  swap(edit out, edit @slots[first].block)
+  @size -= end - start
+  @front = @slot_at(block_size - start) * block_size
+  Taken { start, end }
 }
 
-// Drops the oldest records until `wanted` bytes are free, and returns their number.
-pub fn ByteRing.make_room(edit self, wanted: Size) -> Size {
-  require @may_drop and wanted <= @capacity()
+// Drops the oldest records until there's room for `record`, adds it, and returns their number.
+pub fn ByteRing.push_over_oldest(edit self, record: [u8]) -> Size {
+  require @may_drop() and record.size <= @capacity()
 
+  // Inlining this would slow a ring that never drops.
+  hint.no_inline()
   var dropped: Size = 0
-  while @size + wanted > @limit {
+  while @size + record.size > @limit {
     @drop_oldest()
     dropped += 1
   }
 
   // The next drops read these bytes and later pushes overwrite them. In a ring that's larger than
   // the cache, both would otherwise wait for memory.
-  if dropped > 0 {
-    prefetch(@blocks[@first], @start + max_prefetch, min(wanted, max_prefetch))
-  }
-
+  ahead = @front % block_size + max_prefetch
+  prefetch(@slots[@slot_at(0)].block, ahead, min(record.size, max_prefetch))
+  _ = @push(record)
   dropped
 }
 
 // Drops the oldest record, or what's left of it. This reads only its header.
 fn ByteRing.drop_oldest(edit self) {
-  require @may_drop and @size > 0
+  require @may_drop() and @size > 0
 
-  count = if @cut_size > 0 { @cut_size } else { header_size + @first_header() }
-  end = @start + count
-  @first = @block_after(end / block_size)
-  @start = end % block_size
+  carried = @slots[@slot_at(0)].carried
+  count = if carried > 0 { carried } else { header_size + @first_header() }
+  first = @slot_at(count)
+  @front = first * block_size + (@front + count) % block_size
   @size -= count
-  @cut_size = 0
-  @has_dropped = true
+  @slots[first].carried = 0
 }
 
 pub fn ByteRing.clear(edit self) {
-  claim @size == 0 and @blocks == old @blocks
+  claim @size == 0 and @slots == old @slots
 
   @size = 0
-  @cut_size = 0
 }
 
 // It may lie across two blocks.
 fn ByteRing.first_header(self) -> u32 {
-  if @blocks[@first].le32(@start) is some(header) { return header }
+  if @slots[@slot_at(0)].block.le32(@front % block_size) is some(header) { return header }
 
   u32(@byte(0)) | u32(@byte(1)) << 8 | u32(@byte(2)) << 16 | u32(@byte(3)) << 24
 }
@@ -158,15 +152,15 @@ fn ByteRing.first_header(self) -> u32 {
 fn ByteRing.byte(self, at: Size) -> u8 {
   require at < @size
 
-  position = @start + at
-  @blocks[@block_after(position / block_size)][position % block_size]
+  @slots[@slot_at(at)].block[(@front + at) % block_size]
 }
 
-fn ByteRing.block_after(self, count: Size) -> Size {
-  require count <= @blocks.size
+// The slot that's `at` bytes past the oldest byte.
+fn ByteRing.slot_at(self, at: Size) -> Size {
+  require @front % block_size + at <= @slots.size * block_size
 
-  position = @first + count
-  if position < @blocks.size { position } else { position - @blocks.size }
+  position = (@front + at) / block_size
+  if position < @slots.size { position } else { position - @slots.size }
 }
 
 inline fn prefetch(block: [u8], from: Size, count: Size) {

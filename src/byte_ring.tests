@@ -50,7 +50,7 @@ test "a record is dropped whole, wherever the end of a block cuts it or its head
   ring.drop_oldest()
   ring.drop_oldest()
   taken = ring.pop_into(edit out)
-  expect taken.follows_drop and out[taken.start..taken.end] == record_sized(9, 2)
+  expect out[taken.start..taken.end] == record_sized(9, 2)
   expect ring.pop_into(edit out) == Taken { end: 0 }
 }
 
@@ -59,7 +59,7 @@ test "a drop takes just the rest of a record that the reader has a part of" {
   (first_size, blocks_read, rest) =
     each((block_size - 2, 1, 2 * block_size - 2), (10, 1, block_size + 10), (10, 2, 10))
   var ring = ring_of(4 * block_size, [first_size, 2 * block_size, 9]), out: Block = new_block()
-  for _ in 0..blocks_read { expect not ring.pop_into(edit out).follows_drop }
+  for _ in 0..blocks_read { _ = ring.pop_into(edit out) }
   expect ring.size == rest + 9
   ring.drop_oldest()
   expect ring.size == 9
@@ -69,7 +69,7 @@ test "the newest bytes stay behind when the reader takes a block that a drop beg
   var ring = ring_of(block_size, [100, block_size - 100]), out: Block = new_block()
   ring.drop_oldest()
   expect ring.push(record_sized(100, 7))
-  expect ring.pop_into(edit out) == Taken { start: 100, end: block_size, follows_drop: true }
+  expect ring.pop_into(edit out) == Taken { start: 100, end: block_size }
   expect out[100..] == record_sized(block_size - 100, 1)
   expect ring.pop_into(edit out) == Taken { end: 100 } and out.starts_with(record_sized(100, 7))
 }

@@ -22,11 +22,16 @@ pub type WhenFull =
 
 // Make a `locked port` from this, and provide it around the call that starts the threads. S ties
 // the follower to the types that the leader wrote.
+//
+// This takes 128 bytes. With any more, a program may copy it more slowly for each request.
 pub port type Ring<S: Service> {
   records: ByteRing,
   totals: Counts = Counts {},
   is_closed: Bool = false,
   has_follower: Bool = false,
+  when_full: WhenFull,
+  // Whether a waiting request has been dropped since the follower last read.
+  has_dropped: Bool = false,
 }
   claim @totals.finished
     == @totals.matching + @totals.diverging + @totals.skipped.total() + @totals.pending
@@ -43,7 +48,7 @@ pub fn Ring.new(capacity: Capacity, when_full: WhenFull = :drop_newest) -> Ring<
   claim result.capacity() == capacity and result.records.size == 0
   claim not result.is_closed and result.totals.finished == 0
 
-  Ring { records: ByteRing.new(capacity, may_drop: when_full is :drop_oldest) }
+  Ring { records: ByteRing.new(capacity, may_drop: when_full is :drop_oldest), when_full }
 }
 
 pub fn Ring.capacity(self) -> Size { @records.capacity() }
@@ -81,14 +86,17 @@ internal fn Ring.publish(edit self, record: [u8]?) {
   if @is_closed {
     @totals.skipped.closed += 1
   } else if record is some(bytes) {
-    if @records.may_drop and bytes.size <= @records.capacity() {
-      dropped = @records.make_room(bytes.size)
+    if @records.push(bytes) {
+      @totals.pending += 1
+    } else if @when_full is :drop_newest or bytes.size > @records.capacity() {
+      @totals.skipped.ring_full += 1
+    } else {
+      dropped = @records.push_over_oldest(bytes)
       if dropped > @totals.pending { panic("a request in the ring wasn't pending") }
-      @totals.pending -= dropped
+      @totals.pending += 1 - dropped
       @totals.skipped.ring_full += dropped
+      @has_dropped = true
     }
-
-    if @records.push(bytes) { @totals.pending += 1 } else { @totals.skipped.ring_full += 1 }
   } else {
     @totals.skipped.too_large += 1
   }
@@ -111,7 +119,7 @@ internal fn Ring.read(edit self, edit out: Block) -> Taken? {
   claim never frees
 
   if @is_closed and @records.size == 0 { return none }
-  @records.pop_into(edit out)
+  Taken { ..@records.pop_into(edit out), follows_drop: replace(edit @has_dropped, false) }
 }
 
 // Counts the follower's verdicts on requests that were pending.

@@ -57,6 +57,15 @@ test "the follower's calls take no longer on a large ring" {
 
 // ## Dropping the oldest
 
+test "only the first read after a drop says so" {
+  var ring = Ring<Doubles>.new(20, :drop_oldest), out: Block = byte_ring.new_block()
+  for _ in 0..2 { ring.publish(record_sized(10)[..]) }
+  expect ring.read(edit out) == Taken { end: 20 }
+  for _ in 0..3 { ring.publish(record_sized(10)[..]) }
+  expect ring.read(edit out) == Taken { start: 10, end: 30, follows_drop: true }
+  expect ring.read(edit out) == Taken { end: 0 }
+}
+
 // A leader that was made for a larger ring can offer one.
 test "a record that could never fit drops nothing" {
   var ring = Ring<Doubles>.new(20, :drop_oldest), out: Block = byte_ring.new_block()
