@@ -5,9 +5,18 @@
 // This runs under the lock that the leader takes, where a panic would end the process.
 must not panic
 
+part proofs/byte_ring
+
 import hint
+import ./framing {
+  adding_keeps_boundaries, are_records, end_of_oldest, first_record_size, is_record,
+  taking_keeps_boundaries, to_boundary,
+}
 
 pub const block_size = 32 << 10
+
+// Enough for the largest `Capacity`, and a spare.
+const max_blocks = (1 << 32) / block_size + 1
 
 const header_size = 4
 const cache_line = 64
@@ -18,6 +27,12 @@ pub type Block = List<u8> where it.size == block_size
 // Zeros might be mapped lazily, and the leader would then pay for the page faults.
 pub fn new_block() -> Block { List.filled(block_size, u8(0xff)) }
 
+pub fn is_one_record(bytes: [u8]) -> Bool {
+  claim result == is_record(bytes)
+
+  bytes.le32(0) is some(size) and header_size + Int(size) == bytes.size
+}
+
 // If a block's first queued byte is partway through a record, `carried` is how much of that record
 // is left from there. So the reader can take a block without walking through its records.
 type Slot { block: Block, carried: Size = 0 }
@@ -26,6 +41,7 @@ type Slot { block: Block, carried: Size = 0 }
 // block, except after a drop.
 pub type ByteRing { slots: List<Slot>, front: Size, limit: Size, pub readonly size: Size }
   where front / block_size < slots.size,
+    slots.size <= max_blocks,
     size <= limit,
     front % block_size + limit <= slots.size * block_size
 
@@ -37,10 +53,36 @@ pub data Taken { start: Size = 0, end: Size, follows_drop: Bool = false }
 // The queued bytes, oldest first.
 pub spec fn ByteRing.contents(self) -> [u8] { List.filled_by(@size, at => @byte(at)) }
 
+// How many of the oldest bytes are the rest of a record that the reader has a part of.
+pub spec fn ByteRing.cut_size(self) -> Int {
+  if @size == 0 { 0 } else { @carried_at(0) }
+}
+
+// How many bytes there are from `at` to where the next record starts.
+pub spec fn ByteRing.rest_at(self, at: Int) -> Int { to_boundary(@after_cut(), at - @cut_size()) }
+
+// Whether whole records follow the cut one, and each slot's `carried` is right.
+pub spec fn ByteRing.is_framed(self) -> Bool {
+  @cut_size() <= @size
+    and are_records(@after_cut())
+    and (@starts_block(0) or @carried_at(0) == 0)
+    and every at in 0..@size {
+      if @starts_block(at) { @carried_at(at) == @rest_at(at) }
+    }
+}
+
+spec fn ByteRing.after_cut(self) -> [u8] { @contents()[min(@cut_size(), @size)..] }
+
+spec fn ByteRing.starts_block(self, at: Int) -> Bool { (@front + at) % block_size == 0 }
+
+spec fn ByteRing.carried_at(self, at: Int) -> Int {
+  if 0 <= at <= @size { @slots[@slot_at(at)].carried } else { 0 }
+}
+
 pub fn ByteRing.new(capacity: Size, may_drop: Bool = false) -> ByteRing {
-  require capacity > 0
+  require 0 < capacity < 1 << 32
   claim result.capacity() == capacity and result.size == 0
-  claim result.may_drop() == may_drop
+  claim result.may_drop() == may_drop and result.is_framed()
 
   count = capacity.ceil_div(block_size) + Int(may_drop)
   slots = List.filled_by(count, _ => Slot { block: new_block() })
@@ -57,12 +99,18 @@ pub fn ByteRing.may_drop(self) -> Bool { @limit + block_size <= @slots.size * bl
 pub inline fn ByteRing.push(edit self, bytes: [u8]) -> Bool {
   claim result == (old @size + bytes.size <= @capacity())
   claim if result { @contents() == (old self).contents() + bytes } else { self == old self }
-  claim @capacity() == (old self).capacity()
+  claim @capacity() == (old self).capacity() and @may_drop() == (old self).may_drop()
+  claim if (old self).is_framed() and is_record(bytes) {
+    @is_framed() and @cut_size() == (old self).cut_size()
+  }
 
   if bytes.size > @limit - @size { return false }
 
+  spec before = self
   var done = 0
   while done < bytes.size {
+    invariant @has_pushed(before, bytes, done)
+
     start = (@front + @size) % block_size
     count = min(bytes.size - done, block_size - start)
     last = @slot_at(@size)
@@ -81,6 +129,7 @@ pub inline fn ByteRing.push(edit self, bytes: [u8]) -> Bool {
     }
   }
 
+  proof pushing_keeps_frames(before, self, bytes)
   true
 }
 
@@ -88,30 +137,57 @@ pub inline fn ByteRing.push(edit self, bytes: [u8]) -> Bool {
 pub fn ByteRing.pop_into(edit self, edit out: Block) -> Taken {
   claim result.end == min(result.start + old @size, out.size)
   claim out[result.start..result.end] + @contents() == (old self).contents()
-  claim @capacity() == (old self).capacity()
+  claim @capacity() == (old self).capacity() and @may_drop() == (old self).may_drop()
+  claim if (old self).is_framed() {
+    @is_framed() and @cut_size() == (old self).rest_at(result.end - result.start)
+  }
 
   // It only touches one block, however large the ring is.
   spec traded = (old self).slot_at(0)
 
   claim @slots == (old @slots).with_item_at(traded, Slot { ..(old @slots)[traded], block: old out })
 
+  spec before = self
   start = @front % block_size
   end = min(start + @size, block_size)
   first = @slot_at(0)
   swap(edit out, edit @slots[first].block)
   @size -= end - start
   @front = @slot_at(block_size - start) * block_size
+  prove @has_removed(before, end - start)
+  prove if before.is_framed() { @is_framed() and @cut_size() == before.rest_at(end - start) } by {
+    removing_keeps_frames(before, self, end - start)
+  }
+
   Taken { start, end }
 }
 
 // Drops the oldest records until there's room for `record`, adds it, and returns their number.
 pub fn ByteRing.push_over_oldest(edit self, record: [u8]) -> Size {
   require @may_drop() and record.size <= @capacity()
+  proved require @is_framed() and is_record(record)
+
+  spec held = (old self).contents()
+  spec cut = (old self).cut_size()
+
+  claim @contents() == held[end_of_oldest(held, cut, result)..] + record
+  claim result == 0 or held.size - end_of_oldest(held, cut, result - 1) + record.size > @capacity()
+  claim (result > 0) == (held.size + record.size > @capacity())
+  claim @is_framed() and (result == 0 or @cut_size() == 0)
+  claim @capacity() == (old self).capacity() and @may_drop()
 
   // Inlining this would slow a ring that never drops.
   hint.no_inline()
   var dropped: Size = 0
   while @size + record.size > @limit {
+    invariant @is_framed() and @may_drop() and @limit == old @limit
+    invariant @contents() == held[end_of_oldest(held, cut, dropped)..]
+    invariant @cut_size() == if dropped == 0 { cut } else { 0 }
+    invariant dropped == 0
+      or held.size - end_of_oldest(held, cut, dropped - 1) + record.size > @limit
+    invariant dropped + @size <= held.size
+    decreases @size
+
     @drop_oldest()
     dropped += 1
   }
@@ -127,23 +203,37 @@ pub fn ByteRing.push_over_oldest(edit self, record: [u8]) -> Size {
 // Drops the oldest record, or what's left of it. This reads only its header.
 fn ByteRing.drop_oldest(edit self) {
   require @may_drop() and @size > 0
+  proved require @is_framed()
 
+  spec held = (old self).contents()
+  spec cut = (old self).cut_size()
+
+  claim @contents() == held[if cut > 0 { cut } else { first_record_size(held) }..]
+  claim @size < old @size and @is_framed() and @cut_size() == 0
+  claim @capacity() == (old self).capacity() and @may_drop()
+
+  spec before = self
   carried = @slots[@slot_at(0)].carried
-  count = if carried > 0 { carried } else { header_size + @first_header() }
+  count = if carried > 0 { carried } else { header_size + Int(@first_header()) }
   first = @slot_at(count)
   @front = first * block_size + (@front + count) % block_size
   @size -= count
   @slots[first].carried = 0
+  proof removing_keeps_frames(before, self, count)
 }
 
 pub fn ByteRing.clear(edit self) {
   claim @size == 0 and @slots == old @slots
+  claim if (old self).is_framed() { @is_framed() }
 
   @size = 0
 }
 
 // It may lie across two blocks.
 fn ByteRing.first_header(self) -> u32 {
+  require @size >= header_size
+  claim result == little_endian(@contents()[..header_size])
+
   if @slots[@slot_at(0)].block.le32(@front % block_size) is some(header) { return header }
 
   u32(@byte(0)) | u32(@byte(1)) << 8 | u32(@byte(2)) << 16 | u32(@byte(3)) << 24

@@ -95,6 +95,8 @@ fn Follower.empty_ring(
   fetch: fn(S.Key, Duration) -> Attempt<S> fails Interrupted,
 ) {
   var block: Block = new_block(), stream = List<u8>()
+
+  // These count from the last drop.
   spec var bytes_read: [u8] = []
   spec var settled = 0
   while ring.read(edit block) is some(taken) {
@@ -102,7 +104,11 @@ fn Follower.empty_ring(
     invariant settled == record_count(bytes_read) and stream == leftover(bytes_read)
 
     // What's left here is the start of a request that the ring has dropped, and counted.
-    if taken.follows_drop { stream.clear() }
+    if taken.follows_drop {
+      stream.clear()
+      spec bytes_read = []
+      spec settled = 0
+    }
 
     bytes = block[taken.start..taken.end]
     stream.extend(bytes)

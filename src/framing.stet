@@ -47,3 +47,54 @@ pub proof fn cuts_lose_no_record(early: [u8], late: [u8]) {
   size = first_record_size(early)
   if size > 0 { cuts_lose_no_record(early[size..], late) }
 }
+
+// ## Dropping records
+
+pub spec fn are_records(stream: [u8]) -> Bool { leftover(stream).size == 0 }
+
+// How many bytes there are from `at` to the next place where a record starts or the last one ends.
+pub spec fn to_boundary(stream: [u8], at: Int) -> Int {
+  decreases stream.size
+  claim result >= 0
+
+  size = first_record_size(stream)
+  if at <= 0 { -at } else if size == 0 { 0 } else { to_boundary(stream[size..], at - size) }
+}
+
+// Where the oldest `count` records end, if the first `cut` bytes are the rest of one.
+pub spec fn end_of_oldest(stream: [u8], cut: Int, count: Int) -> Int {
+  decreases max(count, 0)
+  claim 0 <= result <= stream.size
+
+  if count <= 0 { return 0 }
+  if count == 1 and 0 < cut <= stream.size { return cut }
+  start = end_of_oldest(stream, cut, count - 1)
+  start + first_record_size(stream[start..])
+}
+
+pub proof fn adding_keeps_boundaries(stream: [u8], record: [u8], at: Int) {
+  require are_records(stream), is_record(record), at < stream.size + record.size
+  decreases stream.size
+  claim are_records(stream + record)
+  claim to_boundary(stream + record, at)
+    == if at <= stream.size { to_boundary(stream, at) } else { stream.size + record.size - at }
+
+  size = first_record_size(stream)
+  if size > 0 { adding_keeps_boundaries(stream[size..], record, at - size) }
+}
+
+// Taking the bytes up to `from` leaves the rest of one record, and then whole ones.
+pub proof fn taking_keeps_boundaries(stream: [u8], from: Int, at: Int) {
+  require are_records(stream), from <= stream.size, from <= at
+  decreases stream.size
+
+  spec next = from + to_boundary(stream, from)
+
+  claim 0 <= next <= stream.size and are_records(stream[next..])
+  claim to_boundary(stream[next..], at - next) == to_boundary(stream, at)
+
+  size = first_record_size(stream)
+  if from > 0 and size > 0 {
+    taking_keeps_boundaries(stream[size..], from - size, at - size)
+  }
+}

@@ -6,8 +6,9 @@ pub module
 // A panic under the ring's lock would end the process.
 must only panic explicitly
 
-import ./byte_ring { Block, ByteRing, Taken }
+import ./byte_ring { Block, ByteRing, Taken, is_one_record }
 import ./counts { Counts, Tally }
+import ./framing { end_of_oldest }
 import ./service { Service }
 
 // A ring's size in bytes. A record's length has to fit in 32 bits.
@@ -35,6 +36,9 @@ pub port type Ring<S: Service> {
 }
   claim @totals.finished
     == @totals.matching + @totals.diverging + @totals.skipped.total() + @totals.pending
+  claim if @when_full is :drop_oldest { @records.may_drop() and @records.is_framed() }
+  // The bytes that follow a drop begin with a new record.
+  claim if @has_dropped { @when_full is :drop_oldest and @records.cut_size() == 0 }
   // Only the leader finishes a request, and only the follower gives a verdict.
   claim every method except [publish] { @totals.finished == old @totals.finished }
   claim every method except [settle] {
@@ -42,11 +46,14 @@ pub port type Ring<S: Service> {
   }
   claim every method except [publish, read, abandon] { @records == old @records }
   claim every method except [close, abandon] { @is_closed == old @is_closed }
+  claim every method except [publish, read] { @has_dropped == old @has_dropped }
+  claim every method { @when_full == old @when_full }
   claim every method { @records.capacity() == (old @records).capacity() }
 
 pub fn Ring.new(capacity: Capacity, when_full: WhenFull = :drop_newest) -> Ring<S> {
   claim result.capacity() == capacity and result.records.size == 0
   claim not result.is_closed and result.totals.finished == 0
+  claim result.when_full == when_full
 
   Ring { records: ByteRing.new(capacity, may_drop: when_full is :drop_oldest), when_full }
 }
@@ -68,15 +75,35 @@ internal fn Ring.is_open(self) -> Bool { not @is_closed }
 // Counts a finished request, and queues its record if the ring has or may make room for all of it.
 // `record` is none if the request was too large to record.
 internal fn Ring.publish(edit self, record: [u8]?) {
+  require if @when_full is :drop_oldest and record is some(bytes) { is_one_record(bytes) }
+
+  spec held = (old @records).contents()
+  spec cut = (old @records).cut_size()
+
   claim @totals.finished == old @totals.finished + 1
-  claim if record is some(bytes)
-      and not @is_closed
-      and old @records.size + bytes.size <= @capacity() {
-    @records.contents() == (old @records).contents() + bytes
+  claim if record is some(bytes) and not @is_closed and held.size + bytes.size <= @capacity() {
+    @records.contents() == held + bytes
       and @totals.pending == old @totals.pending + 1
+      and @has_dropped == old @has_dropped
+  } else if record is some(bytes)
+      and not @is_closed
+      and @when_full is :drop_oldest
+      and bytes.size <= @capacity() {
+    lost = @totals.skipped.ring_full - old @totals.skipped.ring_full
+
+    // The oldest go, one fewer wouldn't have done, and the rest keep their order.
+    @records.contents() == held[end_of_oldest(held, cut, lost)..] + bytes
+      and held.size - end_of_oldest(held, cut, lost - 1) + bytes.size > @capacity()
+      and @totals.pending == old @totals.pending + 1 - lost
+      and @has_dropped
   } else {
-    @records == old @records and @totals.skipped.total() == (old @totals).skipped.total() + 1
+    @records == old @records
+      and @totals.skipped.total() == (old @totals).skipped.total() + 1
+      and @has_dropped == old @has_dropped
   }
+
+  // Only a drop changes which bytes are the rest of a record that the follower has a part of.
+  claim if @when_full is :drop_oldest and not @has_dropped { @records.cut_size() == cut }
 
   claim terminates
   claim never allocates
@@ -112,6 +139,13 @@ internal fn Ring.read(edit self, edit out: Block) -> Taken? {
   claim if result is some(taken) {
     taken.end == min(taken.start + old @records.size, out.size)
       and out[taken.start..taken.end] + @records.contents() == (old @records).contents()
+      and taken.follows_drop == old @has_dropped
+      and not @has_dropped
+  }
+
+  // The ring knows how much is left of the record that they end in.
+  claim if @when_full is :drop_oldest and result is some(taken) {
+    @records.cut_size() == (old @records).rest_at(taken.end - taken.start)
   }
 
   claim terminates
