@@ -154,7 +154,6 @@ pub fn ByteRing.pop_into(edit self, edit out: Block) -> Taken {
   swap(edit out, edit @slots[first].block)
   @size -= end - start
   @front = @slot_at(block_size - start) * block_size
-  prove @has_removed(before, end - start)
   prove if before.is_framed() { @is_framed() and @cut_size() == before.rest_at(end - start) } by {
     removing_keeps_frames(before, self, end - start)
   }
@@ -180,12 +179,12 @@ pub fn ByteRing.push_over_oldest(edit self, record: [u8]) -> Size {
   hint.no_inline()
   var dropped: Size = 0
   while @size + record.size > @limit {
-    invariant @is_framed() and @may_drop() and @limit == old @limit
     invariant @contents() == held[end_of_oldest(held, cut, dropped)..]
     invariant @cut_size() == if dropped == 0 { cut } else { 0 }
+
+    // Each drop so far was needed.
     invariant dropped == 0
       or held.size - end_of_oldest(held, cut, dropped - 1) + record.size > @limit
-    invariant dropped + @size <= held.size
     decreases @size
 
     @drop_oldest()

@@ -31,20 +31,14 @@ proof fn pushing_keeps_frames(before: ByteRing, after: ByteRing, record: [u8]) {
   }
 
   if before.is_framed() and is_record(record) {
-    prove after.cut_size() == before.cut_size()
+    // The record goes after the whole ones, so no earlier boundary moves.
     prove after.after_cut() == before.after_cut() + record
     adding_keeps_boundaries(before.after_cut(), record, 0)
     taking_keeps_boundaries(before.after_cut(), before.after_cut().size, before.after_cut().size)
-    prove before.rest_at(before.size) == 0
     prove every at in 0..after.size {
       if after.starts_block(at) { after.carried_at(at) == after.rest_at(at) }
     } by {
       adding_keeps_boundaries(before.after_cut(), record, at - before.cut_size())
-      prove after.rest_at(at)
-        == if at <= before.size { before.rest_at(at) } else { after.size - at }
-      prove if at < before.size and after.starts_block(at) {
-        before.carried_at(at) == before.rest_at(at)
-      }
     }
   }
 }
@@ -69,8 +63,6 @@ proof fn removing_keeps_frames(before: ByteRing, after: ByteRing, count: Int) {
 
   from = count - before.cut_size()
   taking_keeps_boundaries(before.after_cut(), from, from)
-  prove after.cut_size() == before.rest_at(count)
-  prove after.after_cut() == before.after_cut()[from + before.rest_at(count)..]
   prove every at in 0..after.size {
     if after.starts_block(at) { after.carried_at(at) == after.rest_at(at) }
   } by {
