@@ -27,12 +27,6 @@ pub type Block = List<u8> where it.size == block_size
 // Zeros might be mapped lazily, and the leader would then pay for the page faults.
 pub fn new_block() -> Block { List.filled(block_size, u8(0xff)) }
 
-pub fn is_one_record(bytes: [u8]) -> Bool {
-  claim result == is_record(bytes)
-
-  bytes.le32(0) is some(size) and header_size + Int(size) == bytes.size
-}
-
 // If a block's first queued byte is partway through a record, `carried` is how much of that record
 // is left from there. So the reader can take a block without walking through its records.
 type Slot { block: Block, carried: Size = 0 }
@@ -162,32 +156,42 @@ pub fn ByteRing.pop_into(edit self, edit out: Block) -> Taken {
 }
 
 // Drops the oldest records until there's room for `record`, adds it, and returns their number.
-pub fn ByteRing.push_over_oldest(edit self, record: [u8]) -> Size {
+// Returns none if it comes to bytes that aren't a record.
+pub fn ByteRing.push_over_oldest(edit self, record: [u8]) -> Size? {
   require @may_drop() and record.size <= @capacity()
-  proved require @is_framed() and is_record(record)
 
   spec held = (old self).contents()
   spec cut = (old self).cut_size()
+  spec was_framed = (old self).is_framed()
 
-  claim @contents() == held[end_of_oldest(held, cut, result)..] + record
-  claim result == 0 or held.size - end_of_oldest(held, cut, result - 1) + record.size > @capacity()
-  claim (result > 0) == (held.size + record.size > @capacity())
-  claim @is_framed() and (result == 0 or @cut_size() == 0)
+  claim if was_framed and is_record(record) and held.size + record.size > @capacity() {
+    result is some(count)
+      and @contents() == held[end_of_oldest(held, cut, count)..] + record
+      and held.size - end_of_oldest(held, cut, count - 1) + record.size > @capacity()
+      and @is_framed()
+      and @cut_size() == 0
+  }
+
   claim @capacity() == (old self).capacity() and @may_drop()
 
   // Inlining this would slow a ring that never drops.
   hint.no_inline()
   var dropped: Size = 0
   while @size + record.size > @limit {
-    invariant @contents() == held[end_of_oldest(held, cut, dropped)..]
-    invariant @cut_size() == if dropped == 0 { cut } else { 0 }
+    invariant if was_framed {
+      @is_framed()
+        and @contents() == held[end_of_oldest(held, cut, dropped)..]
+        and @cut_size() == if dropped == 0 { cut } else { 0 }
+    }
 
     // Each drop so far was needed.
-    invariant dropped == 0
-      or held.size - end_of_oldest(held, cut, dropped - 1) + record.size > @limit
+    invariant if was_framed and dropped > 0 {
+      held.size - end_of_oldest(held, cut, dropped - 1) + record.size > @limit
+    }
+
     decreases @size
 
-    @drop_oldest()
+    if not @drop_oldest() { return none }
     dropped += 1
   }
 
@@ -199,26 +203,38 @@ pub fn ByteRing.push_over_oldest(edit self, record: [u8]) -> Size {
   dropped
 }
 
-// Drops the oldest record, or what's left of it. This reads only its header.
-fn ByteRing.drop_oldest(edit self) {
-  require @may_drop() and @size > 0
-  proved require @is_framed()
+// Drops the oldest record, or what's left of it, and returns false if there isn't one. This reads
+// only its header.
+fn ByteRing.drop_oldest(edit self) -> Bool {
+  require @may_drop()
 
   spec held = (old self).contents()
   spec cut = (old self).cut_size()
 
-  claim @contents() == held[if cut > 0 { cut } else { first_record_size(held) }..]
-  claim @size < old @size and @is_framed() and @cut_size() == 0
+  claim if (old self).is_framed() and held.size > 0 {
+    result
+      and @contents() == held[if cut > 0 { cut } else { first_record_size(held) }..]
+      and @is_framed()
+      and @cut_size() == 0
+  }
+
+  claim if result { @size < old @size }
   claim @capacity() == (old self).capacity() and @may_drop()
 
   spec before = self
-  carried = @slots[@slot_at(0)].carried
-  count = if carried > 0 { carried } else { header_size + Int(@first_header()) }
+  var count: Int = @slots[@slot_at(0)].carried
+  if count == 0 and @size >= header_size { count = header_size + Int(@first_header()) }
+  if not (0 < count <= @size) { return false }
+
   first = @slot_at(count)
   @front = first * block_size + (@front + count) % block_size
   @size -= count
   @slots[first].carried = 0
-  proof removing_keeps_frames(before, self, count)
+  prove if before.is_framed() { @is_framed() and @cut_size() == 0 } by {
+    removing_keeps_frames(before, self, count)
+  }
+
+  true
 }
 
 pub fn ByteRing.clear(edit self) {

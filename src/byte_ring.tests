@@ -47,8 +47,8 @@ test "a record is dropped whole, wherever the end of a block cuts it or its head
   // Each byte of this header but the last is in use.
   size = 0x01_02_03 + 4
   var ring = ring_of(4 * block_size, [block_size - each(0..=5), size, 9]), out: Block = new_block()
-  ring.drop_oldest()
-  ring.drop_oldest()
+  expect ring.drop_oldest()
+  expect ring.drop_oldest()
   taken = ring.pop_into(edit out)
   expect out[taken.start..taken.end] == record_sized(9, 2)
   expect ring.pop_into(edit out) == Taken { end: 0 }
@@ -61,15 +61,22 @@ test "a drop takes just the rest of a record that the reader has a part of" {
   var ring = ring_of(4 * block_size, [first_size, 2 * block_size, 9]), out: Block = new_block()
   for _ in 0..blocks_read { _ = ring.pop_into(edit out) }
   expect ring.size == rest + 9
-  ring.drop_oldest()
+  expect ring.drop_oldest()
   expect ring.size == 9
 }
 
 test "the newest bytes stay behind when the reader takes a block that a drop began in" {
   var ring = ring_of(block_size, [100, block_size - 100]), out: Block = new_block()
-  ring.drop_oldest()
+  expect ring.drop_oldest()
   expect ring.push(record_sized(100, 7))
   expect ring.pop_into(edit out) == Taken { start: 100, end: block_size }
   expect out[100..] == record_sized(block_size - 100, 1)
   expect ring.pop_into(edit out) == Taken { end: 100 } and out.starts_with(record_sized(100, 7))
+}
+
+test "bytes that aren't a record aren't dropped" {
+  var ring = ByteRing.new(8, may_drop: true)
+  expect ring.push(each("abc", "abcdefg"))
+  size = ring.size
+  expect ring.push_over_oldest(record_sized(8)) is none and ring.size == size
 }

@@ -6,9 +6,9 @@ pub module
 // A panic under the ring's lock would end the process.
 must only panic explicitly
 
-import ./byte_ring { Block, ByteRing, Taken, is_one_record }
+import ./byte_ring { Block, ByteRing, Taken }
 import ./counts { Counts, Tally }
-import ./framing { end_of_oldest }
+import ./framing { end_of_oldest, is_record }
 import ./service { Service }
 
 // A ring's size in bytes. A record's length has to fit in 32 bits.
@@ -30,15 +30,11 @@ pub port type Ring<S: Service> {
   totals: Counts = Counts {},
   is_closed: Bool = false,
   has_follower: Bool = false,
-  when_full: WhenFull,
   // Whether a waiting request has been dropped since the follower last read.
   has_dropped: Bool = false,
 }
   claim @totals.finished
     == @totals.matching + @totals.diverging + @totals.skipped.total() + @totals.pending
-  claim if @when_full is :drop_oldest { @records.may_drop() and @records.is_framed() }
-  // The bytes that follow a drop begin with a new record.
-  claim if @has_dropped { @when_full is :drop_oldest and @records.cut_size() == 0 }
   // Only the leader finishes a request, and only the follower gives a verdict.
   claim every method except [publish] { @totals.finished == old @totals.finished }
   claim every method except [settle] {
@@ -47,15 +43,24 @@ pub port type Ring<S: Service> {
   claim every method except [publish, read, abandon] { @records == old @records }
   claim every method except [close, abandon] { @is_closed == old @is_closed }
   claim every method except [publish, read] { @has_dropped == old @has_dropped }
-  claim every method { @when_full == old @when_full }
+  claim every method except [publish] {
+    if (old self).is_framed() { @is_framed() }
+  }
+  claim every method { @records.may_drop() == (old @records).may_drop() }
   claim every method { @records.capacity() == (old @records).capacity() }
+
+// Whether the ring knows where its records begin, and the bytes that follow a drop begin with a new
+// one. If this were a claim on the type, a program that imports the package couldn't be released.
+spec fn Ring.is_framed(self) -> Bool {
+  @records.is_framed() and (not @has_dropped or @records.cut_size() == 0)
+}
 
 pub fn Ring.new(capacity: Capacity, when_full: WhenFull = :drop_newest) -> Ring<S> {
   claim result.capacity() == capacity and result.records.size == 0
   claim not result.is_closed and result.totals.finished == 0
-  claim result.when_full == when_full
+  claim result.is_framed() and result.records.may_drop() == (when_full is :drop_oldest)
 
-  Ring { records: ByteRing.new(capacity, may_drop: when_full is :drop_oldest), when_full }
+  Ring { records: ByteRing.new(capacity, may_drop: when_full is :drop_oldest) }
 }
 
 pub fn Ring.capacity(self) -> Size { @records.capacity() }
@@ -75,10 +80,9 @@ internal fn Ring.is_open(self) -> Bool { not @is_closed }
 // Counts a finished request, and queues its record if the ring has or may make room for all of it.
 // `record` is none if the request was too large to record.
 internal fn Ring.publish(edit self, record: [u8]?) {
-  require if @when_full is :drop_oldest and record is some(bytes) { is_one_record(bytes) }
-
   spec held = (old @records).contents()
   spec cut = (old @records).cut_size()
+  spec was_framed = (old self).is_framed()
 
   claim @totals.finished == old @totals.finished + 1
   claim if record is some(bytes) and not @is_closed and held.size + bytes.size <= @capacity() {
@@ -87,23 +91,27 @@ internal fn Ring.publish(edit self, record: [u8]?) {
       and @has_dropped == old @has_dropped
   } else if record is some(bytes)
       and not @is_closed
-      and @when_full is :drop_oldest
+      and @records.may_drop()
       and bytes.size <= @capacity() {
     lost = @totals.skipped.ring_full - old @totals.skipped.ring_full
 
     // The oldest go, one fewer wouldn't have done, and the rest keep their order.
-    @records.contents() == held[end_of_oldest(held, cut, lost)..] + bytes
-      and held.size - end_of_oldest(held, cut, lost - 1) + bytes.size > @capacity()
-      and @totals.pending == old @totals.pending + 1 - lost
-      and @has_dropped
+    if was_framed and is_record(bytes) {
+      @records.contents() == held[end_of_oldest(held, cut, lost)..] + bytes
+        and held.size - end_of_oldest(held, cut, lost - 1) + bytes.size > @capacity()
+        and @totals.pending == old @totals.pending + 1 - lost
+        and @has_dropped
+    }
   } else {
     @records == old @records
       and @totals.skipped.total() == (old @totals).skipped.total() + 1
       and @has_dropped == old @has_dropped
   }
 
-  // Only a drop changes which bytes are the rest of a record that the follower has a part of.
-  claim if @when_full is :drop_oldest and not @has_dropped { @records.cut_size() == cut }
+  // No record is left torn, unless it's the one that the follower has a part of.
+  claim if was_framed and (if record is some(bytes) { is_record(bytes) }) {
+    @is_framed() and (@has_dropped or @records.cut_size() == cut)
+  }
 
   claim terminates
   claim never allocates
@@ -115,10 +123,10 @@ internal fn Ring.publish(edit self, record: [u8]?) {
   } else if record is some(bytes) {
     if @records.push(bytes) {
       @totals.pending += 1
-    } else if @when_full is :drop_newest or bytes.size > @records.capacity() {
+    } else if not @records.may_drop() or bytes.size > @records.capacity() {
       @totals.skipped.ring_full += 1
     } else {
-      dropped = @records.push_over_oldest(bytes)
+      dropped = @records.push_over_oldest(bytes) else panic("the ring holds only records")
       if dropped > @totals.pending { panic("a request in the ring wasn't pending") }
       @totals.pending += 1 - dropped
       @totals.skipped.ring_full += dropped
@@ -144,7 +152,7 @@ internal fn Ring.read(edit self, edit out: Block) -> Taken? {
   }
 
   // The ring knows how much is left of the record that they end in.
-  claim if @when_full is :drop_oldest and result is some(taken) {
+  claim if (old self).is_framed() and result is some(taken) {
     @records.cut_size() == (old @records).rest_at(taken.end - taken.start)
   }
 
