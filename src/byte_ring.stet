@@ -37,7 +37,8 @@ pub type ByteRing { slots: List<Slot>, front: Size, limit: Size, pub readonly si
   where front / block_size < slots.size,
     slots.size <= max_blocks,
     size <= limit,
-    front % block_size + limit <= slots.size * block_size
+    limit <= slots.size * block_size,
+    front % block_size == 0 or limit + block_size <= slots.size * block_size
 
 // Where the bytes are in a block that the reader has taken. If they follow a drop, they begin with
 // a new record, and the rest of any that the reader has a part of will never come.
@@ -129,6 +130,7 @@ pub inline fn ByteRing.push(edit self, bytes: [u8]) -> Bool {
 
 // Trades `out` for the block with the oldest bytes.
 pub fn ByteRing.pop_into(edit self, edit out: Block) -> Taken {
+  claim result.start < out.size and (@may_drop() or result.start == 0)
   claim result.end == min(result.start + old @size, out.size)
   claim out[result.start..result.end] + @contents() == (old self).contents()
   claim @capacity() == (old self).capacity() and @may_drop() == (old self).may_drop()

@@ -145,7 +145,9 @@ internal fn Ring.attach_follower(edit self) -> Bool { not replace(edit @has_foll
 internal fn Ring.read(edit self, edit out: Block) -> Taken? {
   claim (result is none) == (@is_closed and old @records.size == 0)
   claim if result is some(taken) {
-    taken.end == min(taken.start + old @records.size, out.size)
+    taken.start < out.size
+      and (@records.may_drop() or taken.start == 0)
+      and taken.end == min(taken.start + old @records.size, out.size)
       and out[taken.start..taken.end] + @records.contents() == (old @records).contents()
       and taken.follows_drop == old @has_dropped
       and not @has_dropped
