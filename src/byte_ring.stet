@@ -7,7 +7,6 @@ must not panic
 
 part proofs/byte_ring
 
-import hint
 import ./framing {
   adding_keeps_boundaries, are_records, end_of_oldest, first_record_size, is_record,
   taking_keeps_boundaries, to_boundary,
@@ -176,8 +175,6 @@ pub fn ByteRing.push_over_oldest(edit self, record: [u8]) -> Size? {
 
   claim @capacity() == (old self).capacity() and @may_drop()
 
-  // Inlining this would slow a ring that never drops.
-  hint.no_inline()
   var dropped: Size = 0
   while @size + record.size > @limit {
     invariant if was_framed {
