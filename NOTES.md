@@ -16,6 +16,7 @@
 10. A fetch that fails is never held against the candidate, and never reaches the caller.
 11. A request that's waiting in the ring is only dropped to make room for a newer one, and only if the ring was made to drop its oldest. It's never reported, and nothing is fetched for it.
 12. Making room takes no longer in a larger ring.
+13. With the memory free that README.md asks for, shadowing never costs a caller an answer, and a right candidate within its limits never diverges.
 
 ## Other rules
 - Unless it was made to drop its oldest, a full ring drops the newest request. A smaller one that comes later may still fit.
