@@ -14,6 +14,12 @@ check_service() {
     default) codec_line='' ;;
   esac
 
+  # A line that skips a field for Packable may be refused even if nothing uses its type.
+  case $* in
+    *Tipped*) packable=', shadow.Packable' ;;
+    *) packable='' ;;
+  esac
+
   cat > $program <<END
 import bytes { Bytes }
 import json { Json }
@@ -29,6 +35,17 @@ Rounded is Bytes, Json
 Rounded is StandIn {
   fn stand_in(self) -> Int { @cents / 100 }
   fn from_stand_in(take dollars: Int) -> Rounded? { Rounded { cents: dollars * 100 } }
+}
+
+// The packed codec can reach the parts of these two by itself.
+data Tipped { total: Int, tip: Int = 0 }
+Tipped is Bytes$packable { skip tip }
+
+data Quote { cents: Int, surge: F64 }
+Quote is Bytes
+Quote is StandIn {
+  fn stand_in(self) -> (Int, F64) { (@cents / 100, @surge) }
+  fn from_stand_in(take parts: (Int, F64)) -> Quote? { Quote { cents: parts.0 * 100, surge: parts.1 } }
 }
 
 type Exact { cents: Int }
@@ -95,6 +112,9 @@ for codec in default packed; do
   refuses 'Fare skips' $codec Int Int Int '(Exact, List<Fare?>)'
   refuses 'Fare skips' $codec Int Int Receipt Int
   refuses 'Rounded has a stand-in' $codec Int Int Int 'json.AsText<Rounded>'
+  refuses 'Tipped skips' $codec Int Text Int Tipped
+  refuses 'Tipped skips' $codec Int Text 'List<Tipped>' Int
+  refuses 'Quote has a stand-in' $codec Int Text Int Quote
   accepts $codec '(uuid.Uuid, time.Date)' Exact 'Deque<F64>' 'json.AsText<List<Int>>'
 done
 
