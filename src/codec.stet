@@ -68,7 +68,7 @@ pub fn bytes_coder<T: Owned + Bytes<bytes.Anywhere>>() -> Coder<T> {
 }
 
 // Whether Stet's binary format is sure to read every T back as it was. Both codecs ask this of each
-// type that they write in that format, so it's also where a T that may lose a part is refused.
+// of a service's types, so it's also where a T that may lose a part is refused.
 pub const keeps_all<T: Bytes<bytes.Anywhere>>: Bool = {
   refuse_if_lossy(bytes.layout<T, bytes.Anywhere>)
   is_written_by_parts(bytes.layout<T, bytes.Anywhere>)
@@ -117,9 +117,7 @@ fn refuse_if_lossy(layout: format.Layout) fails Refused {
   for declared in layout.types {
     name = declared.full_name
     if declared.laid is :record(record) and record.skipped.first() is some(field) {
-      fail Refused {
-        message: "{name} skips `{field}`, so it can't be replayed. Write that field, or shadow a type that doesn't have it.",
-      }
+      refuse_skipping(name, field)
     }
 
     if declared.laid is :stand_in(_, false) and is_programs_own(name) {
@@ -134,6 +132,12 @@ fn refuse_if_lossy(layout: format.Layout) fails Refused {
   while parts.pop() is some(written) {
     if written is :json_text(inner) { refuse_if_lossy(inner) }
     parts.append(written.parts())
+  }
+}
+
+pub fn refuse_skipping(name: Str, field: Str) fails Refused {
+  fail Refused {
+    message: "{name} skips `{field}`, so it can't be replayed. Write that field, or shadow a type that doesn't have it.",
   }
 }
 

@@ -7,9 +7,10 @@ import ./follower { Follower, follow_ring }
 import ./helpers { stream_of, verdict_on }
 import ./judge { Limits }
 import ./rules { Rules }
+import ./leader { Leader }
 import ./packed { packed_codec }
 import ./ring { Ring }
-import ./service { Codec, Service }
+import ./service { Codec, Service, bytes_codec }
 import ./trace { Step, Trace }
 
 type Trouble = panics | hangs | hoards
@@ -181,4 +182,44 @@ test "a key that panics as it's compared with the others isn't taken for a rule"
   )
 
   expect verdict is :undecided(:type_panicked, some(:answer(1)))
+}
+
+// With a NaN in it, this isn't `==` to itself.
+data Quote is Bytes { cents: Int, surge: F64 }
+
+data Quotes<packing> {}
+
+Quotes<packing> is Service {
+  Request = Int
+  Key = Int
+  Value = Int
+  Answer = Quote
+
+  fn shadow_codec() -> Codec<Quotes<packing>> {
+    if packing == 1 { packed_codec() } else { bytes_codec() }
+  }
+
+  fn now(self) -> Moment { Clock.now() }
+
+  fn lookup(self, key: Int) -> Int { key }
+}
+
+locked port UnpackedQuotes = Ring<Quotes<0>>
+locked port PackedQuotes = Ring<Quotes<1>>
+
+fn counts_for_quote<packing>(ring: port Ring<Quotes<packing>>, cents: Int) -> Counts {
+  var leader = Leader.new(ring, Quotes<packing> {})
+  _ = leader.serve(ring, 3, (_, edit _) => Quote { cents: 1205, surge: F64.nan() })
+  ring.close()
+  follow_ring(ring, Follower {}, (_, edit _) => Quote { cents, surge: F64.nan() }, _ => {}, _ => {})
+  ring.counts()
+}
+
+test "an answer that holds a NaN is still compared to the cent" {
+  (cents, expected) =
+    each((1205, Counts { finished: 1, matching: 1 }), (1299, Counts { finished: 1, diverging: 1 }))
+  with UnpackedQuotes = Ring<Quotes<0>>.new(1000), PackedQuotes = Ring<Quotes<1>>.new(1000) {
+    expect counts_for_quote(UnpackedQuotes, cents) == expected
+    expect counts_for_quote(PackedQuotes, cents) == expected
+  }
 }

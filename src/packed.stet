@@ -18,7 +18,10 @@ pub fn packed_codec<S: Service of Packable>() -> Codec<S> {
   }
 }
 
-fn coder<T: Packable>() -> Coder<T> {
+fn coder<T: Packable + Bytes<bytes.Anywhere>>() -> Coder<T> {
+  // This refuses a T that Stet's format may lose a part of. However T is packed, the follower uses
+  // that format to compare values that hold a NaN, and the values of repeated lookups.
+  _ = codec.keeps_all<T>
   Coder { put: put_at, get: get_at, end_if_written: end_if_at, is_lossless: T.is_lossless }
 }
 
@@ -243,6 +246,7 @@ fn refuse_if_recursive(name: Str, nests: Bool) {
 every record of Packable is Packable {
   is_lossless = {
     refuse_if_recursive(Self.facts.name, Self.facts.nests)
+    if Self.facts.skipped.first() is some(field) { codec.refuse_skipping(Self.facts.name, field) }
     var all = true
     for _<F> in Self { all = all and F.is_lossless }
     all

@@ -27,7 +27,7 @@ type Sample =
 
 Sample is Bytes
 
-fn packed_at<T: Packable>(value: T, at: Size) -> List<u8> {
+fn packed_at<T: Packable + Bytes<bytes.Anywhere>>(value: T, at: Size) -> List<u8> {
   var buffer = List<u8>()
   end = coder<T>().put(value, edit buffer, at) else panic("it isn't deep")
   buffer[..end]
