@@ -22,6 +22,7 @@ check_service() {
 
   cat > $program <<END
 import bytes { Bytes }
+import half
 import json { Json }
 import shadow
 import time
@@ -115,6 +116,10 @@ for codec in default packed; do
   refuses 'Tipped skips' $codec Int Text Int Tipped
   refuses 'Tipped skips' $codec Int Text 'List<Tipped>' Int
   refuses 'Quote has a stand-in' $codec Int Text Int Quote
+  refuses json.RawJson $codec Int Text Text json.RawJson
+  refuses json.RawJson $codec Int Text json.RawJson Int
+  refuses half.F16 $codec Int half.F16 Int half.F16
+  refuses 'optional of an optional' $codec Int Text 'List<Int??>' Int
   accepts $codec '(uuid.Uuid, time.Date)' Exact 'Deque<F64>' 'json.AsText<List<Int>>'
 done
 
