@@ -112,7 +112,7 @@ inline fn end_if_scratch<T>(_value: T, scratch: [u8], input: [u8], at: Size) -> 
 // The follower only sees what was written, so it couldn't tell that a part was lost, and would give
 // wrong verdicts. A library's stand-ins are trusted, since a service can't declare them lossless.
 // allow(may-not-terminate): it walks a type, and stops at the names of declared ones.
-fn refuse_if_lossy(layout: format.Layout) fails Refused {
+pub fn refuse_if_lossy(layout: format.Layout) fails Refused {
   var parts: List<format.Written> = [layout.root]
   for declared in layout.types {
     name = declared.full_name
