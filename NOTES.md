@@ -1,6 +1,7 @@
 # Notes
 
 ## Open questions
+- Should `system.FileTime` be refused? Its fields are public, so code can give it a `subsecond_nanos` outside the range that the type asks for, and that's carried into the seconds as it's written. Every FileTime that Stet's own functions make reads back, so today it's accepted, and README.md takes such code on trust.
 - Should a ring that drops its oldest requests also drop those that the follower has taken, but not yet replayed? The follower takes up to 32 KiB of records at a time. Today those are no longer "waiting in the ring", so they're all replayed, and a slow fetch ages the last of them by the time that the rest take.
 
 ## Rules that must always hold
@@ -17,12 +18,14 @@
 11. A request that's waiting in the ring is only dropped to make room for a newer one, and only if the ring was made to drop its oldest. It's never reported, and nothing is fetched for it.
 12. Making room takes no longer in a larger ring.
 13. With the memory free that README.md asks for, shadowing never costs a caller an answer, and a right candidate within its limits never diverges.
+14. No verdict is wrong because a record lost part of a value, except through code that README.md says is taken on trust.
 
 ## Other rules
 - Unless it was made to drop its oldest, a full ring drops the newest request. A smaller one that comes later may still fit.
 - A request that the follower has taken only a part of is still waiting in the ring, so it's dropped first, and whole.
 - A request whose record is larger than the ring, or has a value nested too deeply to write, is answered and skipped. It drops nothing, and nor does one that finishes after the ring is closed.
 - A request whose record panics as the follower reads it is skipped as unreadable. If reading it, or comparing its keys, passes the limits, it's skipped as undecided.
+- A `Packable` line that skips a field is refused even if no service packs that type.
 - A request on which the live version panics never finishes, so it isn't counted.
 - A candidate that looks a recorded key up more often than the live version did diverges, unless that key may be repeated. A fetched key may be asked for again without that rule.
 - All the pairings of a request share its fetched values and its limits on fetching, and a report lists them all. A fetch that failed counts toward those limits, and isn't listed or tried again.

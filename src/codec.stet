@@ -2,7 +2,7 @@
 
 import bytes { Bytes }
 import format
-import type_parts { Refused }
+import ./losses { refuse_if_lossy }
 
 pub data Coder<T> {
   // Writes a value from a position on, and returns where it ends, or none if it's nested too
@@ -108,40 +108,6 @@ inline fn end_if_scratch<T>(_value: T, scratch: [u8], input: [u8], at: Size) -> 
   end = at + scratch.size
   if not scratch.is_empty() and input.slice(at, end) == scratch { end } else { none }
 }
-
-// The follower only sees what was written, so it couldn't tell that a part was lost, and would give
-// wrong verdicts. A library's stand-ins are trusted, since a service can't declare them lossless.
-// allow(may-not-terminate): it walks a type, and stops at the names of declared ones.
-pub fn refuse_if_lossy(layout: format.Layout) fails Refused {
-  var parts: List<format.Written> = [layout.root]
-  for declared in layout.types {
-    name = declared.full_name
-    if declared.laid is :record(record) and record.skipped.first() is some(field) {
-      refuse_skipping(name, field)
-    }
-
-    if declared.laid is :stand_in(_, false) and is_programs_own(name) {
-      fail Refused {
-        message: "{name} has a stand-in, so it may not be replayed as it was. If it loses nothing, put `is_lossless = true` in its line for StandIn.",
-      }
-    }
-
-    parts.append(declared.laid.parts())
-  }
-
-  while parts.pop() is some(written) {
-    if written is :json_text(inner) { refuse_if_lossy(inner) }
-    parts.append(written.parts())
-  }
-}
-
-pub fn refuse_skipping(name: Str, field: Str) fails Refused {
-  fail Refused {
-    message: "{name} skips `{field}`, so it can't be replayed. Write that field, or shadow a type that doesn't have it.",
-  }
-}
-
-fn is_programs_own(full_name: Str) -> Bool { full_name.starts_with("./") }
 
 // A type's own code for reading it may refuse or change a value.
 fn is_written_by_parts(layout: format.Layout) -> Bool {

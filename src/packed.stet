@@ -5,6 +5,7 @@ import bytes { Bytes }
 import type_parts { Refused }
 import ./codec { Coder, encoded }
 import ./fixed { Fixed }
+import ./losses { refuse_skipping }
 import ./service { Codec, Service }
 
 pub fn packed_codec<S: Service of Packable>() -> Codec<S> {
@@ -246,7 +247,7 @@ fn refuse_if_recursive(name: Str, nests: Bool) {
 every record of Packable is Packable {
   is_lossless = {
     refuse_if_recursive(Self.facts.name, Self.facts.nests)
-    if Self.facts.skipped.first() is some(field) { codec.refuse_skipping(Self.facts.name, field) }
+    if Self.facts.skipped.first() is some(field) { refuse_skipping(Self.facts.name, field) }
     var all = true
     for _<F> in Self { all = all and F.is_lossless }
     all

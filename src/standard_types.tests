@@ -7,6 +7,7 @@ import bitset
 import bytes { Bytes }
 import colors
 import float8
+import format
 import glue
 import half
 import idmap
@@ -20,8 +21,9 @@ import time
 import u128
 import uuid
 import zone
-import ./codec { encoded, refuse_if_lossy }
+import ./codec { encoded }
 import ./helpers { stream_of }
+import ./losses { refuse_if_lossy }
 import ./packed { Packable, packed_codec }
 import ./service { Codec, Service }
 import ./trace { Trace }
@@ -79,8 +81,13 @@ fn check_kept<T: Owned + Copy + Equal + Bytes<bytes.Anywhere> + Packable>(value:
 
 // The compiler would refuse a service for such a type, so this asks as it runs.
 fn check_kept_or_refused<T: Owned + Equal + Bytes<bytes.Anywhere>>(value: T) {
-  refuse_if_lossy(bytes.layout<T, bytes.Anywhere>) catch _ { return }
-  expect bytes.try_decode<T>(encoded(value) else panic("it isn't deep")) == value
+  expect is_refused(bytes.layout<T, bytes.Anywhere>)
+    or bytes.try_decode<T>(encoded(value) else panic("it isn't deep")) == value
+}
+
+fn is_refused(layout: format.Layout) -> Bool {
+  refuse_if_lossy(layout) catch _ { return true }
+  false
 }
 
 test "numbers read back" (wide: i128, unsigned: u128.U128, integer: big.Integer, round: Round) {
@@ -193,3 +200,19 @@ test "unknown fields read back, or are refused" (newer: Extended) {
   expect unpacked(older) == older
   check_kept_or_refused(json.AsText(older))
 }
+
+type NewerCase is Bytes = known | added(Int)
+type KeepsBytesCase is Bytes, Json = known | other(bytes.Unknown)
+type KeepsJsonCase is Json = known | other(json.Unknown)
+
+test "unknown cases read back, or are refused" (number: Int) {
+  newer = bytes.encode(NewerCase.added(number))
+  older = bytes.try_decode<KeepsBytesCase>(newer) else panic("it keeps the case")
+  expect unpacked(older) == older
+  check_kept_or_refused(json.AsText(older))
+  check_kept_or_refused(json.AsText(json.decode<KeepsJsonCase>("\{ \"added\":\t{number} \}")))
+}
+
+data Patch is Bytes { tip: Int?? }
+
+test "a field may be an optional of an optional" (patch: Patch) { check_kept(patch) }

@@ -49,6 +49,8 @@ Quote is StandIn {
   fn from_stand_in(take parts: (Int, F64)) -> Quote? { Quote { cents: parts.0 * 100, surge: parts.1 } }
 }
 
+data Older is Json { rest: bytes.Unknown }
+
 type Exact { cents: Int }
 Exact is Bytes
 Exact is StandIn {
@@ -119,6 +121,8 @@ for codec in default packed; do
   refuses json.RawJson $codec Int Text Text json.RawJson
   refuses json.RawJson $codec Int Text json.RawJson Int
   refuses half.F16 $codec Int half.F16 Int half.F16
+  refuses half.BF16 $codec 'List<half.BF16>' Int Int Int
+  refuses 'Older has a bytes.Unknown' $codec Int Int 'json.AsText<Older>' Int
   refuses 'optional of an optional' $codec Int Text 'List<Int??>' Int
   accepts $codec '(uuid.Uuid, time.Date)' Exact 'Deque<F64>' 'json.AsText<List<Int>>'
 done
