@@ -1,6 +1,6 @@
 // Reads the counts while the follower is at work on README's fares, with each codec.
 
-import shadow { Counts, Follower, Inputs, Leader, Limits, Replay, Ring, Service }
+import shadow { Counts, Follower, Inputs, Leader, Limits, Replay, Ring, Service, Skipped }
 import sim
 import tasks
 import ./service { Codec, bytes_codec }
@@ -32,13 +32,15 @@ fn live_fare<packing>(km: Int, edit inputs: any Inputs<Fares<packing>>) -> Int {
 }
 
 // What the candidate does with one trip.
-type Fate = fetches(fee: Int, time: Duration) | is_right | hangs
+type Fate = fetches(fee: Int, time: Duration) | is_right | is_wrong | panics | hangs
 
 fn Fate.fare<packing>(self, km: Int, edit inputs: Replay<Fares<packing>>) -> Int {
   var cents = live_fare<packing>(km, edit inputs)
   match self {
     :fetches(_, _) => cents += inputs.lookup("airport/{km}")
     :is_right => {}
+    :is_wrong => cents += 1
+    :panics => panic("no tariff")
     :hangs => while cents != 1 { cents = (cents + 2) % 1000 }
   }
 
@@ -119,4 +121,44 @@ test "a match is counted before a later hang is reported" {
   sim.allow_panics(10)
   expect "{follow([:is_right, :hangs, :hangs, :hangs], Limits { cpu: 50ms }).reports[0].counts}"
     == "4 finished: 1 matching, 1 diverging, 0 skipped, 2 pending"
+}
+
+// A panic stops screening, so the trips around it are judged one at a time.
+table Kind       | fate: Fate         | verdict: Verdict {
+  right          | :is_right          | :matching
+  wrong          | :is_wrong          | :diverging
+  broken         | :panics            | :diverging
+  quick          | :fetches(0, 1ms)   | :matching
+  slow           | :fetches(0, 600ms) | :matching
+  slow_and_wrong | :fetches(1, 600ms) | :diverging
+  too_slow       | :fetches(0, 1h)    | :undecided
+}
+
+type Verdict = matching | diverging | undecided
+
+fn counts_after(kinds: [Kind], judged: Int) -> Counts {
+  verdicts = kinds[..judged].map(kind => kind.verdict)
+  Counts {
+    finished: kinds.size,
+    matching: verdicts.count(verdict => verdict is :matching),
+    diverging: verdicts.count(verdict => verdict is :diverging),
+    skipped: Skipped { undecided: verdicts.count(verdict => verdict is :undecided) },
+    pending: kinds.size - judged,
+  }
+}
+
+test "the counts are never behind a report, or a second behind a verdict" (kinds: [Kind; 12]) {
+  sim.allow_panics(200)
+  readings = follow(kinds.map(kind => kind.fate))
+  expect readings.reports.size == kinds.count(kind => kind.verdict is not :matching)
+  for report in readings.reports { expect report.counts == counts_after(kinds, report.km) }
+
+  // When a trip's fetch began, all the trips before it had been judged.
+  for reading in readings.fetches {
+    counted = kinds.size - reading.counts.pending
+    expect counted < reading.km and reading.counts == counts_after(kinds, counted)
+    for earlier in readings.fetches {
+      expect reading.time - earlier.time < 1s or counted >= earlier.km - 1
+    }
+  }
 }
