@@ -19,6 +19,7 @@
 12. Making room takes no longer in a larger ring.
 13. With the memory free that README.md asks for, shadowing never costs a caller an answer, and a right candidate within its limits never diverges.
 14. No verdict is wrong because a record lost part of a value, except through code that README.md says is taken on trust.
+15. By the time that a request is reported, it and all those judged before it are in the counts. Any other verdict is counted within 1 s, plus the time spent on the one request that's being judged then.
 
 ## Other rules
 - Unless it was made to drop its oldest, a full ring drops the newest request. A smaller one that comes later may still fit.
@@ -40,5 +41,6 @@
 - After a replay panics, each rule but the one on fetching is asked about all of the request's keys, for up to 1 s. So the log may show a rule's panic that no call needed.
 - A request whose earliest pairing comes to a rule that panics is undecided, even if the candidate would have gone wrong afterward. It still matches if another pairing does without that answer.
 - If the live version repeated a call, or made over about 1,500, the rules are asked about each step before any other pairing is tried. If one panics there, a request that didn't match at first is undecided, unless the candidate panicked by itself.
+- Requests are judged and counted in the ring's order. So one that screening has passed stays pending until those before it have their verdicts.
 - A report of a divergence that panics, passes the limits or is still running when `drain_time` ends is lost, and its request still counts as diverging.
 - A follower that's canceled closes its ring. Starting a second follower on a ring panics.

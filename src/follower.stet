@@ -2,12 +2,12 @@
 
 import tasks
 import ./byte_ring { Block, new_block }
-import ./counts { Tally }
 import ./divergence { Divergence }
 import ./fetcher { attempt_fetch, with_stopwatch }
 import ./fetches { Attempt, Fetches, KeyRule }
 import ./framing { cuts_lose_no_record, leftover, record_count }
 import ./judge { Interrupted, Limits, judge_request, read_trace, screen }
+import ./ledger { Ledger }
 import ./replay { Halted, Replay }
 import ./ring { Ring }
 import ./rules { Rules }
@@ -41,7 +41,9 @@ pub fn follow_ring<S: Service>(
   if not ring.attach_follower() { panic("a ring can have only one follower") }
 
   tasks.cancel_when(
-    () => follower.empty_ring(ring, candidate, report, report_undecided, may_fetch, fetch),
+    () => with_stopwatch(
+      () => follower.empty_ring(ring, candidate, report, report_undecided, may_fetch, fetch)
+    ),
     () => {
       while ring.is_open() and tasks.sleep(close_check_interval) is :woke {}
       _ = tasks.sleep(follower.drain_time)
@@ -64,23 +66,21 @@ pub fn follow_ring_and_fetch<S: Service>(
   report: concurrent fn(Divergence<S>),
   report_undecided: concurrent fn(Undecided<S>),
 ) uses tasks {
-  with_stopwatch(
-    () => follow_ring(
-      ring,
-      follower,
-      candidate,
-      report,
-      report_undecided,
-      may_fetch,
-      (key, time_left) => attempt_fetch<S>(
-        key,
-        time_left,
-        follower.limits,
-        follower.drain_time,
-        () => ring.is_open(),
-        fetch,
-      ),
-    )
+  follow_ring(
+    ring,
+    follower,
+    candidate,
+    report,
+    report_undecided,
+    may_fetch,
+    (key, time_left) => attempt_fetch<S>(
+      key,
+      time_left,
+      follower.limits,
+      follower.drain_time,
+      () => ring.is_open(),
+      fetch,
+    ),
   )
 }
 
@@ -115,10 +115,11 @@ fn Follower.empty_ring(
     proof cuts_lose_no_record(bytes_read, bytes)
     spec bytes_read = bytes_read + bytes
 
-    var tally = Tally {}, is_interrupted = false
+    var ledger = Ledger.new(), is_interrupted = false
     @replay_records(
+      ring,
       edit stream,
-      edit tally,
+      edit ledger,
       candidate,
       report,
       report_undecided,
@@ -128,10 +129,8 @@ fn Follower.empty_ring(
       is_interrupted = true
     }
 
-    if tally.total() > 0 {
-      ring.settle(tally)
-      spec settled += tally.total()
-    }
+    ledger.settle(ring)
+    spec settled += ledger.settled
 
     if is_interrupted { return }
     if taken.end < block.size and tasks.sleep(@poll_interval) is not :woke { return }
@@ -141,8 +140,9 @@ fn Follower.empty_ring(
 // Judges and removes the whole records in `stream`, and leaves the start of the next one.
 fn Follower.replay_records(
   self,
+  ring: port Ring<S>,
   edit stream: List<u8>,
-  edit tally: Tally,
+  edit ledger: Ledger,
   candidate: pure fn(S.Request, edit Replay<S>) -> S.Answer fails Halted,
   report: concurrent fn(Divergence<S>),
   report_undecided: concurrent fn(Undecided<S>),
@@ -150,10 +150,10 @@ fn Follower.replay_records(
   fetch: fn(S.Key, Duration) -> Attempt<S> fails Interrupted,
 ) {
   // Each whole record gets one verdict. If it's interrupted, none gets more.
-  spec owed = (old tally).total() + record_count(old stream)
+  spec owed = (old ledger).total() + record_count(old stream)
 
-  claim if succeeds { tally.total() == owed and stream == leftover(old stream) }
-  claim tally.total() <= owed
+  claim if succeeds { ledger.total() == owed and stream == leftover(old stream) }
+  claim ledger.total() <= owed
 
   var at = 0
   while has_record(stream, at) {
@@ -165,19 +165,30 @@ fn Follower.replay_records(
       body = next_record(stream, edit at) else panic("only whole records are screened")
       if screened.doubtful.get(doubts) == position {
         doubts += 1
-        @judge_record(body, edit tally, candidate, report, report_undecided, may_fetch, fetch)
+        @judge_record(
+          ring,
+          body,
+          edit ledger,
+          candidate,
+          report,
+          report_undecided,
+          may_fetch,
+          fetch,
+        )
       } else {
-        tally.matching += 1
+        ledger.waiting.matching += 1
       }
     }
+
+    ledger.settle(ring)  // The next batch may take a second.
   }
 
   // If screening was stopped, this finds the request that did it.
   while next_record(stream, edit at) is some(body) {
     // This holds in the loops above too, where the prover finds it by itself.
-    invariant is_judged_up_to(stream, at, owed - tally.total())
+    invariant is_judged_up_to(stream, at, owed - ledger.total())
 
-    @judge_record(body, edit tally, candidate, report, report_undecided, may_fetch, fetch)
+    @judge_record(ring, body, edit ledger, candidate, report, report_undecided, may_fetch, fetch)
   }
 
   stream.remove_range(0, at)
@@ -192,34 +203,37 @@ spec fn is_judged_up_to(stream: [u8], at: Int, left: Int) -> Bool {
 
 fn Follower.judge_record(
   self,
+  ring: port Ring<S>,
   body: [u8],
-  edit tally: Tally,
+  edit ledger: Ledger,
   candidate: pure fn(S.Request, edit Replay<S>) -> S.Answer fails Halted,
   report: concurrent fn(Divergence<S>),
   report_undecided: concurrent fn(Undecided<S>),
   may_fetch: read KeyRule<S>?,
   fetch: fn(S.Key, Duration) -> Attempt<S> fails Interrupted,
 ) {
-  claim (old tally).total() <= tally.total() <= (old tally).total() + 1
-  claim if succeeds { tally.total() == (old tally).total() + 1 }
+  claim (old ledger).total() <= ledger.total() <= (old ledger).total() + 1
+  claim if succeeds { ledger.total() == (old ledger).total() + 1 }
 
+  ledger.settle_if_due(ring)
   recorded = match take read_trace<S>(body, @limits) {
     :trace(decoded) => decoded
     :unreadable => {
-      tally.unreadable += 1
+      ledger.waiting.unreadable += 1
       return
     }
     :undecided => {
-      tally.undecided += 1
+      ledger.waiting.undecided += 1
       return
     }
   }
 
   var fetches = Fetches<S>.new(may_fetch)
   match judge_request(recorded, @rules, @limits, edit fetches, fetch, candidate) {
-    :matching => tally.matching += 1
+    :matching => ledger.waiting.matching += 1
     :undecided(reason, possible_difference) => {
-      tally.undecided += 1
+      ledger.waiting.undecided += 1
+      ledger.settle(ring)
       hand_over(
         Undecided { trace: recorded, reason, possible_difference, fetched: fetches.values },
         @limits,
@@ -227,7 +241,8 @@ fn Follower.judge_record(
       )
     }
     :diverging(difference) => {
-      tally.diverging += 1
+      ledger.waiting.diverging += 1
+      ledger.settle(ring)
       hand_over(
         Divergence { trace: recorded, difference, fetched: fetches.values },
         @limits,
