@@ -160,3 +160,31 @@ test "it drops what a plain list of requests would" (room: Length, turns: [Lengt
 
   expect model.waiting.is_empty() and stream.is_empty() and whole == model.given.join([])
 }
+
+// Before each read, a few records are published. Together they may be more than the ring holds.
+test "the reader keeps getting whole records, whatever comes between its reads" (
+  room: Length,
+  bursts: [[Length; 3]; 4],
+) {
+  set_time_limit(120s)
+  capacity = room.bytes() + each(0, 2 * byte_ring.block_size)
+  var ring = Ring<Doubles>.new(capacity, :drop_oldest), out: Block = byte_ring.new_block()
+  var stream = List<u8>(), fruitless_reads = 0
+  for turn in 0..12 {
+    for length in bursts[turn % 4] {
+      ring.publish(record_sized(min(length.bytes(), capacity))[..])
+    }
+
+    taken = ring.read(edit out) else panic("it's open")
+    if taken.follows_drop { stream.clear() }
+    stream.extend(out[taken.start..taken.end])
+
+    var at = 0
+    while next_record(stream, edit at) is not none {}
+    stream.remove_range(0, at)
+
+    // No record here lies across more than four blocks.
+    fruitless_reads = if at > 0 { 0 } else { fruitless_reads + 1 }
+    expect fruitless_reads < 4
+  }
+}
