@@ -2,7 +2,6 @@
 
 ## Open questions
 - Should `system.FileTime` be refused? Its fields are public, so code can give it a `subsecond_nanos` outside the range that the type asks for, and that's carried into the seconds as it's written. Every FileTime that Stet's own functions make reads back, so today it's accepted, and README.md takes such code on trust.
-- Should a ring that drops its oldest requests also drop those that the follower has taken, but not yet replayed? The follower takes up to 32 KiB of records at a time. Today those are no longer "waiting in the ring", so they're all replayed, and a slow fetch ages the last of them by the time that the rest take.
 
 ## Rules that must always hold
 1. Only the leader's answer ever reaches the caller, whatever the candidate does.
@@ -20,10 +19,11 @@
 13. With the memory free that README.md asks for, shadowing never costs a caller an answer, and a right candidate within its limits never diverges.
 14. No verdict is wrong because a record lost part of a value, except through code that README.md says is taken on trust.
 15. By the time that a request is reported, it and all those judged before it are in the counts. Any other verdict is counted within 1 s, plus the time spent on the one request that's being judged then.
+16. The follower keeps judging, however fast long requests come.
 
 ## Other rules
 - Unless it was made to drop its oldest, a full ring drops the newest request. A smaller one that comes later may still fit.
-- A request that the follower has taken only a part of is still waiting in the ring, so it's dropped first, and whole.
+- A request that the follower has taken only a part of is still waiting in the ring, so it's dropped first, and whole. It's only kept if the follower's last read gave it nothing to judge.
 - A request whose record is larger than the ring, or has a value nested too deeply to write, is answered and skipped. It drops nothing, and nor does one that finishes after the ring is closed.
 - A request whose record panics as the follower reads it is skipped as unreadable. If reading it, or comparing its keys, passes the limits, it's skipped as undecided.
 - A `Packable` line that skips a field is refused even if no service packs that type.

@@ -202,8 +202,19 @@ pub fn ByteRing.push_over_oldest(edit self, record: [u8]) -> Size? {
   dropped
 }
 
-// Drops the oldest record, or what's left of it, and returns false if there isn't one. This reads
-// only its header.
+// The size of the oldest record, or of what's left of it. This reads only its header.
+pub inline fn ByteRing.oldest_size(self) -> Int {
+  claim if @is_framed() {
+    result == if @cut_size() > 0 { @cut_size() } else { first_record_size(@contents()) }
+  }
+
+  if @size == 0 { return 0 }
+
+  carried = @slots[@slot_at(0)].carried
+  if carried == 0 and @size >= header_size { header_size + Int(@first_header()) } else { carried }
+}
+
+// Drops the oldest record, or what's left of it, and returns false if there isn't one.
 fn ByteRing.drop_oldest(edit self) -> Bool {
   require @may_drop()
 
@@ -221,8 +232,7 @@ fn ByteRing.drop_oldest(edit self) -> Bool {
   claim @capacity() == (old self).capacity() and @may_drop()
 
   spec before = self
-  var count: Int = @slots[@slot_at(0)].carried
-  if count == 0 and @size >= header_size { count = header_size + Int(@first_header()) }
+  count = @oldest_size()
   if not (0 < count <= @size) { return false }
 
   first = @slot_at(count)

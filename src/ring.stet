@@ -18,7 +18,9 @@ pub type Capacity = Int where 1 <= it < 1 << 32
 pub type WhenFull =
   // It skips that request.
   | drop_newest
-  // It skips the oldest that are waiting, only as many as it takes, and keeps that request.
+  // It skips the oldest that are waiting, only as many as it takes, and keeps that request. But
+  // while the follower has only a part of the oldest, and nothing else to judge, that one is kept
+  // and the new one is skipped.
   | drop_oldest
 
 // Make a `locked port` from this, and provide it around the call that starts the threads. S ties
@@ -32,6 +34,11 @@ pub port type Ring<S: Service> {
   has_follower: Bool = false,
   // Whether a waiting request has been dropped since the follower last read.
   has_dropped: Bool = false,
+  // Whether the oldest request can't be dropped, since the follower's last read gave it nothing to
+  // judge but a part of that one. Otherwise long requests could each be dropped before it had them
+  // whole. Most other reads end partway through a request too, but the follower may be slow to come
+  // back for those, and to keep them would make the ring stale.
+  keeps_oldest: Bool = false,
 }
   claim @totals.finished
     == @totals.matching + @totals.diverging + @totals.skipped.total() + @totals.pending
@@ -43,6 +50,7 @@ pub port type Ring<S: Service> {
   claim every method except [publish, read, abandon] { @records == old @records }
   claim every method except [close, abandon] { @is_closed == old @is_closed }
   claim every method except [publish, read] { @has_dropped == old @has_dropped }
+  claim every method except [read] { @keeps_oldest == old @keeps_oldest }
   claim every method except [publish] {
     if (old self).is_framed() { @is_framed() }
   }
@@ -57,7 +65,7 @@ spec fn Ring.is_framed(self) -> Bool {
 
 pub fn Ring.new(capacity: Capacity, when_full: WhenFull = :drop_newest) -> Ring<S> {
   claim result.capacity() == capacity and result.records.size == 0
-  claim not result.is_closed and result.totals.finished == 0
+  claim not result.is_closed and not result.keeps_oldest and result.totals.finished == 0
   claim result.is_framed() and result.records.may_drop() == (when_full is :drop_oldest)
 
   Ring { records: ByteRing.new(capacity, may_drop: when_full is :drop_oldest) }
@@ -92,6 +100,7 @@ internal fn Ring.publish(edit self, record: [u8]?) {
   } else if record is some(bytes)
       and not @is_closed
       and @records.may_drop()
+      and not @keeps_oldest
       and bytes.size <= @capacity() {
     lost = @totals.skipped.ring_full - old @totals.skipped.ring_full
 
@@ -123,7 +132,7 @@ internal fn Ring.publish(edit self, record: [u8]?) {
   } else if record is some(bytes) {
     if @records.push(bytes) {
       @totals.pending += 1
-    } else if not @records.may_drop() or bytes.size > @records.capacity() {
+    } else if not @records.may_drop() or @keeps_oldest or bytes.size > @records.capacity() {
       @totals.skipped.ring_full += 1
     } else {
       dropped = @records.push_over_oldest(bytes) else panic("the ring holds only records")
@@ -158,12 +167,22 @@ internal fn Ring.read(edit self, edit out: Block) -> Taken? {
     @records.cut_size() == (old @records).rest_at(taken.end - taken.start)
   }
 
+  // A ring that drops keeps its oldest record exactly when these bytes don't reach the end of it.
+  claim if (old self).is_framed() and result is some(taken) {
+    oldest_end = end_of_oldest((old @records).contents(), (old @records).cut_size(), 1)
+    @keeps_oldest == (@records.may_drop() and taken.end - taken.start < oldest_end)
+  }
+
   claim terminates
   claim never allocates
   claim never frees
 
   if @is_closed and @records.size == 0 { return none }
-  Taken { ..@records.pop_into(edit out), follows_drop: replace(edit @has_dropped, false) }
+
+  oldest_size = if @records.may_drop() { @records.oldest_size() } else { 0 }
+  taken = @records.pop_into(edit out)
+  @keeps_oldest = taken.end - taken.start < oldest_size
+  Taken { ..taken, follows_drop: replace(edit @has_dropped, false) }
 }
 
 // Counts the follower's verdicts on requests that were pending.

@@ -66,6 +66,20 @@ test "only the first read after a drop says so" {
   expect ring.read(edit out) == Taken { end: 0 }
 }
 
+test "a record that the reader is taking is kept, and one that finds no room meanwhile is skipped" {
+  block = byte_ring.block_size
+  var ring = Ring<Doubles>.new(3 * block, :drop_oldest), out: Block = byte_ring.new_block()
+  ring.publish(record_sized(2 * block + 10)[..])
+  expect ring.read(edit out) == Taken { end: block }
+  for size in [2 * block, block] { ring.publish(record_sized(size)[..]) }
+  expect ring.counts() == Counts { finished: 3, pending: 2, skipped: Skipped { ring_full: 1 } }
+  for _ in 0..2 { expect ring.read(edit out) == Taken { end: block } }
+
+  // The reader now has a request to judge, so the part that came with it is dropped as usual.
+  ring.publish(record_sized(3 * block)[..])
+  expect ring.read(edit out) == Taken { start: 10, end: block, follows_drop: true }
+}
+
 // A leader that was made for a larger ring can offer one.
 test "a record that could never fit drops nothing" {
   var ring = Ring<Doubles>.new(20, :drop_oldest), out: Block = byte_ring.new_block()
@@ -88,11 +102,13 @@ test "making room takes no longer in a large ring" {
   expect counts.pending == 1 << 18 and counts.skipped.ring_full == 3 << 18
 }
 
-// A plain list of the requests that are waiting. The follower may have a part of the first.
+// A plain list of the requests that are waiting. The follower may have a part of the first, which
+// is kept if its last read gave it nothing to judge.
 data Model {
   capacity: Int,
   waiting: List<List<u8>> = [],
   part: Int = 0,
+  has_work: Bool = false,
   given: List<List<u8>> = [],
   dropped: Int = 0,
 }
@@ -100,7 +116,8 @@ data Model {
 fn Model.bytes_waiting(self) -> Int { @waiting.sum(record => record.size) - @part }
 
 fn Model.publish(edit self, record: [u8]) {
-  if record.size > @capacity {
+  is_first_kept = @part > 0 and not @has_work
+  if record.size > @capacity or (is_first_kept and @bytes_waiting() + record.size > @capacity) {
     @dropped += 1
     return
   }
@@ -115,8 +132,10 @@ fn Model.publish(edit self, record: [u8]) {
 
 fn Model.read(edit self, count: Int) {
   @part += count
+  @has_work = false
   while @waiting.first() is some(record) and record.size <= @part {
     @part -= record.size
+    @has_work = true
     @given.push(@waiting.remove(0))
   }
 }
