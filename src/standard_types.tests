@@ -92,7 +92,22 @@ fn is_refused(layout: format.Layout) -> Bool {
 
 test "numbers read back" (wide: i128, unsigned: u128.U128, integer: big.Integer, round: Round) {
   check_kept((wide, unsigned, integer, integer.magnitude, round))
-  check_kept(json.AsText((wide, unsigned, integer)))
+  check_kept(json.AsText((wide, unsigned)))
+  check_in_json(integer)
+}
+
+// Stet's JSON reader refuses a longer number, so its request is skipped and gets no verdict.
+fn check_in_json(integer: big.Integer) {
+  request = json.AsText(integer)
+  record = stream_of([Trace<Unpacked<json.AsText<big.Integer>>> { request, steps: [], answer: 0 }])
+  is_readable = "{integer.magnitude}".size <= big.max_decimal_digits
+  expect Trace<Unpacked<json.AsText<big.Integer>>>.decode(record[4..])?.request
+    == if is_readable { some(request) } else { none }
+  expect packed(request) == request
+}
+
+test "a number that's too long for JSON is unreadable, and never misread" {
+  check_in_json(big.Nat.from_limbs(List.filled(260, u64(0)) + [1]).to_integer())
 }
 
 test "floats read back, whatever their bits" (long: u64, short: u32, terms: List<F64>) {
