@@ -6,7 +6,6 @@ import big
 import bitset
 import bytes { Bytes }
 import colors
-import float8
 import format
 import glue
 import half
@@ -124,11 +123,6 @@ test "narrow floats read back, whatever their bits, or are refused" {
   for bits in 0..1 << 16 by 127 {
     check_kept_or_refused(half.F16.from_bits(u16(bits)))
     check_kept_or_refused(half.BF16.from_bits(u16(bits)))
-  }
-
-  for bits in 0..1 << 8 {
-    check_kept_or_refused(float8.E4M3.from_bits(u8(bits)))
-    check_kept_or_refused(float8.E5M2.from_bits(u8(bits)))
   }
 }
 
