@@ -189,6 +189,7 @@ fn Follower.replay_records(
     invariant is_judged_up_to(stream, at, owed - ledger.total())
 
     @judge_record(ring, body, edit ledger, candidate, report, report_undecided, may_fetch, fetch)
+    ledger.settle(ring)  // The batch may have held this verdict up for a second already.
   }
 
   stream.remove_range(0, at)
