@@ -3,6 +3,7 @@
 import shadow { Counts, Follower, Inputs, Leader, Limits, Replay, Ring, Service, Skipped }
 import sim
 import tasks
+import /test/helpers/trouble { hang }
 import ./service { Codec, bytes_codec }
 
 data Fares<packing> {}
@@ -41,7 +42,7 @@ fn Fate.fare<packing>(self, km: Int, edit inputs: Replay<Fares<packing>>) -> Int
     :is_right => {}
     :is_wrong => cents += 1
     :panics => panic("no tariff")
-    :hangs => while cents != 1 { cents = (cents + 2) % 1000 }
+    :hangs => cents += hang()
   }
 
   cents

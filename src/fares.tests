@@ -5,6 +5,7 @@ import shadow {
 }
 import sim
 import tasks
+import ./helpers { broken_key }
 import ./service { Codec, bytes_codec }
 
 // It's 1 at first, and has risen each time that it's read.
@@ -428,11 +429,9 @@ test "a fetch that panics or takes too long costs only its request" {
   expect Clock.monotonic() - start < 2s
 }
 
-fn is_broken(_key: Text) -> Bool { panic("a bad rule") }
-
 test "if the rule on fetching panics, every request is undecided and nothing is fetched" {
   sim.allow_panics(30)
-  trial = Trial { ..thirty_airports(), may_fetch: is_broken }
+  trial = Trial { ..thirty_airports(), may_fetch: broken_key }
   expect trial.run() == Told {
     counts: Counts { finished: 30, skipped: Skipped { undecided: 30 } },
     lines: trial.requests.flat_map(km => undecided_lines(km, "a rule panicked")),

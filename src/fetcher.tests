@@ -1,4 +1,5 @@
 import sim
+import /test/helpers/trouble { hoard_lists }
 import ./helpers { Doubles }
 
 // Gives the fetch 50 ms and 1 MiB.
@@ -28,6 +29,5 @@ test "a fetch that's cut short took too long, whatever it does next" {
 
 test "a fetch is kept to the limit on memory" {
   sim.allow_panics(1)
-  expect attempt(_ => List.filled_by(1000, n => List.filled(10_000, n)).size)
-    is :failed(:fetch_out_of_memory, _)
+  expect attempt(_ => hoard_lists()) is :failed(:fetch_out_of_memory, _)
 }

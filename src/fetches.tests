@@ -1,5 +1,6 @@
 import sim
-import ./helpers { Doubles, any_key, is_key, never_ends, sum_of_lookups }
+import /test/helpers/trouble { hang, hoard_lists }
+import ./helpers { Doubles, any_key, broken_key, broken_pair, hanging_key, is_key, sum_of_lookups }
 import ./judge { Verdict, judge_request }
 import ./replay { Halted, Replay }
 import ./rules { Rules }
@@ -82,16 +83,6 @@ test "fetches that fail count toward the limits" {
     == Judged { verdict: :undecided(:fetch_panicked, none), asked: [-1, -2] }
 }
 
-fn broken_pair(_a: Int, _b: Int) -> Bool { panic("a bad rule") }
-
-fn broken_key(_key: Int) -> Bool { panic("a bad rule") }
-
-fn hanging_key(key: Int) -> Bool {
-  var even = key * 2
-  while even != 1 { even = (even + 2) % 1000 }
-  true
-}
-
 test "nothing is fetched if its rule panics or hangs" {
   sim.allow_panics(2)
   trial = Trial { ..one_of([1, 2, 3]), limits: Limits { cpu: 50ms } }
@@ -156,11 +147,7 @@ test "nor is one that then hangs or hoards memory" {
   hangs = each(true, false)
   limits = Limits { cpu: if hangs { 50ms } else { forever }, memory: 1 << 20 }
   judged = Trial { limits }.judge((_, edit inputs) => inputs.lookup(1) catch _ {
-    if hangs {
-      never_ends(0, edit inputs)
-    } else {
-      List.filled_by(1000, n => List.filled(10_000, n)).size
-    }
+    if hangs { hang() } else { hoard_lists() }
   })
 
   reason: Reason = if hangs { :out_of_time } else { :out_of_memory }
@@ -172,7 +159,7 @@ test "one that panics or hangs by itself after a fetch diverges" {
   hangs = each(true, false)
   judged = Trial { limits: Limits { cpu: 50ms } }.judge((_, edit inputs) => {
     fee = inputs.lookup(1)
-    if hangs { never_ends(fee, edit inputs) } else { 10 / fee }
+    if hangs { hang() } else { 10 / fee }
   })
 
   expect judged

@@ -1,4 +1,5 @@
 import sim
+import /test/helpers/trouble { Trouble }
 import ./counts { Counts, Skipped }
 import ./helpers { Doubles, sum_of_lookups }
 import ./leader { Leader }
@@ -119,56 +120,42 @@ test "an undecided request is skipped, and isn't reported" {
   expect Reports.add never called
 }
 
-type Trouble = panics | spins | hoards | sleeps
-
-fn Trouble.make(self) -> Int {
-  var even = 0
-  match self {
-    :panics => panic("a bad notice")
-    :spins => while even != 1 { even = (even + 2) % 1000 }
-    :hoards => even = List.filled_by(1000, n => List.filled(10_000, n)).size
-    :sleeps => _ = tasks.sleep(1h)
-  }
-
-  even
-}
-
-// The first notice makes the trouble. Only `drain_time` ends a sleep, and that skips the rest.
-test "a notice of an undecided request is kept to the limits, and its count stands" {
-  sim.allow_panics(1)
-  trouble = each(Trouble.all)
-  limits = Limits {
-    cpu: if trouble is :spins { 50ms } else { 1s },
-    memory: 1 << 20,
-    max_comparisons: 2,
-  }
-
+// Follows two requests that are undecided. The first one's notice is only added if it `survives`.
+fn skipped_after_notice(cpu: Duration, survives: concurrent fn() -> Bool) -> Skipped {
   start = Clock.monotonic()
   with Shadowed = Ring<Doubles>.new(1000) {
     serve_all([5, 6])
     Shadowed.close()
     follow_ring(
       Shadowed,
-      Follower<Doubles> { limits },
+      Follower<Doubles> { limits: Limits { cpu, memory: 1 << 20, max_comparisons: 2 } },
       sum_of_lookups,
       _ => {},
       found => {
-        if found.trace.request == 6 or trouble.make() > 0 { Reports.add("{found}") }
+        if found.trace.request == 6 or survives() { Reports.add("{found}") }
       },
     )
 
-    skipped = if trouble is :sleeps {
-      Skipped { undecided: 1, closed: 1 }
-    } else {
-      Skipped { undecided: 2 }
-    }
-
-    expect Shadowed.counts() == Counts { finished: 2, skipped }
+    counts = Shadowed.counts()
+    expect counts == Counts { finished: 2, skipped: counts.skipped }
+    expect Clock.monotonic() - start < 7s
+    counts.skipped
   }
+}
 
-  expect Clock.monotonic() - start < 7s
+test "a notice of an undecided request is kept to the limits, and its count stands" {
+  sim.allow_panics(1)
+  trouble = each(Trouble.all)
+  cpu = if trouble is :hangs { 50ms } else { 1s }
+  expect skipped_after_notice(cpu, () => trouble.make() > 0) == Skipped { undecided: 2 }
   expect Reports.add.calls.map(call => call.args.line)
-    == if trouble is :sleeps { [] } else { ["6: undecided because it needs too many comparisons"] }
+    == ["6: undecided because it needs too many comparisons"]
+}
+
+test "only the drain time ends a notice that sleeps, and that skips the rest" {
+  expect skipped_after_notice(1s, () => tasks.sleep(1h) is :woke)
+    == Skipped { undecided: 1, closed: 1 }
+  expect Reports.add never called
 }
 
 test "a request that panics doesn't change the verdicts of those that are screened with it" {

@@ -1,3 +1,4 @@
+import /test/helpers/trouble { hang }
 import ./fetches { Fetches }
 import ./judge { Limits, Verdict, judge_request }
 import ./packed { packed_codec }
@@ -40,11 +41,11 @@ pub fn any_key(_key: Int) -> Bool { true }
 
 pub fn is_key(key: Int, wanted: Int) -> Bool { key == wanted }
 
-pub fn never_ends(_request: Int, edit _inputs: any Inputs<Doubles>) -> Int {
-  var even = 0
-  while even != 1 { even = (even + 2) % 1000 }
-  even
-}
+pub fn broken_pair(_a: Int, _b: Int) -> Bool { panic("a bad rule") }
+
+pub fn broken_key<K>(_key: K) -> Bool { panic("a bad rule") }
+
+pub fn hanging_key(_key: Int) -> Bool { hang() > 0 }
 
 pub fn sum_of_lookups(count: Int, edit inputs: any Inputs<Doubles>) -> Int {
   var sum = 0

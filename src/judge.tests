@@ -1,6 +1,8 @@
 import sim
+import /test/helpers/trouble { hang, hoard_lists, spin }
 import ./helpers {
-  Doubles, any_key, any_pair, is_key, never_ends, stream_of, sum_of_lookups, verdict_on,
+  Doubles, any_key, any_pair, broken_key, broken_pair, hanging_key, is_key, stream_of,
+  sum_of_lookups, verdict_on,
 }
 import ./trace { Step }
 
@@ -16,19 +18,14 @@ test "a candidate that panics diverges, and isn't run again if no call was repea
 
 test "a candidate that never ends diverges" {
   sim.allow_panics(2)
-  verdict = verdict_on(trace_of([], 0), Rules {}, Limits { cpu: 50ms }, never_ends)
+  verdict = verdict_on(trace_of([], 0), Rules {}, Limits { cpu: 50ms }, (_, edit _) => hang())
   expect verdict is :diverging(:out_of_time)
 }
 
 test "a candidate that hoards memory diverges" {
   sim.allow_panics(2)
   limits = Limits { cpu: forever, memory: 1 << 20 }
-  verdict = verdict_on(
-    trace_of([], 0),
-    Rules {},
-    limits,
-    (_, edit _) => List.filled_by(1000, n => List.filled(10_000, n)).size,
-  )
+  verdict = verdict_on(trace_of([], 0), Rules {}, limits, (_, edit _) => hoard_lists())
   expect verdict is :diverging(:out_of_memory)
 }
 
@@ -36,7 +33,7 @@ test "a cancel stops a candidate, and isn't its fault" {
   recorded = trace_of([], 0)
   tasks.limit_waits(1ms, () => {
     _ = tasks.sleep(1s)
-    expect verdict_on(recorded, Rules {}, Limits {}, never_ends) fails Interrupted {}
+    expect verdict_on(recorded, Rules {}, Limits {}, (_, edit _) => hang()) fails Interrupted {}
   })
 }
 
@@ -83,8 +80,8 @@ test "a search doesn't wait for a hung candidate in every pairing" {
   sim.allow_panics(2)
   rules = Rules<Doubles> { may_skip: any_key }
   verdict = verdict_on(changed_midway(5), rules, Limits { cpu: 50ms }, (_, edit inputs) => {
-    value = inputs.lookup(1)
-    never_ends(value, edit inputs)
+    _ = inputs.lookup(1)
+    hang()
   })
 
   expect verdict is :undecided(:out_of_time, none)
@@ -137,19 +134,11 @@ test "screening follows a long request from one window of steps to the next" {
 
 // ## Limits that are passed through no fault of the candidate's
 
-fn after_spinning(answer: Bool, turns: Int) -> Bool {
-  var even = 0
-  for _ in 0..turns { even = (even * 7 + 2) % 1000 }
-  answer and even != 1
-}
+fn slow_key(key: Int) -> Bool { spin(key, 1_000_000) != 1 }
 
-fn slow_pair(_a: Int, _b: Int) -> Bool { after_spinning(true, 1_000_000) }
+fn slow_pair(a: Int, _b: Int) -> Bool { slow_key(a) }
 
-fn slow_key(_key: Int) -> Bool { after_spinning(true, 1_000_000) }
-
-fn greedy_pair(a: Int, _b: Int) -> Bool {
-  List.filled_by(1000, n => List.filled(10_000, n + a)).size > 0
-}
+fn greedy_pair(_a: Int, _b: Int) -> Bool { hoard_lists() > 0 }
 
 // Looks up the keys from `count` down to 1, and gets a 1 for each.
 fn countdown(count: Int) -> Trace<Doubles> {
@@ -207,7 +196,7 @@ test "slow rules hide neither a wrong answer nor a hang" {
   rules = Rules<Doubles> { are_independent: slow_pair }
   verdict = verdict_on(countdown(50), rules, Limits { cpu: 50ms }, (count, edit inputs) => {
     sum = sum_of_lookups(count, edit inputs)
-    if hangs { never_ends(sum, edit inputs) } else { sum + 1 }
+    if hangs { hang() } else { sum + 1 }
   })
 
   expect verdict == :diverging(if hangs { :out_of_time } else { :answer(51) })
@@ -217,13 +206,11 @@ test "a hang diverges if no rule lets the repeated calls move" {
   sim.allow_panics(2)
   rules = Rules<Doubles> { may_skip: is_key(_, 2) }
   steps: List<Step<Doubles>> = [:lookup(1, 0), :lookup(1, 5), :lookup(2, 3), :lookup(2, 3)]
-  verdict = verdict_on(trace_of(steps, 0), rules, Limits { cpu: 50ms }, never_ends)
+  verdict = verdict_on(trace_of(steps, 0), rules, Limits { cpu: 50ms }, (_, edit _) => hang())
   expect verdict is :diverging(:out_of_time)
 }
 
 // ## Rules that panic
-
-fn broken_pair(_a: Int, _b: Int) -> Bool { panic("a bad rule") }
 
 test "a rule that panics is neither a match nor the candidate's fault" {
   sim.allow_panics(4)
@@ -282,8 +269,6 @@ test "nor do rules that are too slow to ask about every pair" {
   expect verdict is :diverging(:panicked)
 }
 
-fn hanging_key(key: Int) -> Bool { after_spinning(key > 0, Int.max_value()) }
-
 test "nor does one that would hang, even with no limit on time" {
   sim.allow_panics(10)
   rules = Rules<Doubles> { may_skip: hanging_key }
@@ -325,7 +310,7 @@ test "a candidate that panics on every value diverges, unless there are too many
 
 fn insistent_sum(count: Int, edit inputs: Replay<Doubles>, hangs: Bool) -> Int {
   sum_of_lookups(count, edit inputs) catch _ {
-    if hangs { never_ends(count, edit inputs) } else { panic("a lookup failed") }
+    if hangs { hang() } else { panic("a lookup failed") }
   }
 }
 
@@ -417,7 +402,7 @@ fn read_once(times: Int) -> Trace<Doubles> {
   Trace { request: times, steps: [:lookup(1, 2), :lookup(2, 4)], answer: 8 }
 }
 
-fn is_broken_on(key: Int, broken: Int) -> Bool { key != broken or panic("a bad rule") }
+fn is_broken_on(key: Int, broken: Int) -> Bool { key != broken or broken_key(key) }
 
 test "a rule on repeats that panics is told from the candidate, after any number of repeats" {
   sim.allow_panics(30)

@@ -2,6 +2,7 @@
 
 import bytes { Bytes }
 import sim
+import /test/helpers/trouble { Trouble }
 import ./counts { Counts, Skipped }
 import ./follower { Follower, follow_ring }
 import ./helpers { stream_of, verdict_on }
@@ -12,8 +13,6 @@ import ./packed { packed_codec }
 import ./ring { Ring }
 import ./service { Codec, Service, bytes_codec }
 import ./trace { Step, Trace }
-
-type Trouble = panics | hangs | hoards
 
 // It makes its trouble as it's read back.
 type Touchy { trouble: Trouble? = none }
@@ -30,14 +29,7 @@ Touchy is StandIn {
   fn from_stand_in(take names: List<Text>) -> Touchy? {
     [name] = names else return Touchy {}
     trouble = try Trouble.from_name(name)
-    var even = 0
-    match trouble {
-      :panics => panic("it can't be read")
-      :hangs => while even != 1 { even = (even + 2) % 1000 }
-      :hoards => even = List.filled_by(1000, n => List.filled(10_000, n)).size
-    }
-
-    if even > 0 { Touchy { trouble } } else { none }
+    if trouble.make() > 0 { Touchy { trouble } } else { none }
   }
 }
 

@@ -4,6 +4,7 @@
 import cores
 import shadow { Counts, Inputs, Limits, Reason, Replay, Ring, Service, Skipped }
 import tasks
+import ./helpers/trouble { hoard_gigabytes }
 
 data Squares {}
 
@@ -57,7 +58,7 @@ fn Fetch.run(self) -> Int {
       while Clock.monotonic_micros() < end {}
     }
     :panics => panic("the fetch is broken on purpose")
-    :hoards => return List.filled_by(1 << 20, n => List.filled(1 << 10, n)).sum(row => row.sum())
+    :hoards => return hoard_gigabytes()
   }
 
   0

@@ -3,6 +3,7 @@
 
 import cores
 import shadow { Counts, Follower, Halted, Inputs, Replay, Ring, Service }
+import ./helpers/trouble { hang, hoard_gigabytes, spin }
 
 data Squares {}
 
@@ -188,12 +189,8 @@ fn broken<S: Service of Int>(count: Int, edit inputs: Replay<S>) -> Int {
   match count {
     1 => panic("the candidate is broken on purpose")
     2 => recurse_forever(0)
-    3 => List.filled_by(1 << 20, n => List.filled(1 << 10, n + count)).sum(row => row.sum())
-    4 => {
-      var even = count
-      while even != 1 { even = (even + 2) % 1000 }
-      even
-    }
+    3 => hoard_gigabytes()
+    4 => hang()
     else => sum_of_squares<S>(count, edit inputs)
   }
 }
@@ -208,8 +205,7 @@ fn check_broken_candidate(codec: Codec) {
 }
 
 fn slow<S: Service of Int>(count: Int, edit inputs: Replay<S>) -> Int {
-  var even = count * 2
-  for _ in 0..200_000 { even = (even * 7 + 2) % 1000 }
+  even = spin(count, 200_000)
   sum_of_squares<S>(count, edit inputs) + even % 2
 }
 
@@ -226,11 +222,7 @@ fn reversed<S: Service of Int>(count: Int, edit inputs: Replay<S>) -> Int {
   sum
 }
 
-fn are_slowly_different(a: Int, b: Int) -> Bool {
-  var even = a * 2
-  for _ in 0..2_000_000 { even = (even * 7 + 2) % 1000 }
-  a != b and even != 1
-}
+fn are_slowly_different(a: Int, b: Int) -> Bool { spin(a, 2_000_000) != 1 and a != b }
 
 // The longer request asks the rule about 5,000 pairs, which would take many seconds.
 fn check_slow_rule(codec: Codec) {
