@@ -1,111 +1,56 @@
-// Reads the counts while the follower is at work on README's fares, with each codec.
+// Reads the counts while the follower is at work on README's fares.
 
-import shadow { Counts, Follower, Inputs, Leader, Limits, Replay, Ring, Service, Skipped }
+import shadow { Counts, Limits, Skipped }
 import sim
 import tasks
-import /test/helpers/trouble { hang }
-import ./service { Codec, bytes_codec }
-
-data Fares<packing> {}
-
-Fares<packing> is Service {
-  Request = Int
-  Key = Text
-  Value = Int
-  Answer = Int
-
-  fn shadow_codec() -> Codec<Fares<packing>> {
-    if packing == 1 { shadow.packed_codec() } else { bytes_codec() }
-  }
-
-  fn now(self) -> Moment { Clock.now() }
-
-  fn lookup(self, key: Text) -> Int {
-    if key == "base" { 250 } else { 120 }
-  }
-}
-
-locked port Unpacked = Ring<Fares<0>>
-locked port Packed = Ring<Fares<1>>
-
-fn live_fare<packing>(km: Int, edit inputs: any Inputs<Fares<packing>>) -> Int {
-  inputs.lookup("base") + inputs.lookup("per_km") * km
-}
+import ./scenario { Call, Scenario, has_prefix, serve }
 
 // What the candidate does with one trip.
 type Fate = fetches(fee: Int, time: Duration) | is_right | is_wrong | panics | hangs
 
-fn Fate.fare<packing>(self, km: Int, edit inputs: Replay<Fares<packing>>) -> Int {
-  var cents = live_fare<packing>(km, edit inputs)
-  match self {
-    :fetches(_, _) => cents += inputs.lookup("airport/{km}")
-    :is_right => {}
-    :is_wrong => cents += 1
-    :panics => panic("no tariff")
-    :hangs => cents += hang()
-  }
-
-  cents
+table script_for(fate: Fate) -> Text {
+  :fetches(_, _) => "base per_km airport/"
+  :is_right      => "base per_km"
+  :is_wrong      => "base per_km cent"
+  :panics        => "base per_km panic"
+  :hangs         => "base per_km hang"
 }
 
 // The counts that were read during a call about one trip.
 data Reading { km: Int, time: MonotonicTime, counts: Counts }
 data Readings { reports: List<Reading> = [], fetches: List<Reading> = [] }
 
-fn Readings.add_report(edit self, reading: Reading) { @reports.push(reading) }
-
-fn Readings.add_fetch(edit self, reading: Reading) { @fetches.push(reading) }
-
-fn Readings.all(self) -> Readings { self }
-
-shared port Team = Readings { add_report, add_fetch, all }
-
-fn read_counts<packing>(ring: port Ring<Fares<packing>>, km: Int) -> Reading {
-  Reading { km, time: Clock.monotonic(), counts: ring.counts() }
+fn distance_in(key: Str) -> Int {
+  key.trim_prefix("airport/").to_int() else panic("it ends with a distance")
 }
-
-fn is_airport_fee(key: Text) -> Bool { key.starts_with("airport/") }
 
 // Serves a trip for each fate, from 1 km up, and then follows them with the ring still open.
-fn follow_on<packing>(ring: port Ring<Fares<packing>>, fates: [Fate], limits: Limits) -> Readings {
-  var leader = Leader.new(ring, Fares<packing> {})
-  for trip in 1..=fates.size {
-    _ = leader.serve(ring, trip, (km, edit inputs) => live_fare<packing>(km, edit inputs))
-  }
-
-  with Team = Readings {} {
-    tasks.all(
-      () => shadow.follow_and_fetch(
-        ring,
-        Follower<Fares<packing>> { limits },
-        (km, edit inputs) => fates[km - 1].fare(km, edit inputs),
-        is_airport_fee,
-        key => {
-          km = key.trim_prefix("airport/").to_int() else panic("it ends with a distance")
-          :fetches(fee, time) = fates[km - 1] else panic("that trip doesn't fetch")
-          Team.add_fetch(read_counts(ring, km))
-          _ = tasks.sleep(time)
-          fee
-        },
-        found => Team.add_report(read_counts(ring, found.trace.request)),
-        found => Team.add_report(read_counts(ring, found.trace.request)),
-      ),
-      () => {
-        while ring.counts().pending > 0 and tasks.sleep(1s) is :woke {}
-        ring.close()
-      },
-    )
-
-    Team.all()
-  }
-}
-
 fn follow(fates: [Fate], limits: Limits = Limits {}) -> Readings {
-  if each(false, true) {
-    with Packed = Ring<Fares<1>>.new(1 << 20) { follow_on(Packed, fates, limits) }
-  } else {
-    with Unpacked = Ring<Fares<0>>.new(1 << 20) { follow_on(Unpacked, fates, limits) }
+  var scenario = Scenario {
+    candidate: "",
+    actions: [serve(1, fates.size)],
+    follower_starts: :after_serving,
+    may_fetch: has_prefix(_, "airport/"),
+    limits,
   }
+
+  for at, fate in fates { scenario.exceptions[at + 1] = script_for(fate) }
+  ending = scenario.run(key => {
+    :fetches(fee, time) = fates[distance_in(key) - 1] else panic("that trip doesn't fetch")
+    _ = tasks.sleep(time)
+    fee
+  })
+
+  var readings = Readings {}
+  for Call { about, counts, time } in ending.calls {
+    match about {
+      :fetch(key) => readings.fetches.push(Reading { km: distance_in(key), time, counts })
+      :divergence(report) | :undecided(report) =>
+        readings.reports.push(Reading { km: report.km, time, counts })
+    }
+  }
+
+  readings
 }
 
 test "each of 600 slow divergences is counted by the time that it's reported" {

@@ -31,7 +31,7 @@ pub type Codec<S: Service> {
   internal put_lookup: fn(S.Key, S.Value, edit List<u8>, Size) -> Size?,
 }
 
-internal fn bytes_codec<S: Service>() -> Codec<S> {
+pub fn bytes_codec<S: Service>() -> Codec<S> {
   Codec {
     request: bytes_coder(),
     clock: bytes_coder(),
