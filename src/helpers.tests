@@ -1,39 +1,30 @@
+import /test/helpers/codecs { codec_for, packed, unpacked }
 import /test/helpers/trouble { hang }
 import ./fetches { Fetches }
 import ./judge { Limits, Verdict, judge_request }
-import ./packed { packed_codec }
 import ./replay { Halted, Replay }
 import ./rules { Rules }
 import ./service { Codec, Inputs, Service }
 import ./trace { RecordWriter, Trace }
 
 // Looking up a number gives its double, and the clock is the test's.
-pub data Doubles {}
+pub data Doubling<packing> {}
 
-pub Doubles is Service {
-  Request = Int
-  Answer = Int
-
-  fn now(self) -> Moment { Clock.now() }
-
-  fn lookup(self, key: Int) -> Int { key * 2 }
-}
-
-// The same, but its records are packed.
-pub data PackedDoubles {}
-
-pub PackedDoubles is Service {
+pub Doubling<packing> is Service {
   Request = Int
   Key = Int
   Value = Int
   Answer = Int
 
-  fn shadow_codec() -> Codec<PackedDoubles> { packed_codec() }
+  fn shadow_codec() -> Codec<Self> { codec_for<Self, packing>() }
 
   fn now(self) -> Moment { Clock.now() }
 
   fn lookup(self, key: Int) -> Int { key * 2 }
 }
+
+pub type Doubles = Doubling<unpacked>
+pub type PackedDoubles = Doubling<packed>
 
 pub fn any_pair(_a: Int, _b: Int) -> Bool { true }
 

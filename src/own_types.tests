@@ -2,6 +2,7 @@
 
 import bytes { Bytes }
 import sim
+import /test/helpers/codecs { Echo, packed, unpacked }
 import /test/helpers/trouble { Trouble }
 import ./counts { Counts, Skipped }
 import ./follower { Follower, follow_ring }
@@ -9,9 +10,8 @@ import ./helpers { stream_of, verdict_on }
 import ./judge { Limits }
 import ./rules { Rules }
 import ./leader { Leader }
-import ./packed { packed_codec }
 import ./ring { Ring }
-import ./service { Codec, Service, bytes_codec }
+import ./service { Service }
 import ./trace { Step, Trace }
 
 // It makes its trouble as it's read back.
@@ -33,38 +33,14 @@ Touchy is StandIn {
   }
 }
 
-data Touchies {}
-
-Touchies is Service {
-  Request = Touchy
-  Answer = Touchy
-
-  fn now(self) -> Moment { Clock.now() }
-
-  fn lookup(self, key: Touchy) -> Touchy { key }
-}
-
-data PackedTouchies {}
-
-PackedTouchies is Service {
-  Request = Touchy
-  Key = Touchy
-  Value = Touchy
-  Answer = Touchy
-
-  fn shadow_codec() -> Codec<PackedTouchies> { packed_codec() }
-
-  fn now(self) -> Moment { Clock.now() }
-
-  fn lookup(self, key: Touchy) -> Touchy { key }
-}
+type Touchies<packing> = Echo<Touchy, Touchy, Touchy, packing>
 
 port Notices {
   add()
 }
 
-locked port Unpacked = Ring<Touchies>
-locked port Packed = Ring<PackedTouchies>
+locked port Unpacked = Ring<Touchies<unpacked>>
+locked port Packed = Ring<Touchies<packed>>
 
 // `parts` has the request, the key, the value and the answer.
 fn trace_of<S: Service of Touchy>(parts: [Touchy]) -> Trace<S> {
@@ -96,9 +72,9 @@ test "whatever reading a part of a record does, it costs only that request" {
   var parts = List.filled(4, Touchy {})
   parts[each(0..4)] = Touchy { trouble }
   counts = if each(false, true) {
-    with Packed = Ring<PackedTouchies>.new(1000) { counts_around(Packed, parts, limits) }
+    with Packed = Ring<Touchies<packed>>.new(1000) { counts_around(Packed, parts, limits) }
   } else {
-    with Unpacked = Ring<Touchies>.new(1000) { counts_around(Unpacked, parts, limits) }
+    with Unpacked = Ring<Touchies<unpacked>>.new(1000) { counts_around(Unpacked, parts, limits) }
   }
 
   skipped = if trouble is :panics { Skipped { unreadable: 1 } } else { Skipped { undecided: 1 } }
@@ -179,25 +155,10 @@ test "a key that panics as it's compared with the others isn't taken for a rule"
 // With a NaN in it, this isn't `==` to itself.
 data Quote is Bytes { cents: Int, surge: F64 }
 
-data Quotes<packing> {}
+type Quotes<packing> = Echo<Int, F64, Quote, packing>
 
-Quotes<packing> is Service {
-  Request = Int
-  Key = Int
-  Value = Int
-  Answer = Quote
-
-  fn shadow_codec() -> Codec<Quotes<packing>> {
-    if packing == 1 { packed_codec() } else { bytes_codec() }
-  }
-
-  fn now(self) -> Moment { Clock.now() }
-
-  fn lookup(self, key: Int) -> Int { key }
-}
-
-locked port UnpackedQuotes = Ring<Quotes<0>>
-locked port PackedQuotes = Ring<Quotes<1>>
+locked port UnpackedQuotes = Ring<Quotes<unpacked>>
+locked port PackedQuotes = Ring<Quotes<packed>>
 
 fn counts_for_quote<packing>(ring: port Ring<Quotes<packing>>, cents: Int) -> Counts {
   var leader = Leader.new(ring, Quotes<packing> {})
@@ -210,7 +171,8 @@ fn counts_for_quote<packing>(ring: port Ring<Quotes<packing>>, cents: Int) -> Co
 test "an answer that holds a NaN is still compared to the cent" {
   (cents, expected) =
     each((1205, Counts { finished: 1, matching: 1 }), (1299, Counts { finished: 1, diverging: 1 }))
-  with UnpackedQuotes = Ring<Quotes<0>>.new(1000), PackedQuotes = Ring<Quotes<1>>.new(1000) {
+  with UnpackedQuotes = Ring<Quotes<unpacked>>.new(1000),
+      PackedQuotes = Ring<Quotes<packed>>.new(1000) {
     expect counts_for_quote(UnpackedQuotes, cents) == expected
     expect counts_for_quote(PackedQuotes, cents) == expected
   }

@@ -20,33 +20,20 @@ import time
 import u128
 import uuid
 import zone
+import /test/helpers/codecs { Echo }
 import ./codec { encoded }
 import ./helpers { stream_of }
 import ./losses { refuse_if_lossy }
-import ./packed { Packable, packed_codec }
-import ./service { Codec, Service }
+import ./packed { Packable }
+import ./service { Service }
 import ./trace { Trace }
 
+// Unlike an Echo, this takes the types that aren't Packable, such as a json.Tree.
 data Unpacked<T> {}
 
 Unpacked<T: Owned + Copy + Bytes<bytes.Anywhere>> is Service {
   Request = T
   Answer = Int
-
-  fn now(self) -> Moment { Clock.now() }
-
-  fn lookup(self, key: Int) -> Int { key }
-}
-
-data Packed<T> {}
-
-Packed<T: Owned + Copy + Bytes<bytes.Anywhere> + Packable> is Service {
-  Request = T
-  Key = Int
-  Value = Int
-  Answer = Int
-
-  fn shadow_codec() -> Codec<Packed<T>> { packed_codec() }
 
   fn now(self) -> Moment { Clock.now() }
 
@@ -62,7 +49,7 @@ fn unpacked<T: Owned + Copy + Bytes<bytes.Anywhere>>(request: T) -> T {
 }
 
 fn packed<T: Owned + Copy + Bytes<bytes.Anywhere> + Packable>(request: T) -> T {
-  read_back(Trace<Packed<T>> { request, steps: [], answer: 0 })
+  read_back(Trace<Echo<T, Int, Int, codecs.packed>> { request, steps: [], answer: 0 })
 }
 
 // This only compiles if both codecs accept T. `observe` gives what a candidate could see of it.

@@ -3,38 +3,15 @@
 
 import cores
 import shadow { Inputs, Ring, Service }
+import ./helpers/codecs { Echo, packed, unpacked }
 
 const seconds = 5
 const least_per_second = 10
 
-data Routes {}
+type Routes<packing> = Echo<Text, Text, Text, packing>
 
-Routes is Service {
-  Request = Text
-  Answer = Text
-
-  fn now(self) -> Moment { Clock.now() }
-
-  fn lookup(self, key: Text) -> Text { key }
-}
-
-data PackedRoutes {}
-
-PackedRoutes is Service {
-  Request = Text
-  Key = Text
-  Value = Text
-  Answer = Text
-
-  fn shadow_codec() -> shadow.Codec<PackedRoutes> { shadow.packed_codec() }
-
-  fn now(self) -> Moment { Clock.now() }
-
-  fn lookup(self, key: Text) -> Text { key }
-}
-
-locked port Unpacked = Ring<Routes>
-locked port Packed = Ring<PackedRoutes>
+locked port Unpacked = Ring<Routes<unpacked>>
+locked port Packed = Ring<Routes<packed>>
 
 type Totals { leaders: Int = 0, served: Int = 0 }
 
@@ -99,12 +76,12 @@ fn main() {
     Console.print(
       "{leaders.with_noun("leader", "leaders")}, with the default codec and then packed"
     )
-    with Unpacked = Ring<Routes>.new(4 << 20, :drop_oldest) {
-      check_load(Unpacked, Routes {}, leaders)
+    with Unpacked = Ring<Routes<unpacked>>.new(4 << 20, :drop_oldest) {
+      check_load(Unpacked, Routes<unpacked> {}, leaders)
     }
 
-    with Packed = Ring<PackedRoutes>.new(4 << 20, :drop_oldest) {
-      check_load(Packed, PackedRoutes {}, leaders)
+    with Packed = Ring<Routes<packed>>.new(4 << 20, :drop_oldest) {
+      check_load(Packed, Routes<packed> {}, leaders)
     }
   }
 }
