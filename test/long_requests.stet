@@ -4,6 +4,7 @@
 import cores
 import shadow { Inputs, Ring, Service }
 import ./helpers/codecs { Echo, packed, unpacked }
+import ./helpers/load { Wrong }
 
 const seconds = 5
 const least_per_second = 10
@@ -25,8 +26,6 @@ fn Totals.finish(edit self, served: Int) -> Int {
 fn Totals.total(self) -> Int { @served }
 
 locked port Served = Totals { finish, total }
-
-data Wrong { what: Text }
 
 fn price<S: Service of Text>(route: Text, edit inputs: any Inputs<S>) -> Text {
   inputs.lookup("{route.size}")
