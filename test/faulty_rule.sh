@@ -2,9 +2,7 @@
 # Tries a rule that panics on real threads, with long requests and each codec. It isn't part of
 # threads.stet, since the claims are proved for every rule in a program, and need each to return.
 set -eu
-mkdir -p tmp
-program=tmp/faulty_rule.stet
-trap 'rm -f $program tmp/faulty_rule tmp/faulty_rule.log' EXIT
+. test/helpers/scripts.sh
 
 expected='3: undecided because a rule panicked
 70000: undecided because a rule panicked
@@ -12,8 +10,16 @@ expected='3: undecided because a rule panicked
 5000: the candidate panicked
 5 finished: 1 matching, 2 diverging, 2 skipped, 0 pending'
 
-for codec_line in '' 'fn shadow_codec() -> shadow.Codec<Squares> { shadow.packed_codec() }'; do
-  cat > $program <<END
+check_program() {
+  printed=$("$1" 2> "$1.log") || cat "$1.log"
+  if [ "$printed" != "$expected" ]; then
+    printf '%s printed:\n%s\n' "$1" "$printed"
+    return 1
+  fi
+}
+
+print_program() {
+  cat <<END
 import cores
 import shadow
 
@@ -24,7 +30,7 @@ Squares is shadow.Service {
   Key = Int
   Value = Int
   Answer = Int
-  $codec_line
+  $1
   fn now(self) -> Moment { Clock.now() }
   fn lookup(self, key: Int) -> Int { key * key }
 }
@@ -75,11 +81,6 @@ fn main() {
   }
 }
 END
+}
 
-  stet build $program -o tmp/faulty_rule
-  printed=$(tmp/faulty_rule 2> tmp/faulty_rule.log) || cat tmp/faulty_rule.log
-  if [ "$printed" != "$expected" ]; then
-    printf 'With "%s", it printed:\n%s\n' "$codec_line" "$printed"
-    exit 1
-  fi
-done
+check_with_each_codec print_program check_program

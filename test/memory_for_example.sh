@@ -2,10 +2,9 @@
 # With the memory free that README asks for in its example, every caller gets its answer. Each
 # request is a unit of work that can be stopped, as a server's is.
 set -eu
-mkdir -p tmp
-trap 'rm -f tmp/memory_default* tmp/memory_packed*' EXIT
+. test/helpers/scripts.sh
 
-free=$(sed -n 's/.*so leave \([0-9]*\) MiB free.*/\1/p' README.md)
+free=$(readme_figure 'MiB free')
 
 # Takes a program, its candidate, the MiB that it keeps and its limit, and what it has to print.
 prints() {
@@ -23,12 +22,17 @@ check_fares() {
   prints "$1" hoarding "$2" $(($3 + free)) '500 answered 0 matching, [1-9][0-9]* diverging'
 }
 
-check_codec() {
-  program=tmp/memory_$1
-  cat > $program.stet <<END
+check_program() {
+  check_fares "$1" 0 56
+  check_fares "$1" 150 240
+}
+
+print_program() {
+  cat <<END
 import cores
 import shadow
 import tasks
+import /test/helpers/trouble { hoard_lists }
 
 const ints_in_mib = 1 << 17
 
@@ -39,7 +43,7 @@ Fares is shadow.Service {
   Key = Text
   Value = Int
   Answer = Int
-  $2
+  $1
   fn now(self) -> Moment { Clock.now() }
   fn lookup(self, key: Text) -> Int { if key == "base" { 250 } else { 120 } }
 }
@@ -49,12 +53,6 @@ locked port FareRing = shadow.Ring<Fares>
 fn live_fare(km: Int, edit inputs: any shadow.Inputs<Fares>) -> Int {
   lists = List.filled_by(40, n => List.filled(ints_in_mib, n + km))
   inputs.lookup("base") + inputs.lookup("per_km") * km + lists.sum(list => list.sum())
-}
-
-fn hoard(km: Int) -> Int {
-  var lists = List<List<Int>>()
-  while km > 0 { lists.push(List.filled(ints_in_mib, km + lists.size)) }
-  lists.size
 }
 
 fn is_answered(km: Int) -> Bool {
@@ -85,7 +83,7 @@ fn main() {
       shadow.follow(
         FareRing,
         shadow.Follower<Fares> { drain_time: 0s },
-        (km, edit inputs) => if hoards { hoard(km) } else { live_fare(km, edit inputs) },
+        (km, edit inputs) => if hoards { hoard_lists(1 << 20, ints_in_mib) } else { live_fare(km, edit inputs) },
         _ => {},
       )
     })
@@ -95,17 +93,6 @@ fn main() {
   }
 }
 END
-
-  stet build $program.stet -o $program
-  check_fares $program 0 56
-  check_fares $program 150 240
 }
 
-check_codec default '' &
-default=$!
-check_codec packed 'fn shadow_codec() -> shadow.Codec<Fares> { shadow.packed_codec() }' &
-packed=$!
-status=0
-wait $default || status=1
-wait $packed || status=1
-exit $status
+check_with_each_codec print_program check_program

@@ -2,15 +2,12 @@
 # README's rule on free memory has to hold for any ring and limits, whatever takes the memory on the
 # follower's thread. Other callers are served all the while, and none may lose an answer.
 set -eu
-mkdir -p tmp
-trap 'rm -f tmp/greedy_default* tmp/greedy_packed*' EXIT
+. test/helpers/scripts.sh
 
-# Takes the words that follow one of the rule's numbers.
-figure() { sed -n "s/.* \([0-9][0-9]*\) $1.*/\1/p" README.md | grep . || echo 0; }
-per_memory=$(figure 'times the `memory` in your `Limits`')
-per_ring=$(figure "times the ring's size")
-fixed=$(figure 'MiB more')
-per_fetch=$(figure 'times `max_fetches`')
+per_memory=$(readme_figure 'times the `memory` in your `Limits`')
+per_ring=$(readme_figure "times the ring's size")
+fixed=$(readme_figure 'MiB more')
+per_fetch=$(readme_figure 'times `max_fetches`')
 
 # The MiB that the program needs with no follower. Its ring and its leader's buffer come on top.
 needed=240
@@ -25,9 +22,16 @@ check_limits() {
   fi
 }
 
-check_codec() {
-  program=tmp/greedy_$1
-  cat > $program.stet <<END
+check_program() {
+  check_limits "$1" 64 1024 0
+  check_limits "$1" 1 64 0
+  check_limits "$1" 128 64 0
+  check_limits "$1" 1 2048 0
+  check_limits "$1" 16 64 50
+}
+
+print_program() {
+  cat <<END
 import bytes { Bytes }
 import cores
 import shadow { Inputs }
@@ -46,7 +50,7 @@ Fares is shadow.Service {
   Key = Text
   Value = List<Toll>
   Answer = List<Int>
-  $2
+  $1
   fn now(self) -> Moment {
     _ = tasks.sleep(1ms)
     Clock.now()
@@ -160,20 +164,6 @@ fn main() {
   }
 }
 END
-
-  stet build $program.stet -o $program
-  check_limits $program 64 1024 0
-  check_limits $program 1 64 0
-  check_limits $program 128 64 0
-  check_limits $program 1 2048 0
-  check_limits $program 16 64 50
 }
 
-check_codec default '' &
-default=$!
-check_codec packed 'fn shadow_codec() -> shadow.Codec<Fares> { shadow.packed_codec() }' &
-packed=$!
-status=0
-wait $default || status=1
-wait $packed || status=1
-exit $status
+check_with_each_codec print_program check_program
