@@ -33,3 +33,28 @@ readme_figure() {
   echo "README.md has no number before \"$1\"" >&2
   return 1
 }
+
+# Takes a name, the line for its codec, and the types of the request, the key, the value and the
+# answer. The service is only for compiling.
+print_service() {
+  cat <<SERVICE
+data $1 {}
+$1 is shadow.Service {
+  Request = $3
+  Key = $4
+  Value = $5
+  Answer = $6
+  $2
+  fn now(self) -> Moment { Clock.now() }
+  fn lookup(self, _key: $4) -> $5 { panic("it's never run") }
+}
+SERVICE
+}
+
+# Declares a type whose stand-in is accepted, since it says that it loses nothing.
+exact_type='type Exact is Bytes { cents: Int }
+Exact is StandIn {
+  is_lossless = true
+  fn stand_in(self) -> Int { @cents }
+  fn from_stand_in(take cents: Int) -> Exact? { Exact { cents } }
+}'

@@ -1,15 +1,15 @@
 #!/bin/sh
-# Each way to lose a part has to be refused by each codec, whatever holds the type, and whether it's
-# in the request, the key, the value or the answer. One program has a service for each of those
-# places, with a lossy type of its own, and the errors have to name every one.
+# Each way for a team's own type to lose a part has to be refused by each codec, whatever holds the
+# type, and whether it's in the request, the key, the value or the answer. One program has a service
+# for each of those places, with a lossy type of its own, and the errors have to name every one.
 set -euf
-mkdir -p tmp
-program=tmp/lossy_anywhere.stet
-trap 'rm -f $program' EXIT
+. test/helpers/scripts.sh
+program=$scratch.stet
 status=0
 
 holders='Lossy Lossy? List<Lossy> [Lossy;2] (Int,Lossy) Box<Lossy> Frozen<Lossy> Deque<Lossy>
-  Map<Int,Lossy> LossyRecord LossyCase LossyDistinct LossyPrivate LossyStandIn List<LossyCase?>'
+  Map<Int,Lossy> LossyRecord LossyCase LossyDistinct LossyPrivate LossyStandIn List<LossyCase?>
+  (Exact,List<Lossy?>)'
 
 declare_holder() {
   case $1 in
@@ -28,7 +28,7 @@ LossyStandIn is StandIn {
 
 # Takes the declaration of Lossy, and the line for the codec.
 write_program() {
-  printf 'import bytes { Bytes }\nimport json { Json }\nimport shadow { Service }\n'
+  printf 'import bytes { Bytes }\nimport json { Json }\nimport shadow\n%s\n' "$exact_type"
   count=0
   for holder in $holders; do
     held=$(echo "$holder" | sed 's/[,;]/& /g')
@@ -38,16 +38,7 @@ write_program() {
       sed "s/Lossy/Lossy$count/g" <<END
 $1
 $(declare_holder "$holder")
-data Fares$count {}
-Fares$count is Service {
-  Request = $request
-  Key = $key
-  Value = $value
-  Answer = $answer
-  $2
-  fn now(self) -> Moment { Clock.now() }
-  fn lookup(self, _key: $key) -> $value { panic("it's never run") }
-}
+$(print_service Fares$count "$2" "$request" "$key" "$value" "$answer")
 END
     done
   done
@@ -59,7 +50,7 @@ END
 
 # Takes what an error has to say after a type's name, and the declaration of Lossy.
 refuses() {
-  for codec_line in '' 'fn shadow_codec() -> shadow.Codec<Self> { shadow.packed_codec() }'; do
+  for codec_line in '' "$packed_line"; do
     write_program "$2" "$codec_line" > $program
     refused=$(stet check -v $program 2>&1 | grep 'error: refused' | grep -o "Lossy[0-9]*$1" | sort -u | wc -l)
     if [ "$refused" -ne $count ]; then
@@ -93,11 +84,18 @@ rounding='is StandIn {
 for kind in data type; do
   refuses ' has a stand-in' "$kind Lossy is Bytes { cents: Int }
 Lossy $rounding"
-done
 
-refuses 'Json has a stand-in' "data LossyJson is Json { cents: Int }
+  refuses 'Json has a stand-in' "$kind LossyJson is Json { cents: Int }
 LossyJson $rounding
 type Lossy = json.AsText<LossyJson>"
+done
+
+# The packed codec would keep all of this one, but a NaN in it is compared through its stand-in.
+refuses ' has a stand-in' 'data Lossy is Bytes { cents: Int, surge: F64 }
+Lossy is StandIn {
+  fn stand_in(self) -> (Int, F64) { (@cents / 100, @surge) }
+  fn from_stand_in(take parts: (Int, F64)) -> Self? { Self { cents: parts.0 * 100, surge: parts.1 } }
+}'
 
 refuses ' has a stand-in' 'type Lossy is Bytes = free | cents(Int)
 Lossy is StandIn {
