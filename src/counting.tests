@@ -3,7 +3,7 @@
 import shadow { Counts, Limits, Skipped }
 import sim
 import tasks
-import ./scenario { Call, Scenario, has_prefix, serve }
+import ./scenario { Call, Ending, Scenario, has_prefix, serve }
 
 // What the candidate does with one trip.
 type Fate = fetches(fee: Int, time: Duration) | is_right | is_wrong | panics | hangs
@@ -67,6 +67,69 @@ test "a match is counted before a later hang is reported" {
   sim.allow_panics(10)
   expect "{follow([:is_right, :hangs, :hangs, :hangs], Limits { cpu: 50ms }).reports[0].counts}"
     == "4 finished: 1 matching, 1 diverging, 0 skipped, 2 pending"
+}
+
+// Each line that the team was told, and the counts that it then read.
+fn Ending.reports(self) -> List<(Text, Text)> {
+  @calls.map(call => match call.about {
+    :divergence(report) | :undecided(report) => (copy report.line, "{call.counts}")
+    :fetch(key) => panic("{key} was fetched")
+  })
+}
+
+test "reports of both kinds come in the ring's order, and a later match is still pending" {
+  sim.allow_panics(5)
+  ending = Scenario {
+    candidate: "base per_km",
+    exceptions: Map.of_pairs([
+      (2, "base per_km panic"),
+      (3, "base per_km cent"),
+      (4, "base per_km airport"),
+    ]),
+    actions: [serve(1, 5)],
+    may_fetch: has_prefix(_, "airport"),
+    limits: Limits { max_fetches: 0 },
+  }.run()
+
+  expect ending.reports() == [
+    ("2: the candidate panicked", "5 finished: 1 matching, 1 diverging, 0 skipped, 3 pending"),
+    (
+      "3: the candidate answered 611 instead of 610",
+      "5 finished: 1 matching, 2 diverging, 0 skipped, 2 pending",
+    ),
+    (
+      "4: undecided because it needs too many fetches",
+      "5 finished: 1 matching, 2 diverging, 1 skipped, 1 pending",
+    ),
+  ]
+
+  expect "{ending.counts}" == "5 finished: 2 matching, 2 diverging, 1 skipped, 0 pending"
+}
+
+test "while the ring is open, a report may wait for longer than any limit" {
+  start = Clock.monotonic()
+  scenario = Scenario {
+    candidate: "base per_km cent",
+    actions: [serve(1, 3)],
+    follower_starts: :after_serving,
+  }
+
+  ending = scenario.run(before_report: km => if km == 1 { expect tasks.sleep(7s) is :woke })
+  expect ending.calls[0].time - start >= 7s
+  expect ending.reports() == [
+    (
+      "1: the candidate answered 371 instead of 370",
+      "3 finished: 0 matching, 1 diverging, 0 skipped, 2 pending",
+    ),
+    (
+      "2: the candidate answered 491 instead of 490",
+      "3 finished: 0 matching, 2 diverging, 0 skipped, 1 pending",
+    ),
+    (
+      "3: the candidate answered 611 instead of 610",
+      "3 finished: 0 matching, 3 diverging, 0 skipped, 0 pending",
+    ),
+  ]
 }
 
 // A panic stops screening, so the trips around it are judged one at a time.

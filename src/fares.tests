@@ -47,6 +47,12 @@ const one_undecided = Counts { finished: 1, skipped: Skipped { undecided: 1 } }
 const rule_panicked = "3: undecided because a rule panicked"
 const usual_trace = "base=250 per_km=120 gave 610"
 
+test "a follower that's given no requests reports nothing" {
+  told = Scenario { candidate: "base per_km", actions: [] }.told()
+  expect told.lines.is_empty()
+  expect "{told.counts}" == "0 finished: 0 matching, 0 diverging, 0 skipped, 0 pending"
+}
+
 test "a right candidate that needs a faulty rule is undecided" {
   sim.allow_panics(30)
   (scenario, first_step) = each(
@@ -189,6 +195,15 @@ test "a repeat gets the last of the recorded values, and counts as a call" {
   expect Scenario { live: "surge surge", candidate, rules: [:repeat("surge")] }.told() == told
 }
 
+test "a recorded lookup that may be skipped is still used up before its key is repeated" {
+  (candidate, told) = each(
+    ("per_km base", matched),
+    ("per_km base ?base", diverged("asked for base (step 0) after base (step 2)")),
+  )
+  rules: List<Rule> = [:skip("base"), :repeat("base")]
+  expect Scenario { live: "base per_km ?base", candidate, rules }.told() == told
+}
+
 // ## Fetched lookups
 
 fn fetching(prefix: Str, candidate: Str) -> Scenario {
@@ -223,6 +238,22 @@ test "one fetched value may decide the next key" {
     ("zone", "asked for fee/7 (call 3), which wasn't recorded (fetched zone = 7)", ["zone"]),
   )
   expect fetching(prefix, "base per_km zone").told() == diverged(line).after_fetching(keys)
+}
+
+test "a call's number counts the repeats and the fetched lookups before it" {
+  candidate = "base ?base airport ?airport per_km ?toll"
+  expect Scenario { ..fetching("airport", candidate), rules: [:repeat("")] }.told()
+    == diverged("asked for toll (call 5), which wasn't recorded (fetched airport = 0)")
+      .after_fetching(["airport"])
+}
+
+test "with no fetches to spend, or no time for them, the fetch is never called" {
+  (limits, reason) = each(
+    (Limits { max_fetches: 0 }, "it needs too many fetches"),
+    (Limits { fetch_time: 0s }, "a fetch took too long"),
+  )
+  expect Scenario { ..fetching("airport", "base per_km airport"), limits }.told()
+    == Told { counts: one_undecided, lines: undecided_lines(3, reason) }
 }
 
 test "a fetch doesn't excuse recorded steps that are moved" {

@@ -177,3 +177,33 @@ test "an answer that holds a NaN is still compared to the cent" {
     expect counts_for_quote(PackedQuotes, cents) == expected
   }
 }
+
+fn counts_for_zeros<packing>(ring: port Ring<Quotes<packing>>) -> Counts {
+  var leader = Leader.new(ring, Quotes<packing> {})
+  _ = leader.serve(ring, 3, (_, edit inputs) => {
+    _ = inputs.lookup(0.0)
+    Quote { cents: 1205, surge: 0.0 }
+  })
+
+  ring.close()
+  minus_zero = F64.from_bits(1 << 63)
+  follow_ring(
+    ring,
+    Follower {},
+    (_, edit inputs) => {
+      _ = inputs.lookup(minus_zero)
+      Quote { cents: 1205, surge: minus_zero }
+    },
+    _ => {},
+    _ => {},
+  )
+  ring.counts()
+}
+
+test "0.0 is the same as -0.0, as a key and in an answer" {
+  with UnpackedQuotes = Ring<Quotes<unpacked>>.new(1 << 20),
+      PackedQuotes = Ring<Quotes<packed>>.new(1 << 20) {
+    expect counts_for_zeros(UnpackedQuotes) == Counts { finished: 1, matching: 1 }
+    expect counts_for_zeros(PackedQuotes) == Counts { finished: 1, matching: 1 }
+  }
+}

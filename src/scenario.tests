@@ -13,20 +13,20 @@ import ./helpers { stream_of }
 // ## The service
 
 // It's 1 at first, and has risen each time that it's read.
-type Rising { level: Int = 0 }
+pub data Rising { level: Int = 0 }
 
-fn Rising.read(edit self) -> Int {
+pub fn Rising.read(edit self) -> Int {
   @level += 1
   @level
 }
 
-locked port Surge = Rising { read }
+pub locked port Surge = Rising { read }
 
-locked port Ticks = Rising { read }
+pub locked port Ticks = Rising { read }
 
-data Fares<packing> {}
+pub data Fares<packing> {}
 
-Fares<packing> is Service {
+pub Fares<packing> is Service {
   Request = Int
   Key = Text
   Value = Int
@@ -51,7 +51,7 @@ locked port Packed = Ring<Fares<packed>>
 
 // What a version of the fare code does, in order. It looks up any word that has no meaning here,
 // and ignores the value. A "?" before a key takes its meaning away.
-fn fare<packing>(km: Int, script: Str, edit inputs: any Inputs<Fares<packing>>) -> Int {
+pub fn fare<packing>(km: Int, script: Str, edit inputs: any Inputs<Fares<packing>>) -> Int {
   var cents = 0
   for word in script.words() {
     match word {
