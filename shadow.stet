@@ -10,8 +10,8 @@ import tasks
 import ./src/counts
 import ./src/divergence
 import ./src/follower { follow_ring, follow_ring_and_fetch }
-import ./src/judge
 import ./src/leader
+import ./src/limits
 import ./src/packed
 import ./src/replay
 import ./src/ring
@@ -42,7 +42,7 @@ pub type Recorder<S: Service> = leader.Recorder<S>
 // The follower's side.
 pub type Follower<S: Service> = follower.Follower<S>
 pub type Rules<S: Service> = rules.Rules<S>
-pub type Limits = judge.Limits
+pub type Limits = limits.Limits
 pub type Replay<S: Service> = replay.Replay<S>
 pub type Halted = replay.Halted
 

@@ -6,7 +6,8 @@
 import bytes { Bytes }
 import tasks
 import ./codec { is_same }
-import ./judge { Limits, contain, reason_for_stop }
+import ./judge { contain }
+import ./limits { Limits, reason_for_stop }
 import ./replay { Halted, Plan, Replay, run_turns }
 import ./rules { Rules }
 import ./service { Service }

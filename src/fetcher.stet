@@ -2,7 +2,7 @@
 
 import tasks
 import ./fetches { Attempt }
-import ./judge { Interrupted, Limits, max_cpu_without_yielding }
+import ./limits { Interrupted, Limits, max_cpu_without_yielding }
 import ./service { Service }
 
 // The runtime takes a much longer deadline for none at all.

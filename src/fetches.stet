@@ -3,7 +3,7 @@
 
 import tasks
 import ./codec { is_same }
-import ./judge { Interrupted, Limits, reason_for_stop }
+import ./limits { Interrupted, Limits, reason_for_stop }
 import ./service { Service }
 import ./trace { Fetched }
 import ./undecided { Reason }

@@ -6,11 +6,14 @@ import ./divergence { Divergence }
 import ./fetcher { attempt_fetch, with_stopwatch }
 import ./fetches { Attempt, Fetches, KeyRule }
 import ./framing { cuts_lose_no_record, leftover, record_count }
-import ./judge { Interrupted, Limits, judge_request, read_trace, screen }
+import ./judge { judge_request }
 import ./ledger { Ledger }
+import ./limits { Interrupted, Limits }
+import ./reading { read_trace }
 import ./replay { Halted, Replay }
 import ./ring { Ring }
 import ./rules { Rules }
+import ./screening { screen }
 import ./service { Service }
 import ./trace { has_record, next_record }
 import ./undecided { Undecided }

@@ -1,7 +1,8 @@
 import /test/helpers/codecs { codec_for, packed, unpacked }
 import /test/helpers/trouble { hang }
 import ./fetches { Fetches }
-import ./judge { Limits, Verdict, judge_request }
+import ./judge { Verdict, judge_request }
+import ./limits { Limits }
 import ./replay { Halted, Replay }
 import ./rules { Rules }
 import ./service { Codec, Inputs, Service }

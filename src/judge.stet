@@ -4,46 +4,19 @@ import tasks
 import ./blame { panics_in_followers_turn, vet_rules }
 import ./divergence { Difference }
 import ./fetches { Attempt, Fetches }
+import ./limits { Interrupted, Limits, reason_for_stop }
 import ./repeats { most_forks, uncounted_forks }
 import ./replay { Halted, Outcome, Plan, Replay, impossible_memory, run_candidate }
 import ./rules { Rules }
 import ./service { Service }
-import ./trace { Trace, next_record }
+import ./trace { Trace }
 import ./undecided { Reason }
-
-// This keeps slow requests from adding up to the limit on CPU time, or holding up a cancel.
-const screening_time = 1ms
-
-// How long a replay may keep the thread from its other tasks, such as the timer for `drain_time`. A
-// batch can't yield to them, so one that takes longer is stopped.
-internal const max_cpu_without_yielding = 1s
-
-// A generous guess at what a record grows to. Screening leaves one alone if decoding it might use
-// up the candidate's memory.
-const decoded_bytes_per_byte = 64
 
 // What a replay that allows extra lookups takes to list its used steps, as that list grows.
 const history_bytes_per_step = 32
 
 // A comparison takes nanoseconds, so one for each 10 µs is too few to use up a limit on CPU time.
 const micros_per_spare_comparison = 10
-
-// What the follower may spend on one request.
-pub data Limits {
-  // A replay that passes either of these is stopped. The request diverges if the candidate passes
-  // one without the rules' help, and is otherwise undecided. CPU time is sampled, so allow at least
-  // 50 ms.
-  cpu: Duration = 1s,
-  memory: Size = 64 << 20,
-  // A request is skipped as undecided if it needs more replays than this, or if one replay compares
-  // more steps than this.
-  max_replays: Size where it >= 2 = 1000,
-  max_comparisons: Size = 10_000_000,
-  // So is one that needs more fetches than this, or more elapsed time for all of them. They use up
-  // none of the limits above, though each fetch may take only as much `memory` as a replay.
-  max_fetches: Size = 100,
-  fetch_time: Duration = 1s,
-}
 
 // A difference is the one that was found when each call got its earliest allowed value.
 internal type Verdict<S: Service> =
@@ -64,37 +37,6 @@ fn Verdict.difference(self) -> Difference<S>? {
 fn undecided_after<S: Service>(earliest: Verdict<S>, reason: Reason) -> Verdict<S> {
   :diverging(found) = earliest else return earliest
   :undecided(reason, if found is :out_of_time | :out_of_memory { none } else { found })
-}
-
-// The follower was canceled, or the process is shutting down.
-internal data Interrupted {}
-
-// Why a request is undecided when the follower's own work on it is stopped. `culprit` is the
-// reason if that was a panic.
-internal fn reason_for_stop(stop: tasks.StopReport, culprit: Reason) -> Reason {
-  match stop.reason {
-    :panic => culprit
-    :cpu => :out_of_time
-    :memory => :out_of_memory
-    :canceled | :shutdown => fail Interrupted {}
-  }
-}
-
-internal type Decoded<S: Service> = trace(Trace<S>) | unreadable | undecided
-
-// A service's types may have code of their own for reading, so this is kept to the limits too. The
-// memory that the trace takes isn't the candidate's, and is allowed on top.
-internal fn read_trace<S: Service>(body: [u8], limits: Limits) -> Decoded<S> {
-  recorded = limits.with_more_memory(body.size * decoded_bytes_per_byte)
-      .isolate(() => Trace<S>.decode(body)) catch tasks.StopReport(stop) {
-    match stop.reason {
-      :panic => none
-      :cpu | :memory => return :undecided
-      :canceled | :shutdown => fail Interrupted {}
-    }
-  }
-
-  :trace(recorded else return :unreadable)
 }
 
 // A replay that panics is first taken for the candidate's fault. If a rule might have panicked, the
@@ -262,7 +204,7 @@ fn search<S: Service>(
       :unfetched(reason) => gap = reason
       // The candidate may have caught the halt at a fork, and then panicked. That looks like any
       // other panic, so both sides are tried as long as there could be a fork.
-      :parted(:panicked) if choices.size < forks => if limits.can_try_all(forks - choices.size) {
+      :parted(:panicked) if choices.size < forks => if can_try_all(forks - choices.size, limits) {
         untried.append([choices + [true], choices + [false]])
       } else {
         gap = if forks == uncounted_forks { :too_many_comparisons } else { :too_many_replays }
@@ -277,8 +219,8 @@ fn search<S: Service>(
 }
 
 // Whether there are replays enough for both sides of this many forks in a row.
-fn Limits.can_try_all(self, forks: Int) -> Bool {
-  2.checked_pow(forks) is some(ways) and ways <= @max_replays / 2
+fn can_try_all(forks: Int, limits: Limits) -> Bool {
+  2.checked_pow(forks) is some(ways) and ways <= limits.max_replays / 2
 }
 
 // The rules and the comparing of steps use up the same limits as the candidate. So before it's
@@ -363,65 +305,6 @@ fn try_plan<S: Service>(
     :parted(:out_of_memory) | :crowded_out if asks => :unfetched(:panicked_at_halt)
     else => :gave_up
   }
-}
-
-// The first `count` records of a stream, which all match but for those at these positions.
-internal data Screened { count: Size = 0, doubtful: List<Size> = [] }
-
-// Replays as many of the records in `stream` as `screening_time` allows, and at least one. They're
-// isolated together, since that can cost more than a replay. Returns none if they were stopped,
-// which says nothing about any one of them.
-internal fn screen<S: Service>(
-  stream: [u8],
-  rules: Rules<S>,
-  limits: Limits,
-  candidate: pure fn(S.Request, edit Replay<S>) -> S.Answer fails Halted,
-) -> Screened? {
-  some(limits.brief().isolate_without_yielding(() => tasks.limit_waits(screening_time, () => {
-    var inputs = Replay<S>.quick(rules, limits.max_comparisons), screened = Screened {}, at = 0
-    while next_record(stream, edit at) is some(body) {
-      if body.size > limits.memory / decoded_bytes_per_byte
-          or not inputs.matches_quickly(body, candidate) {
-        screened.doubtful.push(screened.count)
-      }
-
-      // To read the clock after every replay would slow the quick ones.
-      screened.count += 1
-      if screened.count.is_power_of_two() and tasks.deadline_left() == 0s { break }
-    }
-
-    screened
-  }))) catch tasks.StopReport(_) {
-    none
-  }
-}
-
-fn Limits.with_more_memory(self, bytes: Int) -> Limits {
-  Limits { ..self, memory: min(@memory + bytes, Size.max_items()) }
-}
-
-internal fn Limits.brief(self) -> Limits {
-  Limits { ..self, cpu: min(@cpu, max_cpu_without_yielding) }
-}
-
-// Runs `work` so that a panic or a limit stops nothing else. Work that may be long yields, so
-// that it can be canceled. For the rest, that would cost more than most replays.
-internal fn Limits.isolate<R: Copy + Owned>(self, work: concurrent fn() -> R) -> R {
-  if @cpu <= max_cpu_without_yielding { return @isolate_without_yielding(work) }
-
-  tasks.isolated_yielding(@for_task(), forever, work)
-}
-
-// Work that uses the host's ports has to call this, since the runtime can't make it yield.
-internal fn Limits.isolate_without_yielding<R: Copy + Owned>(
-  self,
-  work: concurrent fn() -> R,
-) -> R {
-  tasks.isolated(limits: @for_task(), work)
-}
-
-fn Limits.for_task(self) -> tasks.Limits {
-  tasks.Limits { cpu: :total(@cpu), memory: @memory, stop_after_cancel: 0s }
 }
 
 internal fn contain<S: Service>(limits: Limits, run: concurrent fn() -> Outcome<S>) -> Outcome<S> {

@@ -7,11 +7,13 @@ import ./divergence { Divergence }
 import ./fetches { Fetches }
 import ./follower { Follower, follow_ring }
 import ./helpers { Doubles, PackedDoubles, stream_of, verdict_on }
-import ./judge { Limits, Verdict, judge_request, screen }
+import ./judge { Verdict, judge_request }
+import ./limits { Limits }
 import ./replay { Halted, Replay }
 import ./ring { Ring }
-import ./service { Inputs, Service }
 import ./rules { Rules }
+import ./screening { screen }
+import ./service { Inputs, Service }
 import ./trace { Step, Trace }
 import ./undecided { Undecided }
 

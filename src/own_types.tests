@@ -7,7 +7,7 @@ import /test/helpers/trouble { Trouble }
 import ./counts { Counts, Skipped }
 import ./follower { Follower, follow_ring }
 import ./helpers { stream_of, verdict_on }
-import ./judge { Limits }
+import ./limits { Limits }
 import ./rules { Rules }
 import ./leader { Leader }
 import ./ring { Ring }
