@@ -3,7 +3,7 @@
 import tasks
 import ./byte_ring { Block, new_block }
 import ./divergence { Divergence }
-import ./fetcher { attempt_fetch, with_stopwatch }
+import ./isolated_fetch { attempt_fetch }
 import ./fetches { Attempt, Fetches, KeyRule }
 import ./framing { cuts_lose_no_record, leftover, record_count }
 import ./judge { judge_request }
@@ -15,6 +15,7 @@ import ./ring { Ring }
 import ./rules { Rules }
 import ./screening { screen }
 import ./service { Service }
+import ./stopwatch { with_stopwatch }
 import ./trace { has_record, next_record }
 import ./undecided { Undecided }
 

@@ -1,6 +1,7 @@
 import sim
 import /test/helpers/trouble { hoard_lists }
 import ./helpers { Doubles }
+import ./stopwatch { with_stopwatch }
 
 // Gives the fetch 50 ms and 1 MiB.
 fn attempt(fetch: concurrent fn(Int) -> Int) -> Attempt<Doubles> {

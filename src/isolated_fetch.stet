@@ -5,15 +5,8 @@ import ./fetches { Attempt }
 import ./limits { Interrupted, Limits, max_cpu_without_yielding }
 import ./service { Service }
 
-// The runtime takes a much longer deadline for none at all.
-const stopwatch_span = 30 * 365 * 24h
-
 // A fetch whose wait was cut short gets this long to return, so that only a hung one is stopped.
 const time_to_return = 50ms
-
-// The package may not read a clock, so it times its work by what's left of a deadline that never
-// comes. That's in whole milliseconds, and quick fetches only add up if they share one deadline.
-internal fn with_stopwatch<R>(work: fn() -> R) -> R { tasks.limit_waits(stopwatch_span, work) }
 
 // Call this inside `with_stopwatch`.
 internal fn attempt_fetch<S: Service>(
