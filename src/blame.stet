@@ -6,15 +6,43 @@
 import bytes { Bytes }
 import tasks
 import ./codec { is_same }
-import ./judge { contain }
-import ./limits { Limits, reason_for_stop }
-import ./replay { Halted, Plan, Replay, run_turns }
+import ./limits { Interrupted, Limits, reason_for_stop }
+import ./replay { Halted, Replay, is_followers_turn }
 import ./rules { Rules }
 import ./service { Service }
-import ./trace { Step, Trace }
+import ./trace { Step }
+import ./trial { Trial }
 import ./undecided { Reason }
+import ./verdict { Verdict }
 
-internal data Vetted<S: Service> {
+// Takes a verdict that may rest on a panic, and returns the one that stands. If a rule might have
+// panicked, the request only diverges if `search_again` finds that it still does when that rule
+// allows everything.
+internal fn review_panic<S: Service>(
+  edit trial: Trial<S>,
+  take verdict: Verdict<S>,
+  candidate: pure fn(S.Request, edit Replay<S>) -> S.Answer fails Halted,
+  search_again: fn(edit Trial<S>) -> Verdict<S> fails Interrupted,
+) -> Verdict<S> {
+  vetted = vet_rules(trial.rules(), trial.trace.steps, trial.limits)
+  fault = vetted.fault else return verdict
+
+  earliest_panicked = verdict.difference() is some(:panicked)
+  if earliest_panicked and panics_in_followers_turn(trial, candidate) {
+    return :undecided(:rule_panicked, none)
+  }
+
+  trial.relax(vetted.lenient, fault)
+  possible = if earliest_panicked { none } else { verdict.difference() }
+  match search_again(edit trial) {
+    :diverging(:panicked) if earliest_panicked => :diverging(:panicked)
+    :diverging(_) if not earliest_panicked and verdict is :diverging(_) => verdict
+    :diverging(_) | :matching => :undecided(fault, possible)
+    :undecided(reason, _) => :undecided(reason, possible)
+  }
+}
+
+data Vetted<S: Service> {
   // The same rules, except that each one that can't be relied on allows everything. So these never
   // panic, and cover all that the real ones would if they were mended.
   lenient: Rules<S>,
@@ -23,7 +51,7 @@ internal data Vetted<S: Service> {
 }
 
 // Asks each rule all that a replay of these steps could.
-internal fn vet_rules<S: Service>(rules: Rules<S>, steps: [Step<S>], limits: Limits) -> Vetted<S> {
+fn vet_rules<S: Service>(rules: Rules<S>, steps: [Step<S>], limits: Limits) -> Vetted<S> {
   keys = steps.filter_map(step => if step is :lookup(key, _) { some(key) } else { none })
   all = rules.allowing_all()
   var vetted = Vetted { lenient: copy rules }
@@ -80,31 +108,27 @@ fn count_swaps<S: Service>(rules: Rules<S>, keys: [S.Key]) -> Int {
 // rule, even in screening.
 fn are_different<K: Equal + Bytes<bytes.Anywhere>>(a: K, b: K) -> Bool { not is_same(a, b) }
 
-// Takes a plan whose replay panics, and finds the turn after which it does. If this is true, it
-// wasn't the candidate's. If it's false, the candidate may only have panicked at being cut short,
-// before it came to a faulty rule.
-internal fn panics_in_followers_turn<S: Service>(
-  trace: Trace<S>,
-  rules: Rules<S>,
-  limits: Limits,
-  plan: Plan<S>,
+// Takes a trial whose earliest pairing panics, and finds the turn after which it does. If this is
+// true, it wasn't the candidate's. If it's false, the candidate may only have panicked at being cut
+// short, before it came to a faulty rule.
+fn panics_in_followers_turn<S: Service>(
+  trial: Trial<S>,
   candidate: pure fn(S.Request, edit Replay<S>) -> S.Answer fails Halted,
 ) -> Bool {
   // The follower has a turn for each step, and one to judge the answer or refuse a call.
-  var survived = 0, panicked = 2 * (trace.steps.size + 1)
+  var survived = 0, panicked = 2 * (trial.trace.steps.size + 1)
 
   // It also has one for each extra lookup, and there may be any number of those.
-  while plan.allows_extras(rules)
-      and contain<S>(limits, () => run_turns(trace, rules, plan, panicked, candidate)) is :gave_up {
+  while trial.allows_extras() and trial.replay_turns(panicked, candidate) is :gave_up {
     survived = panicked
     panicked *= 2
   }
 
   while panicked - survived > 1 {
     turns = (survived + panicked) / 2
-    outcome = contain<S>(limits, () => run_turns(trace, rules, plan, turns, candidate))
+    outcome = trial.replay_turns(turns, candidate)
     if outcome is :parted(:panicked) { panicked = turns } else { survived = turns }
   }
 
-  panicked % 2 == 0
+  is_followers_turn(panicked)
 }

@@ -8,25 +8,19 @@ import ./service { Service }
 import ./trace { Fetched }
 import ./undecided { Reason }
 
-internal type KeyRule<S: Service> = fn(S.Key) -> Bool
-
 // What came of one call of the team's fetch, and how long that took.
 internal type Attempt<S: Service> = got(S.Value, Duration) | failed(Reason, Duration)
 
 internal type Supply = fetched | refused | failed(Reason)
 
 internal type Fetches<S: Service> {
-  // This is none if there's no rule on fetching.
-  may_fetch: read KeyRule<S>?,
   pub readonly values: List<Fetched<S>> = [],
   failures: List<(S.Key, Reason)> = [],
   time_spent: Duration = 0s,
   stopped_by: Reason? = none,
 }
 
-internal fn Fetches.new(may_fetch: read KeyRule<S>?) -> Fetches<S> { Fetches { may_fetch } }
-
-internal fn Fetches.are_declared(self) -> Bool { @may_fetch is not none }
+internal fn Fetches.new() -> Fetches<S> { Fetches {} }
 
 // From now on, each key that would have been fetched fails for this reason.
 internal fn Fetches.stop(edit self, reason: Reason) { @stopped_by = reason }
@@ -37,12 +31,12 @@ internal fn Fetches.supply(
   edit self,
   key: S.Key,
   limits: Limits,
+  may_fetch: pure fn(S.Key) -> Bool uses nothing,
   fetch: fn(S.Key, Duration) -> Attempt<S> fails Interrupted,
 ) -> Supply {
   // A value is only kept if the rule allows its key, and there's room under the limit.
   claim if succeeds and result is :fetched {
-    @may_fetch is some(rule)
-      and rule(key)
+    may_fetch(key)
       and old @values.size + old @failures.size < limits.max_fetches
       and @values.size == old @values.size + 1
       and identical(@values[old @values.size].key, key)
@@ -52,7 +46,6 @@ internal fn Fetches.supply(
 
   if @earlier_failure(key, limits) is some(reason) { return :failed(reason) }
 
-  may_fetch = @may_fetch else return :refused
   is_allowed = limits.isolate(() => may_fetch(key)) catch tasks.StopReport(stop) {
     return :failed(reason_for_stop(stop, :rule_panicked))
   }

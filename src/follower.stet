@@ -4,9 +4,9 @@ import tasks
 import ./byte_ring { Block, new_block }
 import ./divergence { Divergence }
 import ./isolated_fetch { attempt_fetch }
-import ./fetches { Attempt, Fetches, KeyRule }
+import ./fetches { Attempt }
 import ./framing { cuts_lose_no_record, leftover, record_count }
-import ./judge { judge_request }
+import ./judge { judge_and_fetch, judge_request }
 import ./ledger { Ledger }
 import ./limits { Interrupted, Limits }
 import ./reading { read_trace }
@@ -17,7 +17,10 @@ import ./screening { screen }
 import ./service { Service }
 import ./stopwatch { with_stopwatch }
 import ./trace { has_record, next_record }
+import ./trial { Trial }
 import ./undecided { Undecided }
+
+type KeyRule<S: Service> = fn(S.Key) -> Bool
 
 const close_check_interval = 10ms
 
@@ -233,14 +236,21 @@ fn Follower.judge_record(
     }
   }
 
-  var fetches = Fetches<S>.new(may_fetch)
-  match judge_request(recorded, @rules, @limits, edit fetches, fetch, candidate) {
+  var trial = Trial.new(recorded, @rules, @limits)
+  verdict = if may_fetch is some(rule) {
+    judge_and_fetch(edit trial, candidate, rule, fetch)
+  } else {
+    judge_request(edit trial, candidate)
+  }
+
+  fetched = trial.fetches.values
+  match verdict {
     :matching => ledger.waiting.matching += 1
     :undecided(reason, possible_difference) => {
       ledger.waiting.undecided += 1
       ledger.settle(ring)
       hand_over(
-        Undecided { trace: recorded, reason, possible_difference, fetched: fetches.values },
+        Undecided { trace: recorded, reason, possible_difference, fetched },
         @limits,
         report_undecided,
       )
@@ -248,11 +258,7 @@ fn Follower.judge_record(
     :diverging(difference) => {
       ledger.waiting.diverging += 1
       ledger.settle(ring)
-      hand_over(
-        Divergence { trace: recorded, difference, fetched: fetches.values },
-        @limits,
-        report,
-      )
+      hand_over(Divergence { trace: recorded, difference, fetched }, @limits, report)
     }
   }
 

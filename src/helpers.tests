@@ -1,12 +1,13 @@
 import /test/helpers/codecs { codec_for, packed, unpacked }
 import /test/helpers/trouble { hang }
-import ./fetches { Fetches }
-import ./judge { Verdict, judge_request }
+import ./judge { judge_request }
 import ./limits { Limits }
 import ./replay { Halted, Replay }
 import ./rules { Rules }
 import ./service { Codec, Inputs, Service }
 import ./trace { RecordWriter, Trace }
+import ./trial { Trial }
+import ./verdict { Verdict }
 
 // Looking up a number gives its double, and the clock is the test's.
 pub data Doubling<packing> {}
@@ -82,6 +83,6 @@ internal fn verdict_on<S: Service>(
   limits: Limits,
   candidate: pure fn(S.Request, edit Replay<S>) -> S.Answer fails Halted,
 ) -> Verdict<S> {
-  var fetches = Fetches<S>.new(none)
-  judge_request(recorded, rules, limits, edit fetches, (_, _) => panic("it fetched"), candidate)
+  var trial = Trial.new(recorded, rules, limits)
+  judge_request(edit trial, candidate)
 }

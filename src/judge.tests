@@ -1,10 +1,13 @@
 import sim
+import tasks
 import /test/helpers/trouble { hang, hoard_lists, spin }
 import ./helpers {
   Doubles, any_key, any_pair, broken_key, broken_pair, hanging_key, is_key, sum_of_lookups,
   verdict_on,
 }
-import ./trace { Step }
+import ./limits { Limits }
+import ./rules { Rules }
+import ./trace { Step, Trace }
 
 fn trace_of(take steps: List<Step<Doubles>>, answer: Int) -> Trace<Doubles> {
   Trace { request: 0, steps, answer }

@@ -4,10 +4,9 @@ import random
 import sim
 import ./counts { Counts, Skipped }
 import ./divergence { Divergence }
-import ./fetches { Fetches }
 import ./follower { Follower, follow_ring }
 import ./helpers { Doubles, PackedDoubles, stream_of, verdict_on }
-import ./judge { Verdict, judge_request }
+import ./judge { judge_and_fetch }
 import ./limits { Limits }
 import ./replay { Halted, Replay }
 import ./ring { Ring }
@@ -15,7 +14,9 @@ import ./rules { Rules }
 import ./screening { screen }
 import ./service { Inputs, Service }
 import ./trace { Step, Trace }
+import ./trial { Trial }
 import ./undecided { Undecided }
+import ./verdict { Verdict }
 
 // Source 0 is the clock, and the others are keys.
 const sources = 4
@@ -538,13 +539,13 @@ fn Extended.verdict(
   self,
   candidate: pure fn(edit Replay<Doubles>) -> Int fails Halted,
 ) -> Verdict<Doubles> {
-  may_fetch: fn(Int) -> Bool = has_source(_, @fetchable)
-  var fetches = Fetches<Doubles>.new(may_fetch), asked = List<Int>()
-  verdict = judge_request(
-    @case.recorded<Doubles>(),
-    Rules { ..@case.rules<Doubles>(), may_repeat: has_source(_, @repeatable) },
-    Limits {},
-    edit fetches,
+  recorded = @case.recorded<Doubles>()
+  rules = Rules { ..@case.rules<Doubles>(), may_repeat: has_source(_, @repeatable) }
+  var trial = Trial.new(recorded, rules, Limits {}), asked = List<Int>()
+  verdict = judge_and_fetch(
+    edit trial,
+    (_, edit inputs) => candidate(edit inputs),
+    key => has_source(key, @fetchable),
     (key, _) => {
       asked.push(key)
       if has_source(key, @failing) {
@@ -553,7 +554,6 @@ fn Extended.verdict(
         :got(fetched_value(key), 0s)
       }
     },
-    (_, edit inputs) => candidate(edit inputs),
   )
 
   expect Set.of(asked).size == asked.size
@@ -562,7 +562,8 @@ fn Extended.verdict(
     expect @case.scripts.any(script => script.any(reading => reading.source == key))
   }
 
-  expect fetches.values.map(each => each.key) == asked.filter(key => not has_source(key, @failing))
+  expect trial.fetches.values.map(each => each.key)
+    == asked.filter(key => not has_source(key, @failing))
   verdict
 }
 

@@ -6,11 +6,11 @@ import ./rules { Rules }
 import ./service { Inputs, Service }
 import ./trace { Fetched, Trace }
 import ./trace_replay { TraceReplay }
-import ./undecided { Reason }
 
 // The failure that ends a candidate whose call can't be answered. Catching it hides nothing.
 pub data Halted {}
 
+// How one replay ended.
 internal type Outcome<S: Service> =
   | matched
   | parted(Difference<S>)
@@ -18,8 +18,6 @@ internal type Outcome<S: Service> =
   | forked
   // After this many calls, it asked for a key that's neither in the record nor fetched.
   | new_key(Size, S.Key)
-  // It asked for such a key, and that couldn't be fetched.
-  | unfetched(Reason)
   // The replay was cut short through no fault of the candidate's.
   | gave_up
   // It was stopped because other work held most of the process's memory.
@@ -54,11 +52,14 @@ internal fn Plan.allows_extras(self, rules: Rules<S>) -> Bool {
   @at_new_key is not :parts or rules.declare_repeats()
 }
 
-// Each call goes over the steps at most four times, and with choices, once more for each repeat.
-// There may be any number of extra lookups.
+internal fn Plan.may_halt_for_fetch(self) -> Bool { @at_new_key is :asks }
+
+// Whether a replay could pass `max_comparisons`. Each call goes over the steps at most four times,
+// and with choices, once more for each repeat. A repeated or fetched key may be asked for any
+// number of times.
 internal fn Plan.may_give_up(self, steps: Size, rules: Rules<S>) -> Bool {
   passes = if @choices is none { 4 } else { 4 + steps }
-  @allows_extras(rules) or steps > (@max_comparisons / passes).isqrt()
+  rules.declare_repeats() or not @fetched.is_empty() or steps > (@max_comparisons / passes).isqrt()
 }
 
 internal fn run_candidate<S: Service>(
@@ -88,6 +89,9 @@ internal fn run_turns<S: Service>(
   if left == 0 or (left == 1 and answer is not none) { return :gave_up }
   ended.outcome(answer, trace.answer)
 }
+
+// The two take turns, and the candidate's is number 1.
+internal fn is_followers_turn(turn: Int) -> Bool { turn % 2 == 0 }
 
 // The candidate's inputs, which come from the record.
 pub unique type Replay<S: Service> { source: Source<S> }
