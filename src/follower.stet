@@ -4,7 +4,6 @@ import tasks
 import ./byte_ring { Block, new_block }
 import ./divergence { Divergence }
 import ./isolated_fetch { attempt_fetch }
-import ./fetches { Attempt }
 import ./framing { cuts_lose_no_record, leftover, record_count }
 import ./judge { judge_and_fetch, judge_request }
 import ./ledger { Ledger }
@@ -13,14 +12,13 @@ import ./reading { read_trace }
 import ./replay { Halted, Replay }
 import ./ring { Ring }
 import ./rules { Rules }
-import ./screening { screen }
+import ./screening { Screened, screen }
 import ./service { Service }
 import ./stopwatch { with_stopwatch }
 import ./trace { has_record, next_record }
 import ./trial { Trial }
 import ./undecided { Undecided }
-
-type KeyRule<S: Service> = fn(S.Key) -> Bool
+import ./verdict { Verdict }
 
 const close_check_interval = 10ms
 
@@ -42,25 +40,14 @@ pub fn follow_ring<S: Service>(
   candidate: pure fn(S.Request, edit Replay<S>) -> S.Answer fails Halted,
   report: concurrent fn(Divergence<S>),
   report_undecided: concurrent fn(Undecided<S>),
-  may_fetch: read KeyRule<S>? = none,
-  fetch: fn(S.Key, Duration) -> Attempt<S> fails Interrupted = never_fetch,
 ) uses tasks {
-  if not ring.attach_follower() { panic("a ring can have only one follower") }
-
-  tasks.cancel_when(
-    () => with_stopwatch(
-      () => follower.empty_ring(ring, candidate, report, report_undecided, may_fetch, fetch)
-    ),
-    () => {
-      while ring.is_open() and tasks.sleep(close_check_interval) is :woke {}
-      _ = tasks.sleep(follower.drain_time)
-    },
+  follower.follow(
+    ring,
+    candidate,
+    (edit trial) => judge_request(edit trial, candidate),
+    report,
+    report_undecided,
   )
-  ring.abandon()
-}
-
-pub fn never_fetch<S: Service>(_key: S.Key, _time_left: Duration) -> Attempt<S> {
-  panic("there's no rule on fetching")
 }
 
 // Does the work of `shadow.follow_and_fetch`.
@@ -68,38 +55,72 @@ pub fn follow_ring_and_fetch<S: Service>(
   ring: port Ring<S>,
   follower: Follower<S>,
   candidate: pure fn(S.Request, edit Replay<S>) -> S.Answer fails Halted,
-  take may_fetch: KeyRule<S>,
+  take may_fetch: fn(S.Key) -> Bool,
   fetch: concurrent fn(S.Key) -> S.Value,
   report: concurrent fn(Divergence<S>),
   report_undecided: concurrent fn(Undecided<S>),
 ) uses tasks {
-  follow_ring(
+  follower.follow(
     ring,
-    follower,
     candidate,
+    (edit trial) => judge_and_fetch(
+      edit trial,
+      candidate,
+      may_fetch,
+      (key, time_left) => attempt_fetch<S>(
+        key,
+        time_left,
+        follower.limits,
+        follower.drain_time,
+        () => ring.is_open(),
+        fetch,
+      ),
+    ),
     report,
     report_undecided,
-    may_fetch,
-    (key, time_left) => attempt_fetch<S>(
-      key,
-      time_left,
-      follower.limits,
-      follower.drain_time,
-      () => ring.is_open(),
-      fetch,
-    ),
   )
+}
+
+// `judge` is given each request that screening doesn't pass.
+fn Follower.follow(
+  self,
+  ring: port Ring<S>,
+  candidate: pure fn(S.Request, edit Replay<S>) -> S.Answer fails Halted,
+  judge: concurrent fn(edit Trial<S>) -> Verdict<S> fails Interrupted,
+  report: concurrent fn(Divergence<S>),
+  report_undecided: concurrent fn(Undecided<S>),
+) {
+  if not ring.attach_follower() { panic("a ring can have only one follower") }
+
+  tasks.cancel_when(
+    () => with_stopwatch(
+      () => @empty_ring(
+        ring,
+        records => screen(records, @rules, @limits, candidate),
+        (body, edit ledger) => @judge_record(
+          ring,
+          body,
+          edit ledger,
+          judge,
+          report,
+          report_undecided,
+        ),
+      )
+    ),
+    () => {
+      while ring.is_open() and tasks.sleep(close_check_interval) is :woke {}
+      _ = tasks.sleep(@drain_time)
+    },
+  )
+  ring.abandon()
 }
 
 // Returns once the ring is closed and empty, or this task is canceled.
 fn Follower.empty_ring(
   self,
   ring: port Ring<S>,
-  candidate: pure fn(S.Request, edit Replay<S>) -> S.Answer fails Halted,
-  report: concurrent fn(Divergence<S>),
-  report_undecided: concurrent fn(Undecided<S>),
-  may_fetch: read KeyRule<S>?,
-  fetch: fn(S.Key, Duration) -> Attempt<S> fails Interrupted,
+  screen_batch: fn([u8]) -> Screened?,
+  judge_record: fn([u8], edit Ledger) fails Interrupted,
 ) {
   var block: Block = new_block(), stream = List<u8>()
 
@@ -123,15 +144,12 @@ fn Follower.empty_ring(
     spec bytes_read = bytes_read + bytes
 
     var ledger = Ledger.new(), is_interrupted = false
-    @replay_records(
+    replay_records(
       ring,
       edit stream,
       edit ledger,
-      candidate,
-      report,
-      report_undecided,
-      may_fetch,
-      fetch,
+      screen_batch,
+      judge_record,
     ) catch Interrupted {} {
       is_interrupted = true
     }
@@ -145,16 +163,12 @@ fn Follower.empty_ring(
 }
 
 // Judges and removes the whole records in `stream`, and leaves the start of the next one.
-fn Follower.replay_records(
-  self,
+fn replay_records<S: Service>(
   ring: port Ring<S>,
   edit stream: List<u8>,
   edit ledger: Ledger,
-  candidate: pure fn(S.Request, edit Replay<S>) -> S.Answer fails Halted,
-  report: concurrent fn(Divergence<S>),
-  report_undecided: concurrent fn(Undecided<S>),
-  may_fetch: read KeyRule<S>?,
-  fetch: fn(S.Key, Duration) -> Attempt<S> fails Interrupted,
+  screen_batch: fn([u8]) -> Screened?,
+  judge_record: fn([u8], edit Ledger) fails Interrupted,
 ) {
   // Each whole record gets one verdict. If it's interrupted, none gets more.
   spec owed = (old ledger).total() + record_count(old stream)
@@ -165,23 +179,14 @@ fn Follower.replay_records(
   var at = 0
   while has_record(stream, at) {
     if not tasks.yield_now() { fail Interrupted {} }
-    screened = screen(stream[at..], @rules, @limits, candidate) else break
+    screened = screen_batch(stream[at..]) else break
 
     var doubts = 0
     for position in 0..screened.count {
       body = next_record(stream, edit at) else panic("only whole records are screened")
       if screened.doubtful.get(doubts) == position {
         doubts += 1
-        @judge_record(
-          ring,
-          body,
-          edit ledger,
-          candidate,
-          report,
-          report_undecided,
-          may_fetch,
-          fetch,
-        )
+        judge_record(body, edit ledger)
       } else {
         ledger.waiting.matching += 1
       }
@@ -195,7 +200,7 @@ fn Follower.replay_records(
     // This holds in the loops above too, where the prover finds it by itself.
     invariant is_judged_up_to(stream, at, owed - ledger.total())
 
-    @judge_record(ring, body, edit ledger, candidate, report, report_undecided, may_fetch, fetch)
+    judge_record(body, edit ledger)
     ledger.settle(ring)  // The batch may have held this verdict up for a second already.
   }
 
@@ -209,16 +214,15 @@ spec fn is_judged_up_to(stream: [u8], at: Int, left: Int) -> Bool {
     and leftover(stream[at..]) == leftover(stream)
 }
 
+// Counts the verdict on one record, and then reports it unless it's a match.
 fn Follower.judge_record(
   self,
   ring: port Ring<S>,
   body: [u8],
   edit ledger: Ledger,
-  candidate: pure fn(S.Request, edit Replay<S>) -> S.Answer fails Halted,
+  judge: fn(edit Trial<S>) -> Verdict<S> fails Interrupted,
   report: concurrent fn(Divergence<S>),
   report_undecided: concurrent fn(Undecided<S>),
-  may_fetch: read KeyRule<S>?,
-  fetch: fn(S.Key, Duration) -> Attempt<S> fails Interrupted,
 ) {
   claim (old ledger).total() <= ledger.total() <= (old ledger).total() + 1
   claim if succeeds { ledger.total() == (old ledger).total() + 1 }
@@ -237,12 +241,7 @@ fn Follower.judge_record(
   }
 
   var trial = Trial.new(recorded, @rules, @limits)
-  verdict = if may_fetch is some(rule) {
-    judge_and_fetch(edit trial, candidate, rule, fetch)
-  } else {
-    judge_request(edit trial, candidate)
-  }
-
+  verdict = judge(edit trial)
   fetched = trial.fetches.values
   match verdict {
     :matching => ledger.waiting.matching += 1
