@@ -2,7 +2,7 @@
 
 import bytes { Bytes }
 import format
-import ./losses { refuse_if_lossy }
+import ./refusals { refuse_if_lossy }
 
 pub data Coder<T> {
   // Writes a value from a position on, and returns where it ends, or none if it's nested too
@@ -17,8 +17,9 @@ pub data Coder<T> {
   // Takes a value, that scratch, the input and a position. If that has what `put` writes for the
   // value, returns where it ends.
   end_if_written: fn(T, [u8], [u8], Size) -> Size?,
-  // Every value reads back as it was, so two that are written alike are the same.
-  is_lossless: Bool,
+  // Whether two values that are written alike are sure to be the same, so that one can be
+  // recognized in a record without reading it back.
+  compares_by_bytes: Bool,
 }
 
 fn prepare_nothing<T>(_value: T, edit _scratch: List<u8>) {}
@@ -32,7 +33,7 @@ pub inline fn Coder.end_if_same<T: Owned + Equal + Bytes<bytes.Anywhere>>(
   input: [u8],
   at: Size,
 ) -> Size? {
-  if @is_lossless { return @end_if_written(value, scratch, input, at) }
+  if @compares_by_bytes { return @end_if_written(value, scratch, input, at) }
 
   var end: Size = at
   if is_same(value, try @get(input, edit end)) { end } else { none }
@@ -58,21 +59,20 @@ pub fn encoded(value: any Bytes<bytes.Anywhere>) -> List<u8>? {
 
 // Uses Stet's binary format, which suits every service.
 pub fn bytes_coder<T: Owned + Bytes<bytes.Anywhere>>() -> Coder<T> {
+  refuse_if_lossy<T>()
   Coder {
     put: encode_at,
     get: decode_at,
     prepare: encode_scratch,
     end_if_written: end_if_scratch,
-    is_lossless: keeps_all<T>,
+    compares_by_bytes: is_written_by_parts<T>,
   }
 }
 
-// Whether Stet's binary format is sure to read every T back as it was. Both codecs ask this of each
-// of a service's types, so it's also where a T that may lose a part is refused.
-pub const keeps_all<T: Bytes<bytes.Anywhere>>: Bool = {
-  refuse_if_lossy(bytes.layout<T, bytes.Anywhere>)
-  is_written_by_parts(bytes.layout<T, bytes.Anywhere>)
-}
+// Whether Stet's binary format writes all of T with no code of a type's own. Such code may refuse
+// or change a value as it's read, even in a stand-in that says that it's lossless.
+pub const is_written_by_parts<T: Bytes<bytes.Anywhere>>: Bool =
+  has_only_standard_parts(bytes.layout<T, bytes.Anywhere>)
 
 inline fn encode_at<T: Bytes<bytes.Anywhere>>(value: T, edit buffer: List<u8>, at: Size) -> Size? {
   buffer.truncate(at)
@@ -109,11 +109,9 @@ inline fn end_if_scratch<T>(_value: T, scratch: [u8], input: [u8], at: Size) -> 
   if not scratch.is_empty() and input.slice(at, end) == scratch { end } else { none }
 }
 
-// A type's own code for reading it may refuse or change a value.
-fn is_written_by_parts(layout: format.Layout) -> Bool {
+fn has_only_standard_parts(layout: format.Layout) -> Bool {
   is_standard(layout.root) and layout.types.all(declared => match declared.laid {
-    :record(record) => record.skipped.is_empty() and declared.laid.parts().all(is_standard)
-    :variant(_) | :wrapper(_, _, _) => declared.laid.parts().all(is_standard)
+    :record(_) | :variant(_) | :wrapper(_, _, _) => declared.laid.parts().all(is_standard)
     else => false
   })
 }

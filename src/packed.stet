@@ -2,10 +2,9 @@
 // process, so it needs no names or kinds, and most numbers can have a fixed width.
 
 import bytes { Bytes }
-import type_parts { Refused }
-import ./codec { Coder, encoded }
+import ./codec { Coder, encoded, is_written_by_parts }
 import ./fixed { Fixed }
-import ./losses { refuse_skipping }
+import ./refusals { refuse_if_lossy, refuse_if_recursive, refuse_skipping }
 import ./service { Codec, Service }
 
 pub fn packed_codec<S: Service of Packable>() -> Codec<S> {
@@ -20,10 +19,10 @@ pub fn packed_codec<S: Service of Packable>() -> Codec<S> {
 }
 
 fn coder<T: Packable + Bytes<bytes.Anywhere>>() -> Coder<T> {
-  // This refuses a T that Stet's format may lose a part of. However T is packed, the follower uses
-  // that format to compare values that hold a NaN, and the values of repeated lookups.
-  _ = codec.keeps_all<T>
-  Coder { put: put_at, get: get_at, end_if_written: end_if_at, is_lossless: T.is_lossless }
+  // However T is packed, the follower uses Stet's format to compare values that hold a NaN, and the
+  // values of repeated lookups.
+  refuse_if_lossy<T>()
+  Coder { put: put_at, get: get_at, end_if_written: end_if_at, compares_by_bytes: T.is_lossless }
 }
 
 inline fn get_at<T: Packable>(input: [u8], edit at: Size) -> T? { T.unpack(input, edit at) }
@@ -70,6 +69,8 @@ pub trait Packable: Owned reads, builds {
   // `at` has a packed value of this type. If it's this one, returns where it ends.
   end_if_packed(self, input: [u8], at: Size) -> Size? uses nothing
 
+  // This becomes a Coder's `compares_by_bytes`, and has nothing to do with a stand-in's promise. It
+  // can't be renamed, since a program that writes a Packable by hand may give it or read it.
   const is_lossless: Bool = true
 }
 
@@ -237,13 +238,6 @@ List<T: Packable> is Packable {
 
 // ## Types that have parts
 
-// A deep enough value would overflow the leader's stack.
-fn refuse_if_recursive(name: Str, nests: Bool) {
-  if nests {
-    fail Refused { message: "{name} contains itself, so its service can't use the packed codec." }
-  }
-}
-
 every record of Packable is Packable {
   is_lossless = {
     refuse_if_recursive(Self.facts.name, Self.facts.nests)
@@ -336,7 +330,10 @@ every variant of Packable is Packable {
 
 // Such as a Map, or a record with private fields. It's packed as a run of bytes in Stet's format.
 every other Bytes<bytes.Anywhere> is Packable {
-  is_lossless = codec.keeps_all<Self>
+  is_lossless = {
+    refuse_if_lossy<Self>()
+    is_written_by_parts<Self>
+  }
 
   fn pack(self, edit out: [u8], at: Size) -> Size {
     pack_bytes(encoded(self) else fail PackError.too_deep, edit out, at)

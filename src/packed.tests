@@ -122,3 +122,26 @@ test "a key and its value read back, wherever the buffer has to grow" {
   end = put_both_at(Text("bridge"), 7, edit buffer, 2)
   expect get_at<(Text, Int)>(buffer, edit at) == ("bridge", 7) and end == at
 }
+
+// It's packed by hand, and only an even number reads back.
+data Even is Bytes { number: Int }
+
+Even is Packable {
+  is_lossless = false
+
+  fn pack(self, edit out: [u8], at: Size) -> Size { @number.pack(edit out, at) }
+
+  fn unpack(input: [u8], edit at: Size) -> Even? {
+    number = try unpack_int(input, edit at)
+    if number % 2 == 0 { Even { number } } else { none }
+  }
+
+  fn end_if_packed(self, input: [u8], at: Size) -> Size? { @number.end_if_packed(input, at) }
+}
+
+test "a Packable that says it isn't lossless is read back before it's compared" {
+  number = each(1, 2)
+  evens: List<Even> = [Even { number }]
+  end = coder<List<Even>>().end_if_same(evens, [], packed_at(evens, 0), 0)
+  expect (end is none) == (number == 1)
+}

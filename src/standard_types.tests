@@ -23,7 +23,7 @@ import zone
 import /test/helpers/codecs { Echo }
 import ./codec { encoded }
 import ./helpers { stream_of }
-import ./losses { refuse_if_lossy }
+import ./refusals { refuse_lossy_layout }
 import ./packed { Packable }
 import ./service { Service }
 import ./trace { Trace }
@@ -72,7 +72,7 @@ fn check_kept_or_refused<T: Owned + Equal + Bytes<bytes.Anywhere>>(value: T) {
 }
 
 fn is_refused(layout: format.Layout) -> Bool {
-  refuse_if_lossy(layout) catch _ { return true }
+  refuse_lossy_layout(layout) catch _ { return true }
   false
 }
 

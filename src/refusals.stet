@@ -1,11 +1,22 @@
-// The follower only sees what was written, so it couldn't tell that a part of a value was lost, and
-// would give wrong verdicts. This refuses the types that may lose one, as a program is compiled.
+// The types that a service may not name, which are refused as its program is compiled.
+//
+// Most are those that may lose a part as they're written. The follower only sees what was written,
+// so it couldn't tell, and would give wrong verdicts.
 
+import bytes { Bytes }
 import format
 import type_parts { Refused }
 
+// Code that calls this doesn't compile if Stet's binary format may lose a part of a T. It does
+// nothing at run time.
+pub inline fn refuse_if_lossy<T: Bytes<bytes.Anywhere>>() { checked_while_compiling<T> }
+
+// Only a constant can stop a build.
+const checked_while_compiling<T: Bytes<bytes.Anywhere>>: () =
+  refuse_lossy_layout(bytes.layout<T, bytes.Anywhere>)
+
 // allow(may-not-terminate): it walks a type, and stops at the names of declared ones.
-pub fn refuse_if_lossy(layout: format.Layout) fails Refused {
+pub fn refuse_lossy_layout(layout: format.Layout) fails Refused {
   var parts: List<format.Written> = [layout.root]
   for declared in layout.types {
     refuse_declared(declared.full_name, declared.laid)
@@ -19,7 +30,7 @@ pub fn refuse_if_lossy(layout: format.Layout) fails Refused {
 
   while parts.pop() is some(written) {
     match written {
-      :json_text(inner) => refuse_if_lossy(inner)
+      :json_text(inner) => refuse_lossy_layout(inner)
       :by_hand("json.RawJson") => refuse(
         "json.RawJson loses its whitespace as it's written, so it can't be replayed. Use a Text that holds its `text()`."
       )
@@ -59,6 +70,13 @@ pub fn refuse_skipping(name: Str, field: Str) fails Refused {
   refuse(
     "{name} skips `{field}`, so it can't be replayed. Write that field, or shadow a type that doesn't have it."
   )
+}
+
+// This is only for the packed codec, where a deep enough value would overflow the leader's stack.
+pub fn refuse_if_recursive(name: Str, nests: Bool) fails Refused {
+  if nests {
+    refuse("{name} contains itself, so its service can't use the packed codec.")
+  }
 }
 
 fn refuse_unknown(name: Str) fails Refused {
