@@ -17,7 +17,9 @@ pub const block_size = 32 << 10
 // Enough for the largest `Capacity`, and a spare.
 const max_blocks = (1 << 32) / block_size + 1
 
-const header_size = 4
+// A record begins with the size of the rest of it, in 32 bits.
+pub const header_size = 4
+
 const cache_line = 64
 const max_prefetch = 1024
 
@@ -30,19 +32,26 @@ pub fn new_block() -> Block { List.filled(block_size, u8(0xff)) }
 // is left from there. So the reader can take a block without walking through its records.
 type Slot { block: Block, carried: Size = 0 }
 
-// `front` is where the oldest byte is, counting through all the blocks. That's the start of a
-// block, except after a drop.
-pub type ByteRing { slots: List<Slot>, front: Size, limit: Size, pub readonly size: Size }
+// A drop leaves a gap at the start of the first block. The newest bytes can't wrap around into
+// that, since the reader takes the whole block, so a ring that may drop has a spare one.
+pub type ByteRing {
+  slots: List<Slot>,
+  // Where the oldest byte is, counting through all the blocks. That's the start of a block, except
+  // after a drop.
+  front: Size,
+  pub readonly size: Size,
+  // This shares a word with `may_drop`, which keeps a Ring to 128 bytes.
+  limit: u32,
+  pub readonly may_drop: Bool,
+}
   where front / block_size < slots.size,
     slots.size <= max_blocks,
     size <= limit,
-    limit <= slots.size * block_size,
-    front % block_size == 0 or limit + block_size <= slots.size * block_size
+    limit + (if may_drop { block_size } else { 0 }) <= slots.size * block_size,
+    may_drop or front % block_size == 0
 
-// Where the bytes are in a block that the reader has taken. If they follow a drop, they begin with
-// a new record, and the rest of any that the reader has a part of will never come.
-pub data Taken { start: Size = 0, end: Size, follows_drop: Bool = false }
-  where start <= end, end <= block_size
+// Where the bytes are in a block that the reader has taken.
+pub data Span { start: Size = 0, end: Size } where start <= end, end <= block_size
 
 // The queued bytes, oldest first.
 pub spec fn ByteRing.contents(self) -> [u8] { List.filled_by(@size, at => @byte(at)) }
@@ -76,24 +85,20 @@ spec fn ByteRing.carried_at(self, at: Int) -> Int {
 pub fn ByteRing.new(capacity: Size, may_drop: Bool = false) -> ByteRing {
   require 0 < capacity < 1 << 32
   claim result.capacity() == capacity and result.size == 0
-  claim result.may_drop() == may_drop and result.is_framed()
+  claim result.may_drop == may_drop and result.is_framed()
 
   count = capacity.ceil_div(block_size) + Int(may_drop)
   slots = List.filled_by(count, _ => Slot { block: new_block() })
-  ByteRing { slots, front: 0, limit: capacity, size: 0 }
+  ByteRing { slots, front: 0, size: 0, limit: u32(capacity), may_drop }
 }
 
 pub fn ByteRing.capacity(self) -> Size { @limit }
-
-// A drop leaves a gap at the start of the first block. The newest bytes can't wrap around into
-// that, since the reader takes the whole block, so they need a spare one.
-pub fn ByteRing.may_drop(self) -> Bool { @limit + block_size <= @slots.size * block_size }
 
 // Adds all of `bytes`, or returns false and adds none of them.
 pub inline fn ByteRing.push(edit self, bytes: [u8]) -> Bool {
   claim result == (old @size + bytes.size <= @capacity())
   claim if result { @contents() == (old self).contents() + bytes } else { self == old self }
-  claim @capacity() == (old self).capacity() and @may_drop() == (old self).may_drop()
+  claim @capacity() == (old self).capacity() and @may_drop == old @may_drop
   claim if (old self).is_framed() and is_record(bytes) {
     @is_framed() and @cut_size() == (old self).cut_size()
   }
@@ -128,11 +133,11 @@ pub inline fn ByteRing.push(edit self, bytes: [u8]) -> Bool {
 }
 
 // Trades `out` for the block with the oldest bytes.
-pub fn ByteRing.pop_into(edit self, edit out: Block) -> Taken {
-  claim result.start < out.size and (@may_drop() or result.start == 0)
+pub fn ByteRing.pop_into(edit self, edit out: Block) -> Span {
+  claim result.start < out.size and (@may_drop or result.start == 0)
   claim result.end == min(result.start + old @size, out.size)
   claim out[result.start..result.end] + @contents() == (old self).contents()
-  claim @capacity() == (old self).capacity() and @may_drop() == (old self).may_drop()
+  claim @capacity() == (old self).capacity() and @may_drop == old @may_drop
   claim if (old self).is_framed() {
     @is_framed() and @cut_size() == (old self).rest_at(result.end - result.start)
   }
@@ -153,13 +158,13 @@ pub fn ByteRing.pop_into(edit self, edit out: Block) -> Taken {
     removing_keeps_frames(before, self, end - start)
   }
 
-  Taken { start, end }
+  Span { start, end }
 }
 
 // Drops the oldest records until there's room for `record`, adds it, and returns their number.
 // Returns none if it comes to bytes that aren't a record.
 pub fn ByteRing.push_over_oldest(edit self, record: [u8]) -> Size? {
-  require @may_drop() and record.size <= @capacity()
+  require @may_drop and record.size <= @capacity()
 
   spec held = (old self).contents()
   spec cut = (old self).cut_size()
@@ -173,7 +178,7 @@ pub fn ByteRing.push_over_oldest(edit self, record: [u8]) -> Size? {
       and @cut_size() == 0
   }
 
-  claim @capacity() == (old self).capacity() and @may_drop()
+  claim @capacity() == (old self).capacity() and @may_drop
 
   var dropped: Size = 0
   while @size + record.size > @limit {
@@ -216,7 +221,7 @@ pub inline fn ByteRing.oldest_size(self) -> Int {
 
 // Drops the oldest record, or what's left of it, and returns false if there isn't one.
 fn ByteRing.drop_oldest(edit self) -> Bool {
-  require @may_drop()
+  require @may_drop
 
   spec held = (old self).contents()
   spec cut = (old self).cut_size()
@@ -229,7 +234,7 @@ fn ByteRing.drop_oldest(edit self) -> Bool {
   }
 
   claim if result { @size < old @size }
-  claim @capacity() == (old self).capacity() and @may_drop()
+  claim @capacity() == (old self).capacity() and @may_drop
 
   spec before = self
   count = @oldest_size()

@@ -3,11 +3,11 @@ import ./helpers { record_sized }
 test "bytes that wrap around the ring's end come out in order" {
   var ring = ByteRing.new(block_size + 4), out: Block = new_block()
   expect ring.push(List.filled(block_size, u8('a')) + "bc".bytes)
-  expect ring.pop_into(edit out) == Taken { end: block_size }
+  expect ring.pop_into(edit out) == Span { end: block_size }
   expect ring.push(List.filled(block_size - 3, u8('d')) + "efg".bytes)
-  expect ring.pop_into(edit out) == Taken { end: block_size }
+  expect ring.pop_into(edit out) == Span { end: block_size }
   expect out.starts_with("bcd") and out.ends_with("de")
-  expect ring.pop_into(edit out) == Taken { end: 2 }
+  expect ring.pop_into(edit out) == Span { end: 2 }
   expect out.starts_with("fg")
 }
 
@@ -29,7 +29,7 @@ test "it acts as a plain list does" (extra_room: u16, pushes: [u16?; 8]) {
       if fits { plain.extend(run) }
     } else {
       count = min(plain.size, block_size)
-      expect ring.pop_into(edit out) == Taken { end: count } and out[..count] == plain[..count]
+      expect ring.pop_into(edit out) == Span { end: count } and out[..count] == plain[..count]
       plain.remove_range(0, count)
     }
   }
@@ -51,7 +51,7 @@ test "a record is dropped whole, wherever the end of a block cuts it or its head
   expect ring.drop_oldest()
   taken = ring.pop_into(edit out)
   expect out[taken.start..taken.end] == record_sized(9, 2)
-  expect ring.pop_into(edit out) == Taken { end: 0 }
+  expect ring.pop_into(edit out) == Span { end: 0 }
 }
 
 test "a drop takes just the rest of a record that the reader has a part of" {
@@ -69,9 +69,9 @@ test "the newest bytes stay behind when the reader takes a block that a drop beg
   var ring = ring_of(block_size, [100, block_size - 100]), out: Block = new_block()
   expect ring.drop_oldest()
   expect ring.push(record_sized(100, 7))
-  expect ring.pop_into(edit out) == Taken { start: 100, end: block_size }
+  expect ring.pop_into(edit out) == Span { start: 100, end: block_size }
   expect out[100..] == record_sized(block_size - 100, 1)
-  expect ring.pop_into(edit out) == Taken { end: 100 } and out.starts_with(record_sized(100, 7))
+  expect ring.pop_into(edit out) == Span { end: 100 } and out.starts_with(record_sized(100, 7))
 }
 
 test "bytes that aren't a record aren't dropped" {

@@ -6,7 +6,7 @@ pub module
 // A panic under the ring's lock would end the process.
 must only panic explicitly
 
-import ./byte_ring { Block, ByteRing, Taken }
+import ./byte_ring { Block, ByteRing, Span, block_size }
 import ./counts { Counts, Tally }
 import ./framing { end_of_oldest, is_record }
 import ./service { Service }
@@ -54,7 +54,7 @@ pub port type Ring<S: Service> {
   claim every method except [publish] {
     if (old self).is_framed() { @is_framed() }
   }
-  claim every method { @records.may_drop() == (old @records).may_drop() }
+  claim every method { @records.may_drop == old @records.may_drop }
   claim every method { @records.capacity() == (old @records).capacity() }
 
 // Whether the ring knows where its records begin, and the bytes that follow a drop begin with a new
@@ -66,7 +66,7 @@ spec fn Ring.is_framed(self) -> Bool {
 pub fn Ring.new(capacity: Capacity, when_full: WhenFull = :drop_newest) -> Ring<S> {
   claim result.capacity() == capacity and result.records.size == 0
   claim not result.is_closed and not result.keeps_oldest and result.totals.finished == 0
-  claim result.is_framed() and result.records.may_drop() == (when_full is :drop_oldest)
+  claim result.is_framed() and result.records.may_drop == (when_full is :drop_oldest)
 
   Ring { records: ByteRing.new(capacity, may_drop: when_full is :drop_oldest) }
 }
@@ -88,38 +88,18 @@ internal fn Ring.is_open(self) -> Bool { not @is_closed }
 // Counts a finished request, and queues its record if the ring has or may make room for all of it.
 // `record` is none if the request was too large to record.
 internal fn Ring.publish(edit self, record: [u8]?) {
-  spec held = (old @records).contents()
-  spec cut = (old @records).cut_size()
-  spec was_framed = (old self).is_framed()
-
   claim @totals.finished == old @totals.finished + 1
-  claim if record is some(bytes) and not @is_closed and held.size + bytes.size <= @capacity() {
-    @records.contents() == held + bytes
-      and @totals.pending == old @totals.pending + 1
-      and @has_dropped == old @has_dropped
-  } else if record is some(bytes)
-      and not @is_closed
-      and @records.may_drop()
-      and not @keeps_oldest
-      and bytes.size <= @capacity() {
-    lost = @totals.skipped.ring_full - old @totals.skipped.ring_full
-
-    // The oldest go, one fewer wouldn't have done, and the rest keep their order.
-    if was_framed and is_record(bytes) {
-      @records.contents() == held[end_of_oldest(held, cut, lost)..] + bytes
-        and held.size - end_of_oldest(held, cut, lost - 1) + bytes.size > @capacity()
-        and @totals.pending == old @totals.pending + 1 - lost
-        and @has_dropped
-    }
+  claim if record is some(bytes) and (old self).has_room_for(bytes) {
+    @has_added(old self, bytes)
+  } else if record is some(bytes) and (old self).may_make_room_for(bytes) {
+    @has_made_room(old self, bytes)
   } else {
-    @records == old @records
-      and @totals.skipped.total() == (old @totals).skipped.total() + 1
-      and @has_dropped == old @has_dropped
+    @has_skipped(old self)
   }
 
   // No record is left torn, unless it's the one that the follower has a part of.
-  claim if was_framed and (if record is some(bytes) { is_record(bytes) }) {
-    @is_framed() and (@has_dropped or @records.cut_size() == cut)
+  claim if (old self).is_framed() and (if record is some(bytes) { is_record(bytes) }) {
+    @is_framed() and (@has_dropped or @records.cut_size() == (old @records).cut_size())
   }
 
   claim terminates
@@ -129,25 +109,74 @@ internal fn Ring.publish(edit self, record: [u8]?) {
   @totals.finished += 1
   if @is_closed {
     @totals.skipped.closed += 1
-  } else if record is some(bytes) {
-    if @records.push(bytes) {
-      @totals.pending += 1
-    } else if not @records.may_drop() or @keeps_oldest or bytes.size > @records.capacity() {
-      @totals.skipped.ring_full += 1
-    } else {
-      dropped = @records.push_over_oldest(bytes) else panic("the ring holds only records")
-      if dropped > @totals.pending { panic("a request in the ring wasn't pending") }
-      @totals.pending += 1 - dropped
-      @totals.skipped.ring_full += dropped
-      @has_dropped = true
-    }
-  } else {
-    @totals.skipped.too_large += 1
+    return
   }
+
+  bytes = record else {
+    @totals.skipped.too_large += 1
+    return
+  }
+
+  if @records.push(bytes) {
+    @totals.pending += 1
+    return
+  }
+
+  if not @records.may_drop or @keeps_oldest or bytes.size > @records.capacity() {
+    @totals.skipped.ring_full += 1
+    return
+  }
+
+  dropped = @records.push_over_oldest(bytes) else panic("the ring holds only records")
+  if dropped > @totals.pending { panic("a request in the ring wasn't pending") }
+  @totals.pending += 1 - dropped
+  @totals.skipped.ring_full += dropped
+  @has_dropped = true
+}
+
+spec fn Ring.has_room_for(self, bytes: [u8]) -> Bool {
+  not @is_closed and @records.contents().size + bytes.size <= @capacity()
+}
+
+spec fn Ring.may_make_room_for(self, bytes: [u8]) -> Bool {
+  not @is_closed and @records.may_drop and not @keeps_oldest and bytes.size <= @capacity()
+}
+
+// The record is queued whole, and nothing is dropped.
+spec fn Ring.has_added(self, before: Ring<S>, bytes: [u8]) -> Bool {
+  @records.contents() == before.records.contents() + bytes
+    and @totals.pending == before.totals.pending + 1
+    and @has_dropped == before.has_dropped
+}
+
+// The oldest go, one fewer wouldn't have done, and the rest keep their order. This says nothing of
+// a ring that's offered bytes which aren't a record.
+spec fn Ring.has_made_room(self, before: Ring<S>, bytes: [u8]) -> Bool {
+  if not (before.is_framed() and is_record(bytes)) { return true }
+
+  held = before.records.contents()
+  cut = before.records.cut_size()
+  lost = @totals.skipped.ring_full - before.totals.skipped.ring_full
+  @records.contents() == held[end_of_oldest(held, cut, lost)..] + bytes
+    and held.size - end_of_oldest(held, cut, lost - 1) + bytes.size > @capacity()
+    and @totals.pending == before.totals.pending + 1 - lost
+    and @has_dropped
+}
+
+// The request is counted as skipped, and nothing is queued or dropped.
+spec fn Ring.has_skipped(self, before: Ring<S>) -> Bool {
+  @records == before.records
+    and @totals.skipped.total() == before.totals.skipped.total() + 1
+    and @has_dropped == before.has_dropped
 }
 
 // Returns false if the ring has had a follower already. Two would each read parts of one record.
 internal fn Ring.attach_follower(edit self) -> Bool { not replace(edit @has_follower, true) }
+
+// Where the bytes are in a block that the follower has taken. If they follow a drop, they begin
+// with a new record, and the rest of any that the follower has a part of will never come.
+internal data Taken { start: Size = 0, end: Size, follows_drop: Bool = false }
+  where start <= end, end <= block_size
 
 // Trades `out` for the block with the oldest bytes, and returns where they are in it, or none if
 // there will never be any more. They may end partway through a record.
@@ -155,7 +184,7 @@ internal fn Ring.read(edit self, edit out: Block) -> Taken? {
   claim (result is none) == (@is_closed and old @records.size == 0)
   claim if result is some(taken) {
     taken.start < out.size
-      and (@records.may_drop() or taken.start == 0)
+      and (@records.may_drop or taken.start == 0)
       and taken.end == min(taken.start + old @records.size, out.size)
       and out[taken.start..taken.end] + @records.contents() == (old @records).contents()
       and taken.follows_drop == old @has_dropped
@@ -170,7 +199,7 @@ internal fn Ring.read(edit self, edit out: Block) -> Taken? {
   // A ring that drops keeps its oldest record exactly when these bytes don't reach the end of it.
   claim if (old self).is_framed() and result is some(taken) {
     oldest_end = end_of_oldest((old @records).contents(), (old @records).cut_size(), 1)
-    @keeps_oldest == (@records.may_drop() and taken.end - taken.start < oldest_end)
+    @keeps_oldest == (@records.may_drop and taken.end - taken.start < oldest_end)
   }
 
   claim terminates
@@ -179,10 +208,10 @@ internal fn Ring.read(edit self, edit out: Block) -> Taken? {
 
   if @is_closed and @records.size == 0 { return none }
 
-  oldest_size = if @records.may_drop() { @records.oldest_size() } else { 0 }
-  taken = @records.pop_into(edit out)
-  @keeps_oldest = taken.end - taken.start < oldest_size
-  Taken { ..taken, follows_drop: replace(edit @has_dropped, false) }
+  oldest_size = if @records.may_drop { @records.oldest_size() } else { 0 }
+  Span { start, end } = @records.pop_into(edit out)
+  @keeps_oldest = end - start < oldest_size
+  Taken { start, end, follows_drop: replace(edit @has_dropped, false) }
 }
 
 // Counts the follower's verdicts on requests that were pending.

@@ -3,10 +3,10 @@
 // A record is a 32-bit length, the request, each step after a tag, and the answer after a tag. The
 // values are written as bytes, so the ring's memory is fixed and no allocation crosses threads.
 
+import ./byte_ring { header_size }
 import ./framing { first_record_size, is_record }
 import ./service { Codec, Service }
 
-const header_size = 4
 const clock_tag: u8 = 0
 const answer_tag: u8 = 1
 
@@ -17,8 +17,6 @@ const lookup_tag: u8 = 2
 pub fn is_clock(tag: u8) -> Bool { tag == clock_tag }
 
 pub fn is_answer(tag: u8) -> Bool { tag == answer_tag }
-
-pub fn is_lookup(tag: u8) -> Bool { tag >= lookup_tag }
 
 // What code asked of its inputs.
 pub type Call<S: Service> = clock | lookup(S.Key)
