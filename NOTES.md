@@ -23,7 +23,7 @@
 
 ### Following
 - Requests are judged and counted in the ring's order. So one that screening has passed stays pending until those before it have their verdicts.
-- A follower that's canceled closes its ring. Starting a second follower on a ring panics.
+- A follower that's canceled closes its ring.
 - Two lookups of one key may swap only if the key is declared independent of itself. Two clock readings never swap.
 - A request that diverges is reported once, with the difference that's found when each call gets the earliest value that the rules allow.
 

@@ -60,8 +60,8 @@ pub type Fetched<S: Service> = trace.Fetched<S>
 
 // Replays requests until the ring is closed and empty. If the follower's `drain_time` runs out
 // first, or this task is canceled, the rest are skipped. So none is pending when this returns. Run
-// it on a thread that serves no requests, and only once for a ring. It shares the process's memory
-// with the live requests, so leave as much free as README.md asks for.
+// it only once for a ring, on a thread that has no requests and no other follower. It shares the
+// process's memory with the live requests, so leave as much free as README.md asks for.
 //
 // `candidate` is pure, so it can reach nothing but the record. `report` is given each divergence.
 // It runs under the candidate's limits, since a wild answer could make it panic.

@@ -1,11 +1,12 @@
 #!/bin/sh
 # A program that imports this package has to be able to release, with either kind of ring. Its
 # release proves the ring's guards again, and that can fail where this project's own proofs pass.
+# README's example is such a program too, and has to print what README shows.
 set -eu
 work=$(mktemp -d)
 trap 'rm -rf "$work"' EXIT
 mkdir "$work/shadow"
-cp -R package.stet shadow.stet src "$work/shadow"
+cp -R README.md package.stet shadow.stet src "$work/shadow"
 cd "$work"
 stet new app tool empty
 cd app
@@ -47,3 +48,11 @@ END
 
 stet release
 test "$(out/main | tr '\n' ' ')" = '1 2 2 3 '
+
+# Takes the language that's named after a fence, and prints README's first such block.
+first_block() { sed -n "/^\`\`\`$1\$/,/^\`\`\`\$/p" ../shadow/README.md | sed '1d; /^```$/,$d'; }
+
+first_block stet > src/main.stet
+stet build -o example
+first_block text > shown
+./example | diff shown -
