@@ -1,7 +1,7 @@
 #!/bin/sh
 # A program that imports this package has to be able to release, with either kind of ring. Its
 # release proves the ring's guards again, and that can fail where this project's own proofs pass.
-# README's example is such a program too, and has to print what README shows.
+# README's examples are such programs too, and have to print what README shows.
 set -eu
 work=$(mktemp -d)
 trap 'rm -rf "$work"' EXIT
@@ -49,10 +49,19 @@ END
 stet release
 test "$(out/main | tr '\n' ' ')" = '1 2 2 3 '
 
-# Takes the language that's named after a fence, and prints README's first such block.
-first_block() { sed -n "/^\`\`\`$1\$/,/^\`\`\`\$/p" ../shadow/README.md | sed '1d; /^```$/,$d'; }
+# Takes the language that's named after a fence, and prints README's nth such block.
+block() {
+  awk -v fence="\`\`\`$1" -v n="$2" '/^```/ { on = $0 == fence && ++seen == n; next } on' ../shadow/README.md
+}
 
-first_block stet > src/main.stet
-stet build -o example
-first_block text > shown
-./example | diff shown -
+prints_block() {
+  stet build -o example
+  block text "$1" > shown
+  ./example | diff shown -
+}
+
+block stet 1 > src/main.stet
+prints_block 1
+
+{ block stet 1 | sed '/^fn try_new_fare/,/^}/d'; block stet 2; } > src/main.stet
+prints_block 2
