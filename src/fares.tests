@@ -4,7 +4,7 @@ import shadow { Counts, Limits, Skipped }
 import sim
 import tasks
 import ./helpers { broken_key }
-import ./scenario { Ending, Rule, Scenario, has_prefix, serve }
+import ./scenario { Rule, Scenario, has_prefix, serve }
 
 // The counts, and a line for each call that the team got. One for an undecided request is followed
 // by a line for its trace. If the team fetches, one for a divergence ends with that.

@@ -3,8 +3,8 @@
 import tasks
 import ./byte_ring { Block, new_block }
 import ./divergence { Divergence }
-import ./isolated_fetch { attempt_fetch }
 import ./framing { cuts_lose_no_record, leftover, record_count }
+import ./isolated_fetch { attempt_fetch }
 import ./judge { judge_and_fetch, judge_request }
 import ./ledger { Ledger }
 import ./limits { Interrupted, Limits }
