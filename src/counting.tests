@@ -9,11 +9,10 @@ import ./scenario { Call, Ending, Scenario, has_prefix, serve }
 type Fate = fetches(fee: Int, time: Duration) | is_right | is_wrong | panics | hangs
 
 table script_for(fate: Fate) -> Text {
-  :fetches(_, _) => "base per_km airport/"
-  :is_right      => "base per_km"
-  :is_wrong      => "base per_km cent"
-  :panics        => "base per_km panic"
-  :hangs         => "base per_km hang"
+  :fetches(_, _)      => "base per_km airport/"
+  :is_right or :hangs => "base per_km"
+  :is_wrong           => "base per_km cent"
+  :panics             => "base per_km panic"
 }
 
 // The counts that were read during a call about one trip.
@@ -34,7 +33,11 @@ fn follow(fates: [Fate], limits: Limits = Limits {}) -> Readings {
     limits,
   }
 
-  for at, fate in fates { scenario.exceptions[at + 1] = script_for(fate) }
+  for at, fate in fates {
+    scenario.exceptions[at + 1] = script_for(fate)
+    if fate is :hangs { scenario.hangs_on.push(at + 1) }
+  }
+
   ending = scenario.run(key => {
     :fetches(fee, time) = fates[distance_in(key) - 1] else panic("that trip doesn't fetch")
     _ = tasks.sleep(time)

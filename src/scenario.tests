@@ -66,7 +66,6 @@ pub fn fare<packing>(km: Int, script: Str, edit inputs: any Inputs<Fares<packing
       "clock" => _ = inputs.now()
       "cent" => cents += 1
       "panic" => panic("no tariff")
-      "hang" => cents += hang()
       else => _ = inputs.lookup(word.trim_prefix("?"))
     }
   }
@@ -121,6 +120,9 @@ pub data Scenario {
   live: Text = "base per_km",
   candidate: Text,
   exceptions: Map<Int, Text> = Map(),
+  // On these distances, the candidate hangs after its script. A word for that would end up in the
+  // scripts that `stet test --thorough` makes up.
+  hangs_on: List<Int> = [],
   // What the leaders do.
   actions: List<Action> = [serve(3, 3)],
   capacity: Capacity = 1 << 20,
@@ -312,7 +314,8 @@ fn Scenario.follow<packing>(
 }
 
 fn Scenario.new_fare<packing>(self, km: Int, edit inputs: Replay<Fares<packing>>) -> Int {
-  fare<packing>(km, @exceptions.get(km) else @candidate, edit inputs)
+  cents = fare<packing>(km, @exceptions.get(km) else @candidate, edit inputs)
+  if @hangs_on.has(km) { hang() } else { cents }
 }
 
 fn hear<packing>(line: Str, live: Trace<Fares<packing>>, before_report: fn(Int)) -> Report {
